@@ -1,0 +1,18 @@
+# Notes
+
+## Open questions
+The spec is silent on these. Each says what the service does today.
+
+- **Is steady loss a loss, or a heavier scoop?** Surveys only show how much salt left a pile, so loss that keeps step with the scooping looks like a heavier scoop. It's charged to the departments, as far as the loader's bounds allow. Tight bounds are the remedy.
+- **Who gains when a pile holds more than its records explain?** Nobody is billed for more than the city paid. That pile's loss is zero, the extra tons are reported as a surplus, and its cost is spread over more tons. One pile's surplus doesn't hide another's loss.
+- **How alike are two loaders that "can't be told apart"?** Alike to within 5%, and not only exactly. At that point a 1% error in the surveys can move a scoop weight by about 20%.
+- **What does a ton cost?** Each pile's average over the whole winter, including its opening stock. So a late delivery or survey changes earlier charges, and a report is never final until the entries are.
+- **How much salt is a storm?** The average that was scooped during this winter's logged storms. Until there's one, it's the winter's planned figure.
+
+## Rules that must always hold
+1. Departmental charges, unexplained loss and remaining stock add up to the salt's cost, to the cent.
+2. A fitted scoop weight stays within the loader's stated bounds.
+3. When surveys can't tell two loaders apart, the report says so and keeps their nominal weights.
+4. A department pays only for its share of the piles that it drew from, and no charge, loss or stock is negative.
+5. An entry counts once, even if it's sent again under the same key, and not at all once it's voided.
+6. Only yard staff log deliveries, scoops and storms, only surveyors log surveys, and only the budget office reads the charges. An admin may do all of those.
