@@ -1,0 +1,25 @@
+// The departments that draw salt, such as streets, parks and schools.
+import error
+import json { Json }
+import sql { Row }
+import server/db { Tx }
+import server/http { Created }
+import server/row_ids { Id }
+import server/verbs { Verbs }
+import ./access { Admin, Departments }
+import ./units { Name }
+
+pub fn add_routes(edit router: http.Router<Text>) {
+  router.change("POST /departments", add_department)
+}
+
+pub data Department is Json, Row { id: Id<Departments>, name: Text }
+data NewDepartment is Json { name: Name }
+
+fn add_department(admin: Admin, edit tx: Tx, new: NewDepartment) -> Created<Department> {
+  added = tx.execute_one<Department>("""
+    insert into {access.departments_for(admin)} (name) values ({new.name})
+    on conflict (name) do nothing returning *
+    """)
+  Created(added else fail error.conflict("A department has that name.", code: "name_taken"))
+}
