@@ -14,7 +14,7 @@ const ridge = 1e-10
 
 // The normal equations. Each unknown's column of factors is scaled to a length of one, so `gram`
 // has the cosines of the angles between the columns.
-pub type System { pub readonly gram: Matrix, targets: List<F64>, lengths: List<F64> }
+pub type System { gram: Matrix, targets: List<F64>, lengths: List<F64> }
 
 // Each unknown has to have a factor that isn't zero in some equation.
 pub fn System.new(unknowns: Size, equations: [Equation]) -> System {
