@@ -1,5 +1,5 @@
 // Least squares with a range for each unknown, by the active set method.
-import ./matrix { Cholesky, Matrix, dot }
+import ./matrix { Triangle, dot }
 
 // Says that some multiples of the unknowns should add up to `total`. It names each at most once.
 pub data Equation { terms: List<Term>, total: F64 }
@@ -8,34 +8,30 @@ pub data Term { unknown: Size, factor: F64 }
 // The search starts with every unknown at zero, so each range includes that.
 pub data Range { low: F64, high: F64 } where low <= 0.0 and 0.0 <= high
 
-// A slight pull toward zero, which gives one answer even if the equations allow many. It's too
-// small to move an unknown that they do settle.
-const ridge = 1e-10
+// A slight pull toward zero, which gives one answer even if the equations allow many. It's well
+// above rounding errors, and well below one scoop's share of a winter's work.
+const slack = 1e-10
 
-// The normal equations. Each unknown's column of factors is scaled to a length of one, so `gram`
-// has the cosines of the angles between the columns.
-pub type System { gram: Matrix, targets: List<F64>, lengths: List<F64> }
+// Each unknown's column of factors is divided by its length, so that `slack` suits them all.
+pub type System { pub readonly triangle: Triangle, lengths: List<F64> }
 
 // Each unknown has to have a factor that isn't zero in some equation.
 pub fn System.new(unknowns: Size, equations: [Equation]) -> System {
-  var gram = List.filled(unknowns, List.filled(unknowns, 0.0))
-  var targets = List.filled(unknowns, 0.0)
+  var squares = List.filled(unknowns, 0.0)
   for equation in equations {
-    for term in equation.terms {
-      targets[term.unknown] += term.factor * equation.total
-      edit row = gram[term.unknown]
-      for other in equation.terms { row[other.unknown] += term.factor * other.factor }
-    }
+    for term in equation.terms { squares[term.unknown] += term.factor * term.factor }
   }
 
-  lengths = List.filled_by(unknowns, i => gram[i][i].sqrt())
-  for i in 0..unknowns {
-    targets[i] /= lengths[i]
-    for j in 0..unknowns { gram[i][j] /= lengths[i] * lengths[j] }
-    gram[i][i] += ridge
+  lengths = squares.map(square => square.sqrt())
+
+  var triangle = Triangle(unknowns, diagonal: slack)
+  for equation in equations {
+    var factors = List.filled(unknowns, 0.0)
+    for term in equation.terms { factors[term.unknown] = term.factor / lengths[term.unknown] }
+    triangle.add(factors, equation.total)
   }
 
-  System { gram, targets, lengths }
+  System { triangle, lengths }
 }
 
 // Returns the values in `ranges` that make the sum of the equations' squared errors least.
@@ -52,11 +48,12 @@ pub fn System.solve_within(self, ranges: [Range]) -> List<F64> {
     while not @step(edit search) {}
 
     // Each round lowers the error, until rounding is all that's left. So no round is repeated.
-    error = @error_at(values_of(search))
+    shortfalls = @triangle.shortfalls(values_of(search))
+    error = dot(shortfalls, shortfalls)
     if not (error < least_error) { break }
     least_error = error
 
-    search[@most_held_back(search) else break].hold = :free
+    search[@most_held_back(search, shortfalls) else break].hold = :free
   }
 
   List.filled_by(search.size, i => search[i].value / @lengths[i])
@@ -72,8 +69,13 @@ fn values_of(search: [Unknown]) -> List<F64> { search.map(unknown => unknown.val
 fn System.step(self, edit search: List<Unknown>) -> Bool {
   free = List.filled_by(search.size, i => i).filter(i => search[i].hold == :free)
   values = values_of(search)
-  moves =
-    Cholesky(free.map(i => free.map(j => @gram[i][j]))).solve(free.map(i => @pull_on(i, values)))
+
+  var among_free = Triangle(free.size, diagonal: 0.0)
+  for at, shortfall in @triangle.shortfalls(values) {
+    among_free.add(free.map(i => @triangle.rows[at][i]), shortfall)
+  }
+
+  moves = among_free.solve()
 
   var share = 1.0
   var blocked: (Int, Hold)? = none
@@ -97,13 +99,12 @@ fn System.step(self, edit search: List<Unknown>) -> Bool {
 }
 
 // Returns the held unknown that's pulled hardest back into its range, if any is.
-fn System.most_held_back(self, search: [Unknown]) -> Int? {
-  values = values_of(search)
+fn System.most_held_back(self, search: [Unknown], shortfalls: [F64]) -> Int? {
   pulls = List.filled_by(search.size, i => match search[i].hold {
     :free => 0.0
     _ if search[i].low == search[i].high => 0.0  // It has nowhere to go.
-    :at_low => @pull_on(i, values)
-    :at_high => -@pull_on(i, values)
+    :at_low => @pull_on(i, shortfalls)
+    :at_high => -@pull_on(i, shortfalls)
   })
 
   hardest = try pulls.find_max_by(pull => pull)
@@ -111,11 +112,6 @@ fn System.most_held_back(self, search: [Unknown]) -> Int? {
 }
 
 // It's positive if raising this unknown would lower the error.
-fn System.pull_on(self, unknown: Int, values: [F64]) -> F64 {
-  @targets[unknown] - dot(@gram[unknown], values)
-}
-
-// The sum of the squared errors, less what it is when every unknown is zero.
-fn System.error_at(self, values: [F64]) -> F64 {
-  dot(values, @gram.map(row => dot(row, values))) - 2.0 * dot(values, @targets)
+fn System.pull_on(self, unknown: Int, shortfalls: [F64]) -> F64 {
+  dot(@triangle.rows.map(row => row[unknown]), shortfalls)
 }

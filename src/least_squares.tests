@@ -43,6 +43,15 @@ test "an unknown that has no room doesn't end the search" {
   expect is_near(system.solve_within(ranges), [0.0, 0.0, -57.0 / 62.0, 4.0])
 }
 
+test "two unknowns that are nearly alike don't disturb a third" {
+  system = System(3, [
+    equation([1.0, 0.0, 8.0], -5.0),
+    equation([173.0, 1.0, 0.0], -173.5),
+    equation([1.0, 0.0, 9.0], -5.5),
+  ])
+  expect is_near(system.solve_within([wide, wide, wide]), [-1.0, -0.5, -0.5])
+}
+
 expect System(0, []).solve_within([]).is_empty()
 
 type Factor = Int where 0 <= it <= 6

@@ -1,4 +1,4 @@
-import ./least_squares { Term }
+import ./least_squares { Equation, Term }
 
 // Takes a column of scoop counts for each loader.
 fn groups_of(columns: [List<Int>]) -> List<List<Int>> {
@@ -7,7 +7,7 @@ fn groups_of(columns: [List<Int>]) -> List<List<Int>> {
     total: 0.0,
   })
 
-  find(columns.size, equations)
+  find(System(columns.size, equations))
 }
 
 test "loaders that work different amounts at different times are told apart" {

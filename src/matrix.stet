@@ -22,60 +22,49 @@ pub fn remove_direction(edit vector: List<F64>, direction: [F64]) {
   for i, value in direction { vector[i] -= along * value }
 }
 
-// The Cholesky factor of a symmetric, positive definite matrix. Each row ends at the diagonal.
-pub type Cholesky { rows: Matrix }
+// Any number of equations, boiled down by QR factorization to one for each unknown. They have the
+// same least squares solution. Normal equations would be shorter, but lose the digits that show a
+// few scoops beside many thousands.
+pub type Triangle { pub readonly rows: Matrix, pub readonly targets: List<F64> }
 
-pub fn Cholesky.new(matrix: Matrix) -> Cholesky {
-  var rows = Matrix()
-  for i, given in matrix {
-    var row = List<F64>()
-    for j, above in rows { row.push((given[j] - dot(row, above[..j])) / above[j]) }
-
-    pivot = given[i] - dot(row, row)
-    if not (pivot > 0.0) { panic("the matrix isn't positive definite") }
-    row.push(pivot.sqrt())
-    rows.push(row)
-  }
-
-  Cholesky { rows }
+// Starts with the equation `diagonal * x = 0` for each unknown.
+pub fn Triangle.new(size: Size, diagonal: F64) -> Triangle {
+  var rows = List.filled(size, List.filled(size, 0.0))
+  for i in 0..size { rows[i][i] = diagonal }
+  Triangle { rows, targets: List.filled(size, 0.0) }
 }
 
-// Returns the vector that the matrix takes to `target`.
-pub fn Cholesky.solve(self, target: [F64]) -> List<F64> {
-  var x = List<F64>()
-  for i, row in @rows { x.push((target[i] - dot(x, row[..i])) / row[i]) }
+// Folds an equation in by Givens rotations.
+pub fn Triangle.add(edit self, take factors: List<F64>, take target: F64) {
+  for i in 0..@rows.size {
+    if factors[i] == 0.0 { continue }
 
+    edit row = @rows[i]
+    length = row[i].hypot(factors[i])
+    (cosine, sine) = (row[i] / length, factors[i] / length)
+    for j in i..row.size { rotate(edit row[j], edit factors[j], cosine, sine) }
+    rotate(edit @targets[i], edit target, cosine, sine)
+  }
+}
+
+fn rotate(edit x: F64, edit y: F64, cosine: F64, sine: F64) {
+  turned = cosine * x + sine * y
+  y = cosine * y - sine * x
+  x = turned
+}
+
+pub fn Triangle.solve(self) -> List<F64> {
+  var x = List.filled(@rows.size, 0.0)
   for i, row in reverse @rows {
-    x[i] /= row[i]
-    for j in 0..i { x[j] -= row[j] * x[i] }
+    x[i] = (@targets[i] - dot(row[i + 1..], x[i + 1..])) / row[i]
   }
 
   x
 }
 
-// The upper triangle of a QR factorization, which is built up a row at a time.
-pub type Triangle { rows: Matrix }
-
-pub fn Triangle.new(size: Size, diagonal: F64) -> Triangle {
-  var rows = List.filled(size, List.filled(size, 0.0))
-  for i in 0..size { rows[i][i] = diagonal }
-  Triangle { rows }
-}
-
-// Folds the row in by Givens rotations.
-pub fn Triangle.add_row(edit self, take added: List<F64>) {
-  for i in 0..@rows.size {
-    if added[i] == 0.0 { continue }
-
-    edit row = @rows[i]
-    length = (row[i] * row[i] + added[i] * added[i]).sqrt()
-    (cosine, sine) = (row[i] / length, added[i] / length)
-    for j in i..row.size {
-      (kept, passed_on) = (cosine * row[j] + sine * added[j], cosine * added[j] - sine * row[j])
-      row[j] = kept
-      added[j] = passed_on
-    }
-  }
+// How far each equation's target is above what `x` gives.
+pub fn Triangle.shortfalls(self, x: [F64]) -> List<F64> {
+  List.filled_by(@rows.size, i => @targets[i] - dot(@rows[i], x))
 }
 
 pub fn Triangle.inverse(self) -> Matrix {
