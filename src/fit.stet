@@ -1,0 +1,132 @@
+// Fits one scoop weight for each loader to all of a winter's surveys.
+import json { Json }
+import sql { Row }
+import ./least_squares { Equation, Range, System, Term }
+import ./lookalikes
+import ./units { ScoopTons, Tons }
+
+pub data Loader is Json, Row {
+  id: Int,
+  name: Text,
+  nominal_tons: ScoopTons,
+  min_tons: ScoopTons,
+  max_tons: ScoopTons,
+} where min_tons <= nominal_tons <= max_tons
+
+// What happened to a pile from one known weight to the next. `tons_gone` is the first weight, plus
+// deliveries, less the second. `scoops` has a count above zero for each loader's id that it lists.
+pub data Interval { tons_gone: Tons, scoops: Map<Int, Int> }
+
+// Where a scoop weight comes from.
+pub type Basis =
+  | fitted
+  | at_minimum  // The fit stopped at one of the loader's bounds.
+  | at_maximum
+  | indistinguishable
+  | unsurveyed  // No survey has followed any of its scoops.
+  | fixed       // Its bounds are equal, as when its bucket has been weighed.
+
+pub type ScoopWeight {
+  pub readonly loader: Loader,
+  pub readonly scoop_tons: Tons,
+  pub readonly basis: Basis,
+  pub readonly indistinguishable_from: List<Int> = [],
+}
+  claim @loader.min_tons <= @scoop_tons <= @loader.max_tons
+  claim if @basis is :indistinguishable | :unsurveyed | :fixed {
+    @scoop_tons == @loader.nominal_tons
+  }
+  claim (@basis is :indistinguishable) == (@indistinguishable_from.size > 0)
+
+pub ScoopWeight is Json
+
+pub fn scoop_weights(loaders: [Loader], intervals: [Interval]) -> List<ScoopWeight> {
+  claim result.size == loaders.size
+  claim every i in 0..loaders.size { result[i].loader == loaders[i] }
+
+  estimates = estimate(loaders, intervals)
+  loaders.map(loader => settle(loader, estimates.get(loader.id)))
+}
+
+data Estimate { tons: Tons, lookalike_ids: List<Int> }
+
+fn settle(loader: Loader, estimate: read Estimate?) -> ScoopWeight {
+  claim result.loader == loader
+  claim if estimate is some(found) and found.lookalike_ids.size > 0 {
+    result.basis is :indistinguishable and result.indistinguishable_from == found.lookalike_ids
+  }
+
+  claim if estimate is some(found) and found.lookalike_ids.is_empty() {
+    result.scoop_tons == max(loader.min_tons, min(found.tons, loader.max_tons))
+  }
+
+  found = estimate else {
+    basis: Basis = if loader.is_fixed() { :fixed } else { :unsurveyed }
+    return ScoopWeight { loader, scoop_tons: loader.nominal_tons, basis }
+  }
+
+  if not found.lookalike_ids.is_empty() {
+    ScoopWeight {
+      loader,
+      scoop_tons: loader.nominal_tons,
+      basis: :indistinguishable,
+      indistinguishable_from: found.lookalike_ids,
+    }
+  } else if found.tons <= loader.min_tons {
+    ScoopWeight { loader, scoop_tons: loader.min_tons, basis: :at_minimum }
+  } else if found.tons >= loader.max_tons {
+    ScoopWeight { loader, scoop_tons: loader.max_tons, basis: :at_maximum }
+  } else {
+    ScoopWeight { loader, scoop_tons: found.tons, basis: :fitted }
+  }
+}
+
+fn Loader.is_fixed(self) -> Bool { @min_tons == @max_tons }
+
+// Has an entry for the id of each loader that the surveys say anything about.
+//
+// Lookalikes take part in the fit, although their estimates are then thrown away. If they were held
+// at their nominal weights, their error would be pushed onto the loaders that worked beside them.
+fn estimate(loaders: [Loader], intervals: [Interval]) -> Map<Int, Estimate> {
+  unknowns = loaders.filter(loader => {
+    not loader.is_fixed() and intervals.any(interval => interval.scoops.has(loader.id))
+  })
+
+  system = System(unknowns.size, equations_for(unknowns, loaders, intervals))
+  corrections = system.solve_within(unknowns.map(loader => Range {
+    low: F64(loader.min_tons - loader.nominal_tons),
+    high: F64(loader.max_tons - loader.nominal_tons),
+  }))
+
+  groups = lookalikes.find(system)
+
+  var estimates = Map<Int, Estimate>()
+  for at, loader in unknowns {
+    correction = Tons.from_float(corrections[at], :half_even) else panic("it's within its range")
+    others = groups.filter(group => group.has(at)).flat_map(group => group.filter(i => i != at))
+    estimates[loader.id] = Estimate {
+      tons: loader.nominal_tons + correction,
+      lookalike_ids: others.map(i => unknowns[i].id),
+    }
+  }
+
+  estimates
+}
+
+// Each unknown is how much a loader's scoop is over its nominal weight. In each interval, those
+// should account for the tons that nominal scoops don't.
+fn equations_for(unknowns: [Loader], loaders: [Loader], intervals: [Interval]) -> List<Equation> {
+  nominal_tons = Map.of(loaders, loader => (loader.id, loader.nominal_tons))
+  var positions = Map<Int, Size>()
+  for at, loader in unknowns { positions[loader.id] = at }
+
+  intervals.map(interval => {
+    var terms = List<Term>(), unaccounted = interval.tons_gone
+    for id, count in interval.scoops {
+      unaccounted -= (nominal_tons.get(id) else panic("scoops name a known loader")) * count
+      if positions.get(id) is some(unknown) { terms.push(Term { unknown, factor: F64(count) }) }
+    }
+
+    Equation { terms, total: F64(unaccounted) }
+  })
+}

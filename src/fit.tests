@@ -1,0 +1,77 @@
+// Loaders 0, 1 and so on, which are said to take 2 tons, and may take from 1 to 3.
+fn fleet(size: Size) -> List<Loader> {
+  List.filled_by(size, id => Loader {
+    id,
+    name: "L{id}",
+    nominal_tons: 2,
+    min_tons: 1,
+    max_tons: 3,
+  })
+}
+
+fn interval(counts: [Int], tons_gone: Tons) -> Interval {
+  var scoops = Map<Int, Int>()
+  for id, count in counts {
+    if count > 0 { scoops[id] = count }
+  }
+
+  Interval { tons_gone, scoops }
+}
+
+fn summary(loaders: [Loader], intervals: [Interval]) -> Text {
+  scoop_weights(loaders, intervals)
+    .map(weight => "{weight.scoop_tons} {weight.basis.name}")
+    .join(", ")
+}
+
+test "surveys find each loader's real scoop" {
+  intervals = [interval([100, 20], 250), interval([10, 80], 142)]
+  expect summary(fleet(2), intervals) == "2.2000 fitted, 1.5000 fitted"
+}
+
+test "a scoop weight stops at the loader's bounds" {
+  intervals = [interval([10, 0], 500), interval([0, 10], -40)]
+  expect summary(fleet(2), intervals) == "3.0000 at_maximum, 1.0000 at_minimum"
+}
+
+test "a loader that no survey has followed keeps its nominal weight" {
+  expect summary(fleet(1), []) == "2.0000 unsurveyed"
+  expect summary(fleet(2), [interval([0, 10], 25), interval([], 9)])
+    == "2.0000 unsurveyed, 2.5000 fitted"
+}
+
+test "lookalikes keep their nominal weights, and name each other" {
+  intervals = [interval([0, 10, 20], 75), interval([0, 30, 60], 225)]
+  expect summary(fleet(3), intervals)
+    == "2.0000 unsurveyed, 2.0000 indistinguishable, 2.0000 indistinguishable"
+  expect scoop_weights(fleet(3), intervals).map(weight => weight.indistinguishable_from)
+    == [[], [2], [1]]
+}
+
+test "the error in lookalikes' nominal weights isn't pushed onto another loader" {
+  // The pair really take 5 tons between them, and the third takes 1.8.
+  intervals = [interval([10, 10, 0], 50), interval([10, 10, 10], 68)]
+  expect summary(fleet(3), intervals)
+    == "2.0000 indistinguishable, 2.0000 indistinguishable, 1.8000 fitted"
+}
+
+test "weighing one of a pair settles the other" {
+  weighed = Loader { id: 1, name: "L1", nominal_tons: 1.5, min_tons: 1.5, max_tons: 1.5 }
+  expect summary(fleet(1) + [weighed], [interval([10, 10], 40)]) == "2.5000 fitted, 1.5000 fixed"
+}
+
+type Count = Int where 0 <= it <= 400
+type RealTons = Tons where 1 <= it <= 3
+
+test "with exact surveys, a weight that's fitted is the real one" (
+  real: [RealTons; 4],
+  log: List<[Count; 4]>,
+) {
+  intervals = log.map(counts => {
+    interval(counts.map(count => Int(count)), List.filled_by(4, i => real[i] * counts[i]).sum())
+  })
+
+  for id, weight in scoop_weights(fleet(4), intervals) {
+    if weight.basis is :fitted | :at_minimum | :at_maximum { expect weight.scoop_tons == real[id] }
+  }
+}
