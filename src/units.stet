@@ -6,6 +6,8 @@ pub type Name = Text
 // US short tons, of 2,000 pounds.
 pub type Tons = Decimal(4)
 
+pub type Usd = Decimal(2)
+
 pub type CubicFeet = Decimal(2)
 pub type PoundsPerCubicFoot = Decimal(2)
 
