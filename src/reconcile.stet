@@ -1,0 +1,131 @@
+// Works out a winter's report from its books. Nothing here reads the database.
+import json { Json }
+import sql { Row }
+import ./costs { Account, Lot, Usage }
+import ./fit { Interval, Loader, ScoopWeight }
+import ./units { Tons, Usd }
+
+// ## The books
+// Each id that they mention is in one of their lists.
+
+pub data Books { departments: List<Department>, loaders: List<Loader>, piles: List<Pile> }
+pub data Department is Row { id: Int, name: Text }
+
+pub data Pile {
+  id: Int,
+  name: Text,
+  opening: Lot,
+  surveys: List<Survey>,   // Oldest first.
+  since_survey: Activity,  // After the last survey, or all winter if there's none.
+}
+
+// `before` goes back to the previous survey, or to the start of the winter.
+pub data Survey { at: Moment, tons: Tons, before: Activity }
+
+pub data Activity { delivered: Lot = Lot {}, tallies: List<Tally> = [] }
+pub data Tally is Row { department_id: Int, loader_id: Int, scoops: Int } where scoops > 0
+
+// ## The report
+
+pub data Report is Json { total: Account, piles: List<PileReport>, loaders: List<ScoopWeight> }
+
+pub data PileReport {
+  id: Int,
+  name: Text,
+  last_surveyed_at: Moment?,
+  is_overdrawn: Bool,  // More has been scooped since the last survey than the books had left.
+  account: Account,
+}
+
+pub fn report(books: Books) -> Report {
+  // The total divides all that was paid, and no more.
+  claim result.total.supplied.cost == books.piles.sum(pile => paid_for(pile))
+  claim result.total.charges.size == books.departments.size
+  claim result.loaders.size == books.loaders.size
+  claim every i in 0..books.loaders.size { result.loaders[i].loader == books.loaders[i] }
+
+  loaders = fit.scoop_weights(books.loaders, books.piles.flat_map(pile => pile.intervals()))
+  scale = Scale { scoop_tons: Map.of(loaders, weight => (weight.loader.id, weight.scoop_tons)) }
+
+  var total = costs.divide(Lot {}, scale.usages(books.departments, []), 0)
+  var piles = List<PileReport>()
+  for pile in books.piles {
+    pile_report = report_on(pile, books.departments, scale)
+    total = total.plus(pile_report.account)
+    piles.push(pile_report)
+  }
+
+  Report { total, piles, loaders }
+}
+
+spec fn paid_for(pile: Pile) -> Usd {
+  pile.opening.cost
+    + pile.surveys.sum(survey => survey.before.delivered.cost)
+    + pile.since_survey.delivered.cost
+}
+
+fn report_on(pile: Pile, departments: [Department], scale: Scale) -> PileReport {
+  claim result.account.supplied.cost == paid_for(pile)
+  claim result.account.charges.size == departments.size
+
+  var supplied = pile.opening.plus(pile.since_survey.delivered)
+  for survey in pile.surveys { supplied = supplied.plus(survey.before.delivered) }
+
+  last_known = pile.surveys.last()?.tons else pile.opening.tons
+  on_the_books =
+    last_known + pile.since_survey.delivered.tons - scale.weigh(pile.since_survey.tallies)
+
+  tallies = pile.surveys.flat_map(survey => survey.before.tallies) + pile.since_survey.tallies
+  PileReport {
+    id: pile.id,
+    name: pile.name,
+    last_surveyed_at: pile.surveys.last()?.at,
+    is_overdrawn: on_the_books < 0,
+    account: costs.divide(supplied, scale.usages(departments, tallies), max(on_the_books, 0)),
+  }
+}
+
+// The opening stock counts as the first known weight.
+fn Pile.intervals(self) -> List<Interval> {
+  var intervals = List<Interval>(), known = @opening.tons
+  for survey in @surveys {
+    var scoops = Map<Int, Int>()
+    for tally in survey.before.tallies { scoops.get_or_insert(tally.loader_id, 0) += tally.scoops }
+
+    intervals.push(Interval {
+      tons_gone: known + survey.before.delivered.tons - survey.tons,
+      scoops,
+    })
+
+    known = survey.tons
+  }
+
+  intervals
+}
+
+// Turns scoops into tons, by each loader's id.
+type Scale { scoop_tons: Map<Int, Tons> }
+
+fn Scale.tons_of(self, loader_id: Int, scoops: Int) -> Tons {
+  (@scoop_tons.get(loader_id) else panic("scoops name a known loader")) * scoops
+}
+
+fn Scale.weigh(self, tallies: [Tally]) -> Tons {
+  tallies.sum(tally => @tons_of(tally.loader_id, tally.scoops))
+}
+
+fn Scale.usages(self, departments: [Department], tallies: [Tally]) -> List<Usage> {
+  claim result.size == departments.size
+
+  var drawn = Map.of(departments, department => (department.id, Tons(0)))
+  for tally in tallies {
+    edit tons = drawn.get(tally.department_id) else panic("scoops name a known department")
+    tons += @tons_of(tally.loader_id, tally.scoops)
+  }
+
+  departments.map(department => Usage {
+    department_id: department.id,
+    name: department.name,
+    tons: drawn.get(department.id) else panic("each department was added above"),
+  })
+}

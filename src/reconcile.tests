@@ -1,0 +1,118 @@
+const streets = 1
+const parks = 2
+const big_loader = 7
+const small_loader = 8
+
+fn books_of(piles: [Pile]) -> Books {
+  Books {
+    departments: [
+      Department { id: streets, name: "Streets" },
+      Department { id: parks, name: "Parks" },
+    ],
+    loaders: [
+      Loader { id: big_loader, name: "Big", nominal_tons: 2, min_tons: 1.5, max_tons: 2.5 },
+      Loader { id: small_loader, name: "Small", nominal_tons: 0.5, min_tons: 0.3, max_tons: 0.7 },
+    ],
+    piles: copy piles,
+  }
+}
+
+// A pile that opens with 1,000 tons at $80.
+fn pile_of(surveys: [Survey], since_survey: Activity = Activity {}) -> Pile {
+  Pile {
+    id: 1,
+    name: "North",
+    opening: Lot { tons: 1_000, cost: 80_000 },
+    surveys: copy surveys,
+    since_survey,
+  }
+}
+
+fn drew(department_id: Int, loader_id: Int, scoops: Int) -> Activity {
+  Activity { tallies: [Tally { department_id, loader_id, scoops }] }
+}
+
+fn then_found(before: Activity, tons: Tons) -> Survey {
+  Survey { at: Moment.epoch(), tons, before }
+}
+
+fn charged(account: Account) -> List<Usd> { account.charges.map(charge => charge.cost) }
+
+test "a winter with no piles charges nothing" {
+  expect charged(report(books_of([])).total) == [0, 0]
+}
+
+test "before any survey, scoops are charged at their nominal weights" {
+  total = report(books_of([pile_of([], drew(parks, big_loader, 10))])).total
+  expect charged(total) == [0, 1_600]
+  expect total.remaining.tons == 980 and total.unexplained_loss.tons == 0
+}
+
+test "a fitted weight also applies to scoops after the last survey, and at other piles" {
+  surveyed =
+    pile_of([then_found(drew(streets, big_loader, 100), 780)], drew(streets, big_loader, 10))
+  found = report(books_of([surveyed, pile_of([], drew(parks, big_loader, 10))]))
+  expect found.loaders[0].scoop_tons == 2.2
+  expect found.piles.map(pile => pile.account.remaining.tons) == [758, 978]
+  expect found.total.charges.map(charge => charge.tons) == [242, 22]
+}
+
+test "salt that goes while nobody scoops is a loss" {
+  pile = pile_of([then_found(drew(streets, big_loader, 100), 780), then_found(Activity {}, 750)])
+  total = report(books_of([pile])).total
+  expect charged(total) == [17_600, 0]
+  expect total.unexplained_loss == Lot { tons: 30, cost: 2_400 }
+}
+
+test "so is salt that the heaviest scoops can't account for" {
+  total = report(books_of([pile_of([then_found(drew(streets, big_loader, 100), 700)])])).total
+  expect total.charges[0].tons == 250 and total.unexplained_loss.tons == 50
+}
+
+test "deliveries count toward the fit, and are priced with the opening stock" {
+  activity = Activity {
+    ..drew(parks, small_loader, 100),
+    delivered: Lot { tons: 1_000, cost: 100_000 },
+  }
+
+  found = report(books_of([pile_of([then_found(activity, 1_940)])]))
+  expect found.loaders[1].scoop_tons == 0.6
+  expect charged(found.total) == [0, 5_400]
+}
+
+test "a department pays the price of the pile that it drew from" {
+  dear = Pile {
+    ..pile_of([], drew(parks, big_loader, 10)),
+    opening: Lot { tons: 100, cost: 12_000 },
+  }
+
+  expect charged(report(books_of([pile_of([], drew(streets, big_loader, 10)), dear])).total)
+    == [1_600, 2_400]
+}
+
+test "an overdrawn pile is flagged, and has nothing left" {
+  found = report(books_of([pile_of([], drew(streets, big_loader, 600))]))
+  expect found.piles[0].is_overdrawn and found.total.remaining == Lot {}
+  expect charged(found.total) == [80_000, 0] and found.total.surplus_tons == 200
+}
+
+type Scoops = Int where 1 <= it <= 300
+type SomeTons = Tons where 0 < it <= 2_000
+type SomeCost = Usd where 0 <= it <= 200_000
+data Visit { is_big: Bool, scoops: Scoops, delivered: SomeTons, cost: SomeCost, found: SomeTons }
+
+test "whatever the surveys find, a department that drew nothing pays nothing" (
+  log: List<List<Visit>>,
+) {
+  piles = log.map(visits => pile_of(visits.map(visit => {
+    scooped = drew(streets, if visit.is_big { big_loader } else { small_loader }, visit.scoops)
+    then_found(
+      Activity { ..scooped, delivered: Lot { tons: visit.delivered, cost: visit.cost } },
+      visit.found,
+    )
+  })))
+
+  total = report(books_of(piles)).total
+  paid = log.sum(visits => Usd(80_000) + visits.sum(visit => visit.cost))
+  expect charged(total) == [paid - total.unexplained_loss.cost - total.remaining.cost, 0]
+}
