@@ -5,7 +5,7 @@ import json { Json }
 import keys
 import sql { Row }
 import server/auth
-import server/http { Staff }
+import server/http { SignedIn, Staff }
 import server/row_ids
 import server/tables
 
@@ -16,6 +16,7 @@ pub type Role = yard | surveyor | budget | admin
 pub Role is Json
 pub Role is Row
 
+pub type Employee = SignedIn<Text>
 pub type Admin = Staff<Text>
 
 // The first migration adds this account, which is an admin.
@@ -40,6 +41,7 @@ pub fn sign_in(request: http.SignInRequest, admin_token: keys.Key) -> auth.SignI
 }
 
 // ## Tables
+// Apart from the accounts, any employee may read them all.
 
 pub type Accounts {}
 
@@ -60,4 +62,31 @@ pub Departments is row_ids.Table {
   fn column() -> row_ids.Column { Departments.whole().ids_in("id") }
 }
 
+pub fn departments() -> sql.Rows<Departments> { Departments.rows().read_only() }
 pub fn departments_for(_: Admin) -> sql.Writable<Departments, sql.Everyone> { Departments.rows() }
+
+pub type Winters {}
+Winters is tables.Shared { name = "winter" }
+
+pub Winters is row_ids.Table {
+  Key = Int
+  fn column() -> row_ids.Column { Winters.whole().ids_in("id") }
+}
+
+pub fn winters() -> sql.Rows<Winters> { Winters.rows().read_only() }
+pub fn winters_for(_: Admin) -> sql.Writable<Winters, sql.Everyone> { Winters.rows() }
+
+pub type Piles {}
+
+Piles is tables.Shared {
+  name = "pile"
+  fixed = ["winter_id"]
+}
+
+pub Piles is row_ids.Table {
+  Key = Int
+  fn column() -> row_ids.Column { Piles.whole().ids_in("id") }
+}
+
+pub fn piles() -> sql.Rows<Piles> { Piles.rows().read_only() }
+pub fn piles_for(_: Admin) -> sql.Writable<Piles, sql.Everyone> { Piles.rows() }

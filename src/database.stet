@@ -28,5 +28,30 @@ pub Migrations is db.Schema {
       "create_department",
       "create table department (id bigserial primary key, name text not null unique)",
     ),
+    db.step(
+      "create_winter",
+      """
+        create table winter (
+          id bigserial primary key,
+          name text not null unique,
+          starts_at timestamptz not null,
+          ends_at timestamptz not null check (ends_at > starts_at),
+          planned_tons_per_storm numeric(12, 4) not null check (planned_tons_per_storm > 0))
+        """,
+    ),
+    db.step(
+      "create_pile",
+      """
+        create table pile (
+          id bigserial primary key,
+          winter_id bigint not null references winter,
+          name text not null,
+          lb_per_cubic_ft numeric(5, 2) not null,
+          opening_tons numeric(12, 4) not null check (opening_tons >= 0),
+          opening_cost numeric(12, 2) not null check (opening_cost >= 0),
+          check (opening_tons > 0 or opening_cost = 0),
+          unique (winter_id, name))
+        """,
+    ),
   ]
 }

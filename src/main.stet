@@ -13,10 +13,14 @@ import ./access { Role }
 import ./accounts
 import ./database
 import ./departments
+import ./piles
+import ./winters
 
 fn add_routes(edit router: http.Router<Text>) {
   accounts.add_routes(edit router)
   departments.add_routes(edit router)
+  winters.add_routes(edit router)
+  piles.add_routes(edit router)
   router.health("/healthz", () => true)
 }
 

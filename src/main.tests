@@ -49,5 +49,60 @@ test "a department needs a name of its own" {
     expect admin().post("/departments", `{"name":"Parks"}`).text_at("name") == "Parks"
     expect admin().post("/departments", `{"name":"Parks"}`).text_at("code") == "name_taken"
     expect admin().post("/departments", `{"name":" "}`).status() == 400
+    expect hire(:yard).get("/departments").json_at("items") == `[{"id":1,"name":"Parks"}]`
+  })
+}
+
+// ## Winters and piles
+
+// A scene's clock starts on 2027-03-01, so this winter is under way.
+fn add_winter(name: Str = "2026-27") -> Reply {
+  body = json.object()
+    .put("name", name)
+    .put("planned_tons_per_storm", 100)
+    .put("starts_at", "2026-11-01T00:00:00Z")
+    .put("ends_at", "2027-05-01T00:00:00Z")
+  admin().post("/winters", body.finish())
+}
+
+// It opens with 1,000 tons at $80, and 25 cubic feet of it weigh a ton.
+fn add_pile(winter: Int, name: Str = "North") -> Reply {
+  body = json.object()
+    .put("name", name)
+    .put("lb_per_cubic_ft", 80)
+    .put("opening_tons", 1_000)
+    .put("opening_cost", 80_000)
+  admin().post("/winters/{winter}/piles", body.finish())
+}
+
+test "a winter needs a name of its own, and has to end after it starts" {
+  with_server(() => {
+    expect add_winter().status() == 201 and add_winter().status() == 409
+    backward = `{"name":"B","planned_tons_per_storm":9,"starts_at":"2027-01-02T00:00:00Z","ends_at":"2027-01-01T00:00:00Z"}`
+    expect admin().post("/winters", backward).status() == 400
+    expect hire(:yard).get("/winters").int_at("items.size") == 1
+  })
+}
+
+test "each winter has its own piles" {
+  with_server(() => {
+    (first, second) = (id_of(add_winter("A")), id_of(add_winter("B")))
+    expect add_pile(first).status() == 201 and add_pile(first).status() == 409
+    expect add_pile(second).status() == 201 and add_pile(99).status() == 404
+    expect admin().get("/winters/{first}/piles").int_at("items.size") == 1
+    expect admin().get("/winters/99/piles").status() == 404
+  })
+}
+
+test "a pile can be corrected, but not so that it's impossible" {
+  with_server(() => {
+    winter = id_of(add_winter())
+    (pile, _) = (id_of(add_pile(winter)), add_pile(winter, "South"))
+    corrected = admin().patch("/piles/{pile}", `{"lb_per_cubic_ft":72.5}`)
+    expect corrected.json_at("lb_per_cubic_ft") == "72.50" and corrected.text_at("name") == "North"
+    expect admin().patch("/piles/{pile}", `{"opening_tons":0}`).status() == 400
+    expect admin().patch("/piles/{pile}", `{"lb_per_cubic_ft":1200}`).status() == 400
+    expect admin().patch("/piles/{pile}", `{"name":"South"}`).status() == 409
+    expect admin().patch("/piles/99", `{"name":"East"}`).status() == 404
   })
 }
