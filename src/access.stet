@@ -90,3 +90,18 @@ pub Piles is row_ids.Table {
 
 pub fn piles() -> sql.Rows<Piles> { Piles.rows().read_only() }
 pub fn piles_for(_: Admin) -> sql.Writable<Piles, sql.Everyone> { Piles.rows() }
+
+pub type Loaders {}
+
+Loaders is tables.Shared {
+  name = "loader"
+  fixed = ["winter_id"]
+}
+
+pub Loaders is row_ids.Table {
+  Key = Int
+  fn column() -> row_ids.Column { Loaders.whole().ids_in("id") }
+}
+
+pub fn loaders() -> sql.Rows<Loaders> { Loaders.rows().read_only() }
+pub fn loaders_for(_: Admin) -> sql.Writable<Loaders, sql.Everyone> { Loaders.rows() }

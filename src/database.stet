@@ -53,5 +53,19 @@ pub Migrations is db.Schema {
           unique (winter_id, name))
         """,
     ),
+    db.step(
+      "create_loader",
+      """
+        create table loader (
+          id bigserial primary key,
+          winter_id bigint not null references winter,
+          name text not null,
+          nominal_tons numeric(6, 4) not null,
+          min_tons numeric(6, 4) not null check (min_tons > 0),
+          max_tons numeric(6, 4) not null,
+          check (nominal_tons between min_tons and max_tons),
+          unique (winter_id, name))
+        """,
+    ),
   ]
 }

@@ -13,6 +13,7 @@ import ./access { Role }
 import ./accounts
 import ./database
 import ./departments
+import ./loaders
 import ./piles
 import ./winters
 
@@ -21,6 +22,7 @@ fn add_routes(edit router: http.Router<Text>) {
   departments.add_routes(edit router)
   winters.add_routes(edit router)
   piles.add_routes(edit router)
+  loaders.add_routes(edit router)
   router.health("/healthz", () => true)
 }
 

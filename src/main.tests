@@ -1,6 +1,7 @@
 // These tests run the real server beside an empty database, on a simulated network and clock.
 import json
 import keys { FakeKeys }
+import tasks
 import server/db { Schema }
 import server/scenarios { Reply, TestClient, anonymous, as_user }
 import server/test_db
@@ -105,4 +106,41 @@ test "a pile can be corrected, but not so that it's impossible" {
     expect admin().patch("/piles/{pile}", `{"name":"South"}`).status() == 409
     expect admin().patch("/piles/99", `{"name":"East"}`).status() == 404
   })
+}
+
+// ## Loaders
+
+// It's said to take 2 tons, and may take from 1.5 to 2.5.
+fn add_loader(winter: Int, name: Str) -> Reply {
+  body = `{"name":"NAME","nominal_tons":2,"min_tons":1.5,"max_tons":2.5}`.replace("NAME", name)
+  admin().post("/winters/{winter}/loaders", body)
+}
+
+test "a loader's nominal weight has to be within its bounds" {
+  with_server(() => {
+    winter = id_of(add_winter())
+    too_light = `{"name":"Cat","nominal_tons":1,"min_tons":1.5,"max_tons":2.5}`
+    expect admin().post("/winters/{winter}/loaders", too_light).status() == 400
+
+    loader = id_of(add_loader(winter, "Cat"))
+    expect add_loader(winter, "Cat").text_at("code") == "name_taken"
+    expect admin().patch("/loaders/{loader}", `{"max_tons":1.9}`).status() == 400
+    expect admin().patch("/loaders/{loader}", `{"max_tons":2}`).status() == 200
+    expect admin().get("/winters/{winter}/loaders").json_at("items.0.max_tons") == "2.0000"
+  })
+}
+
+test "when two loaders are added at once, only one gets the last place" {
+  test_db.run(
+    main,
+    database.Migrations.steps,
+    inserts: [
+      "insert into winter values (1, 'Full', '2026-11-01Z', '2027-05-01Z', 100)",
+      "insert into loader (winter_id, name, nominal_tons, min_tons, max_tons) select 1, n::text, 2, 1, 3 from generate_series(1, 199) n",
+    ],
+    () => {
+      replies = tasks.map_index(2, i => add_loader(1, "Extra {i}"))
+      expect replies.map(reply => reply.status()).sorted() == [201, 409]
+    },
+  )
 }
