@@ -1,6 +1,7 @@
 // Who is calling, and which tables they may read or change. A statement takes each table from one
 // of these functions, so a handler can't write without a caller who may.
 
+import error
 import json { Json }
 import keys
 import sql { Row }
@@ -8,6 +9,7 @@ import server/auth
 import server/http { SignedIn, Staff }
 import server/row_ids
 import server/tables
+import server/verbs { NoDatabase }
 
 // ## Callers
 
@@ -18,6 +20,29 @@ pub Role is Row
 
 pub type Employee = SignedIn<Text>
 pub type Admin = Staff<Text>
+
+pub check YardStaff { pub account_id: Int }
+
+pub YardStaff is verbs.Caller<Text> {
+  checks = refused_roles(:yard)
+  fn admit(take by: Employee, _given: (), edit _tx: NoDatabase) -> YardStaff {
+    YardStaff { account_id: admit_as(by, :yard) }
+  }
+}
+
+// An admin may do anyone's job.
+fn Role.may_act_as(self, needed: Role) -> Bool { self == needed or self == :admin }
+
+fn refused_roles(needed: Role) -> List<Str> {
+  Role.all.filter(role => not role.may_act_as(needed)).map(role => role.name)
+}
+
+// Returns the caller's account id, or fails with 403. No route changes an account's role, so the
+// one that was read at sign-in still holds.
+fn admit_as(by: Employee, needed: Role) -> Int {
+  if not Role.all[by.role].may_act_as(needed) { fail error.forbidden() }
+  by.id.to_int() else panic("sign_in returns an account's number")
+}
 
 // The first migration adds this account, which is an admin.
 const admin_id: Str = "1"
@@ -105,3 +130,18 @@ pub Loaders is row_ids.Table {
 
 pub fn loaders() -> sql.Rows<Loaders> { Loaders.rows().read_only() }
 pub fn loaders_for(_: Admin) -> sql.Writable<Loaders, sql.Everyone> { Loaders.rows() }
+
+pub type Deliveries {}
+
+Deliveries is tables.Shared {
+  name = "delivery"
+  fixed = ["pile_id", "at", "tons", "cost"]
+}
+
+pub Deliveries is row_ids.Table {
+  Key = Int
+  fn column() -> row_ids.Column { Deliveries.whole().ids_in("id") }
+}
+
+pub fn deliveries() -> sql.Rows<Deliveries> { Deliveries.rows().read_only() }
+pub fn deliveries_for(_: YardStaff) -> sql.Writable<Deliveries, sql.Everyone> { Deliveries.rows() }

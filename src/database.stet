@@ -67,5 +67,21 @@ pub Migrations is db.Schema {
           unique (winter_id, name))
         """,
     ),
+    db.step(
+      "create_delivery",
+      """
+        create table delivery (
+          id bigserial primary key,
+          pile_id bigint not null references pile,
+          at timestamptz not null,
+          tons numeric(12, 4) not null check (tons > 0),
+          cost numeric(12, 2) not null check (cost >= 0),
+          logged_by bigint not null references account,
+          logged_at timestamptz not null default now(),
+          voided_by bigint references account,
+          voided_at timestamptz);
+        create index delivery_by_pile on delivery (pile_id, at, id)
+        """,
+    ),
   ]
 }

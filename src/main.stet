@@ -12,6 +12,7 @@ import server/http
 import ./access { Role }
 import ./accounts
 import ./database
+import ./deliveries
 import ./departments
 import ./loaders
 import ./piles
@@ -23,6 +24,7 @@ fn add_routes(edit router: http.Router<Text>) {
   winters.add_routes(edit router)
   piles.add_routes(edit router)
   loaders.add_routes(edit router)
+  deliveries.add_routes(edit router)
   router.health("/healthz", () => true)
 }
 

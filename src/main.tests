@@ -144,3 +144,85 @@ test "when two loaders are added at once, only one gets the last place" {
     },
   )
 }
+
+// ## Deliveries
+
+// A winter with one pile, two loaders and two departments, and someone to log its entries.
+data Yard {
+  staff: TestClient,
+  winter: Int,
+  pile: Int,
+  cat: Int,
+  deere: Int,
+  streets: Int,
+  parks: Int,
+}
+
+fn open_yard() -> Yard {
+  winter = id_of(add_winter())
+  Yard {
+    staff: hire(:yard),
+    winter,
+    pile: id_of(add_pile(winter)),
+    cat: id_of(add_loader(winter, "Cat")),
+    deere: id_of(add_loader(winter, "Deere")),
+    streets: id_of(admin().post("/departments", `{"name":"Streets"}`)),
+    parks: id_of(admin().post("/departments", `{"name":"Parks"}`)),
+  }
+}
+
+fn january(day: Int) -> Text { "2027-01-{day.zero_pad(2)}T00:00:00.000Z" }
+
+fn Yard.deliver(self, at: Str, tons: Int, cost: Int) -> Reply {
+  body = json.object().put("at", at).put("tons", tons).put("cost", cost)
+  @staff.post("/piles/{@pile}/deliveries", body.finish())
+}
+
+fn Yard.list(self, entries: Str) -> Reply { @staff.get("/piles/{@pile}/{entries}") }
+
+test "deliveries are listed in the order that they came, with who logged them" {
+  with_server(() => {
+    yard = open_yard()
+    (later, earlier) =
+      (id_of(yard.deliver(january(9), 20, 1_600)), id_of(yard.deliver(january(2), 25, 0)))
+    listed = yard.list("deliveries")
+    expect listed.int_at("items.0.id") == earlier and listed.int_at("items.1.id") == later
+    expect listed.json_at("items.1.cost") == "1600.00"
+    expect listed.int_at("items.1.trail.logged_by") == 2
+  })
+}
+
+test "a delivery has to be possible" {
+  with_server(() => {
+    yard = open_yard()
+    expect yard.deliver(january(1), 0, 10).status() == 400
+    expect yard.deliver(january(1), 10, -1).status() == 400
+    expect yard.deliver("2026-10-31T23:59:59Z", 10, 10).text_at("code") == "outside_winter"
+    expect yard.deliver("2026-11-01T00:00:00Z", 10, 10).status() == 201
+    expect yard.deliver("2027-03-01T09:04:00Z", 10, 10).status() == 201
+    expect yard.deliver("2027-03-01T09:10:00Z", 10, 10).text_at("code") == "in_future"
+    expect Yard { ..yard, pile: 99 }.deliver(january(1), 10, 10).status() == 404
+  })
+}
+
+test "a voided entry is kept, with who first voided it" {
+  with_server(() => {
+    yard = open_yard()
+    id = id_of(yard.deliver(january(1), 20, 1_600))
+    expect yard.staff.post("/deliveries/{id}/void", "").status() == 204
+    expect admin().post("/deliveries/{id}/void", "").status() == 204
+    expect yard.list("deliveries").int_at("items.0.trail.voided_by") == 2
+    expect yard.staff.post("/deliveries/99/void", "").status() == 404
+  })
+}
+
+// This runs many times, with different faults inside `simulate`.
+test "a retry doesn't log a delivery twice, even if a reply is lost" {
+  with_server(() => {
+    opened = open_yard()
+    yard = Yard { ..copy opened, staff: opened.staff.with_header("idempotency-key", "ticket 7") }
+    _ = simulate(only: [:lost_reply], () => yard.deliver(january(1), 20, 1_600))
+    expect yard.deliver(january(1), 20, 1_600).status() == 201
+    expect yard.list("deliveries").int_at("items.size") == 1
+  })
+}

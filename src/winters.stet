@@ -34,6 +34,21 @@ pub fn find(edit tx: Tx, id: Id<Winters>) -> Winter {
   error.found(tx.find<Winter>(access.winters(), id))
 }
 
+// A client's clock may be this far ahead of the server's.
+const clock_allowance = 5m
+
+// Refuses the time of something that can't have happened this winter, with a 400 that names
+// `field`.
+pub fn Winter.check_time(self, field: Str, at: Moment, now: Moment) {
+  if not (@starts_at <= at <= @ends_at) {
+    fail error.with_field(error.bad_request("isn't in this winter", code: "outside_winter"), field)
+  }
+
+  if at > now + clock_allowance {
+    fail error.with_field(error.bad_request("is in the future", code: "in_future"), field)
+  }
+}
+
 fn list_winters(_: Employee, paging: Paging) -> Page<Winter> {
   db.page<Winter>(access.winters(), "id", paging.page())
 }

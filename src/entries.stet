@@ -1,0 +1,29 @@
+// What deliveries, scoops and surveys have in common. Each is an entry in a pile's log. A wrong one
+// is voided and logged again, and is never changed or deleted.
+import json { Json }
+import sql { Row }
+import server/db { Tx }
+import server/row_ids { Id }
+import ./access { Piles }
+import ./piles { Pile }
+import ./winters
+
+// The accounts that logged an entry and voided it, and when they did.
+pub data Trail is Json, Row {
+  logged_by: Int,
+  logged_at: Moment,
+  voided_by: Int?,
+  voided_at: Moment?,
+}
+
+// Finds the pile for a new entry, and refuses a time that doesn't suit it.
+pub fn pile_for(edit tx: Tx, pile_id: Id<Piles>, at: Moment) -> Pile {
+  pile = piles.find(edit tx, pile_id)
+  winters.find(edit tx, pile.winter_id).check_time("at", at, Clock.now())
+  pile
+}
+
+// Sets the columns that void an entry. Voiding it again keeps the first one's name and time.
+pub fn voiding<T: sql.Named>(account_id: Int) -> sql.Assign<T, sql.Everyone> {
+  "voided_by = coalesce(voided_by, {account_id}), voided_at = coalesce(voided_at, now())"
+}
