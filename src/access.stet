@@ -145,3 +145,18 @@ pub Deliveries is row_ids.Table {
 
 pub fn deliveries() -> sql.Rows<Deliveries> { Deliveries.rows().read_only() }
 pub fn deliveries_for(_: YardStaff) -> sql.Writable<Deliveries, sql.Everyone> { Deliveries.rows() }
+
+pub type Scoops {}
+
+Scoops is tables.Shared {
+  name = "scoop_entry"
+  fixed = ["pile_id", "at", "loader_id", "department_id", "count"]
+}
+
+pub Scoops is row_ids.Table {
+  Key = Int
+  fn column() -> row_ids.Column { Scoops.whole().ids_in("id") }
+}
+
+pub fn scoops() -> sql.Rows<Scoops> { Scoops.rows().read_only() }
+pub fn scoops_for(_: YardStaff) -> sql.Writable<Scoops, sql.Everyone> { Scoops.rows() }

@@ -83,5 +83,28 @@ pub Migrations is db.Schema {
         create index delivery_by_pile on delivery (pile_id, at, id)
         """,
     ),
+    db.step(
+      "create_scoop_entry",
+      """
+        alter table pile add unique (winter_id, id);
+        alter table loader add unique (winter_id, id);
+        create table scoop_entry (
+          id bigserial primary key,
+          winter_id bigint not null,
+          pile_id bigint not null,
+          at timestamptz not null,
+          loader_id bigint not null,
+          department_id bigint not null references department,
+          count integer not null check (count > 0),
+          logged_by bigint not null references account,
+          logged_at timestamptz not null default now(),
+          voided_by bigint references account,
+          voided_at timestamptz,
+          foreign key (winter_id, pile_id) references pile (winter_id, id),
+          foreign key (winter_id, loader_id) references loader (winter_id, id));
+        create index scoop_entry_by_pile on scoop_entry (pile_id, at, id);
+        create index scoop_entry_by_winter on scoop_entry (winter_id, at)
+        """,
+    ),
   ]
 }

@@ -16,6 +16,7 @@ import ./deliveries
 import ./departments
 import ./loaders
 import ./piles
+import ./scoops
 import ./winters
 
 fn add_routes(edit router: http.Router<Text>) {
@@ -25,6 +26,7 @@ fn add_routes(edit router: http.Router<Text>) {
   piles.add_routes(edit router)
   loaders.add_routes(edit router)
   deliveries.add_routes(edit router)
+  scoops.add_routes(edit router)
   router.health("/healthz", () => true)
 }
 

@@ -226,3 +226,39 @@ test "a retry doesn't log a delivery twice, even if a reply is lost" {
     expect yard.list("deliveries").int_at("items.size") == 1
   })
 }
+
+// ## Scoops
+
+fn Yard.scoop(self, at: Str, loader: Int, department: Int, count: Int) -> Reply {
+  body = json.object()
+    .put("at", at)
+    .put("loader_id", loader)
+    .put("department_id", department)
+    .put("count", count)
+  @staff.post("/piles/{@pile}/scoops", body.finish())
+}
+
+test "scoops are logged by loader and department, and can be voided" {
+  with_server(() => {
+    yard = open_yard()
+    id = id_of(yard.scoop(january(3), yard.deere, yard.streets, 12))
+    expect yard.staff.post("/scoops/{id}/void", "").status() == 204
+
+    listed = yard.list("scoops")
+    expect listed.int_at("items.0.loader_id") == yard.deere and listed.int_at("items.0.count") == 12
+    expect listed.int_at("items.0.department_id") == yard.streets
+    expect listed.int_at("items.0.trail.voided_by") == 2
+  })
+}
+
+test "scoops need a count, a department, and a loader of the same winter" {
+  with_server(() => {
+    yard = open_yard()
+    stranger = id_of(add_loader(id_of(add_winter("Another")), "Cat"))
+    expect yard.scoop(january(3), stranger, yard.parks, 1).text_at("field") == "loader_id"
+    expect yard.scoop(january(3), yard.cat, 99, 1).text_at("field") == "department_id"
+    expect yard.scoop(january(3), yard.cat, yard.parks, 0).text_at("field") == "count"
+    expect yard.scoop("2027-04-01T00:00:00Z", yard.cat, yard.parks, 1).text_at("field") == "at"
+    expect yard.list("scoops").int_at("items.size") == 0
+  })
+}
