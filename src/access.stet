@@ -30,6 +30,15 @@ pub YardStaff is verbs.Caller<Text> {
   }
 }
 
+pub check Surveyor { pub account_id: Int }
+
+pub Surveyor is verbs.Caller<Text> {
+  checks = refused_roles(:surveyor)
+  fn admit(take by: Employee, _given: (), edit _tx: NoDatabase) -> Surveyor {
+    Surveyor { account_id: admit_as(by, :surveyor) }
+  }
+}
+
 // An admin may do anyone's job.
 fn Role.may_act_as(self, needed: Role) -> Bool { self == needed or self == :admin }
 
@@ -160,3 +169,18 @@ pub Scoops is row_ids.Table {
 
 pub fn scoops() -> sql.Rows<Scoops> { Scoops.rows().read_only() }
 pub fn scoops_for(_: YardStaff) -> sql.Writable<Scoops, sql.Everyone> { Scoops.rows() }
+
+pub type Surveys {}
+
+Surveys is tables.Shared {
+  name = "survey"
+  fixed = ["pile_id", "at", "measured", "cubic_ft"]
+}
+
+pub Surveys is row_ids.Table {
+  Key = Int
+  fn column() -> row_ids.Column { Surveys.whole().ids_in("id") }
+}
+
+pub fn surveys() -> sql.Rows<Surveys> { Surveys.rows().read_only() }
+pub fn surveys_for(_: Surveyor) -> sql.Writable<Surveys, sql.Everyone> { Surveys.rows() }

@@ -106,5 +106,22 @@ pub Migrations is db.Schema {
         create index scoop_entry_by_winter on scoop_entry (winter_id, at)
         """,
     ),
+    db.step(
+      "create_survey",
+      """
+        create table survey (
+          id bigserial primary key,
+          pile_id bigint not null references pile,
+          at timestamptz not null,
+          measured jsonb not null,
+          cubic_ft numeric(14, 2) not null check (cubic_ft >= 0),
+          logged_by bigint not null references account,
+          logged_at timestamptz not null default now(),
+          voided_by bigint references account,
+          voided_at timestamptz);
+        create index survey_by_pile on survey (pile_id, at, id);
+        create unique index one_survey_at_a_time on survey (pile_id, at) where voided_at is null
+        """,
+    ),
   ]
 }

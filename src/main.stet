@@ -17,6 +17,7 @@ import ./departments
 import ./loaders
 import ./piles
 import ./scoops
+import ./surveys
 import ./winters
 
 fn add_routes(edit router: http.Router<Text>) {
@@ -27,6 +28,7 @@ fn add_routes(edit router: http.Router<Text>) {
   loaders.add_routes(edit router)
   deliveries.add_routes(edit router)
   scoops.add_routes(edit router)
+  surveys.add_routes(edit router)
   router.health("/healthz", () => true)
 }
 

@@ -147,9 +147,10 @@ test "when two loaders are added at once, only one gets the last place" {
 
 // ## Deliveries
 
-// A winter with one pile, two loaders and two departments, and someone to log its entries.
+// A winter with one pile, two loaders and two departments, and people to log its entries.
 data Yard {
   staff: TestClient,
+  surveyor: TestClient,
   winter: Int,
   pile: Int,
   cat: Int,
@@ -162,6 +163,7 @@ fn open_yard() -> Yard {
   winter = id_of(add_winter())
   Yard {
     staff: hire(:yard),
+    surveyor: hire(:surveyor),
     winter,
     pile: id_of(add_pile(winter)),
     cat: id_of(add_loader(winter, "Cat")),
@@ -260,5 +262,50 @@ test "scoops need a count, a department, and a loader of the same winter" {
     expect yard.scoop(january(3), yard.cat, yard.parks, 0).text_at("field") == "count"
     expect yard.scoop("2027-04-01T00:00:00Z", yard.cat, yard.parks, 1).text_at("field") == "at"
     expect yard.list("scoops").int_at("items.size") == 0
+  })
+}
+
+// ## Surveys
+
+fn Yard.measure(self, at: Str, shapes: Str) -> Reply {
+  @surveyor.post("/piles/{@pile}/surveys", `{"at":"` + at + `","shapes":` + shapes + "}")
+}
+
+// Measures a full bay in which each foot of length holds 10 tons.
+fn Yard.survey(self, at: Str, tons: Int) -> Reply {
+  bay = `[{"type":"bay","length_ft":FEET,"top_length_ft":FEET,"width_ft":25,"height_ft":10}]`
+  @measure(at, bay.replace("FEET", "{tons / 10}.{tons % 10}"))
+}
+
+test "a survey is weighed at its pile's density, even if that's corrected later" {
+  with_server(() => {
+    yard = open_yard()
+    logged = yard.measure(january(5), `[{"type":"cone","diameter_ft":40,"height_ft":12}]`)
+    expect logged.json_at("cubic_ft") == "5026.55" and logged.json_at("tons") == "201.0620"
+
+    expect admin().patch("/piles/{yard.pile}", `{"lb_per_cubic_ft":72.5}`).status() == 200
+    listed = yard.list("surveys")
+    expect listed.json_at("items.0.tons") == "182.2124"
+    expect listed.json_at("items.0.shapes") == logged.json_at("shapes")
+  })
+}
+
+test "an empty pile has to be called empty" {
+  with_server(() => {
+    yard = open_yard()
+    expect yard.measure(january(5), "[]").status() == 400
+    expect yard.measure(january(5), `[{"type":"empty"}]`).json_at("tons") == "0.0000"
+  })
+}
+
+test "of two surveys for the same time, one is refused until the other is voided" {
+  with_server(() => {
+    yard = open_yard()
+    replies = tasks.map_index(2, i => yard.survey(january(5), 900 + i))
+    expect replies.map(reply => reply.status()).sorted() == [201, 409]
+
+    id = yard.list("surveys").int_at("items.0.id")
+    expect yard.surveyor.post("/surveys/{id}/void", "").status() == 204
+    expect yard.survey(january(5), 905).json_at("tons") == "905.0000"
   })
 }
