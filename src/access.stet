@@ -39,6 +39,15 @@ pub Surveyor is verbs.Caller<Text> {
   }
 }
 
+pub check BudgetOffice { pub account_id: Int }
+
+pub BudgetOffice is verbs.Caller<Text> {
+  checks = refused_roles(:budget)
+  fn admit(take by: Employee, _given: (), edit _tx: NoDatabase) -> BudgetOffice {
+    BudgetOffice { account_id: admit_as(by, :budget) }
+  }
+}
+
 // An admin may do anyone's job.
 fn Role.may_act_as(self, needed: Role) -> Bool { self == needed or self == :admin }
 

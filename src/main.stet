@@ -16,6 +16,7 @@ import ./deliveries
 import ./departments
 import ./loaders
 import ./piles
+import ./reports
 import ./scoops
 import ./surveys
 import ./winters
@@ -29,6 +30,7 @@ fn add_routes(edit router: http.Router<Text>) {
   deliveries.add_routes(edit router)
   scoops.add_routes(edit router)
   surveys.add_routes(edit router)
+  reports.add_routes(edit router)
   router.health("/healthz", () => true)
 }
 

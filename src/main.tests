@@ -5,6 +5,7 @@ import tasks
 import server/db { Schema }
 import server/scenarios { Reply, TestClient, anonymous, as_user }
 import server/test_db
+import ./units { Usd }
 
 with scenarios
 
@@ -308,4 +309,119 @@ test "of two surveys for the same time, one is refused until the other is voided
     expect yard.surveyor.post("/surveys/{id}/void", "").status() == 204
     expect yard.survey(january(5), 905).json_at("tons") == "905.0000"
   })
+}
+
+// ## The report
+
+fn Yard.report(self) -> Reply { admin().get("/winters/{@winter}/report") }
+
+test "a winter's report fits the scoops, and divides the cost" {
+  with_server(() => {
+    yard = open_yard()
+
+    // The Cat really takes 2.2 tons, and the Deere 1.8. Then 30 tons go while nobody scoops.
+    _ = yard.scoop(january(1), yard.cat, yard.streets, 100)
+    _ = yard.scoop(january(1), yard.deere, yard.parks, 50)
+    _ = yard.survey(january(2), 690)
+    _ = yard.deliver(january(3), 500, 55_000)
+    _ = yard.scoop(january(4), yard.deere, yard.streets, 100)
+    _ = yard.survey(january(5), 1_010)
+    _ = yard.survey(january(6), 980)
+    _ = yard.scoop(january(7), yard.cat, yard.parks, 10)
+
+    report = hire(:budget).get("/winters/{yard.winter}/report")
+    expect report.json_at("loaders.0.scoop_tons") == "2.2000"
+    expect report.json_at("loaders.1.scoop_tons") == "1.8000"
+    expect report.json_at("total.supplied") == `{"tons":1500.0000,"cost":135000.00}`
+    expect report.json_at("total.charges.0")
+      == `{"department_id":1,"name":"Streets","tons":400.0000,"cost":36000.00}`
+    expect report.json_at("total.charges.1")
+      == `{"department_id":2,"name":"Parks","tons":112.0000,"cost":10080.00}`
+    expect report.json_at("total.unexplained_loss") == `{"tons":30.0000,"cost":2700.00}`
+    expect report.json_at("total.remaining") == `{"tons":958.0000,"cost":86220.00}`
+    expect report.json_at("piles.0.account") == report.json_at("total")
+    expect report.text_at("piles.0.last_surveyed_at") == january(6)
+    expect admin().get("/winters/99/report").status() == 404
+  })
+}
+
+test "the report says when it can't tell two loaders apart, until a survey can" {
+  with_server(() => {
+    yard = open_yard()
+    for loader in [yard.cat, yard.deere] { _ = yard.scoop(january(1), loader, yard.streets, 50) }
+    _ = yard.survey(january(2), 780)
+
+    unsure = yard.report()
+    for at, other in [yard.deere, yard.cat] {
+      expect unsure.text_at("loaders.{at}.basis") == "indistinguishable"
+      expect unsure.json_at("loaders.{at}.indistinguishable_from") == "[{other}]"
+      expect unsure.json_at("loaders.{at}.scoop_tons") == "2.0000"
+    }
+
+    expect unsure.json_at("total.unexplained_loss.tons") == "20.0000"
+
+    _ = yard.scoop(january(3), yard.cat, yard.streets, 50)
+    _ = yard.survey(january(4), 665)
+    settled = yard.report()
+    expect settled.json_at("loaders.0.scoop_tons") == "2.3000"
+    expect settled.json_at("loaders.1.scoop_tons") == "2.1000"
+    expect settled.json_at("total.unexplained_loss.tons") == "0.0000"
+  })
+}
+
+test "an entry counts by its time, and a survey includes those at its own time" {
+  with_server(() => {
+    yard = open_yard()
+    _ = yard.survey(january(2), 1_078)
+    _ = yard.scoop("2027-01-02T00:00:00.000001Z", yard.cat, yard.parks, 5)
+    _ = yard.scoop(january(2), yard.cat, yard.streets, 10)
+    _ = yard.deliver(january(2), 100, 8_000)
+    expect yard.report().json_at("loaders.0.scoop_tons") == "2.2000"
+    expect yard.report().json_at("total.remaining.tons") == "1067.0000"
+  })
+}
+
+test "neither voided entries nor another winter's change the report" {
+  with_server(() => {
+    yard = open_yard()
+    _ = yard.scoop(january(1), yard.cat, yard.streets, 100)
+    _ = yard.survey(january(4), 780)
+    before = yard.report().body
+
+    wrong = [
+      ("deliveries", id_of(yard.deliver(january(2), 100, 8_000))),
+      ("scoops", id_of(yard.scoop(january(2), yard.deere, yard.parks, 9))),
+      ("surveys", id_of(yard.survey(january(3), 5))),
+    ]
+    for (kind, id) in wrong { expect admin().post("/{kind}/{id}/void", "").status() == 204 }
+
+    winter = id_of(add_winter("Another"))
+    other = Yard { ..copy yard, winter, pile: id_of(add_pile(winter)) }
+    _ = id_of(other.deliver(january(1), 100, 8_000))
+    _ = id_of(other.scoop(january(1), id_of(add_loader(winter, "Cat")), yard.parks, 9))
+    _ = id_of(other.survey(january(2), 5))
+
+    expect yard.report().body == before
+  })
+}
+
+test "entries that are logged at once all count, and a report among them is consistent" {
+  with_server(() => {
+    yard = open_yard()
+    replies = tasks.map_index(7, i => match i {
+      0..=2 => yard.scoop(january(1), yard.cat, yard.streets, 10)
+      3 => yard.report()
+      4 => yard.survey(january(2), 1_140)
+      else => yard.deliver(january(1), 100, 8_000)
+    })
+
+    expect replies.map(reply => reply.status()) == [201, 201, 201, 200, 201, 201, 201]
+    costs = ["charges.0", "charges.1", "unexplained_loss", "remaining"]
+    expect costs.sum(part => cost_at(replies[3], part)) == cost_at(replies[3], "supplied")
+    expect costs.map(part => cost_at(yard.report(), part)) == [4_800, 0, 0, 91_200]
+  })
+}
+
+fn cost_at(report: Reply, part: Str) -> Usd {
+  Usd.read(report.json_at("total.{part}.cost")) else panic("a cost has two places")
 }

@@ -1,0 +1,116 @@
+// Reads a winter's books from the database, leaving out whatever was voided. The database adds up
+// the entries between surveys, so that a busy winter doesn't have to fit in memory.
+//
+// An entry belongs to the first survey of its pile that's at or after its time.
+import sql { Row }
+import server/db { Tx }
+import ./access
+import ./costs { Lot }
+import ./fit { Loader }
+import ./reconcile { Activity, Books, Department, Pile, Survey, Tally }
+import ./shapes
+import ./units { CubicFeet, Density, Tons, Usd }
+import ./winters { Winter }
+
+pub fn load(edit tx: Tx, winter: Winter) -> Books {
+  Books {
+    departments: tx.all<Department>("select * from {access.departments()} order by id"),
+    loaders: tx.all<Loader>(
+      "select * from {access.loaders()} where winter_id = {winter.id} order by id"
+    ),
+    piles: load_piles(edit tx, winter),
+  }
+}
+
+data PileRow is Row {
+  id: Int,
+  name: Text,
+  lb_per_cubic_ft: Density,
+  opening_tons: Tons,
+  opening_cost: Usd,
+}
+
+data SurveyRow is Row { id: Int, pile_id: Int, at: Moment, cubic_ft: CubicFeet }
+
+// The time that leads up to a survey. With no survey, it's the time since the pile's last one.
+data Period is Row { pile_id: Int, survey_id: Int? }
+
+fn load_piles(edit tx: Tx, winter: Winter) -> List<Pile> {
+  piles =
+    tx.all<PileRow>("select * from {access.piles()} where winter_id = {winter.id} order by id")
+  pile_ids = piles.map(pile => pile.id)
+  surveys = tx.all<SurveyRow>("""
+    select id, pile_id, at, cubic_ft from {access.surveys()}
+    where pile_id = any({pile_ids}) and voided_at is null order by at
+    """)
+    .group_by(survey => survey.pile_id)
+
+  var activities = load_activities(edit tx, pile_ids)
+  var loaded = List<Pile>()
+  for pile in piles {
+    var weighed = List<Survey>()
+    for survey in surveys.get(pile.id) else [] {
+      weighed.push(Survey {
+        at: survey.at,
+        tons: shapes.weight(survey.cubic_ft, pile.lb_per_cubic_ft),
+        before: activities.swap_remove(Period { pile_id: pile.id, survey_id: survey.id })
+          else Activity {},
+      })
+    }
+
+    loaded.push(Pile {
+      id: pile.id,
+      name: pile.name,
+      opening: Lot { tons: pile.opening_tons, cost: pile.opening_cost },
+      surveys: weighed,
+      since_survey: activities.swap_remove(Period { pile_id: pile.id, survey_id: none })
+        else Activity {},
+    })
+  }
+
+  if not activities.is_empty() {
+    panic("each entry belongs to one of these piles and surveys")
+  }
+
+  loaded
+}
+
+data Delivered is Row { period: Period, lot: Lot }
+data Scooped is Row { period: Period, tally: Tally }
+
+// Leaves out the periods in which nothing happened.
+fn load_activities(edit tx: Tx, pile_ids: [Int]) -> Map<Period, Activity> {
+  deliveries = tx.all<Delivered>("""
+    select entry.pile_id, next.id as survey_id, sum(entry.tons) as tons, sum(entry.cost) as cost
+    from {access.deliveries()} entry
+    left join lateral (
+      select survey.id from {access.surveys()}
+      where survey.pile_id = entry.pile_id and survey.at >= entry.at and survey.voided_at is null
+      order by survey.at limit 1) next on true
+    where entry.pile_id = any({pile_ids}) and entry.voided_at is null
+    group by 1, 2
+    """)
+
+  scoops = tx.all<Scooped>("""
+    select entry.pile_id, next.id as survey_id, entry.loader_id, entry.department_id,
+      sum(entry.count) as scoops
+    from {access.scoops()} entry
+    left join lateral (
+      select survey.id from {access.surveys()}
+      where survey.pile_id = entry.pile_id and survey.at >= entry.at and survey.voided_at is null
+      order by survey.at limit 1) next on true
+    where entry.pile_id = any({pile_ids}) and entry.voided_at is null
+    group by 1, 2, 3, 4
+    """)
+
+  var activities = Map<Period, Activity>()
+  for row in deliveries {
+    activities.get_or_insert(row.period, Activity {}).delivered = row.lot
+  }
+
+  for row in scoops {
+    activities.get_or_insert(row.period, Activity {}).tallies.push(row.tally)
+  }
+
+  activities
+}

@@ -1,0 +1,18 @@
+// The budget office's report. It's worked out afresh each time, from one snapshot of the books.
+import server/db
+import server/http
+import server/row_ids { Id }
+import server/verbs { Verbs }
+import ./access { BudgetOffice, Winters }
+import ./books
+import ./reconcile { Report }
+import ./winters
+
+pub fn add_routes(edit router: http.Router<Text>) {
+  router.read("GET /winters/:winter_id/report", show_report)
+}
+
+fn show_report(_: BudgetOffice, request: http.Request, winter_id: Id<Winters>) -> Report {
+  loaded = db.snapshot(tx => books.load(edit tx, winters.find(edit tx, winter_id)))
+  request.compute(() => reconcile.report(loaded))
+}
