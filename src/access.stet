@@ -193,3 +193,18 @@ pub Surveys is row_ids.Table {
 
 pub fn surveys() -> sql.Rows<Surveys> { Surveys.rows().read_only() }
 pub fn surveys_for(_: Surveyor) -> sql.Writable<Surveys, sql.Everyone> { Surveys.rows() }
+
+pub type Storms {}
+
+Storms is tables.Shared {
+  name = "storm"
+  fixed = ["winter_id", "starts_at", "ends_at"]
+}
+
+pub Storms is row_ids.Table {
+  Key = Int
+  fn column() -> row_ids.Column { Storms.whole().ids_in("id") }
+}
+
+pub fn storms() -> sql.Rows<Storms> { Storms.rows().read_only() }
+pub fn storms_for(_: YardStaff) -> sql.Writable<Storms, sql.Everyone> { Storms.rows() }

@@ -123,5 +123,24 @@ pub Migrations is db.Schema {
         create unique index one_survey_at_a_time on survey (pile_id, at) where voided_at is null
         """,
     ),
+    // The winter's id is compared as a range, since `with =` would need an extension.
+    db.step(
+      "create_storm",
+      """
+        create table storm (
+          id bigserial primary key,
+          winter_id bigint not null references winter,
+          starts_at timestamptz not null,
+          ends_at timestamptz not null check (ends_at > starts_at),
+          logged_by bigint not null references account,
+          logged_at timestamptz not null default now(),
+          voided_by bigint references account,
+          voided_at timestamptz,
+          constraint one_storm_at_a_time exclude using gist (
+            int8range(winter_id, winter_id, '[]') with &&,
+            tstzrange(starts_at, ends_at) with &&) where (voided_at is null));
+        create index storm_by_winter on storm (winter_id, starts_at, id)
+        """,
+    ),
   ]
 }

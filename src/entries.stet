@@ -1,5 +1,5 @@
-// What deliveries, scoops and surveys have in common. Each is an entry in a pile's log. A wrong one
-// is voided and logged again, and is never changed or deleted.
+// What deliveries, scoops, surveys and storms have in common. Each is an entry in a log. A wrong
+// one is voided and logged again, and is never changed or deleted.
 import json { Json }
 import sql { Row }
 import server/db { Tx }

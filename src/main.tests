@@ -425,3 +425,35 @@ test "entries that are logged at once all count, and a report among them is cons
 fn cost_at(report: Reply, part: Str) -> Usd {
   Usd.read(report.json_at("total.{part}.cost")) else panic("a cost has two places")
 }
+
+// ## Storms
+
+fn Yard.storm(self, starts_at: Str, ends_at: Str) -> Reply {
+  body = json.object().put("starts_at", starts_at).put("ends_at", ends_at)
+  @staff.post("/winters/{@winter}/storms", body.finish())
+}
+
+test "a storm has to be over, and within its winter" {
+  with_server(() => {
+    yard = open_yard()
+    expect yard.storm(january(2), january(2)).status() == 400
+    expect yard.storm("2026-10-31T00:00:00Z", january(2)).text_at("code") == "outside_winter"
+    expect yard.storm(january(2), "2027-03-02T00:00:00Z").text_at("code") == "in_future"
+  })
+}
+
+test "storms can't overlap, even if they're logged at once" {
+  with_server(() => {
+    yard = open_yard()
+    replies = tasks.map_index(2, i => yard.storm(january(1 + i), january(4)))
+    expect replies.map(reply => reply.status()).sorted() == [201, 409]
+    expect yard.storm(january(4), january(5)).status() == 201
+
+    first = yard.staff.get("/winters/{yard.winter}/storms").int_at("items.0.id")
+    expect yard.staff.post("/storms/{first}/void", "").status() == 204
+    expect yard.storm(january(1), january(3)).status() == 201
+    expect Yard { ..yard, winter: id_of(add_winter("Another")) }.storm(january(1), january(3))
+        .status()
+      == 201
+  })
+}
