@@ -7,7 +7,7 @@ import server/db { Tx }
 import ./access
 import ./costs { Lot }
 import ./fit { Loader }
-import ./reconcile { Activity, Books, Department, Pile, Survey, Tally }
+import ./reconcile { Activity, Books, Department, Pile, Storm, Survey, Tally }
 import ./shapes
 import ./units { CubicFeet, Density, Tons, Usd }
 import ./winters { Winter }
@@ -19,6 +19,8 @@ pub fn load(edit tx: Tx, winter: Winter) -> Books {
       "select * from {access.loaders()} where winter_id = {winter.id} order by id"
     ),
     piles: load_piles(edit tx, winter),
+    storms: load_storms(edit tx, winter),
+    planned_tons_per_storm: winter.planned_tons_per_storm,
   }
 }
 
@@ -113,4 +115,22 @@ fn load_activities(edit tx: Tx, pile_ids: [Int]) -> Map<Period, Activity> {
   }
 
   activities
+}
+
+data ScoopedInStorm is Row { storm_id: Int, tally: Tally }
+
+// Leaves out a storm that has no scoops, which would make the supply look longer than it is.
+fn load_storms(edit tx: Tx, winter: Winter) -> List<Storm> {
+  rows = tx.all<ScoopedInStorm>("""
+    select storm.id as storm_id, entry.loader_id, entry.department_id, sum(entry.count) as scoops
+    from {access.storms()}
+    join {access.scoops()} entry on entry.winter_id = storm.winter_id
+      and entry.at >= storm.starts_at and entry.at < storm.ends_at
+    where storm.winter_id = {winter.id} and storm.voided_at is null and entry.voided_at is null
+    group by 1, 2, 3
+    """)
+
+  rows
+    .group_by(row => row.storm_id)
+    .map((_, group) => Storm { tallies: group.map(row => row.tally) })
 }

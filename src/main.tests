@@ -457,3 +457,29 @@ test "storms can't overlap, even if they're logged at once" {
       == 201
   })
 }
+
+test "the supply goes by the plan, and then by the fitted scoops of real storms" {
+  with_server(() => {
+    yard = open_yard()
+    expect yard.report().json_at("supply")
+      == `{"storms_left":10.0,"tons_per_storm":100.0000,"storms_averaged":0}`
+
+    for (day, count) in [(1, 20), (2, 10), (3, 5), (5, 70), (9, 15)] {
+      _ = yard.scoop(january(day), yard.cat, yard.streets, count)
+    }
+
+    _ = yard.survey(january(10), 736)       // So a scoop is 2.2 tons.
+    _ = yard.storm(january(1), january(3))  // 30 scoops
+    _ = yard.storm(january(5), january(6))  // 70 scoops
+    _ = yard.storm(january(7), january(8))  // none
+
+    mistakes = [
+      "storms/{id_of(yard.storm(january(9), january(10)))}",
+      "scoops/{id_of(yard.scoop(january(5), yard.cat, yard.parks, 500))}",
+    ]
+    for entry in mistakes { expect yard.staff.post("/{entry}/void", "").status() == 204 }
+
+    expect yard.report().json_at("supply")
+      == `{"storms_left":6.6,"tons_per_storm":110.0000,"storms_averaged":2}`
+  })
+}

@@ -3,12 +3,20 @@ import json { Json }
 import sql { Row }
 import ./costs { Account, Lot, Usage }
 import ./fit { Interval, Loader, ScoopWeight }
-import ./units { Tons, Usd }
+import ./supply { Supply }
+import ./units { SomeTons, Tons, Usd }
 
 // ## The books
 // Each id that they mention is in one of their lists.
 
-pub data Books { departments: List<Department>, loaders: List<Loader>, piles: List<Pile> }
+pub data Books {
+  departments: List<Department>,
+  loaders: List<Loader>,
+  piles: List<Pile>,
+  storms: List<Storm>,
+  planned_tons_per_storm: SomeTons,
+}
+
 pub data Department is Row { id: Int, name: Text }
 
 pub data Pile {
@@ -25,9 +33,17 @@ pub data Survey { at: Moment, tons: Tons, before: Activity }
 pub data Activity { delivered: Lot = Lot {}, tallies: List<Tally> = [] }
 pub data Tally is Row { department_id: Int, loader_id: Int, scoops: Int } where scoops > 0
 
+// What was scooped from all of the piles during one storm.
+pub data Storm { tallies: List<Tally> } where not tallies.is_empty()
+
 // ## The report
 
-pub data Report is Json { total: Account, piles: List<PileReport>, loaders: List<ScoopWeight> }
+pub data Report is Json {
+  total: Account,
+  supply: Supply,
+  piles: List<PileReport>,
+  loaders: List<ScoopWeight>,
+}
 
 pub data PileReport {
   id: Int,
@@ -55,7 +71,13 @@ pub fn report(books: Books) -> Report {
     piles.push(pile_report)
   }
 
-  Report { total, piles, loaders }
+  used = books.storms.map(storm => scale.weigh(storm.tallies))
+  Report {
+    total,
+    supply: supply.forecast(total.remaining.tons, used, books.planned_tons_per_storm),
+    piles,
+    loaders,
+  }
 }
 
 spec fn paid_for(pile: Pile) -> Usd {

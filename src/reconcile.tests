@@ -14,6 +14,8 @@ fn books_of(piles: [Pile]) -> Books {
       Loader { id: small_loader, name: "Small", nominal_tons: 0.5, min_tons: 0.3, max_tons: 0.7 },
     ],
     piles: copy piles,
+    storms: [],
+    planned_tons_per_storm: 100,
   }
 }
 
@@ -97,9 +99,9 @@ test "an overdrawn pile is flagged, and has nothing left" {
 }
 
 type Scoops = Int where 1 <= it <= 300
-type SomeTons = Tons where 0 < it <= 2_000
+type Load = Tons where 0 < it <= 2_000
 type SomeCost = Usd where 0 <= it <= 200_000
-data Visit { is_big: Bool, scoops: Scoops, delivered: SomeTons, cost: SomeCost, found: SomeTons }
+data Visit { is_big: Bool, scoops: Scoops, delivered: Load, cost: SomeCost, found: Load }
 
 test "whatever the surveys find, a department that drew nothing pays nothing" (
   log: List<List<Visit>>,

@@ -7,7 +7,7 @@ import server/http { Created }
 import server/row_ids { Id }
 import server/verbs { Verbs }
 import ./access { Admin, Employee, Winters }
-import ./units { Name, Paging, SomeTons, Tons }
+import ./units { Name, Paging, SomeTons }
 
 pub fn add_routes(edit router: http.Router<Text>) {
   router.read("GET /winters", list_winters)
@@ -19,7 +19,7 @@ pub data Winter is Json, Row {
   name: Text,
   starts_at: Moment,
   ends_at: Moment,
-  planned_tons_per_storm: Tons,
+  planned_tons_per_storm: SomeTons,
 }
 
 data Details is Json {
