@@ -483,3 +483,45 @@ test "the supply goes by the plan, and then by the fitted scoops of real storms"
       == `{"storms_left":6.6,"tons_per_storm":110.0000,"storms_averaged":2}`
   })
 }
+
+// ## Correcting a winter
+
+test "a winter's plan can be corrected, and its dates unless they'd leave out an entry" {
+  with_server(() => {
+    yard = open_yard()
+    path = "/winters/{yard.winter}"
+    expect admin().patch(path, `{"planned_tons_per_storm":250}`).status() == 200
+    expect yard.report().json_at("supply.storms_left") == "4.0"
+
+    for kind in ["deliveries", "scoops", "surveys", "storms"] {
+      id = id_of(match kind {
+        "deliveries" => yard.deliver(january(9), 1, 80)
+        "scoops" => yard.scoop(january(9), yard.cat, yard.parks, 1)
+        "surveys" => yard.survey(january(9), 900)
+        else => yard.storm(january(9), january(10))
+      })
+
+      for dates in [`{"starts_at":"2027-01-09T00:00:01Z"}`, `{"ends_at":"2027-01-08T00:00:00Z"}`] {
+        expect admin().patch(path, dates).text_at("code") == "entries_outside"
+      }
+
+      expect admin().post("/{kind}/{id}/void", "").status() == 204
+    }
+
+    expect admin().patch(path, `{"ends_at":"2026-01-08T00:00:00Z"}`).status() == 400
+    expect admin().patch(path, `{"ends_at":"2027-01-08T00:00:00Z"}`).status() == 200
+    expect yard.deliver(january(9), 1, 80).text_at("code") == "outside_winter"
+  })
+}
+
+test "a winter can't be cut short just as a later entry is logged" {
+  with_server(() => {
+    yard = open_yard()
+    statuses = tasks.map_index(2, i => match i {
+      0 => admin().patch("/winters/{yard.winter}", `{"ends_at":"2027-01-08T00:00:00Z"}`).status()
+      else => yard.deliver(january(9), 1, 80).status()
+    })
+
+    expect statuses == [200, 400] or statuses == [409, 201]
+  })
+}

@@ -12,6 +12,7 @@ import ./units { Name, Paging, SomeTons }
 pub fn add_routes(edit router: http.Router<Text>) {
   router.read("GET /winters", list_winters)
   router.change("POST /winters", add_winter)
+  router.change("PATCH /winters/:id", correct_winter)
 }
 
 pub data Winter is Json, Row {
@@ -22,7 +23,7 @@ pub data Winter is Json, Row {
   planned_tons_per_storm: SomeTons,
 }
 
-data Details is Json {
+data Details is Json, Row {
   name: Name,
   starts_at: Moment,
   ends_at: Moment,
@@ -60,4 +61,40 @@ fn add_winter(admin: Admin, edit tx: Tx, new: Details) -> Created<Winter> {
     on conflict (name) do nothing returning *
     """)
   Created(added else fail error.conflict("A winter has that name.", code: "name_taken"))
+}
+
+data Editable is Row { id: Id<Winters>, details: Details }
+
+fn correct_winter(
+  admin: Admin,
+  edit tx: Tx,
+  id: Id<Winters>,
+  patch: http.Patch<Details>,
+) -> Winter {
+  before = error.found(tx.find<Editable>(access.winters(), id))
+  details = patch.applied_to(before.details)
+
+  is_narrower =
+    details.starts_at > before.details.starts_at or details.ends_at < before.details.ends_at
+  if is_narrower and has_entry_outside(edit tx, id, details.starts_at, details.ends_at) {
+    fail error.conflict("Those dates would leave out an entry.", code: "entries_outside")
+  }
+
+  tx.save(access.winters_for(admin), before, Editable { id, details })
+  find(edit tx, id)
+}
+
+fn has_entry_outside(edit tx: Tx, id: Id<Winters>, starts_at: Moment, ends_at: Moment) -> Bool {
+  tx.one<Int>("""
+    select 1 from (
+      select at, voided_at from {access.deliveries()}
+        where pile_id in (select pile.id from {access.piles()} where pile.winter_id = {id})
+      union all select at, voided_at from {access.surveys()}
+        where pile_id in (select pile.id from {access.piles()} where pile.winter_id = {id})
+      union all select at, voided_at from {access.scoops()} where winter_id = {id}
+      union all select starts_at, voided_at from {access.storms()} where winter_id = {id}
+      union all select ends_at, voided_at from {access.storms()} where winter_id = {id}) entry
+    where voided_at is null and at not between {starts_at} and {ends_at} limit 1
+    """)
+    is not none
 }
