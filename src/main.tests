@@ -46,6 +46,16 @@ test "only an admin hands out tokens, and a new token ends the last one" {
   })
 }
 
+test "someone who has left can't sign in, but their account is still listed" {
+  with_server(() => {
+    surveyor = hire(:surveyor)
+    expect admin().delete("/accounts/2/token").status() == 204
+    expect surveyor.get("/winters").status() == 401
+    expect admin().get("/accounts").json_at("items.1")
+      == `{"id":2,"name":"surveyor","role":"surveyor"}`
+  })
+}
+
 test "a department needs a name of its own" {
   with_server(() => {
     expect admin().post("/departments", `{"name":"Parks"}`).text_at("name") == "Parks"
