@@ -2,7 +2,9 @@
 import json
 import keys { FakeKeys }
 import tasks
+import server/access_test { Customer }
 import server/db { Schema }
+import server/request_search
 import server/scenarios { Reply, TestClient, anonymous, as_user }
 import server/test_db
 import ./units { Usd }
@@ -170,8 +172,12 @@ data Yard {
   parks: Int,
 }
 
-fn open_yard() -> Yard {
-  winter = id_of(add_winter())
+fn add_department(name: Str) -> Reply {
+  admin().post("/departments", json.object().put("name", name).finish())
+}
+
+fn open_yard(prefix: Str = "") -> Yard {
+  winter = id_of(add_winter("{prefix}2026-27"))
   Yard {
     staff: hire(:yard),
     surveyor: hire(:surveyor),
@@ -179,8 +185,8 @@ fn open_yard() -> Yard {
     pile: id_of(add_pile(winter)),
     cat: id_of(add_loader(winter, "Cat")),
     deere: id_of(add_loader(winter, "Deere")),
-    streets: id_of(admin().post("/departments", `{"name":"Streets"}`)),
-    parks: id_of(admin().post("/departments", `{"name":"Parks"}`)),
+    streets: id_of(add_department("{prefix}Streets")),
+    parks: id_of(add_department("{prefix}Parks")),
   }
 }
 
@@ -534,4 +540,49 @@ test "a winter can't be cut short just as a later entry is logged" {
 
     expect statuses == [200, 400] or statuses == [409, 201]
   })
+}
+
+// ## Every route
+
+// Each employee works for the same city, so a "customer" here is just another winter.
+fn set_up_winter(name: Str) -> Customer {
+  yard = open_yard(name)
+  (staff, surveyor, budget) = (yard.staff, yard.surveyor, hire(:budget))
+  for day in 1..=2 {
+    _ = id_of(yard.deliver(january(day), 20, 1_600))
+    _ = id_of(yard.scoop(january(day), yard.cat, yard.streets, 10))
+    _ = id_of(yard.survey(january(day), 1_000 - day))
+    _ = id_of(yard.storm(january(day), january(day + 1)))
+  }
+
+  _ = yard.report()
+
+  writes = "POST PUT PATCH DELETE /* except"
+  Customer {
+    people: [admin(), staff, surveyor, budget],
+    refused: [
+      (
+        staff,
+        "{writes} /piles/:pile_id/deliveries /piles/:pile_id/scoops /winters/:winter_id/storms /deliveries/* /scoops/* /storms/*",
+      ),
+      (surveyor, "{writes} /piles/:pile_id/surveys /surveys/*"),
+      (budget, "POST PUT PATCH DELETE /*"),
+      (staff, "GET /winters/:winter_id/report"),
+      (surveyor, "GET /winters/:winter_id/report"),
+      (staff, "GET /accounts"),
+      (surveyor, "GET /accounts"),
+      (budget, "GET /accounts"),
+    ],
+  }
+}
+
+// This finds each route by itself, including any that are added later.
+test "each role is refused what isn't its job" {
+  set_time_limit(5m)
+  access_test.run(with_server, set_up_winter, [:shared("/*")])
+}
+
+test "no run of requests makes the server fail" (seed: request_search.Seed) {
+  set_time_limit(5m)
+  request_search.run(with_server, seed, set_up_winter)
 }
