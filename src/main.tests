@@ -542,6 +542,90 @@ test "a winter can't be cut short just as a later entry is logged" {
   })
 }
 
+// ## Against a plain log
+
+type Day = Int where 1 <= it <= 4  // With so few, entries often share a time.
+type Amount = Int where 1 <= it <= 900
+type Kind = deliveries | scoops | surveys
+
+data Logged {
+  kind: Kind,
+  day: Day,
+  amount: Amount,
+  is_south: Bool,
+  is_parks: Bool,
+  is_voided: Bool,
+}
+
+type Logbook = List<Logged> where it.size <= 12
+
+// Walks one pile's log a day at a time, for a scoop of 2 tons. Returns the tons that were supplied,
+// that each department drew, that were lost, and that remain.
+fn plain_tons(log: [Logged]) -> List<Int> {
+  var supplied = 1_000, stock = 1_000, streets = 0, parks = 0
+  for entry in log.sorted_by(entry => (entry.day, entry.kind == :surveys)) {
+    match entry.kind {
+      :deliveries => {
+        supplied += entry.amount
+        stock += entry.amount
+      }
+      :scoops => {
+        if entry.is_parks { parks += 2 * entry.amount } else { streets += 2 * entry.amount }
+        stock -= 2 * entry.amount
+      }
+      :surveys => stock = entry.amount
+    }
+  }
+
+  remaining = max(stock, 0)
+  [supplied, streets, parks, max(supplied - streets - parks - remaining, 0), remaining]
+}
+
+test "in whatever order entries are logged, the report agrees with a plain log" (logbook: Logbook) {
+  set_time_limit(2m)
+  with_server(() => {
+    north = open_yard()
+    south = Yard { ..copy north, pile: id_of(add_pile(north.winter, "South")) }
+    expect admin().patch("/loaders/{north.cat}", `{"min_tons":2,"max_tons":2}`).status() == 200
+
+    var counted = List<Logged>()
+    for entry in logbook {
+      (yard, at) = (if entry.is_south { south } else { north }, january(entry.day))
+      reply = match entry.kind {
+        :deliveries => yard.deliver(at, entry.amount, 80 * entry.amount)
+        :scoops => yard.scoop(
+          at,
+          yard.cat,
+          if entry.is_parks { yard.parks } else { yard.streets },
+          entry.amount,
+        )
+        :surveys => yard.survey(at, entry.amount)
+      }
+
+      is_second_survey = entry.kind == :surveys and counted.any(other => {
+        other.kind == :surveys and other.day == entry.day and other.is_south == entry.is_south
+      })
+
+      expect reply.status() == if is_second_survey { 409 } else { 201 }
+      if is_second_survey { continue }
+
+      if entry.is_voided {
+        expect admin().post("/{entry.kind.name}/{id_of(reply)}/void", "").status() == 204
+      } else {
+        counted.push(entry)
+      }
+    }
+
+    report = north.report()
+    for pile in 0..2 {
+      expected = plain_tons(counted.filter(entry => entry.is_south == (pile == 1)))
+      for at, part in ["supplied", "charges.0", "charges.1", "unexplained_loss", "remaining"] {
+        expect report.json_at("piles.{pile}.account.{part}.tons") == "{expected[at]}.0000"
+      }
+    }
+  })
+}
+
 // ## Every route
 
 // Each employee works for the same city, so a "customer" here is just another winter.
