@@ -9,7 +9,10 @@ import ./reconcile { Report }
 import ./winters
 
 pub fn add_routes(edit router: http.Router<Text>) {
-  router.read("GET /winters/:winter_id/report", show_report)
+  // The usual limits are too small to read the tallies of a winter with a million entries.
+  router.with(http.Options { cpu: 10s, memory: 1 << 30, time_limit: 2m }, group => {
+    group.read("GET /winters/:winter_id/report", show_report)
+  })
 }
 
 fn show_report(_: BudgetOffice, request: http.Request, winter_id: Id<Winters>) -> Report {

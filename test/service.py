@@ -1,0 +1,61 @@
+"""Starts the built program for a script, and calls it."""
+import contextlib
+import json
+import os
+import secrets
+import subprocess
+import time
+import urllib.error
+import urllib.request
+from decimal import Decimal
+
+TOKEN = secrets.token_hex(16)
+
+
+def call(path, body=None):
+    request = urllib.request.Request(
+        os.environ["URL"] + path,
+        data=None if body is None else json.dumps(body).encode(),
+        headers={"Authorization": f"Bearer {TOKEN}", "Content-Type": "application/json"},
+    )
+    try:
+        with urllib.request.urlopen(request, timeout=150) as reply:
+            return json.load(reply, parse_float=Decimal)
+    except urllib.error.HTTPError as error:
+        raise SystemExit(f"{path}: {error.code} {error.read().decode()}")
+
+
+def add(path, **fields):
+    return call(path, fields)["id"]
+
+
+@contextlib.contextmanager
+def running():
+    server = subprocess.Popen([os.environ["PROGRAM"]], env={**os.environ, "ADMIN_TOKEN": TOKEN})
+    try:
+        deadline = time.monotonic() + 60
+        while True:
+            try:
+                call("/winters")
+                break
+            except OSError:
+                assert server.poll() is None and time.monotonic() < deadline, "it didn't start"
+                time.sleep(0.1)
+        yield
+    finally:
+        server.terminate()
+        server.wait()
+
+
+def check_rules(report):
+    """Checks the spec's three rules on the JSON that was sent."""
+    for account in [report["total"]] + [pile["account"] for pile in report["piles"]]:
+        parts = account["charges"] + [account["unexplained_loss"], account["remaining"]]
+        assert sum(part["cost"] for part in parts) == account["supplied"]["cost"], account
+        assert all(part["cost"] >= 0 for part in parts), account
+
+    for weight in report["loaders"]:
+        loader = weight["loader"]
+        assert loader["min_tons"] <= weight["scoop_tons"] <= loader["max_tons"], weight
+        if weight["indistinguishable_from"]:
+            assert weight["scoop_tons"] == loader["nominal_tons"], weight
