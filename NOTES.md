@@ -16,3 +16,17 @@ The spec is silent on these. Each says what the service does today.
 4. A department pays only for its share of the piles that it drew from, and no charge, loss or stock is negative.
 5. An entry counts once, even if it's sent again under the same key, and not at all once it's voided.
 6. Only yard staff log deliveries, scoops and storms, only surveyors log surveys, and only the budget office reads the charges. An admin may do all of those.
+
+## Other rules
+- A winter's piles and loaders are its own, and departments are shared. To carry salt over, give the new winter's pile the old one's remaining tons and cost as its opening stock.
+- The opening stock counts as a pile's first survey. Every stretch between two surveys counts equally in the fit.
+- Entries count by their `at`, whenever they were logged. A survey includes the deliveries and scoops at its own time.
+- An entry or a storm has to be within its winter, and no more than five minutes in the future. A winter's dates can't be changed so as to leave one out.
+- A voided entry stays in its list, with who voided it.
+- Correcting a pile's density weighs its earlier surveys again.
+- Remaining stock is the last survey, plus later deliveries, less later scoops. If that's below zero, it's zero and the pile `is_overdrawn`.
+- What indistinguishable loaders really took beyond their nominal weights is unexplained loss. It isn't pushed onto other loaders.
+- An odd cent goes to the share that rounding took most from. A tie goes to the older department, then to loss, and then to stock.
+- A storm includes its start but not its end, and should cover the loading that was done for it. One with no scoops isn't averaged.
+- A winter has at most 200 loaders. A scoop is at most 50 tons, an entry 100,000 scoops, and a delivery 10 million tons and $1 billion. A survey has at most 50 shapes, of up to 1,000 feet each way. A density is 20 to 200 pounds per cubic foot.
+- The admin token from the settings can't be revoked by a route. Change the setting instead.

@@ -1,3 +1,92 @@
 # Who Used the Road Salt
 
 An HTTP service on Postgres that reconciles loader scoops with surveys of a city's salt piles, and divides the true cost among the departments that drew from them.
+
+Between two surveys of a pile, the salt that's gone should equal the scoops that were taken. The service finds the scoop weights, within each loader's bounds, that come closest to that across the whole winter (by least squares). It then divides each pile's cost by weight among the departments, the unexplained loss and the remaining stock. NOTES.md has the decisions that the spec left open.
+
+## Running it
+Build it with `stet release`, which writes out/main. It needs Postgres 14 or later, and makes its own tables.
+
+    export ADMIN_TOKEN=$(openssl rand -hex 16)
+    DATABASE_URL=postgres://salt@localhost/salt out/main &
+
+It listens on 127.0.0.1:8080, unless you set HOST or PORT. Set HOSTS to the names that it's called by.
+
+## A short winter
+
+    salt() { path=$1; shift; curl -sS "127.0.0.1:8080$path" -H "Authorization: Bearer $ADMIN_TOKEN" "$@"; echo; }
+
+    salt /departments --json '{"name": "Streets"}'
+    salt /winters --json '{"name": "2025-26", "starts_at": "2025-11-01T00:00:00Z", "ends_at": "2026-05-01T00:00:00Z", "planned_tons_per_storm": 200}'
+    salt /winters/1/piles --json '{"name": "North", "lb_per_cubic_ft": 80, "opening_tons": 0, "opening_cost": 0}'
+    salt /winters/1/loaders --json '{"name": "Cat 930", "nominal_tons": 2, "min_tons": 1.6, "max_tons": 2.4}'
+
+    salt /piles/1/deliveries --json '{"at": "2025-11-10T14:00:00Z", "tons": 1000, "cost": 80000}'
+    salt /piles/1/scoops --json '{"at": "2025-12-02T06:00:00Z", "loader_id": 1, "department_id": 1, "count": 100}'
+    salt /winters/1/storms --json '{"starts_at": "2025-12-02T00:00:00Z", "ends_at": "2025-12-03T00:00:00Z"}'
+    salt /piles/1/surveys --json '{"at": "2025-12-05T15:00:00Z", "shapes": [{"type": "windrow", "length_ft": 100, "width_ft": 40, "height_ft": 12}]}'
+    salt /piles/1/surveys --json '{"at": "2026-01-05T15:00:00Z", "shapes": [{"type": "windrow", "length_ft": 98, "width_ft": 40, "height_ft": 12}]}'
+
+    salt /winters/1/report
+
+The report finds that a scoop is 2.2294 tons. Of the $80,000, Streets pays $17,835.20, $1,535.84 is unexplained loss, and $60,628.96 is still in stock, which is 3.3 storms' supply.
+
+To give someone an account and a token, with a role of `yard`, `surveyor`, `budget` or `admin`:
+
+    salt /accounts --json '{"name": "Ann", "role": "yard"}'
+    salt /accounts/2/token -X POST
+
+## Routes
+Weights are US short tons, lengths are feet, costs are dollars and times are RFC 3339. An admin may use every route.
+
+| POST to add, GET to list | Who adds | Body | To correct one |
+|-|-|-|-|
+| `/accounts` | admin | `name`, `role` | POST or DELETE `/accounts/:id/token` |
+| `/departments` | admin | `name` | |
+| `/winters` | admin | `name`, `starts_at`, `ends_at`, `planned_tons_per_storm` | PATCH `/winters/:id` |
+| `/winters/:id/piles` | admin | `name`, `lb_per_cubic_ft`, `opening_tons`, `opening_cost` | PATCH `/piles/:id` |
+| `/winters/:id/loaders` | admin | `name`, `nominal_tons`, `min_tons`, `max_tons` | PATCH `/loaders/:id` |
+| `/winters/:id/storms` | yard | `starts_at`, `ends_at` | POST `/storms/:id/void` |
+| `/piles/:id/deliveries` | yard | `at`, `tons`, `cost` (for the whole delivery) | POST `/deliveries/:id/void` |
+| `/piles/:id/scoops` | yard | `at`, `loader_id`, `department_id`, `count` | POST `/scoops/:id/void` |
+| `/piles/:id/surveys` | surveyor | `at`, `shapes` | POST `/surveys/:id/void` |
+
+Anyone who's signed in may read those lists, apart from the accounts. A list takes `limit`, and `after` set to the last page's `next`. To retry a write safely, send it with the same `Idempotency-Key` header within a day. `/healthz` needs no token.
+
+A survey's `shapes` are added together:
+
+| `type` | Measurements |
+|-|-|
+| `cone` | `diameter_ft`, `height_ft` |
+| `windrow`, a ridge with rounded ends | `length_ft` (tip to tip), `width_ft`, `height_ft` |
+| `flat_top`, on a rectangular base | `length_ft`, `width_ft`, `top_length_ft`, `top_width_ft`, `height_ft` |
+| `bay`, between three walls | `length_ft` and `top_length_ft` (from the back wall), `width_ft`, `height_ft` |
+| `empty` | None |
+
+## The report
+`GET /winters/:id/report` is for the budget office.
+- `total`, and each pile's `account`, have what was `supplied`, the departments' `charges`, the `unexplained_loss` and what's `remaining`, each in `tons` and `cost`. `surplus_tons` is salt beyond what the records explain.
+- `supply` has `storms_left`, and the `tons_per_storm` and `storms_averaged` behind it.
+- `loaders` has each one's `scoop_tons`, and its `basis`:
+
+| `basis` | The scoop weight is |
+|-|-|
+| `fitted` | From the surveys |
+| `at_minimum`, `at_maximum` | From the surveys, but stopped at a bound |
+| `indistinguishable` | Nominal, since surveys can't tell it from the loaders in `indistinguishable_from`. Survey after they've worked apart, or weigh a bucket and set its bounds equal |
+| `unsurveyed` | Nominal, since no survey has followed its scoops |
+| `fixed` | Nominal, since its bounds are equal |
+
+On four cores, a report on a million scoop entries and 200 loaders takes about 8 seconds and 250 MB.
+
+## What's proved, and what's only tested
+**Proved,** of any report that's worked out from a winter's books:
+- Charges, unexplained loss and remaining stock add up to the salt's cost to the cent, for each pile and in total. None is negative, and the total cost is that of every opening stock and delivery in the books.
+- Given the tons, each share of a pile's cost is less than a cent from exact, and a department with no tons pays nothing.
+- Every scoop weight is within its loader's bounds.
+- A loader that's reported as indistinguishable has its nominal weight, and names at least one loader. Finding such loaders is only tested.
+- Given the stock and each storm's tons, the storms left are never overstated, and are less than a tenth of a storm short at the reported `tons_per_storm`.
+
+**Only tested:** the shapes' weights, that the fit is the best one, turning scoops into tons, reading the books from the database, writing the JSON, retries, races and who may do what. Generated tests check that no nearby fit is better, and compare the search for indistinguishable loaders and the server's tons with plain versions. A script plays a noisy winter whose real weights are known.
+
+**Checked at run time:** the ranges of all inputs. The database also refuses overlapping storms, two surveys of a pile at one time, and scoops by another winter's loader.
