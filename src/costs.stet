@@ -42,6 +42,7 @@ pub fn divide(supplied: Lot, usages: [Usage], remaining_tons: Tons) -> Account {
   claim result.charges.size == usages.size
   claim every i in 0..usages.size {
     result.charges[i].department_id == usages[i].department_id
+      and result.charges[i].name == usages[i].name
       and result.charges[i].tons == usages[i].tons
   }
 
@@ -103,10 +104,16 @@ fn split(cost: Usd, weights: [Int]) -> List<Usd> {
 pub fn Account.plus(self, other: Account) -> Account {
   require @charges.size == other.charges.size
 
-  claim result.supplied.cost == @supplied.cost + other.supplied.cost
+  claim is_sum(result.supplied, @supplied, other.supplied)
+  claim is_sum(result.unexplained_loss, @unexplained_loss, other.unexplained_loss)
+  claim is_sum(result.remaining, @remaining, other.remaining)
+  claim result.surplus_tons == @surplus_tons + other.surplus_tons
   claim result.charges.size == @charges.size
   claim every i in 0..@charges.size {
-    result.charges[i].cost == @charges[i].cost + other.charges[i].cost
+    result.charges[i].department_id == @charges[i].department_id
+      and result.charges[i].name == @charges[i].name
+      and result.charges[i].tons == @charges[i].tons + other.charges[i].tons
+      and result.charges[i].cost == @charges[i].cost + other.charges[i].cost
   }
 
   var charges = List<Charge>()
@@ -126,4 +133,8 @@ pub fn Account.plus(self, other: Account) -> Account {
     remaining: @remaining.plus(other.remaining),
     surplus_tons: @surplus_tons + other.surplus_tons,
   }
+}
+
+spec fn is_sum(both: Lot, one: Lot, other: Lot) -> Bool {
+  both.tons == one.tons + other.tons and both.cost == one.cost + other.cost
 }

@@ -56,7 +56,15 @@ pub data PileReport {
 pub fn report(books: Books) -> Report {
   // The total divides all that was paid, and no more.
   claim result.total.supplied.cost == books.piles.sum(pile => paid_for(pile))
-  claim result.total.charges.size == books.departments.size
+  claim is_total(result.total, result.piles)
+  claim lists_each(result.total, books.departments)
+  claim result.piles.size == books.piles.size
+  claim every i, pile in result.piles {
+    pile.id == books.piles[i].id
+      and pile.name == books.piles[i].name
+      and lists_each(pile.account, books.departments)
+  }
+
   claim result.loaders.size == books.loaders.size
   claim every i in 0..books.loaders.size { result.loaders[i].loader == books.loaders[i] }
 
@@ -64,8 +72,11 @@ pub fn report(books: Books) -> Report {
   scale = Scale { scoop_tons: Map.of(loaders, weight => (weight.loader.id, weight.scoop_tons)) }
 
   var total = costs.divide(Lot {}, scale.usages(books.departments, []), 0)
+  prove every charge in total.charges { charge.tons == 0 }
   var piles = List<PileReport>()
   for pile in books.piles {
+    invariant is_total(total, piles) and lists_each(total, books.departments)
+
     pile_report = report_on(pile, books.departments, scale)
     total = total.plus(pile_report.account)
     piles.push(pile_report)
@@ -80,6 +91,29 @@ pub fn report(books: Books) -> Report {
   }
 }
 
+// Each figure in the total is the sum of the piles' figures.
+spec fn is_total(total: Account, piles: [PileReport]) -> Bool {
+  total.supplied.tons == piles.sum(pile => pile.account.supplied.tons)
+    and total.supplied.cost == piles.sum(pile => pile.account.supplied.cost)
+    and total.unexplained_loss.tons == piles.sum(pile => pile.account.unexplained_loss.tons)
+    and total.unexplained_loss.cost == piles.sum(pile => pile.account.unexplained_loss.cost)
+    and total.remaining.tons == piles.sum(pile => pile.account.remaining.tons)
+    and total.remaining.cost == piles.sum(pile => pile.account.remaining.cost)
+    and total.surplus_tons == piles.sum(pile => pile.account.surplus_tons)
+    and every at, charge in total.charges {
+      charge.tons == piles.sum(pile => pile.account.charges.get(at)?.tons else 0)
+        and charge.cost == piles.sum(pile => pile.account.charges.get(at)?.cost else 0)
+    }
+}
+
+// The account has one charge for each department, in the same order.
+spec fn lists_each(account: Account, departments: [Department]) -> Bool {
+  account.charges.size == departments.size and every at, department in departments {
+    account.charges[at].department_id == department.id
+      and account.charges[at].name == department.name
+  }
+}
+
 spec fn paid_for(pile: Pile) -> Usd {
   pile.opening.cost
     + pile.surveys.sum(survey => survey.before.delivered.cost)
@@ -88,7 +122,8 @@ spec fn paid_for(pile: Pile) -> Usd {
 
 fn report_on(pile: Pile, departments: [Department], scale: Scale) -> PileReport {
   claim result.account.supplied.cost == paid_for(pile)
-  claim result.account.charges.size == departments.size
+  claim result.id == pile.id and result.name == pile.name
+  claim lists_each(result.account, departments)
 
   var supplied = pile.opening.plus(pile.since_survey.delivered)
   for survey in pile.surveys { supplied = supplied.plus(survey.before.delivered) }
@@ -138,6 +173,13 @@ fn Scale.weigh(self, tallies: [Tally]) -> Tons {
 
 fn Scale.usages(self, departments: [Department], tallies: [Tally]) -> List<Usage> {
   claim result.size == departments.size
+  claim every at, usage in result {
+    usage.department_id == departments[at].id and usage.name == departments[at].name
+  }
+
+  claim if tallies.is_empty() {
+    every usage in result { usage.tons == 0 }
+  }
 
   var drawn = Map.of(departments, department => (department.id, Tons(0)))
   for tally in tallies {
