@@ -46,9 +46,7 @@ pub fn divide(supplied: Lot, usages: [Usage], remaining_tons: Tons) -> Account {
       and result.charges[i].tons == usages[i].tons
   }
 
-  claim every charge in result.charges { is_fair(result, charge.tons, charge.cost) }
-  claim is_fair(result, result.unexplained_loss.tons, result.unexplained_loss.cost)
-  claim is_fair(result, result.remaining.tons, result.remaining.cost)
+  claim is_fairly_divided(result)
 
   missing = supplied.tons - usages.sum(usage => usage.tons) - remaining_tons
   lost_tons = max(missing, 0)
@@ -73,6 +71,13 @@ pub fn divide(supplied: Lot, usages: [Usage], remaining_tons: Tons) -> Account {
     remaining: Lot { tons: remaining_tons, cost: shares[usages.size + 1] },
     surplus_tons,
   }
+}
+
+// Each share of the cost is less than a cent from its share of the tons.
+pub spec fn is_fairly_divided(account: Account) -> Bool {
+  account.charges.all(charge => is_fair(account, charge.tons, charge.cost))
+    and is_fair(account, account.unexplained_loss.tons, account.unexplained_loss.cost)
+    and is_fair(account, account.remaining.tons, account.remaining.cost)
 }
 
 spec fn is_fair(account: Account, tons: Tons, cost: Usd) -> Bool {

@@ -16,6 +16,9 @@ pub data Books {
   storms: List<Storm>,
   planned_tons_per_storm: SomeTons,
 }
+  where every i in 0..loaders.size {
+    every j in 0..i { loaders[i].id != loaders[j].id }
+  }
 
 pub data Department is Row { id: Int, name: Text }
 
@@ -59,17 +62,22 @@ pub fn report(books: Books) -> Report {
   claim is_total(result.total, result.piles)
   claim lists_each(result.total, books.departments)
   claim result.piles.size == books.piles.size
-  claim every i, pile in result.piles {
-    pile.id == books.piles[i].id
-      and pile.name == books.piles[i].name
-      and lists_each(pile.account, books.departments)
+  claim every i in 0..books.piles.size {
+    accounts_for(result.piles[i], books.piles[i], books.departments, result.loaders)
+  }
+
+  // Whatever the surveys find, nobody pays toward a pile that they never drew from.
+  claim every i in 0..books.piles.size {
+    every charge in result.piles[i].account.charges {
+      charge.cost == 0 or has_drawn(books.piles[i], charge.department_id)
+    }
   }
 
   claim result.loaders.size == books.loaders.size
   claim every i in 0..books.loaders.size { result.loaders[i].loader == books.loaders[i] }
 
   loaders = fit.scoop_weights(books.loaders, books.piles.flat_map(pile => pile.intervals()))
-  scale = Scale { scoop_tons: Map.of(loaders, weight => (weight.loader.id, weight.scoop_tons)) }
+  scale = Scale(loaders)
 
   var total = costs.divide(Lot {}, scale.usages(books.departments, []), 0)
   prove every charge in total.charges { charge.tons == 0 }
@@ -91,39 +99,8 @@ pub fn report(books: Books) -> Report {
   }
 }
 
-// Each figure in the total is the sum of the piles' figures.
-spec fn is_total(total: Account, piles: [PileReport]) -> Bool {
-  total.supplied.tons == piles.sum(pile => pile.account.supplied.tons)
-    and total.supplied.cost == piles.sum(pile => pile.account.supplied.cost)
-    and total.unexplained_loss.tons == piles.sum(pile => pile.account.unexplained_loss.tons)
-    and total.unexplained_loss.cost == piles.sum(pile => pile.account.unexplained_loss.cost)
-    and total.remaining.tons == piles.sum(pile => pile.account.remaining.tons)
-    and total.remaining.cost == piles.sum(pile => pile.account.remaining.cost)
-    and total.surplus_tons == piles.sum(pile => pile.account.surplus_tons)
-    and every at, charge in total.charges {
-      charge.tons == piles.sum(pile => pile.account.charges.get(at)?.tons else 0)
-        and charge.cost == piles.sum(pile => pile.account.charges.get(at)?.cost else 0)
-    }
-}
-
-// The account has one charge for each department, in the same order.
-spec fn lists_each(account: Account, departments: [Department]) -> Bool {
-  account.charges.size == departments.size and every at, department in departments {
-    account.charges[at].department_id == department.id
-      and account.charges[at].name == department.name
-  }
-}
-
-spec fn paid_for(pile: Pile) -> Usd {
-  pile.opening.cost
-    + pile.surveys.sum(survey => survey.before.delivered.cost)
-    + pile.since_survey.delivered.cost
-}
-
 fn report_on(pile: Pile, departments: [Department], scale: Scale) -> PileReport {
-  claim result.account.supplied.cost == paid_for(pile)
-  claim result.id == pile.id and result.name == pile.name
-  claim lists_each(result.account, departments)
+  claim accounts_for(result, pile, departments, scale.weights)
 
   var supplied = pile.opening.plus(pile.since_survey.delivered)
   for survey in pile.surveys { supplied = supplied.plus(survey.before.delivered) }
@@ -133,6 +110,13 @@ fn report_on(pile: Pile, departments: [Department], scale: Scale) -> PileReport 
     last_known + pile.since_survey.delivered.tons - scale.weigh(pile.since_survey.tallies)
 
   tallies = pile.surveys.flat_map(survey => survey.before.tallies) + pile.since_survey.tallies
+  prove every department in departments {
+    drawn_by(department.id, tallies, scale.weights)
+      == drawn_from(pile, department.id, scale.weights)
+  } by {
+    drawn_across(pile.surveys, department.id, scale.weights)
+  }
+
   PileReport {
     id: pile.id,
     name: pile.name,
@@ -161,30 +145,45 @@ fn Pile.intervals(self) -> List<Interval> {
 }
 
 // Turns scoops into tons, by each loader's id.
-type Scale { scoop_tons: Map<Int, Tons> }
+type Scale { weights: List<ScoopWeight>, scoop_tons: Map<Int, Tons> }
+  claim every id, tons in @scoop_tons { tons == scoop_of(id, @weights) }
 
-fn Scale.tons_of(self, loader_id: Int, scoops: Int) -> Tons {
-  (@scoop_tons.get(loader_id) else panic("scoops name a known loader")) * scoops
+fn Scale.new(weights: [ScoopWeight]) -> Scale {
+  proved require weights.all_distinct(weight => weight.loader.id)
+  claim result.weights == weights
+
+  Scale {
+    weights: copy weights,
+    scoop_tons: Map.of(weights, weight => (weight.loader.id, weight.scoop_tons)),
+  }
+}
+
+fn Scale.tons_of(self, tally: Tally) -> Tons {
+  claim result == weight_of(tally, @weights)
+
+  (@scoop_tons.get(tally.loader_id) else panic("scoops name a known loader")) * tally.scoops
 }
 
 fn Scale.weigh(self, tallies: [Tally]) -> Tons {
-  tallies.sum(tally => @tons_of(tally.loader_id, tally.scoops))
+  claim result == scooped(tallies, @weights)
+
+  tallies.sum(tally => @tons_of(tally))
 }
 
 fn Scale.usages(self, departments: [Department], tallies: [Tally]) -> List<Usage> {
   claim result.size == departments.size
   claim every at, usage in result {
-    usage.department_id == departments[at].id and usage.name == departments[at].name
-  }
-
-  claim if tallies.is_empty() {
-    every usage in result { usage.tons == 0 }
+    usage.department_id == departments[at].id
+      and usage.name == departments[at].name
+      and usage.tons == drawn_by(usage.department_id, tallies, @weights)
   }
 
   var drawn = Map.of(departments, department => (department.id, Tons(0)))
-  for tally in tallies {
+  for at, tally in tallies {
+    invariant every id, tons in drawn { tons == drawn_by(id, tallies[..at], @weights) }
+
     edit tons = drawn.get(tally.department_id) else panic("scoops name a known department")
-    tons += @tons_of(tally.loader_id, tally.scoops)
+    tons += @tons_of(tally)
   }
 
   departments.map(department => Usage {
@@ -192,4 +191,122 @@ fn Scale.usages(self, departments: [Department], tallies: [Tally]) -> List<Usage
     name: department.name,
     tons: drawn.get(department.id) else panic("each department was added above"),
   })
+}
+
+// ## What the claims mean
+// These work from the books and the reported scoop weights, and share nothing with the code above.
+
+// Each figure in the total is the sum of the piles' figures.
+spec fn is_total(total: Account, piles: [PileReport]) -> Bool {
+  total.supplied.tons == piles.sum(pile => pile.account.supplied.tons)
+    and total.supplied.cost == piles.sum(pile => pile.account.supplied.cost)
+    and total.unexplained_loss.tons == piles.sum(pile => pile.account.unexplained_loss.tons)
+    and total.unexplained_loss.cost == piles.sum(pile => pile.account.unexplained_loss.cost)
+    and total.remaining.tons == piles.sum(pile => pile.account.remaining.tons)
+    and total.remaining.cost == piles.sum(pile => pile.account.remaining.cost)
+    and total.surplus_tons == piles.sum(pile => pile.account.surplus_tons)
+    and every at, charge in total.charges {
+      charge.tons == piles.sum(pile => pile.account.charges.get(at)?.tons else 0)
+        and charge.cost == piles.sum(pile => pile.account.charges.get(at)?.cost else 0)
+    }
+}
+
+// The account has one charge for each department, in the same order.
+spec fn lists_each(account: Account, departments: [Department]) -> Bool {
+  account.charges.size == departments.size and every at, department in departments {
+    account.charges[at].department_id == department.id
+      and account.charges[at].name == department.name
+  }
+}
+
+// What a report has to say of one pile, at the scoop weights that it reports.
+spec fn accounts_for(
+  shown: PileReport,
+  pile: Pile,
+  departments: [Department],
+  weights: [ScoopWeight],
+) -> Bool {
+  account = shown.account
+  shown.id == pile.id
+    and shown.name == pile.name
+    and account.supplied.tons == supplied_to(pile)
+    and account.supplied.cost == paid_for(pile)
+    and lists_each(account, departments)
+    and account.charges.all(
+      charge => charge.tons == drawn_from(pile, charge.department_id, weights)
+    )
+    and account.remaining.tons == max(left_in(pile, weights), 0)
+    and shown.is_overdrawn == (left_in(pile, weights) < 0)
+    and (account.unexplained_loss.tons == 0 or account.surplus_tons == 0)
+    and costs.is_fairly_divided(account)
+}
+
+spec fn supplied_to(pile: Pile) -> Tons {
+  pile.opening.tons
+    + pile.surveys.sum(survey => survey.before.delivered.tons)
+    + pile.since_survey.delivered.tons
+}
+
+spec fn paid_for(pile: Pile) -> Usd {
+  pile.opening.cost
+    + pile.surveys.sum(survey => survey.before.delivered.cost)
+    + pile.since_survey.delivered.cost
+}
+
+spec fn drawn_from(pile: Pile, department_id: Int, weights: [ScoopWeight]) -> Tons {
+  pile.surveys.sum(survey => drawn_by(department_id, survey.before.tallies, weights))
+    + drawn_by(department_id, pile.since_survey.tallies, weights)
+}
+
+spec fn has_drawn(pile: Pile, department_id: Int) -> Bool {
+  pile.since_survey.tallies.any(tally => tally.department_id == department_id)
+    or pile.surveys.any(
+      survey => survey.before.tallies.any(tally => tally.department_id == department_id)
+    )
+}
+
+spec fn left_in(pile: Pile, weights: [ScoopWeight]) -> Tons {
+  measured = if pile.surveys.is_empty() {
+    pile.opening.tons
+  } else {
+    pile.surveys[pile.surveys.size - 1].tons
+  }
+
+  measured + pile.since_survey.delivered.tons - scooped(pile.since_survey.tallies, weights)
+}
+
+spec fn drawn_by(department_id: Int, tallies: [Tally], weights: [ScoopWeight]) -> Tons {
+  tallies.sum(tally => if tally.department_id == department_id {
+    weight_of(tally, weights)
+  } else {
+    0
+  })
+}
+
+spec fn scooped(tallies: [Tally], weights: [ScoopWeight]) -> Tons {
+  tallies.sum(tally => weight_of(tally, weights))
+}
+
+spec fn weight_of(tally: Tally, weights: [ScoopWeight]) -> Tons {
+  scoop_of(tally.loader_id, weights) * tally.scoops
+}
+
+spec fn scoop_of(loader_id: Int, weights: [ScoopWeight]) -> Tons {
+  weights.first_where(weight => weight.loader.id == loader_id)?.scoop_tons else 0
+}
+
+proof fn drawn_across(surveys: [Survey], department_id: Int, weights: [ScoopWeight]) {
+  claim drawn_by(department_id, surveys.flat_map(survey => survey.before.tallies), weights)
+    == surveys.sum(survey => drawn_by(department_id, survey.before.tallies, weights))
+}
+
+proof fn no_scoops_no_tons(pile: Pile, department_id: Int, weights: [ScoopWeight]) {
+  about drawn_from(pile, department_id, weights)
+  claim has_drawn(pile, department_id) or drawn_from(pile, department_id, weights) == 0
+
+  if not has_drawn(pile, department_id) {
+    prove every survey in pile.surveys {
+      drawn_by(department_id, survey.before.tallies, weights) == 0
+    }
+  }
 }
