@@ -73,6 +73,14 @@ pub fn report(books: Books) -> Report {
     }
   }
 
+  claim supply.is_forecast(
+    result.supply,
+    result.total.remaining.tons,
+    books.storms.size,
+    books.storms.sum(storm => scooped(storm.tallies, result.loaders)),
+    books.planned_tons_per_storm,
+  )
+
   claim result.loaders.size == books.loaders.size
   claim every i in 0..books.loaders.size { result.loaders[i].loader == books.loaders[i] }
 

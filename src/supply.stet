@@ -12,14 +12,10 @@ pub data Supply is Json { storms_left: Storms, tons_per_storm: Tons, storms_aver
 pub fn forecast(remaining: Tons, used: [Tons], planned: SomeTons) -> Supply {
   require remaining >= 0, used.all(tons => tons > 0)
 
-  claim if used.is_empty() { result.tons_per_storm == planned }
-  claim if not used.is_empty() {
-    0 <= result.tons_per_storm.units * used.size - used.sum().units < used.size
-  }
+  claim is_forecast(result, remaining, used.size, used.sum(), planned)
 
-  // The stock covers that many storms, and not a tenth of a storm more.
-  claim result.storms_left.units * result.tons_per_storm.units <= remaining.units * 10
-  claim (result.storms_left.units + 1) * result.tons_per_storm.units > remaining.units * 10
+  // At the storms' exact average, too, the stock lasts as long as was promised.
+  claim result.storms_left.units * used.sum().units <= remaining.units * 10 * used.size
 
   tons_per_storm: Tons = if used.is_empty() {
     planned
@@ -32,4 +28,25 @@ pub fn forecast(remaining: Tons, used: [Tons], planned: SomeTons) -> Supply {
     tons_per_storm,
     storms_averaged: used.size,
   }
+}
+
+// `used` is the tons that were scooped in all of the `storms` together.
+pub spec fn is_forecast(
+  supply: Supply,
+  remaining: Tons,
+  storms: Int,
+  used: Tons,
+  planned: Tons,
+) -> Bool {
+  (tenths, per_storm) = (supply.storms_left.units, supply.tons_per_storm.units)
+  is_average = if storms == 0 {
+    per_storm == planned.units
+  } else {
+    0 <= per_storm * storms - used.units < storms
+  }
+
+  // The stock covers that many storms, and not a tenth of a storm more.
+  supply.storms_averaged == storms
+    and is_average
+    and tenths * per_storm <= remaining.units * 10 < (tenths + 1) * per_storm
 }
