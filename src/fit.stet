@@ -36,22 +36,43 @@ pub type ScoopWeight {
   claim if @basis is :indistinguishable | :unsurveyed | :fixed {
     @scoop_tons == @loader.nominal_tons
   }
+  claim if @basis is :at_minimum { @scoop_tons == @loader.min_tons }
+  claim if @basis is :at_maximum { @scoop_tons == @loader.max_tons }
+  claim if @basis is :fitted { @loader.min_tons < @scoop_tons < @loader.max_tons }
+  claim (@basis is :fixed) == (@loader.min_tons == @loader.max_tons)
   claim (@basis is :indistinguishable) == (@indistinguishable_from.size > 0)
 
 pub ScoopWeight is Json
 
 pub fn scoop_weights(loaders: [Loader], intervals: [Interval]) -> List<ScoopWeight> {
+  proved require loaders.all_distinct(loader => loader.id)
+
   claim result.size == loaders.size
   claim every i in 0..loaders.size { result[i].loader == loaders[i] }
+  claim every weight in result {
+    (weight.basis is :unsurveyed)
+      == (weight.basis is not :fixed and not is_surveyed(weight.loader, intervals))
+  }
 
   estimates = estimate(loaders, intervals)
   loaders.map(loader => settle(loader, estimates.get(loader.id)))
 }
 
+spec fn is_surveyed(loader: Loader, intervals: [Interval]) -> Bool {
+  any interval in intervals { interval.scoops.has(loader.id) }
+}
+
+spec fn is_unknown(loader: Loader, intervals: [Interval]) -> Bool {
+  loader.min_tons < loader.max_tons and is_surveyed(loader, intervals)
+}
+
 data Estimate { tons: Tons, lookalike_ids: List<Int> }
 
 fn settle(loader: Loader, estimate: read Estimate?) -> ScoopWeight {
+  proved require estimate is none or loader.min_tons < loader.max_tons
+
   claim result.loader == loader
+  claim (result.basis is :unsurveyed | :fixed) == (estimate is none)
   claim if estimate is some(found) and found.lookalike_ids.size > 0 {
     result.basis is :indistinguishable and result.indistinguishable_from == found.lookalike_ids
   }
@@ -88,10 +109,11 @@ fn Loader.is_fixed(self) -> Bool { @min_tons == @max_tons }
 // Lookalikes take part in the fit, although their estimates are then thrown away. If they were held
 // at their nominal weights, their error would be pushed onto the loaders that worked beside them.
 fn estimate(loaders: [Loader], intervals: [Interval]) -> Map<Int, Estimate> {
-  unknowns = loaders.filter(loader => {
-    not loader.is_fixed() and intervals.any(interval => interval.scoops.has(loader.id))
-  })
+  proved require loaders.all_distinct(loader => loader.id)
 
+  claim every loader in loaders { result.has(loader.id) == is_unknown(loader, intervals) }
+
+  unknowns = unknowns_among(loaders, intervals)
   system = System(unknowns.size, equations_for(unknowns, loaders, intervals))
   corrections = system.solve_within(unknowns.map(loader => Range {
     low: F64(loader.min_tons - loader.nominal_tons),
@@ -102,6 +124,11 @@ fn estimate(loaders: [Loader], intervals: [Interval]) -> Map<Int, Estimate> {
 
   var estimates = Map<Int, Estimate>()
   for at, loader in unknowns {
+    invariant every i in 0..at { estimates.has(unknowns[i].id) }
+    invariant every id, _ in estimates {
+      any i in 0..at { unknowns[i].id == id }
+    }
+
     correction = Tons.from_float(corrections[at], :half_even) else panic("it's within its range")
     others = groups.filter(group => group.has(at)).flat_map(group => group.filter(i => i != at))
     estimates[loader.id] = Estimate {
@@ -111,6 +138,16 @@ fn estimate(loaders: [Loader], intervals: [Interval]) -> Map<Int, Estimate> {
   }
 
   estimates
+}
+
+// The loaders whose weights are to be fitted.
+fn unknowns_among(loaders: [Loader], intervals: [Interval]) -> List<Loader> {
+  claim every loader in result { loaders.has(loader) and is_unknown(loader, intervals) }
+  claim every loader in loaders { result.has(loader) or not is_unknown(loader, intervals) }
+
+  loaders.filter(loader => {
+    not loader.is_fixed() and intervals.any(interval => interval.scoops.has(loader.id))
+  })
 }
 
 // Each unknown is how much a loader's scoop is over its nominal weight. In each interval, those
