@@ -120,7 +120,7 @@ fn estimate(loaders: [Loader], intervals: [Interval]) -> Map<Int, Estimate> {
     high: F64(loader.max_tons - loader.nominal_tons),
   }))
 
-  groups = lookalikes.find(system)
+  groups = lookalikes.find(unknowns.map(loader => counts_of(loader, intervals)), system)
 
   var estimates = Map<Int, Estimate>()
   for at, loader in unknowns {
@@ -148,6 +148,10 @@ fn unknowns_among(loaders: [Loader], intervals: [Interval]) -> List<Loader> {
   loaders.filter(loader => {
     not loader.is_fixed() and intervals.any(interval => interval.scoops.has(loader.id))
   })
+}
+
+fn counts_of(loader: Loader, intervals: [Interval]) -> List<Int> {
+  intervals.map(interval => interval.scoops.get(loader.id) else 0)
 }
 
 // Each unknown is how much a loader's scoop is over its nominal weight. In each interval, those

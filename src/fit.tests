@@ -48,6 +48,17 @@ test "lookalikes keep their nominal weights, and name each other" {
     == [[], [2], [1]]
 }
 
+test "two lookalikes name each other, even if each is also like another" {
+  intervals = [
+    interval([1_000, 1_000, 1_000, 1_000], 8_800),
+    interval([0, 40, 0, 40], 176),
+    interval([0, 0, 40, 0], 88),
+    interval([0, 0, 0, 40], 88),
+  ]
+  expect scoop_weights(fleet(4), intervals).map(weight => weight.indistinguishable_from)
+    == [[1, 2, 3], [0, 2, 3], [0, 1, 3], [0, 1, 2]]
+}
+
 test "the error in lookalikes' nominal weights isn't pushed onto another loader" {
   // The pair really take 5 tons between them, and the third takes 1.8.
   intervals = [interval([10, 10, 0], 50), interval([10, 10, 10], 68)]

@@ -2,16 +2,59 @@
 //
 // A loader's column is its count of scoops between each two surveys. If some mix of other columns
 // nearly matches it, weight can be moved between those loaders and hardly change any survey.
+import big { Integer }
 import graph { UnionFind }
 import ./least_squares { System }
 import ./matrix { Matrix, dot }
 
-// A column is matched if less than this share of its length is left over.
-const least_left_over = 0.05
+// A column is matched if less than one part in this many of its length is left over.
+const parts = 20
 
 // Returns groups of two or more columns. Each is matched by others in its group, or is needed for
-// such a match.
-pub fn find(system: System) -> List<List<Int>> {
+// such a match. `system` has to be made from the same columns.
+pub fn find(columns: [List<Int>], system: System) -> List<List<Int>> {
+  var joined = UnionFind()
+  join_mixes(edit joined, system)
+
+  // That takes just one match for each column, which may pass over another that's much like it.
+  join_pairs(edit joined, columns)
+
+  groups_in(joined, columns.size)
+}
+
+fn join_pairs(edit joined: UnionFind, columns: [List<Int>]) {
+  squares = columns.map(column => overlap(column, column))
+  for one in 0..columns.size {
+    for other in 0..one {
+      if is_close(squares[one], squares[other], overlap(columns[one], columns[other])) {
+        _ = joined.union(one, other)
+      }
+    }
+  }
+}
+
+fn overlap(one: [Int], other: [Int]) -> i128 {
+  require one.size == other.size
+
+  var total: i128 = 0
+  for i, count in one { total += i128(count) * other[i] }
+  total
+}
+
+// The square of the share that either column leaves of the other is `1 - shared² / (one * other)`.
+fn is_close(one: i128, other: i128, shared: i128) -> Bool {
+  whole = Integer.from_i128(one).mul(Integer.from_i128(other))
+  left_over = whole.sub(Integer.from_i128(shared).mul(Integer.from_i128(shared)))
+  left_over.mul_int(parts * parts).compare(whole) < 0
+}
+
+fn groups_in(joined: UnionFind, size: Size) -> List<List<Int>> {
+  labels = joined.labels(size)
+  columns = List.filled_by(size, i => i)
+  columns.map(label => columns.filter(i => labels[i] == label)).filter(group => group.size > 1)
+}
+
+fn join_mixes(edit joined: UnionFind, system: System) {
   // A column's dual is at right angles to all of the other columns, and its length is one over the
   // share of the column that they leave over.
   duals = system.triangle.inverse()
@@ -19,20 +62,15 @@ pub fn find(system: System) -> List<List<Int>> {
   // Those that are in doubt anyway go last, so a sound loader only joins a group that needs it.
   order = List.filled_by(duals.size, i => i).sorted_by(i => is_matched(duals[i]))
 
-  var joined = UnionFind()
   for column in order.filter(i => is_matched(duals[i])) {
     others = order.filter(i => i != column)
     for at in needed_to_match(duals[column], others.map(i => duals[i])) {
       _ = joined.union(column, others[at])
     }
   }
-
-  var groups = Map<Int, List<Int>>()
-  for column in 0..duals.size { groups.get_or_insert(joined.find(column), []).push(column) }
-  groups.values().filter(group => group.size > 1)
 }
 
-fn is_matched(dual: [F64]) -> Bool { dot(dual, dual).sqrt() * least_left_over > 1.0 }
+fn is_matched(dual: [F64]) -> Bool { dot(dual, dual).sqrt() > F64(parts) }
 
 // Drops each of the other columns in turn, unless the match needs it, and returns the positions of
 // those that stay. Dropping a column takes its dual's direction out of the rest.

@@ -1,3 +1,4 @@
+import random
 import ./least_squares { Equation, Term }
 
 // Takes a column of scoop counts for each loader.
@@ -7,7 +8,7 @@ fn groups_of(columns: [List<Int>]) -> List<List<Int>> {
     total: 0.0,
   })
 
-  find(System(columns.size, equations))
+  find(columns, System(columns.size, equations))
 }
 
 test "loaders that work different amounts at different times are told apart" {
@@ -38,6 +39,16 @@ test "a loader that works beside a pair isn't drawn into it" {
 
 test "separate pairs are separate groups" {
   expect groups_of([[5, 0], [0, 3], [9, 0], [0, 4]]) == [[0, 2], [1, 3]]
+}
+
+test "two loaders that are alike are in one group, even if each is also like another" {
+  expect groups_of([[1_000, 0, 0, 0], [1_000, 40, 0, 0], [1_000, 0, 40, 0], [1_000, 40, 0, 40]])
+    == [[0, 1, 2, 3]]
+}
+
+test "the largest counts can be compared" {
+  most = 1_000_000_000_000
+  expect groups_of([[most, most, 0], [most, most, 1], [0, most, most]]) == [[0, 1]]
 }
 
 test "a loader is found however small its part in the match" {
@@ -81,24 +92,98 @@ fn without(basis: Matrix, column: [Int]) -> List<F64> {
   rest
 }
 
+// The plain version and the real one may round differently, so either answer will do between these.
+const surely_matched = 0.0499
+const surely_unmatched = 0.0501
+
+type Fleet { columns: List<List<Int>> }
+
+fn Fleet.everyone(self) -> List<Int> { List.filled_by(@columns.size, i => i) }
+
+fn Fleet.left_over(self, loader: Int, among: [Int]) -> F64 {
+  left_over(@columns[loader], among.filter(i => i != loader).map(i => @columns[i]))
+}
+
+// Some of `optional`, together with all of `given`, match the loader with the helper and don't
+// without it.
+fn Fleet.needs(self, loader: Int, helper: Int, optional: [Int], given: [Int] = []) -> Bool {
+  subsets(optional.filter(i => i != loader and i != helper)).any(chosen => {
+    rest = chosen + given.filter(i => i != helper)
+    @left_over(loader, rest + [helper]) < surely_unmatched
+      and @left_over(loader, rest) > surely_matched
+  })
+}
+
+fn subsets(items: [Int]) -> List<List<Int>> {
+  var all: List<List<Int>> = [[]]
+  for item in items { all += all.map(subset => subset + [item]) }
+  all
+}
+
+// No part of the group is joined to the rest without a reason.
+fn Fleet.hangs_together(self, group: [Int]) -> Bool {
+  var reached: List<Int> = [group[0]]
+  while reached.size < group.size {
+    next = group.first_where(i => {
+      not reached.has(i) and reached.any(j => @needs(i, j, group) or @needs(j, i, group))
+    })
+
+    reached.push(next else return false)
+  }
+
+  true
+}
+
+fn check_groups(columns: [List<Int>]) {
+  fleet = Fleet { columns: columns.filter(column => column.sum() > 0) }
+  if fleet.columns.is_empty() { return }
+
+  everyone = fleet.everyone()
+  in_doubt = everyone.filter(i => fleet.left_over(i, everyone) < surely_matched)
+  sound = everyone.filter(i => fleet.left_over(i, everyone) > surely_unmatched)
+  groups = groups_of(fleet.columns)
+
+  for i in in_doubt { expect groups.any(group => group.has(i)) }
+  for i in everyone { expect groups.count(group => group.has(i)) <= 1 }
+
+  for group in groups {
+    expect group.size > 1 and fleet.hangs_together(group)
+    expect group.any(i => fleet.left_over(i, group) < surely_unmatched)
+
+    for i in group {
+      if in_doubt.has(i) { expect fleet.left_over(i, group) < surely_unmatched }
+
+      // A sound loader loses its fitted weight here, so those in doubt anyway mustn't be enough.
+      if sound.has(i) {
+        spare = everyone.filter(j => not in_doubt.has(j))
+        expect group.any(j => j != i and fleet.needs(j, i, spare, given: in_doubt))
+      }
+
+      for j in everyone {
+        if fleet.left_over(i, [j]) < surely_matched { expect group.has(j) }
+      }
+    }
+  }
+}
+
 type Count = Int where 0 <= it <= 12
 type Columns = List<[Count; 5]> where it.size <= 7
 
 test "the groups agree with Gram-Schmidt" (drawn: Columns) {
-  columns: List<List<Int>> =
-    drawn.filter(column => column.sum() > 0).map(column => column.map(n => Int(n)))
-  if columns.is_empty() { return }
+  check_groups(drawn.map(column => column.map(n => Int(n))))
+}
 
-  everyone = List.filled_by(columns.size, i => i)
-  groups = groups_of(columns)
-  for i in everyone {
-    if groups.any(group => group.has(i)) { continue }
-    expect left_over(columns[i], everyone.filter(j => j != i).map(j => columns[j])) > 0.0499
+// Unrelated columns are seldom near the line. Here a loader works by itself, or does about what one
+// or two earlier ones did, give or take some 5%.
+test "so do the groups of loaders that nearly keep in step" (seed: Int) {
+  var rng = random.new(seed), columns = List<List<Int>>()
+  surveys = 3 + rng.below(6)
+  for at in 0..3 + rng.below(5) {
+    leaders = List.filled_by(min(rng.below(3), at), _ => columns[rng.below(at)])
+    spread = if leaders.is_empty() { 400 } else { 1 + rng.below(60) }
+    columns.push(List.filled_by(surveys, i => leaders.sum(leader => leader[i]) + rng.below(spread)))
   }
 
-  for group in groups {
-    expect group.any(
-      i => left_over(columns[i], group.filter(j => j != i).map(j => columns[j])) < 0.0501
-    )
-  }
+  rng.shuffle(edit columns)
+  check_groups(columns)
 }
