@@ -13,6 +13,16 @@ const parts = 20
 // Returns groups of two or more columns. Each is matched by others in its group, or is needed for
 // such a match. `system` has to be made from the same columns.
 pub fn find(columns: [List<Int>], system: System) -> List<List<Int>> {
+  claim every group in result {
+    every column in group { 0 <= column < columns.size }
+  }
+
+  claim every one in 0..columns.size {
+    every other in 0..one {
+      if are_alike(columns[one], columns[other]) { are_grouped(one, other, result) }
+    }
+  }
+
   var joined = UnionFind()
   join_mixes(edit joined, system)
 
@@ -22,10 +32,44 @@ pub fn find(columns: [List<Int>], system: System) -> List<List<Int>> {
   groups_in(joined, columns.size)
 }
 
+// The nearest multiple of either column misses the other by less than 5% of its length. That share
+// is the sine of the angle between them.
+pub spec fn are_alike(one: [Int], other: [Int]) -> Bool {
+  whole = inner_product(one, one) * inner_product(other, other)
+  400 * (whole - inner_product(one, other) * inner_product(one, other)) < whole
+}
+
+spec fn inner_product(one: [Int], other: [Int]) -> Int {
+  range_list(0, min(one.size, other.size)).sum(i => (one.get(i) else 0) * (other.get(i) else 0))
+}
+
+pub spec fn are_grouped(one: Int, other: Int, groups: [List<Int>]) -> Bool {
+  any group in groups { group.has(one) and group.has(other) }
+}
+
+spec fn is_joined_if_alike(joined: UnionFind, columns: [List<Int>], one: Int, other: Int) -> Bool {
+  not (0 <= other < one < columns.size and are_alike(columns[one], columns[other]))
+    or joined.smallest_in_set(one) == joined.smallest_in_set(other)
+}
+
 fn join_pairs(edit joined: UnionFind, columns: [List<Int>]) {
+  claim every one in 0..columns.size {
+    every other in 0..one { is_joined_if_alike(joined, columns, one, other) }
+  }
+
   squares = columns.map(column => overlap(column, column))
   for one in 0..columns.size {
+    invariant every i in 0..one {
+      every j in 0..i { is_joined_if_alike(joined, columns, i, j) }
+    }
+
     for other in 0..one {
+      invariant every i in 0..one {
+        every j in 0..i { is_joined_if_alike(joined, columns, i, j) }
+      }
+
+      invariant every j in 0..other { is_joined_if_alike(joined, columns, one, j) }
+
       if is_close(squares[one], squares[other], overlap(columns[one], columns[other])) {
         _ = joined.union(one, other)
       }
@@ -35,6 +79,7 @@ fn join_pairs(edit joined: UnionFind, columns: [List<Int>]) {
 
 fn overlap(one: [Int], other: [Int]) -> i128 {
   require one.size == other.size
+  claim result == inner_product(one, other)
 
   var total: i128 = 0
   for i, count in one { total += i128(count) * other[i] }
@@ -43,15 +88,44 @@ fn overlap(one: [Int], other: [Int]) -> i128 {
 
 // The square of the share that either column leaves of the other is `1 - shared² / (one * other)`.
 fn is_close(one: i128, other: i128, shared: i128) -> Bool {
+  claim result == (400 * (one * other - shared * shared) < one * other)
+
   whole = Integer.from_i128(one).mul(Integer.from_i128(other))
   left_over = whole.sub(Integer.from_i128(shared).mul(Integer.from_i128(shared)))
   left_over.mul_int(parts * parts).compare(whole) < 0
 }
 
 fn groups_in(joined: UnionFind, size: Size) -> List<List<Int>> {
+  claim every group in result {
+    every column in group { 0 <= column < size }
+  }
+
+  claim every one in 0..size {
+    every other in 0..one {
+      if joined.smallest_in_set(one) == joined.smallest_in_set(other) {
+        are_grouped(one, other, result)
+      }
+    }
+  }
+
   labels = joined.labels(size)
   columns = List.filled_by(size, i => i)
-  columns.map(label => columns.filter(i => labels[i] == label)).filter(group => group.size > 1)
+  sets = columns.map(label => columns.filter(i => labels[i] == label))
+  prove every i in 0..size { 0 <= labels[i] <= i }
+  prove every i in 0..size { columns[i] == i and sets[labels[i]].has(i) }
+  groups = sets.filter(set => set.size > 1)
+  prove every one in 0..size {
+    every other in 0..one {
+      if labels[one] == labels[other] {
+        sets[labels[one]].has(one)
+          and sets[labels[one]].has(other)
+          and sets[labels[one]].size > 1
+          and groups.has(sets[labels[one]])
+      }
+    }
+  }
+
+  groups
 }
 
 fn join_mixes(edit joined: UnionFind, system: System) {
