@@ -54,6 +54,18 @@ pub fn scoop_weights(loaders: [Loader], intervals: [Interval]) -> List<ScoopWeig
       == (weight.basis is not :fixed and not is_surveyed(weight.loader, intervals))
   }
 
+  // A loader names those that the search grouped with it, and no others.
+  spec unknowns = unknowns_among(loaders, intervals)
+  spec groups =
+    lookalikes.find(columns_for(unknowns, intervals), system_for(unknowns, loaders, intervals))
+  claim every weight in result {
+    every at, unknown in unknowns {
+      if weight.loader == unknown {
+        names_group(weight.indistinguishable_from, at, unknowns, groups)
+      }
+    }
+  }
+
   estimates = estimate(loaders, intervals)
   loaders.map(loader => settle(loader, estimates.get(loader.id)))
 }
@@ -64,6 +76,13 @@ spec fn is_surveyed(loader: Loader, intervals: [Interval]) -> Bool {
 
 spec fn is_unknown(loader: Loader, intervals: [Interval]) -> Bool {
   loader.min_tons < loader.max_tons and is_surveyed(loader, intervals)
+}
+
+// `ids` are those of the other unknowns that share a group with the one at this position.
+spec fn names_group(ids: [Int], at: Int, unknowns: [Loader], groups: [List<Int>]) -> Bool {
+  ids.all(id => unknowns.any(unknown => unknown.id == id)) and every other, unknown in unknowns {
+    ids.has(unknown.id) == (other != at and lookalikes.are_grouped(at, other, groups))
+  }
 }
 
 data Estimate { tons: Tons, lookalike_ids: List<Int> }
@@ -113,35 +132,67 @@ fn estimate(loaders: [Loader], intervals: [Interval]) -> Map<Int, Estimate> {
 
   claim every loader in loaders { result.has(loader.id) == is_unknown(loader, intervals) }
 
+  spec fitted = unknowns_among(loaders, intervals)
+  spec found =
+    lookalikes.find(columns_for(fitted, intervals), system_for(fitted, loaders, intervals))
+  claim every at, unknown in fitted {
+    result.get(unknown.id) is some(entry) and names_group(entry.lookalike_ids, at, fitted, found)
+  }
+
   unknowns = unknowns_among(loaders, intervals)
-  system = System(unknowns.size, equations_for(unknowns, loaders, intervals))
+  system = system_for(unknowns, loaders, intervals)
   corrections = system.solve_within(unknowns.map(loader => Range {
     low: F64(loader.min_tons - loader.nominal_tons),
     high: F64(loader.max_tons - loader.nominal_tons),
   }))
 
-  groups = lookalikes.find(unknowns.map(loader => counts_of(loader, intervals)), system)
+  groups = lookalikes.find(columns_for(unknowns, intervals), system)
 
   var estimates = Map<Int, Estimate>()
   for at, loader in unknowns {
-    invariant every i in 0..at { estimates.has(unknowns[i].id) }
+    invariant every i in 0..at {
+      estimates.get(unknowns[i].id) is some(entry)
+        and names_group(entry.lookalike_ids, i, unknowns, groups)
+    }
+
     invariant every id, _ in estimates {
       any i in 0..at { unknowns[i].id == id }
     }
 
     correction = Tons.from_float(corrections[at], :half_even) else panic("it's within its range")
-    others = groups.filter(group => group.has(at)).flat_map(group => group.filter(i => i != at))
     estimates[loader.id] = Estimate {
       tons: loader.nominal_tons + correction,
-      lookalike_ids: others.map(i => unknowns[i].id),
+      lookalike_ids: lookalike_ids(at, unknowns, groups),
     }
   }
 
   estimates
 }
 
+fn lookalike_ids(at: Int, unknowns: [Loader], groups: [List<Int>]) -> List<Int> {
+  proved require unknowns.all_distinct(unknown => unknown.id)
+  claim names_group(result, at, unknowns, groups)
+
+  own = groups.filter(group => group.has(at))
+  var ids = List<Int>()
+  for other, unknown in unknowns {
+    invariant every id in ids {
+      any i in 0..other { unknowns[i].id == id }
+    }
+
+    invariant every i in 0..other {
+      ids.has(unknowns[i].id) == (i != at and lookalikes.are_grouped(at, i, groups))
+    }
+
+    if other != at and own.any(group => group.has(other)) { ids.push(unknown.id) }
+  }
+
+  ids
+}
+
 // The loaders whose weights are to be fitted.
 fn unknowns_among(loaders: [Loader], intervals: [Interval]) -> List<Loader> {
+  claim if loaders.all_distinct(loader => loader.id) { result.all_distinct(loader => loader.id) }
   claim every loader in result { loaders.has(loader) and is_unknown(loader, intervals) }
   claim every loader in loaders { result.has(loader) or not is_unknown(loader, intervals) }
 
@@ -150,8 +201,12 @@ fn unknowns_among(loaders: [Loader], intervals: [Interval]) -> List<Loader> {
   })
 }
 
-fn counts_of(loader: Loader, intervals: [Interval]) -> List<Int> {
-  intervals.map(interval => interval.scoops.get(loader.id) else 0)
+fn columns_for(unknowns: [Loader], intervals: [Interval]) -> List<List<Int>> {
+  unknowns.map(loader => intervals.map(interval => interval.scoops.get(loader.id) else 0))
+}
+
+fn system_for(unknowns: [Loader], loaders: [Loader], intervals: [Interval]) -> System {
+  System(unknowns.size, equations_for(unknowns, loaders, intervals))
 }
 
 // Each unknown is how much a loader's scoop is over its nominal weight. In each interval, those
