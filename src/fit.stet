@@ -54,6 +54,8 @@ pub fn scoop_weights(loaders: [Loader], intervals: [Interval]) -> List<ScoopWeig
       == (weight.basis is not :fixed and not is_surveyed(weight.loader, intervals))
   }
 
+  claim names_alike_pairs(result, intervals)
+
   // A loader names those that the search grouped with it, and no others.
   spec unknowns = unknowns_among(loaders, intervals)
   spec groups =
@@ -67,7 +69,15 @@ pub fn scoop_weights(loaders: [Loader], intervals: [Interval]) -> List<ScoopWeig
   }
 
   estimates = estimate(loaders, intervals)
-  loaders.map(loader => settle(loader, estimates.get(loader.id)))
+  weights = loaders.map(loader => settle(loader, estimates.get(loader.id)))
+  prove every i, weight in weights {
+    weight.loader == loaders[i]
+      and if estimates.get(loaders[i].id) is some(entry) {
+        weight.indistinguishable_from == entry.lookalike_ids
+      }
+  }
+
+  weights
 }
 
 spec fn is_surveyed(loader: Loader, intervals: [Interval]) -> Bool {
@@ -76,6 +86,28 @@ spec fn is_surveyed(loader: Loader, intervals: [Interval]) -> Bool {
 
 spec fn is_unknown(loader: Loader, intervals: [Interval]) -> Bool {
   loader.min_tons < loader.max_tons and is_surveyed(loader, intervals)
+}
+
+// Any two loaders whose scoop counts are alike name each other, unless one of them needs no fit.
+pub spec fn names_alike_pairs(weights: [ScoopWeight], intervals: [Interval]) -> Bool {
+  every one in weights {
+    every other in weights {
+      if is_alike_pair(one.loader, other.loader, intervals) {
+        one.indistinguishable_from.has(other.loader.id)
+      }
+    }
+  }
+}
+
+spec fn is_alike_pair(one: Loader, other: Loader, intervals: [Interval]) -> Bool {
+  one.id != other.id
+    and is_unknown(one, intervals)
+    and is_unknown(other, intervals)
+    and lookalikes.are_alike(counts_of(one, intervals), counts_of(other, intervals))
+}
+
+spec fn counts_of(loader: Loader, intervals: [Interval]) -> [Int] {
+  intervals.map(interval => interval.scoops.get(loader.id) else 0)
 }
 
 // `ids` are those of the other unknowns that share a group with the one at this position.
@@ -139,6 +171,14 @@ fn estimate(loaders: [Loader], intervals: [Interval]) -> Map<Int, Estimate> {
     result.get(unknown.id) is some(entry) and names_group(entry.lookalike_ids, at, fitted, found)
   }
 
+  claim every one in loaders {
+    every other in loaders {
+      if is_alike_pair(one, other, intervals) {
+        result.get(one.id) is some(entry) and entry.lookalike_ids.has(other.id)
+      }
+    }
+  }
+
   unknowns = unknowns_among(loaders, intervals)
   system = system_for(unknowns, loaders, intervals)
   corrections = system.solve_within(unknowns.map(loader => Range {
@@ -147,6 +187,12 @@ fn estimate(loaders: [Loader], intervals: [Interval]) -> Map<Int, Estimate> {
   }))
 
   groups = lookalikes.find(columns_for(unknowns, intervals), system)
+
+  prove every i, one in unknowns {
+    every j, other in unknowns {
+      if is_alike_pair(one, other, intervals) { lookalikes.are_grouped(i, j, groups) }
+    }
+  }
 
   var estimates = Map<Int, Estimate>()
   for at, loader in unknowns {
@@ -202,6 +248,9 @@ fn unknowns_among(loaders: [Loader], intervals: [Interval]) -> List<Loader> {
 }
 
 fn columns_for(unknowns: [Loader], intervals: [Interval]) -> List<List<Int>> {
+  claim result.size == unknowns.size
+  claim every at, loader in unknowns { result[at] == counts_of(loader, intervals) }
+
   unknowns.map(loader => intervals.map(interval => interval.scoops.get(loader.id) else 0))
 }
 

@@ -18,8 +18,10 @@ pub fn find(columns: [List<Int>], system: System) -> List<List<Int>> {
   }
 
   claim every one in 0..columns.size {
-    every other in 0..one {
-      if are_alike(columns[one], columns[other]) { are_grouped(one, other, result) }
+    every other in 0..columns.size {
+      if one != other and are_alike(columns[one], columns[other]) {
+        are_grouped(one, other, result)
+      }
     }
   }
 
@@ -163,4 +165,11 @@ fn needed_to_match(take dual: List<F64>, take others: Matrix) -> List<Int> {
   }
 
   needed
+}
+
+proof fn alike_both_ways(one: [Int], other: [Int]) {
+  about are_alike(one, other)
+  claim are_alike(one, other) == are_alike(other, one)
+
+  prove inner_product(one, other) == inner_product(other, one)
 }
