@@ -84,6 +84,11 @@ pub fn report(books: Books) -> Report {
   claim result.loaders.size == books.loaders.size
   claim every i in 0..books.loaders.size { result.loaders[i].loader == books.loaders[i] }
 
+  // The scoop weights are the fit's own, from every survey of every pile.
+  spec intervals = books.piles.flat_map(pile => pile.intervals())
+  claim result.loaders == fit.scoop_weights(books.loaders, intervals)
+  claim fit.names_alike_pairs(result.loaders, intervals)
+
   loaders = fit.scoop_weights(books.loaders, books.piles.flat_map(pile => pile.intervals()))
   scale = Scale(loaders)
 
@@ -136,20 +141,35 @@ fn report_on(pile: Pile, departments: [Department], scale: Scale) -> PileReport 
 
 // The opening stock counts as the first known weight.
 fn Pile.intervals(self) -> List<Interval> {
+  claim result.size == @surveys.size
+  claim every at, survey in @surveys { leads_up_to(result[at], survey, known_after(self, at)) }
+
   var intervals = List<Interval>(), known = @opening.tons
-  for survey in @surveys {
-    var scoops = Map<Int, Int>()
-    for tally in survey.before.tallies { scoops.get_or_insert(tally.loader_id, 0) += tally.scoops }
+  for at, survey in @surveys {
+    invariant known == known_after(self, at)
 
     intervals.push(Interval {
       tons_gone: known + survey.before.delivered.tons - survey.tons,
-      scoops,
+      scoops: scoops_by_loader(survey.before.tallies),
     })
 
     known = survey.tons
   }
 
   intervals
+}
+
+fn scoops_by_loader(tallies: [Tally]) -> Map<Int, Int> {
+  claim counts_each_loader(result, tallies)
+
+  var scoops = Map<Int, Int>()
+  for at, tally in tallies {
+    invariant counts_each_loader(scoops, tallies[..at])
+
+    scoops.get_or_insert(tally.loader_id, 0) += tally.scoops
+  }
+
+  scoops
 }
 
 // Turns scoops into tons, by each loader's id.
@@ -274,13 +294,27 @@ spec fn has_drawn(pile: Pile, department_id: Int) -> Bool {
 }
 
 spec fn left_in(pile: Pile, weights: [ScoopWeight]) -> Tons {
-  measured = if pile.surveys.is_empty() {
-    pile.opening.tons
-  } else {
-    pile.surveys[pile.surveys.size - 1].tons
-  }
+  known_after(pile, pile.surveys.size)
+    + pile.since_survey.delivered.tons
+    - scooped(pile.since_survey.tallies, weights)
+}
 
-  measured + pile.since_survey.delivered.tons - scooped(pile.since_survey.tallies, weights)
+// What the pile was last known to weigh, once it had been surveyed this many times.
+spec fn known_after(pile: Pile, surveys: Int) -> Tons {
+  if 0 < surveys <= pile.surveys.size { pile.surveys[surveys - 1].tons } else { pile.opening.tons }
+}
+
+spec fn leads_up_to(interval: Interval, survey: Survey, tons_before: Tons) -> Bool {
+  tons_before + survey.before.delivered.tons - interval.tons_gone == survey.tons
+    and counts_each_loader(interval.scoops, survey.before.tallies)
+}
+
+spec fn counts_each_loader(scoops: Map<Int, Int>, tallies: [Tally]) -> Bool {
+  every id: Int {
+    scoops.has(id) == tallies.any(tally => tally.loader_id == id)
+      and (scoops.get(id) else 0)
+        == tallies.sum(tally => if tally.loader_id == id { tally.scoops } else { 0 })
+  }
 }
 
 spec fn drawn_by(department_id: Int, tallies: [Tally], weights: [ScoopWeight]) -> Tons {
