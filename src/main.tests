@@ -7,7 +7,8 @@ import server/db { Schema }
 import server/request_search
 import server/scenarios { Reply, TestClient, anonymous, as_user }
 import server/test_db
-import ./units { Usd }
+import ./plain_log { Kind, Logged, Machine, PlainPile }
+import ./units { Tons, Usd }
 
 with scenarios
 
@@ -192,7 +193,7 @@ fn open_yard(prefix: Str = "") -> Yard {
 
 fn january(day: Int) -> Text { "2027-01-{day.zero_pad(2)}T00:00:00.000Z" }
 
-fn Yard.deliver(self, at: Str, tons: Int, cost: Int) -> Reply {
+fn Yard.deliver(self, at: Str, tons: Int, cost: Usd) -> Reply {
   body = json.object().put("at", at).put("tons", tons).put("cost", cost)
   @staff.post("/piles/{@pile}/deliveries", body.finish())
 }
@@ -544,86 +545,111 @@ test "a winter can't be cut short just as a later entry is logged" {
 
 // ## Against a plain log
 
-type Day = Int where 1 <= it <= 4  // With so few, entries often share a time.
-type Amount = Int where 1 <= it <= 900
-type Kind = deliveries | scoops | surveys
-
-data Logged {
-  kind: Kind,
-  day: Day,
-  amount: Amount,
-  is_south: Bool,
-  is_parks: Bool,
-  is_voided: Bool,
-}
-
-type Logbook = List<Logged> where it.size <= 12
-
-// Walks one pile's log a day at a time, for a scoop of 2 tons. Returns the tons that were supplied,
-// that each department drew, that were lost, and that remain.
-fn plain_tons(log: [Logged]) -> List<Int> {
-  var supplied = 1_000, stock = 1_000, streets = 0, parks = 0
-  for entry in log.sorted_by(entry => (entry.day, entry.kind == :surveys)) {
-    match entry.kind {
-      :deliveries => {
-        supplied += entry.amount
-        stock += entry.amount
-      }
-      :scoops => {
-        if entry.is_parks { parks += 2 * entry.amount } else { streets += 2 * entry.amount }
-        stock -= 2 * entry.amount
-      }
-      :surveys => stock = entry.amount
-    }
+fn Yard.log(self, entry: Logged, loader_ids: [Int]) -> Reply {
+  at = january(entry.day)
+  match entry.kind {
+    :deliveries => @deliver(at, entry.amount, entry.cost)
+    :scoops => @scoop(
+      at,
+      loader_ids[Int(entry.loader)],
+      if entry.is_parks { @parks } else { @streets },
+      entry.amount,
+    )
+    :surveys => @survey(at, entry.amount)
+    :storms => @storm(at, january(entry.last_day() + 1))
   }
-
-  remaining = max(stock, 0)
-  [supplied, streets, parks, max(supplied - streets - parks - remaining, 0), remaining]
 }
 
-test "in whatever order entries are logged, the report agrees with a plain log" (logbook: Logbook) {
-  set_time_limit(2m)
+// Sends each entry to a new server, and compares the whole report with what plain_log makes of
+// them.
+fn check_against_plain_log(logbook: [Logged]) {
   with_server(() => {
     north = open_yard()
     south = Yard { ..copy north, pile: id_of(add_pile(north.winter, "South")) }
-    expect admin().patch("/loaders/{north.cat}", `{"min_tons":2,"max_tons":2}`).status() == 200
+    loader_ids = [north.cat, north.deere, id_of(add_loader(north.winter, "Weighed"))]
+    for at, loader in Machine.all {
+      body = json.object()
+        .put("nominal_tons", loader.nominal)
+        .put("min_tons", loader.lightest)
+        .put("max_tons", loader.heaviest)
+      expect admin().patch("/loaders/{loader_ids[at]}", body.finish()).status() == 200
+    }
 
     var counted = List<Logged>()
     for entry in logbook {
-      (yard, at) = (if entry.is_south { south } else { north }, january(entry.day))
-      reply = match entry.kind {
-        :deliveries => yard.deliver(at, entry.amount, 80 * entry.amount)
-        :scoops => yard.scoop(
-          at,
-          yard.cat,
-          if entry.is_parks { yard.parks } else { yard.streets },
-          entry.amount,
-        )
-        :surveys => yard.survey(at, entry.amount)
-      }
-
-      is_second_survey = entry.kind == :surveys and counted.any(other => {
-        other.kind == :surveys and other.day == entry.day and other.is_south == entry.is_south
-      })
-
-      expect reply.status() == if is_second_survey { 409 } else { 201 }
-      if is_second_survey { continue }
-
-      if entry.is_voided {
+      reply = (if entry.is_south { south } else { north }).log(entry, loader_ids)
+      if counted.any(other => entry.clashes_with(other)) {
+        expect reply.status() == 409
+      } else if entry.is_voided {
         expect admin().post("/{entry.kind.name}/{id_of(reply)}/void", "").status() == 204
       } else {
+        expect reply.status() == 201
         counted.push(entry)
       }
     }
 
     report = north.report()
-    for pile in 0..2 {
-      expected = plain_tons(counted.filter(entry => entry.is_south == (pile == 1)))
-      for at, part in ["supplied", "charges.0", "charges.1", "unexplained_loss", "remaining"] {
-        expect report.json_at("piles.{pile}.account.{part}.tons") == "{expected[at]}.0000"
-      }
-    }
+    check_figures(report, counted, checked_weights(report, counted, loader_ids))
   })
+}
+
+// Returns the reported weights, since one that's halfway may be rounded either way.
+fn checked_weights(report: Reply, log: [Logged], loader_ids: [Int]) -> List<Tons> {
+  var reported = List<Tons>()
+  for at, plain in plain_log.weights(log) {
+    tons = Tons.read(report.json_at("loaders.{at}.scoop_tons")) else panic("it has four places")
+    expect (F64(tons) - plain.tons).abs() < 0.000_050_1
+
+    loader = Machine.all[at]
+    basis = plain.kept
+      else if tons == loader.lightest {
+        "at_minimum"
+      } else if tons == loader.heaviest {
+        "at_maximum"
+      } else {
+        "fitted"
+      }
+
+    expect report.text_at("loaders.{at}.basis") == basis
+    expect report.json_at("loaders.{at}.indistinguishable_from")
+      == if basis == "indistinguishable" { "[{loader_ids[1 - at]}]" } else { "[]" }
+    reported.push(tons)
+  }
+
+  reported
+}
+
+fn check_figures(report: Reply, log: [Logged], scoop_tons: [Tons]) {
+  both = [plain_log.pile(log, false, scoop_tons), plain_log.pile(log, true, scoop_tons)]
+  for at, pile in both {
+    check_account(report, "piles.{at}.account", [pile])
+    expect report.json_at("piles.{at}.is_overdrawn") == "{pile.is_overdrawn}"
+  }
+
+  check_account(report, "total", both)
+  expect report.json_at("supply")
+    == plain_log.supply(log, scoop_tons, both.sum(pile => pile.tons[4]))
+}
+
+fn check_account(report: Reply, path: Str, summed: [PlainPile]) {
+  expect report.json_at("{path}.surplus_tons") == "{summed.sum(pile => pile.surplus)}"
+  for at, part in ["supplied", "charges.0", "charges.1", "unexplained_loss", "remaining"] {
+    expect report.json_at("{path}.{part}.tons") == "{summed.sum(pile => pile.tons[at])}"
+    expect report.json_at("{path}.{part}.cost") == "{summed.sum(pile => pile.costs[at])}"
+  }
+}
+
+type Logbook = List<Logged> where it.size <= 12
+
+test "in whatever order entries are logged, the report agrees with a plain log" (logbook: Logbook) {
+  set_time_limit(2m)
+  check_against_plain_log(logbook)
+}
+
+// Surveys that find any amount at all mostly push the weights to their bounds.
+test "the report of a busy winter, with likely surveys, agrees with a plain log too" (seed: Int) {
+  set_time_limit(2m)
+  check_against_plain_log(plain_log.likely_winter(seed))
 }
 
 // ## Every route

@@ -1,0 +1,221 @@
+// A slow and obvious version of the report, for main.tests to compare the server with. It works
+// from the log as NOTES.md describes it, and calls none of the real code.
+import random
+import ./units { Tons, Usd }
+
+pub type Kind = deliveries | scoops | surveys | storms
+
+pub table Machine | nominal: Tons | lightest: Tons | heaviest: Tons {
+  cat             | 2             | 1.5            | 2.5
+  deere           | 1.2           | 0.9            | 1.6
+  weighed         | 0.75          | 0.75           | 0.75
+}
+
+pub type Day = Int where 1 <= it <= 6  // With so few, entries often share a time.
+pub type Amount = Int where 1 <= it <= 2_000
+pub type Invoice = Usd where 0 <= it <= 100_000
+
+// `amount` is a delivery's or a survey's tons, or a count of scoops.
+pub data Logged {
+  kind: Kind,
+  day: Day,
+  amount: Amount,
+  cost: Invoice,
+  loader: Machine,
+  is_south: Bool,
+  is_parks: Bool,
+  is_long: Bool,  // A storm lasts two days, and not one.
+  is_voided: Bool,
+}
+
+pub fn Logged.last_day(self) -> Int {
+  if @is_long { @day + 1 } else { @day }
+}
+
+pub fn Logged.clashes_with(self, other: Logged) -> Bool {
+  @kind == other.kind and match @kind {
+    :surveys => @day == other.day and @is_south == other.is_south
+    :storms => @day <= other.last_day() and other.day <= @last_day()
+    :deliveries | :scoops => false
+  }
+}
+
+// One pile's entries, in the order that they count.
+fn history(log: [Logged], is_south: Bool) -> List<Logged> {
+  log
+    .filter(entry => entry.kind != :storms and entry.is_south == is_south)
+    .sorted_by(entry => (entry.day, entry.kind == :surveys))
+}
+
+// Up to 30 entries, in no order. Its surveys are within 5 tons of what the real scoops would leave.
+pub fn likely_winter(seed: Int) -> List<Logged> {
+  var rng = random.new(seed)
+  kinds: [Kind] = [:deliveries, :storms, :surveys, :surveys, :scoops, :scoops, :scoops, :scoops]
+  var log = List.filled_by(10 + rng.below(21), _ => Logged {
+    kind: kinds[rng.below(kinds.size)],
+    day: 1 + rng.below(6),
+    amount: 1 + rng.below(80),
+    cost: Usd.units(rng.below(1_000_000)),
+    loader: Machine.all[rng.below(3)],
+    is_south: rng.below(2) == 0,
+    is_parks: rng.below(2) == 0,
+    is_long: rng.below(2) == 0,
+    is_voided: rng.below(8) == 0,
+  })
+
+  real = Machine.all.map(loader => loader.limit(F64(loader.nominal) + rng.float() * 0.6 - 0.3))
+  counted = log.filter(entry => not entry.is_voided)
+  for edit survey in log {
+    if survey.kind != :surveys { continue }
+
+    var tons = 995.0 + rng.float() * 10.0
+    for entry in history(counted, survey.is_south).filter(entry => entry.day <= survey.day) {
+      if entry.kind == :deliveries { tons += F64(entry.amount) }
+      if entry.kind == :scoops { tons -= F64(entry.amount) * real[Int(entry.loader)] }
+    }
+
+    survey.amount = tons.to_int_clamped(1, 2_000)
+  }
+
+  log
+}
+
+// ## Scoop weights
+
+// From one survey to the next: two loaders' scoops, and the tons that they have to account for.
+data Stretch { cat: Int = 0, deere: Int = 0, tons: F64 }
+
+fn stretches(log: [Logged]) -> List<Stretch> {
+  var ended = List<Stretch>()
+  for is_south in [false, true] {
+    var open = Stretch { tons: 1_000.0 }
+    for entry in history(log, is_south) {
+      match (entry.kind, entry.loader) {
+        (:deliveries, _) => open.tons += F64(entry.amount)
+        (:scoops, :cat) => open.cat += entry.amount
+        (:scoops, :deere) => open.deere += entry.amount
+        (:scoops, :weighed) => open.tons -= F64(Machine.weighed.nominal * entry.amount)
+        (:surveys, _) => {
+          ended.push(Stretch { ..open, tons: open.tons - F64(entry.amount) })
+          open = Stretch { tons: F64(entry.amount) }
+        }
+        (:storms, _) => {}
+      }
+    }
+  }
+
+  ended
+}
+
+// `kept` is the basis of a loader that keeps its nominal weight.
+pub data PlainWeight { tons: F64, kept: Str? = none }
+
+fn Machine.kept(self, basis: Str) -> PlainWeight {
+  PlainWeight { tons: F64(@nominal), kept: basis }
+}
+
+fn Machine.limit(self, tons: F64) -> F64 { tons.clamp(F64(@lightest), F64(@heaviest)) }
+
+// Has one for each Machine, before any rounding.
+pub fn weights(log: [Logged]) -> List<PlainWeight> {
+  all = stretches(log)
+  (cat_squared, deere_squared) = (all.sum(s => s.cat * s.cat), all.sum(s => s.deere * s.deere))
+  both = all.sum(s => s.cat * s.deere)
+  if F64(both) > (F64(cat_squared) * F64(deere_squared) * (1.0 - 0.05 * 0.05)).sqrt() {
+    return [
+      Machine.cat.kept("indistinguishable"),
+      Machine.deere.kept("indistinguishable"),
+      Machine.weighed.kept("fixed"),
+    ]
+  }
+
+  // Each in turn takes the weight that suits the other's best. That leaves at most 99.75% of the
+  // gap each time, since they aren't alike.
+  (cat_tons, deere_tons) = (all.sum(s => F64(s.cat) * s.tons), all.sum(s => F64(s.deere) * s.tons))
+  var cat = 0.0, deere = 0.0
+  for _ in 0..20_000 {
+    if cat_squared > 0 {
+      cat = Machine.cat.limit((cat_tons - F64(both) * deere) / F64(cat_squared))
+    }
+
+    if deere_squared > 0 {
+      deere = Machine.deere.limit((deere_tons - F64(both) * cat) / F64(deere_squared))
+    }
+  }
+
+  [
+    if cat_squared > 0 { PlainWeight { tons: cat } } else { Machine.cat.kept("unsurveyed") },
+    if deere_squared > 0 { PlainWeight { tons: deere } } else { Machine.deere.kept("unsurveyed") },
+    Machine.weighed.kept("fixed"),
+  ]
+}
+
+// ## Piles
+
+// `tons` and `costs` are what was supplied, what each department drew, what was lost and what
+// remains.
+pub data PlainPile { tons: List<Tons>, costs: List<Usd>, surplus: Tons, is_overdrawn: Bool }
+
+// Each pile opens with 1,000 tons at $80.
+pub fn pile(log: [Logged], is_south: Bool, scoop_tons: [Tons]) -> PlainPile {
+  var supplied = Tons(1_000), stock = Tons(1_000), paid = Usd(80_000)
+  var streets = Tons(0), parks = Tons(0)
+  for entry in history(log, is_south) {
+    match entry.kind {
+      :deliveries => {
+        supplied += Tons(entry.amount)
+        stock += Tons(entry.amount)
+        paid += entry.cost
+      }
+      :scoops => {
+        tons = scoop_tons[Int(entry.loader)] * entry.amount
+        if entry.is_parks { parks += tons } else { streets += tons }
+        stock -= tons
+      }
+      :surveys => stock = Tons(entry.amount)
+      :storms => {}
+    }
+  }
+
+  remaining = max(stock, 0)
+  missing = supplied - streets - parks - remaining
+  parts: List<Tons> = [streets, parks, max(missing, 0), remaining]
+  PlainPile {
+    tons: [supplied] + parts,
+    costs: [paid] + shares(paid, parts),
+    surplus: max(-missing, 0),
+    is_overdrawn: stock < 0,
+  }
+}
+
+// Rounds each share down, and then hands out the odd cents one at a time.
+fn shares(paid: Usd, parts: [Tons]) -> List<Usd> {
+  whole = parts.sum().units
+  var cents = parts.map(part => paid.units * part.units / whole)
+  while cents.sum() < paid.units {
+    owed = List.filled_by(parts.size, i => paid.units * parts[i].units - cents[i] * whole)
+    cents[owed.find_where(amount => amount == owed.max()) else panic("there are parts")] += 1
+  }
+
+  cents.map(share => Usd.units(share))
+}
+
+// ## Storms
+
+// Returns the report's `supply`, as JSON, for a plan of 100 tons a storm.
+pub fn supply(log: [Logged], scoop_tons: [Tons], remaining: Tons) -> Text {
+  used = log
+    .filter(entry => entry.kind == :storms)
+    .map(storm => {
+      log
+        .filter(entry => entry.kind == :scoops and storm.day <= entry.day <= storm.last_day())
+        .sum(entry => scoop_tons[Int(entry.loader)] * entry.amount)
+    })
+    .filter(tons => tons > 0)
+
+  per_storm = if used.is_empty() { Tons(100) } else { used.sum().div(used.size, :ceiling) }
+  var tenths = 0
+  while per_storm * (tenths + 1) <= remaining * 10 { tenths += 1 }
+
+  "\{\"storms_left\":{tenths / 10}.{tenths % 10},\"tons_per_storm\":{per_storm},\"storms_averaged\":{used.size}}"
+}
