@@ -5,7 +5,7 @@ import tasks
 import server/access_test { Customer }
 import server/db { Schema }
 import server/request_search
-import server/scenarios { Reply, TestClient, anonymous, as_user }
+import server/scenarios { Reply, TestClient, anonymous, as_user, kill, move_clock, start }
 import server/test_db
 import ./plain_log { Kind, Logged, Machine, PlainPile }
 import ./units { Tons, Usd }
@@ -233,17 +233,6 @@ test "a voided entry is kept, with who first voided it" {
     expect admin().post("/deliveries/{id}/void", "").status() == 204
     expect yard.list("deliveries").int_at("items.0.trail.voided_by") == 2
     expect yard.staff.post("/deliveries/99/void", "").status() == 404
-  })
-}
-
-// This runs many times, with different faults inside `simulate`.
-test "a retry doesn't log a delivery twice, even if a reply is lost" {
-  with_server(() => {
-    opened = open_yard()
-    yard = Yard { ..copy opened, staff: opened.staff.with_header("idempotency-key", "ticket 7") }
-    _ = simulate(only: [:lost_reply], () => yard.deliver(january(1), 20, 1_600))
-    expect yard.deliver(january(1), 20, 1_600).status() == 201
-    expect yard.list("deliveries").int_at("items.size") == 1
   })
 }
 
@@ -540,6 +529,92 @@ test "a winter can't be cut short just as a later entry is logged" {
     })
 
     expect statuses == [200, 400] or statuses == [409, 201]
+  })
+}
+
+// ## Retries
+
+fn Yard.log_one(self, kind: Kind, day: Int = 1) -> Reply {
+  match kind {
+    :deliveries => @deliver(january(day), 20, 1_600)
+    :scoops => @scoop(january(day), @cat, @streets, 10)
+    :surveys => @survey(january(day), 900)
+    :storms => @storm(january(day), january(day + 1))
+  }
+}
+
+fn Yard.entries(self, kind: Kind) -> Reply {
+  if kind == :storms { @staff.get("/winters/{@winter}/storms") } else { @list(kind.name) }
+}
+
+fn Yard.under_key(self, key: Str) -> Yard {
+  Yard {
+    ..copy self,
+    staff: @staff.with_header("idempotency-key", key),
+    surveyor: @surveyor.with_header("idempotency-key", key),
+  }
+}
+
+// This runs many times, with different faults inside `simulate`.
+test "a retry doesn't log an entry twice, even if a reply is lost" {
+  kind = each(Kind.all)
+  with_server(() => {
+    yard = open_yard()
+    _ = simulate(only: [:lost_reply], () => yard.under_key("ticket 7").log_one(kind))
+    id = id_of(yard.under_key("ticket 7").log_one(kind))
+    expect yard.entries(kind).int_at("items.size") == 1
+    expect yard.entries(kind).int_at("items.0.id") == id
+  })
+}
+
+test "a retry that races its first try gets the same entry" {
+  kind = each(Kind.all)
+  with_server(() => {
+    yard = open_yard()
+    ids = tasks.map_index(3, _ => id_of(yard.under_key("ticket 7").log_one(kind)))
+    expect ids == [1, 1, 1] and yard.entries(kind).int_at("items.size") == 1
+  })
+}
+
+test "a retry after a restart, or nearly a day later, changes nothing" {
+  kind = each(Kind.all)
+  with_server(() => {
+    yard = open_yard()
+    first = yard.under_key("ticket 7").log_one(kind)
+    expect first.status() == 201
+    (listed, report) = (yard.entries(kind).body, yard.report().body)
+
+    kill()
+    move_clock(23h + 55m)
+    start([])
+    expect yard.under_key("ticket 7").log_one(kind).body == first.body
+    expect yard.entries(kind).body == listed and yard.report().body == report
+  })
+}
+
+test "a retry doesn't bring back an entry that was voided" {
+  kind = each(Kind.all)
+  with_server(() => {
+    yard = open_yard()
+    _ = id_of(yard.scoop(january(1), yard.deere, yard.parks, 5))  // So that a storm would count.
+    before = yard.report().body
+
+    id = id_of(yard.under_key("ticket 7").log_one(kind))
+    expect yard.report().body != before
+    expect admin().post("/{kind.name}/{id}/void", "").status() == 204
+    expect id_of(yard.under_key("ticket 7").log_one(kind)) == id
+    expect yard.report().body == before
+  })
+}
+
+test "another entry is refused under a used key, and counts under its own" {
+  kind = each(Kind.all)
+  with_server(() => {
+    yard = open_yard()
+    _ = id_of(yard.under_key("ticket 7").log_one(kind))
+    expect yard.under_key("ticket 7").log_one(kind, day: 2).text_at("code") == "key_reused"
+    _ = id_of(yard.under_key("ticket 8").log_one(kind, day: 2))
+    expect yard.entries(kind).int_at("items.size") == 2
   })
 }
 
