@@ -26,6 +26,8 @@ pub check YardStaff { pub account_id: Int }
 pub YardStaff is verbs.Caller<Text> {
   checks = refused_roles(:yard)
   fn admit(take by: Employee, _given: (), edit _tx: NoDatabase) -> YardStaff {
+    claim succeeds == (by.role == Int(Role.yard) or by.role == Int(Role.admin))
+
     YardStaff { account_id: admit_as(by, :yard) }
   }
 }
@@ -35,6 +37,8 @@ pub check Surveyor { pub account_id: Int }
 pub Surveyor is verbs.Caller<Text> {
   checks = refused_roles(:surveyor)
   fn admit(take by: Employee, _given: (), edit _tx: NoDatabase) -> Surveyor {
+    claim succeeds == (by.role == Int(Role.surveyor) or by.role == Int(Role.admin))
+
     Surveyor { account_id: admit_as(by, :surveyor) }
   }
 }
@@ -44,6 +48,8 @@ pub check BudgetOffice { pub account_id: Int }
 pub BudgetOffice is verbs.Caller<Text> {
   checks = refused_roles(:budget)
   fn admit(take by: Employee, _given: (), edit _tx: NoDatabase) -> BudgetOffice {
+    claim succeeds == (by.role == Int(Role.budget) or by.role == Int(Role.admin))
+
     BudgetOffice { account_id: admit_as(by, :budget) }
   }
 }

@@ -7,6 +7,7 @@ import server/db { Schema }
 import server/request_search
 import server/scenarios { Reply, TestClient, anonymous, as_user, kill, move_clock, start }
 import server/test_db
+import server/two_worlds
 import ./plain_log { Kind, Logged, Machine, PlainPile }
 import ./units { Tons, Usd }
 
@@ -728,6 +729,39 @@ test "the report of a busy winter, with likely surveys, agrees with a plain log 
 }
 
 // ## Every route
+
+test "each job is open to its own role and to an admin, and to nobody else" {
+  with_server(() => {
+    opened = open_yard()
+    for at, role in Role.all {
+      person = hire(role)
+      yard = Yard { ..copy opened, staff: person, surveyor: person }
+      for kind in Kind.all {
+        needed: Role = if kind == :surveys { :surveyor } else { :yard }
+        is_allowed = role == needed or role == :admin
+        expect yard.log_one(kind, day: 1 + at).status() == if is_allowed { 201 } else { 403 }
+
+        id = id_of(opened.log_one(kind, day: 11 + at))
+        expect person.post("/{kind.name}/{id}/void", "").status()
+          == if is_allowed { 204 } else { 403 }
+      }
+
+      expect person.get("/winters/{yard.winter}/report").status()
+        == if role is :budget | :admin { 200 } else { 403 }
+    }
+  })
+}
+
+test "nobody but an admin can tell who has an account" {
+  set_time_limit(5m)
+  two_worlds.run(with_server, worlds => {
+    yard = open_yard()
+    outsiders = [yard.staff, yard.surveyor, hire(:budget), anonymous()]
+    _ = worlds.secretly(owner: admin(), outsiders, () => {
+      admin().post("/accounts", `{"name":"Auditor","role":"budget"}`)
+    })
+  })
+}
 
 // Each employee works for the same city, so a "customer" here is just another winter.
 fn set_up_winter(name: Str) -> Customer {
