@@ -22,7 +22,7 @@ The spec is silent on these. Each says what the service does today.
 - The opening stock counts as a pile's first survey. Every stretch between two surveys counts equally in the fit.
 - Entries count by their `at`, whenever they were logged. A survey includes the deliveries and scoops at its own time.
 - An entry or a storm has to be within its winter, and no more than five minutes in the future. A winter's dates can't be changed so as to leave one out.
-- A voided entry stays in its list, with who voided it.
+- A voided entry stays in its list, with who voided it. A void can't be undone, so log the entry again.
 - Correcting a pile's density weighs its earlier surveys again.
 - Remaining stock is the last survey, plus later deliveries, less later scoops. If that's below zero, it's zero and the pile `is_overdrawn`.
 - What indistinguishable loaders really took beyond their nominal weights is unexplained loss. It isn't pushed onto other loaders.

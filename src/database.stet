@@ -1,5 +1,6 @@
 // The tables. The tests check every statement in the program against them.
 import server/db
+import server/db_rules
 import server/idempotency_sql
 
 pub type Migrations {}
@@ -141,5 +142,15 @@ pub Migrations is db.Schema {
         create index storm_by_winter on storm (winter_id, starts_at, id)
         """,
     ),
+    db_rules.on_update("delivery_stays_void", "delivery", stays_void),
+    db_rules.on_update("scoop_entry_stays_void", "scoop_entry", stays_void),
+    db_rules.on_update("survey_stays_void", "survey", stays_void),
+    db_rules.on_update("storm_stays_void", "storm", stays_void),
   ]
 }
+
+// A voided entry never counts again, and keeps who voided it and when.
+const stays_void: Literal = """
+  old.voided_at is null
+    or (new.voided_at, new.voided_by) is not distinct from (old.voided_at, old.voided_by)
+  """

@@ -1,6 +1,7 @@
 // These tests run the real server beside an empty database, on a simulated network and clock.
 import json
 import keys { FakeKeys }
+import sql
 import tasks
 import server/access_test { Customer }
 import server/db { Schema }
@@ -616,6 +617,47 @@ test "another entry is refused under a used key, and counts under its own" {
     expect yard.under_key("ticket 7").log_one(kind, day: 2).text_at("code") == "key_reused"
     _ = id_of(yard.under_key("ticket 8").log_one(kind, day: 2))
     expect yard.entries(kind).int_at("items.size") == 2
+  })
+}
+
+// ## What the database itself refuses
+// No route sends these, but one that's added later might.
+
+fn is_refused(statement: sql.Sql) -> Bool {
+  with Db = test_db.of_scene() {
+    _ = db.execute(db.unchecked(statement)) catch _ { return true }
+  }
+
+  false
+}
+
+table table_for(kind: Kind) -> Literal {
+  :deliveries => "delivery"
+  :scoops     => "scoop_entry"
+  :surveys    => "survey"
+  :storms     => "storm"
+}
+
+test "the database keeps a voided entry void" {
+  with_server(() => {
+    yard = open_yard()
+    for kind in Kind.all {
+      table = sql.Sql.name(table_for(kind))
+      _ = id_of(yard.log_one(kind))
+      expect not is_refused("update {table} set voided_at = now(), voided_by = 2")
+      expect is_refused("update {table} set voided_at = null, voided_by = null")
+      expect is_refused("update {table} set voided_by = 1")
+    }
+  })
+}
+
+test "the database refuses scoops by another winter's loader" {
+  with_server(() => {
+    yard = open_yard()
+    _ = id_of(yard.log_one(:scoops))
+    stranger = id_of(add_loader(id_of(add_winter("Another")), "Cat"))
+    expect not is_refused("update scoop_entry set loader_id = {yard.deere}")
+    expect is_refused("update scoop_entry set loader_id = {stranger}")
   })
 }
 
