@@ -845,5 +845,5 @@ test "each role is refused what isn't its job" {
 
 test "no run of requests makes the server fail" (seed: request_search.Seed) {
   set_time_limit(5m)
-  request_search.run(with_server, seed, set_up_winter, requests: 200)
+  request_search.run(with_server, seed, set_up_winter)
 }
