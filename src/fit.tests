@@ -1,3 +1,5 @@
+import random
+
 // Loaders 0, 1 and so on, which are said to take 2 tons, and may take from 1 to 3.
 fn fleet(size: Size) -> List<Loader> {
   List.filled_by(size, id => Loader {
@@ -84,5 +86,29 @@ test "with exact surveys, a weight that's fitted is the real one" (
 
   for id, weight in scoop_weights(fleet(4), intervals) {
     if weight.basis is :fitted | :at_minimum | :at_maximum { expect weight.scoop_tons == real[id] }
+  }
+}
+
+// The claims say nothing of a call that panics, as one would if the floats overflowed or became
+// NaN.
+test "the lightest and heaviest scoops, and the smallest and largest counts, can be fitted" (
+  seed: Int,
+) {
+  var rng = random.new(seed)
+  scoops: [ScoopTons] = [0.0001, 0.0002, 0.5, 2, 49.9999, 50]
+  counts: [Int] = [0, 0, 1, 2, 100_000, 100_001, 100_000_000_000]
+  gone: [Tons] = [-5_000_000_000, -1, 0, 0.0001, 250, 5_000_000_000]
+
+  loaders = List.filled_by(1 + rng.below(6), id => {
+    tons = List.filled_by(3, _ => scoops[rng.below(scoops.size)]).sorted()
+    Loader { id, name: "L{id}", min_tons: tons[0], nominal_tons: tons[1], max_tons: tons[2] }
+  })
+
+  intervals = List.filled_by(rng.below(8), _ => {
+    interval(loaders.map(_ => counts[rng.below(counts.size)]), gone[rng.below(gone.size)])
+  })
+
+  for weight in scoop_weights(loaders, intervals) {
+    expect weight.loader.min_tons <= weight.scoop_tons <= weight.loader.max_tons
   }
 }
