@@ -41,6 +41,9 @@ pub fn volume(shapes: Shapes) -> CubicFeet {
 }
 
 pub fn weight(cubic_feet: CubicFeet, density: Density) -> Tons {
+  // It's the nearest ten-thousandth of a ton.
+  claim -1_000 <= result.units * 2_000 - cubic_feet.units * density.units <= 1_000
+
   // Hundredths of a cubic foot times hundredths of a pound are ten-thousandths of a pound.
   Tons.units(cubic_feet.units * density.units).div(2_000, :half_even)
 }
