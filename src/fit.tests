@@ -36,6 +36,15 @@ test "a scoop weight stops at the loader's bounds" {
   expect summary(fleet(2), intervals) == "3.0000 at_maximum, 1.0000 at_minimum"
 }
 
+test "the others are fitted around a loader that stops at either of two uneven bounds" {
+  uneven = Loader { id: 1, name: "L1", nominal_tons: 2, min_tons: 1.9, max_tons: 2.3 }
+  loaders = fleet(1) + [uneven]
+  expect summary(loaders, [interval([10, 10], 35), interval([0, 10], 10)])
+    == "1.6000 fitted, 1.9000 at_minimum"
+  expect summary(loaders, [interval([10, 10], 48), interval([0, 10], 30)])
+    == "2.5000 fitted, 2.3000 at_maximum"
+}
+
 test "a loader that no survey has followed keeps its nominal weight" {
   expect summary(fleet(1), []) == "2.0000 unsurveyed"
   expect summary(fleet(2), [interval([0, 10], 25), interval([], 9)])

@@ -299,6 +299,15 @@ test "a survey is weighed at its pile's density, even if that's corrected later"
   })
 }
 
+test "a survey has to be within its winter, and at most five minutes ahead" {
+  with_server(() => {
+    yard = open_yard()
+    expect yard.survey("2026-10-31T23:59:59Z", 900).text_at("code") == "outside_winter"
+    expect yard.survey("{Clock.now() + 5m + 5s}", 900).text_at("code") == "in_future"
+    expect yard.survey("{Clock.now() + 5m}", 900).status() == 201
+  })
+}
+
 test "an empty pile has to be called empty" {
   with_server(() => {
     yard = open_yard()
@@ -413,6 +422,21 @@ test "neither voided entries nor another winter's change the report" {
   })
 }
 
+test "each pile is reported at its own density and opening stock, as last corrected" {
+  with_server(() => {
+    north = open_yard()
+    south = Yard { ..copy north, pile: id_of(add_pile(north.winter, "South")) }
+    for yard in [north, south] { _ = id_of(yard.survey(january(2), 800)) }
+    corrected = `{"lb_per_cubic_ft":60,"opening_tons":700,"opening_cost":70000}`
+    expect admin().patch("/piles/{south.pile}", corrected).status() == 200
+
+    report = north.report()
+    expect report.json_at("piles.0.account.remaining") == `{"tons":800.0000,"cost":64000.00}`
+    expect report.json_at("piles.1.account.remaining") == `{"tons":600.0000,"cost":60000.00}`
+    expect report.json_at("total.unexplained_loss") == `{"tons":300.0000,"cost":26000.00}`
+  })
+}
+
 test "entries that are logged at once all count, and a report among them is consistent" {
   with_server(() => {
     yard = open_yard()
@@ -492,7 +516,31 @@ test "the supply goes by the plan, and then by the fitted scoops of real storms"
   })
 }
 
+test "a storm counts only its own winter's scoops, and only in that winter's report" {
+  with_server(() => {
+    for count, yard in [open_yard("A"), open_yard("B")] {
+      _ = id_of(yard.scoop(january(1), yard.cat, yard.streets, 10 + count))
+      _ = id_of(yard.storm(january(1), january(2)))
+    }
+
+    expect admin().get("/winters/1/report").json_at("supply")
+      == `{"storms_left":49.0,"tons_per_storm":20.0000,"storms_averaged":1}`
+    expect admin().get("/winters/2/report").json_at("supply")
+      == `{"storms_left":44.4,"tons_per_storm":22.0000,"storms_averaged":1}`
+  })
+}
+
 // ## Correcting a winter
+
+test "a winter can't be cut short in the middle of a storm" {
+  with_server(() => {
+    yard = open_yard()
+    _ = id_of(yard.storm(january(7), january(9)))
+    path = "/winters/{yard.winter}"
+    expect admin().patch(path, `{"ends_at":"2027-01-08T00:00:00Z"}`).status() == 409
+    expect admin().patch(path, `{"ends_at":"2027-01-09T00:00:00Z"}`).status() == 200
+  })
+}
 
 test "a winter's plan can be corrected, and its dates unless they'd leave out an entry" {
   with_server(() => {
