@@ -222,14 +222,6 @@ fn lookalike_ids(at: Int, unknowns: [Loader], groups: [List<Int>]) -> List<Int> 
   own = groups.filter(group => group.has(at))
   var ids = List<Int>()
   for other, unknown in unknowns {
-    invariant every id in ids {
-      any i in 0..other { unknowns[i].id == id }
-    }
-
-    invariant every i in 0..other {
-      ids.has(unknowns[i].id) == (i != at and lookalikes.are_grouped(at, i, groups))
-    }
-
     if other != at and own.any(group => group.has(other)) { ids.push(unknown.id) }
   }
 

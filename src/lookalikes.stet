@@ -61,10 +61,6 @@ fn join_pairs(edit joined: UnionFind, columns: [List<Int>]) {
 
   squares = columns.map(column => overlap(column, column))
   for one in 0..columns.size {
-    invariant every i in 0..one {
-      every j in 0..i { is_joined_if_alike(joined, columns, i, j) }
-    }
-
     for other in 0..one {
       invariant every i in 0..one {
         every j in 0..i { is_joined_if_alike(joined, columns, i, j) }
@@ -113,21 +109,8 @@ fn groups_in(joined: UnionFind, size: Size) -> List<List<Int>> {
   labels = joined.labels(size)
   columns = List.filled_by(size, i => i)
   sets = columns.map(label => columns.filter(i => labels[i] == label))
-  prove every i in 0..size { 0 <= labels[i] <= i }
   prove every i in 0..size { columns[i] == i and sets[labels[i]].has(i) }
-  groups = sets.filter(set => set.size > 1)
-  prove every one in 0..size {
-    every other in 0..one {
-      if labels[one] == labels[other] {
-        sets[labels[one]].has(one)
-          and sets[labels[one]].has(other)
-          and sets[labels[one]].size > 1
-          and groups.has(sets[labels[one]])
-      }
-    }
-  }
-
-  groups
+  sets.filter(set => set.size > 1)
 }
 
 fn join_mixes(edit joined: UnionFind, system: System) {
@@ -170,6 +153,4 @@ fn needed_to_match(take dual: List<F64>, take others: Matrix) -> List<Int> {
 proof fn alike_both_ways(one: [Int], other: [Int]) {
   about are_alike(one, other)
   claim are_alike(one, other) == are_alike(other, one)
-
-  prove inner_product(one, other) == inner_product(other, one)
 }

@@ -7,7 +7,7 @@ import ./supply { Supply }
 import ./units { SomeTons, Tons, Usd }
 
 // ## The books
-// Each id that they mention is in one of their lists.
+// Each id that they mention is in one of their lists, and no two loaders share one.
 
 pub data Books {
   departments: List<Department>,
@@ -172,7 +172,7 @@ fn scoops_by_loader(tallies: [Tally]) -> Map<Int, Int> {
   scoops
 }
 
-// Turns scoops into tons, by each loader's id.
+// Turns scoops into tons, by each loader's id. `weights` is only there for the claims to go by.
 type Scale { weights: List<ScoopWeight>, scoop_tons: Map<Int, Tons> }
   claim every id, tons in @scoop_tons { tons == scoop_of(id, @weights) }
 
@@ -345,10 +345,4 @@ proof fn drawn_across(surveys: [Survey], department_id: Int, weights: [ScoopWeig
 proof fn no_scoops_no_tons(pile: Pile, department_id: Int, weights: [ScoopWeight]) {
   about drawn_from(pile, department_id, weights)
   claim has_drawn(pile, department_id) or drawn_from(pile, department_id, weights) == 0
-
-  if not has_drawn(pile, department_id) {
-    prove every survey in pile.surveys {
-      drawn_by(department_id, survey.before.tallies, weights) == 0
-    }
-  }
 }
