@@ -8,6 +8,8 @@ The spec is silent on these. Each says what the service does today.
 - **How alike are two loaders that "can't be told apart"?** Alike to within 5%, and not only exactly. At that point a 1% error in the surveys can move a scoop weight by about 20%.
 - **What does a ton cost?** Each pile's average over the whole winter, including its opening stock. So a late delivery or survey changes earlier charges, and a report is never final until the entries are.
 - **How much salt is a storm?** The average that was scooped during this winter's logged storms. Until there's one, it's the winter's planned figure.
+- **How late may a retry be?** A key is remembered for a day, and for the account that sent it. After that, or from another account, a delivery or scoops would be logged again, and one has to be voided.
+- **Are the charges secret?** Only the budget office gets the report. But any employee may list the deliveries, scoops and surveys, and could work the charges out from those.
 
 ## Rules that must always hold
 1. Departmental charges, unexplained loss and remaining stock add up to the salt's cost, to the cent.
@@ -26,6 +28,7 @@ The spec is silent on these. Each says what the service does today.
 - Correcting a pile's density weighs its earlier surveys again.
 - Remaining stock is the last survey, plus later deliveries, less later scoops. If that's below zero, it's zero and the pile `is_overdrawn`.
 - What indistinguishable loaders really took beyond their nominal weights is unexplained loss. It isn't pushed onto other loaders.
+- Two loaders that are alike always name each other. A loader also names the rest of their group, even one that it's only linked to through a third.
 - An odd cent goes to the share that rounding took most from. A tie goes to the older department, then to loss, and then to stock.
 - A storm includes its start but not its end, and should cover the loading that was done for it. One with no scoops isn't averaged.
 - A winter has at most 200 loaders. A scoop is at most 50 tons, an entry 100,000 scoops, and a delivery 10 million tons and $1 billion. A survey has at most 50 shapes, of up to 1,000 feet each way. A density is 20 to 200 pounds per cubic foot.

@@ -81,12 +81,24 @@ On four cores, a report on a million scoop entries and 200 loaders takes about 8
 
 ## What's proved, and what's only tested
 **Proved,** of any report that's worked out from a winter's books:
-- Charges, unexplained loss and remaining stock add up to the salt's cost to the cent, for each pile and in total. None is negative, and the total cost is that of every opening stock and delivery in the books.
-- Given the tons, each share of a pile's cost is less than a cent from exact, and a department with no tons pays nothing.
-- Every scoop weight is within its loader's bounds.
-- A loader that's reported as indistinguishable has its nominal weight, and names at least one loader. Finding such loaders is only tested.
-- Given the stock and each storm's tons, the storms left are never overstated, and are less than a tenth of a storm short at the reported `tons_per_storm`.
+- Charges, unexplained loss and remaining stock add up to the salt's cost to the cent, for each pile and in total, and none is negative. A pile's cost is that of its opening stock and its deliveries.
+- Each of the total's tons and costs is the sum of the piles'.
+- A department's tons at a pile are its own scoops there, at the reported scoop weights. It pays nothing toward a pile that it never drew from.
+- A pile's remaining stock is its last survey (or its opening stock), plus later deliveries, less later scoops, and it's overdrawn just if that's below zero. The tons left unaccounted for are its loss or its surplus, and it never has both.
+- Each share of a pile's cost is less than a cent from exact. The total adds those up, so it can be out by that much for each pile.
+- Every scoop weight is within its loader's bounds. `at_minimum` and `at_maximum` are at that bound, and `fitted` is strictly between. A loader is `fixed` just if its bounds are equal, and otherwise `unsurveyed` just if no survey has followed its scoops. Those two, and `indistinguishable`, have the nominal weight.
+- Take any two loaders that aren't `fixed` or `unsurveyed`. If their scoop counts from survey to survey are in proportion to within 5%, both are `indistinguishable`, and each names the other.
+- A loader names the others that the search for lookalikes grouped with it, and no more.
+- `tons_per_storm` is the average that was scooped in the books' storms, rounded up, or the planned figure if there are none. At that rate the total stock covers `storms_left`, and not a tenth of a storm more.
 
-**Only tested:** the shapes' weights, that the fit is the best one, turning scoops into tons, reading the books from the database, writing the JSON, retries, races and who may do what. Generated tests check that no nearby fit is better, and compare the search for indistinguishable loaders and the server's tons with plain versions. A script plays a noisy winter whose real weights are known.
+It's also proved that a volume is weighed to the nearest ten-thousandth of a ton, and that the checks for yard staff, surveyors and the budget office each admit that role and admins, and nobody else.
 
-**Checked at run time:** the ranges of all inputs. The database also refuses overlapping storms, two surveys of a pile at one time, and scoops by another winter's loader.
+**Where the proofs stop.** They start from the books as they were read, and end before the JSON is written. They don't say that working out a report can't panic or run out of time. Nor do they cover floating point, so these are **only tested:**
+- The shapes' volumes, against worked examples.
+- That the fit is the best one. Generated tests check that no nearby fit is better, and that extreme loaders and counts don't make it panic. A script plays a noisy winter whose real weights are known.
+- Finding a loader that's matched only by a mix of several others, and that no loader is grouped without a reason. Generated tests check both against a plain version.
+- Reading the books from the database, including leaving out what was voided, writing the JSON, and who gets an odd cent. Generated tests send a winter to the server, and compare its weights, tons, costs and supply with a plain walk through the log. Those winters have two piles, two fitted loaders and a fixed one.
+- That a retry counts once, for all four kinds of entry: after a lost reply, a restart or a void, and when it races its first try.
+- Races between other requests, signing in, which check each route has, and that only an admin can tell who has an account. A search also sends generated requests to every route, and fails on a 500.
+
+**Checked at run time:** the ranges of all inputs. The database also refuses overlapping storms, two surveys of a pile at one time, scoops by another winter's loader, and any change that would undo a void.
