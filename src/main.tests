@@ -6,7 +6,7 @@ import tasks
 import server/access_test { Customer }
 import server/db { Schema }
 import server/request_search
-import server/scenarios { Reply, TestClient, anonymous, as_user, kill, move_clock, start }
+import server/scenarios { Reply, TestClient, anonymous, as_user, kill, move_clock, start, wait }
 import server/test_db
 import server/two_worlds
 import ./plain_log { Kind, Logged, Machine, PlainPile }
@@ -58,6 +58,30 @@ test "someone who has left can't sign in, but their account is still listed" {
     expect surveyor.get("/winters").status() == 401
     expect admin().get("/accounts").json_at("items.1")
       == `{"id":2,"name":"surveyor","role":"surveyor"}`
+  })
+}
+
+// The headers arrive at once, and the body takes two seconds, with `meanwhile` halfway. After
+// three, the library would sign the caller in again by itself.
+fn held_open(by: TestClient, method: Str, path: Str, meanwhile: fn()) -> Reply {
+  (reply, _) = tasks.all(
+    () => by.with_slow_body(2s).call(method, path, "\{        }"),
+    () => {
+      wait(1s)
+      meanwhile()
+    },
+  )
+
+  reply
+}
+
+test "an admin who is dismissed during a request can't use it to get a new token" {
+  with_server(() => {
+    reply = held_open(hire(:admin), "POST", "/accounts/2/token", () => {
+      expect admin().delete("/accounts/2/token").status() == 204
+    })
+
+    expect reply.status() == 401
   })
 }
 
