@@ -6,7 +6,9 @@ import tasks
 import server/access_test { Customer }
 import server/db { Schema }
 import server/request_search
-import server/scenarios { Reply, TestClient, anonymous, as_user, kill, move_clock, start, wait }
+import server/scenarios {
+  Reply, TestClient, anonymous, as_user, fill_in_path, kill, move_clock, served_routes, start, wait,
+}
 import server/test_db
 import server/two_worlds
 import ./plain_log { Kind, Logged, Machine, PlainPile }
@@ -863,6 +865,32 @@ test "each job is open to its own role and to an admin, and to nobody else" {
       expect person.get("/winters/{yard.winter}/report").status()
         == if role is :budget | :admin { 200 } else { 403 }
     }
+  })
+}
+
+// This finds each route by itself, including any that are added later.
+test "no route serves a caller whose token ended while their request was arriving" {
+  ending = each("DELETE", "POST")  // It's revoked, or replaced.
+  with_server(() => {
+    yard = open_yard()
+    for kind in Kind.all { _ = id_of(yard.log_one(kind)) }
+    id = id_of(admin().post("/accounts", `{"name":"Leaver","role":"admin"}`))
+    token_path = "/accounts/{id}/token"
+
+    var served = List<Text>()
+    for (method, pattern) in served_routes().filter(route => route.1 != "/healthz") {
+      path = fill_in_path(pattern, ["1"])[0]
+      leaver = with_token("leaver", admin().post(token_path, "").text_at("token"))
+      expect held_open(leaver, method, path, () => {}).status() is 200 | 201 | 204 | 400
+
+      reply = held_open(leaver, method, path, () => {
+        expect admin().call(ending, token_path, "").status() is 201 | 204
+      })
+
+      if reply.status() != 401 { served.push("{method} {pattern}: {reply.status()}") }
+    }
+
+    expect served == []
   })
 }
 
