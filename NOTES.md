@@ -18,6 +18,7 @@ The spec is silent on these. Each says what the service does today.
 4. A department pays only for its share of the piles that it drew from, and no charge, loss or stock is negative.
 5. An entry counts once, even if it's sent again under the same key, and not at all once it's voided.
 6. Only yard staff log deliveries, scoops and storms, only surveyors log surveys, and only the budget office reads the charges. An admin may do all of those.
+7. Once a token is revoked or replaced, no route starts work for it, even on a request that was already arriving.
 
 ## Other rules
 - A winter's piles and loaders are its own, and departments are shared. To carry salt over, give the new winter's pile the old one's remaining tons and cost as its opening stock.

@@ -8,3 +8,6 @@ limits src/main.stet
   // One file says which rows a statement can reach. Plain SQL can reach any.
   only src/access may use server/tables
   nobody may use db.unchecked
+
+  // A route takes one of access.stet's callers. The library's don't notice a revoked token at once.
+  nobody may use http.SignedIn.admit, http.Staff.admit

@@ -6,10 +6,11 @@ import json { Json }
 import keys
 import sql { Row }
 import server/auth
+import server/db { Tx }
 import server/http { SignedIn, Staff }
 import server/row_ids
 import server/tables
-import server/verbs { NoDatabase }
+import server/verbs
 
 // ## Callers
 
@@ -18,38 +19,64 @@ pub type Role = yard | surveyor | budget | admin
 pub Role is Json
 pub Role is Row
 
-pub type Employee = SignedIn<Text>
-pub type Admin = Staff<Text>
+// What a caller signed in with. The admin's token from the settings has no hash.
+pub type Credential { account_id: Int, token_hash: [u8; 32]? }
+
+pub check Employee {}
+
+pub Employee is verbs.Caller<Credential> {
+  checks = []
+  fn admit(take by: SignedIn<Credential>, _given: (), edit tx: Tx) -> Employee {
+    confirm_token(edit tx, by)
+    Employee {}
+  }
+}
+
+pub check Admin { staff: Staff<Credential> }
+
+pub Admin is verbs.Caller<Credential> {
+  checks = refused_roles(:admin)
+  fn admit(take by: Staff<Credential>, _given: (), edit tx: Tx) -> Admin {
+    confirm_token(edit tx, http.caller_of_staff(by))
+    Admin { staff: by }
+  }
+}
 
 pub check YardStaff { pub account_id: Int }
 
-pub YardStaff is verbs.Caller<Text> {
+pub YardStaff is verbs.Caller<Credential> {
   checks = refused_roles(:yard)
-  fn admit(take by: Employee, _given: (), edit _tx: NoDatabase) -> YardStaff {
-    claim succeeds == (by.role == Int(Role.yard) or by.role == Int(Role.admin))
+  fn admit(take by: SignedIn<Credential>, _given: (), edit tx: Tx) -> YardStaff {
+    claim succeeds == (has_role(by, :yard) and confirm_token returned _)
+    claim confirm_token called
 
+    confirm_token(edit tx, by)
     YardStaff { account_id: admit_as(by, :yard) }
   }
 }
 
 pub check Surveyor { pub account_id: Int }
 
-pub Surveyor is verbs.Caller<Text> {
+pub Surveyor is verbs.Caller<Credential> {
   checks = refused_roles(:surveyor)
-  fn admit(take by: Employee, _given: (), edit _tx: NoDatabase) -> Surveyor {
-    claim succeeds == (by.role == Int(Role.surveyor) or by.role == Int(Role.admin))
+  fn admit(take by: SignedIn<Credential>, _given: (), edit tx: Tx) -> Surveyor {
+    claim succeeds == (has_role(by, :surveyor) and confirm_token returned _)
+    claim confirm_token called
 
+    confirm_token(edit tx, by)
     Surveyor { account_id: admit_as(by, :surveyor) }
   }
 }
 
 pub check BudgetOffice { pub account_id: Int }
 
-pub BudgetOffice is verbs.Caller<Text> {
+pub BudgetOffice is verbs.Caller<Credential> {
   checks = refused_roles(:budget)
-  fn admit(take by: Employee, _given: (), edit _tx: NoDatabase) -> BudgetOffice {
-    claim succeeds == (by.role == Int(Role.budget) or by.role == Int(Role.admin))
+  fn admit(take by: SignedIn<Credential>, _given: (), edit tx: Tx) -> BudgetOffice {
+    claim succeeds == (has_role(by, :budget) and confirm_token returned _)
+    claim confirm_token called
 
+    confirm_token(edit tx, by)
     BudgetOffice { account_id: admit_as(by, :budget) }
   }
 }
@@ -57,37 +84,56 @@ pub BudgetOffice is verbs.Caller<Text> {
 // An admin may do anyone's job.
 fn Role.may_act_as(self, needed: Role) -> Bool { self == needed or self == :admin }
 
+spec fn has_role(by: SignedIn<Credential>, role: Role) -> Bool {
+  by.role == Int(role) or by.role == Int(Role.admin)
+}
+
 fn refused_roles(needed: Role) -> List<Str> {
   Role.all.filter(role => not role.may_act_as(needed)).map(role => role.name)
 }
 
 // Returns the caller's account id, or fails with 403. No route changes an account's role, so the
 // one that was read at sign-in still holds.
-fn admit_as(by: Employee, needed: Role) -> Int {
+fn admit_as(by: SignedIn<Credential>, needed: Role) -> Int {
   if not Role.all[by.role].may_act_as(needed) { fail error.forbidden() }
-  by.id.to_int() else panic("sign_in returns an account's number")
+  by.id.account_id
+}
+
+// Fails with 401 if the caller's token has been revoked or replaced. They were signed in when their
+// headers arrived, and could take their time over the body. So each `admit` calls this, which for a
+// write is in its own transaction.
+fn confirm_token(edit tx: Tx, by: SignedIn<Credential>) {
+  hash = by.id.token_hash else return
+  own = Accounts.readable(by.owner())
+  if tx.one<Int>("select id from {own} where token_hash = {hash}") is none {
+    fail error.new(401, "sign in to do this")
+  }
 }
 
 // The first migration adds this account, which is an admin.
-const admin_id: Str = "1"
+const admin_id = 1
 
 data TokenOwner is Row { id: Int, role: Role }
 
 // The admin's token is a setting. Every other is stored, as its hash.
-pub fn sign_in(request: http.SignInRequest, admin_token: keys.Key) -> auth.SignIn<Text> {
+pub fn sign_in(request: http.SignInRequest, admin_token: keys.Key) -> auth.SignIn<Credential> {
   proof = auth.verify_key("ADMIN_TOKEN", request.bearer(), admin_token) catch e {
     return auth.key_unavailable(e)
   }
 
   if proof is not none {
-    return auth.by_proof_lookup(proof, _ => :found(copy admin_id, Int(Role.admin)))
+    admin = Credential { account_id: admin_id, token_hash: none }
+    return auth.by_proof_lookup_with_id(proof, _ => :found(admin, Int(Role.admin)), account_of)
   }
 
-  auth.by_hash(request.bearer(), hash => {
+  auth.by_hash_with_id(request.bearer(), hash => {
     owner = Accounts.whole().find_by_token<TokenOwner>("token_hash", hash) else return :unknown
-    :found("{owner.id}", Int(owner.role))
-  })
+    :found(Credential { account_id: owner.id, token_hash: hash }, Int(owner.role))
+  }, account_of)
 }
+
+// A retry's key belongs to this, so it outlasts a change of token.
+fn account_of(credential: Credential) -> Text { "{credential.account_id}" }
 
 // ## Tables
 // Apart from the accounts, any employee may read them all.
@@ -100,7 +146,7 @@ Accounts is tables.OfMember {
 }
 
 pub fn accounts_for(admin: Admin) -> sql.Writable<Accounts, sql.Everyone> {
-  Accounts.whole().for_staff(admin)
+  Accounts.whole().for_staff(admin.staff)
 }
 
 pub type Departments {}

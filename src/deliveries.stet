@@ -6,12 +6,12 @@ import server/http { Created }
 import server/row
 import server/row_ids { Id }
 import server/verbs { Verbs }
-import ./access { Deliveries, Employee, Piles, YardStaff }
+import ./access { Credential, Deliveries, Employee, Piles, YardStaff }
 import ./entries { Trail }
 import ./piles
 import ./units { Paging, Price, SomeTons, Tons, Usd }
 
-pub fn add_routes(edit router: http.Router<Text>) {
+pub fn add_routes(edit router: http.Router<Credential>) {
   router.query("GET /piles/:pile_id/deliveries", list_deliveries)
   router.change("POST /piles/:pile_id/deliveries", log_delivery)
   router.change("POST /deliveries/:id/void", void_delivery)

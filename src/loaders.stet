@@ -7,11 +7,11 @@ import server/http { Created }
 import server/row
 import server/row_ids { Id }
 import server/verbs { Verbs }
-import ./access { Admin, Employee, Loaders, Winters }
+import ./access { Admin, Credential, Employee, Loaders, Winters }
 import ./units { Name, Paging, ScoopTons, Tons }
 import ./winters
 
-pub fn add_routes(edit router: http.Router<Text>) {
+pub fn add_routes(edit router: http.Router<Credential>) {
   router.query("GET /winters/:winter_id/loaders", list_loaders)
   router.change("POST /winters/:winter_id/loaders", add_loader)
   router.change("PATCH /loaders/:id", correct_loader)

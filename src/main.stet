@@ -9,7 +9,7 @@ import system
 import server/config
 import server/db { Db, Tx }
 import server/http
-import ./access { Role }
+import ./access { Credential, Role }
 import ./accounts
 import ./database
 import ./deliveries
@@ -22,7 +22,7 @@ import ./storms
 import ./surveys
 import ./winters
 
-fn add_routes(edit router: http.Router<Text>) {
+fn add_routes(edit router: http.Router<Credential>) {
   accounts.add_routes(edit router)
   departments.add_routes(edit router)
   winters.add_routes(edit router)

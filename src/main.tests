@@ -668,6 +668,15 @@ test "a retry after a restart, or nearly a day later, changes nothing" {
   })
 }
 
+test "a retry under the account's next token changes nothing" {
+  with_server(() => {
+    yard = open_yard()
+    first = id_of(yard.under_key("ticket 7").log_one(:deliveries))
+    staff = with_token("yard", admin().post("/accounts/2/token", "").text_at("token"))
+    expect id_of(Yard { ..copy yard, staff }.under_key("ticket 7").log_one(:deliveries)) == first
+  })
+}
+
 test "a retry doesn't bring back an entry that was voided" {
   kind = each(Kind.all)
   with_server(() => {

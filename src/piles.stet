@@ -6,11 +6,11 @@ import server/db { Page, Tx }
 import server/http { Created }
 import server/row_ids { Id }
 import server/verbs { Verbs }
-import ./access { Admin, Employee, Piles, Winters }
+import ./access { Admin, Credential, Employee, Piles, Winters }
 import ./units { Density, Name, Paging, Price, StockTons, Tons, Usd }
 import ./winters
 
-pub fn add_routes(edit router: http.Router<Text>) {
+pub fn add_routes(edit router: http.Router<Credential>) {
   router.query("GET /winters/:winter_id/piles", list_piles)
   router.change("POST /winters/:winter_id/piles", add_pile)
   router.change("PATCH /piles/:id", correct_pile)

@@ -3,12 +3,12 @@ import server/db
 import server/http
 import server/row_ids { Id }
 import server/verbs { Verbs }
-import ./access { BudgetOffice, Winters }
+import ./access { BudgetOffice, Credential, Winters }
 import ./books
 import ./reconcile { Report }
 import ./winters
 
-pub fn add_routes(edit router: http.Router<Text>) {
+pub fn add_routes(edit router: http.Router<Credential>) {
   // The usual limits are too small to read the tallies of a winter with a million entries.
   router.with(http.Options { cpu: 10s, memory: 1 << 30, time_limit: 2m }, group => {
     group.read("GET /winters/:winter_id/report", show_report)

@@ -8,12 +8,12 @@ import server/http { Created }
 import server/row
 import server/row_ids { Id }
 import server/verbs { Verbs }
-import ./access { Departments, Employee, Loaders, Piles, Scoops, YardStaff }
+import ./access { Credential, Departments, Employee, Loaders, Piles, Scoops, YardStaff }
 import ./entries { Trail }
 import ./piles
 import ./units { Paging }
 
-pub fn add_routes(edit router: http.Router<Text>) {
+pub fn add_routes(edit router: http.Router<Credential>) {
   router.query("GET /piles/:pile_id/scoops", list_scoops)
   router.change("POST /piles/:pile_id/scoops", log_scoops)
   router.change("POST /scoops/:id/void", void_scoops)

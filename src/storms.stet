@@ -6,12 +6,12 @@ import server/db { Page, Tx }
 import server/http { Created }
 import server/row_ids { Id }
 import server/verbs { Verbs }
-import ./access { Employee, Storms, Winters, YardStaff }
+import ./access { Credential, Employee, Storms, Winters, YardStaff }
 import ./entries { Trail }
 import ./units { Paging }
 import ./winters
 
-pub fn add_routes(edit router: http.Router<Text>) {
+pub fn add_routes(edit router: http.Router<Credential>) {
   router.query("GET /winters/:winter_id/storms", list_storms)
   router.change("POST /winters/:winter_id/storms", log_storm)
   router.change("POST /storms/:id/void", void_storm)

@@ -6,13 +6,13 @@ import server/db { Page, Tx }
 import server/http { Created }
 import server/row_ids { Id }
 import server/verbs { Verbs }
-import ./access { Employee, Piles, Surveyor, Surveys }
+import ./access { Credential, Employee, Piles, Surveyor, Surveys }
 import ./entries { Trail }
 import ./piles { Pile }
 import ./shapes { Shapes }
 import ./units { CubicFeet, Paging, Tons }
 
-pub fn add_routes(edit router: http.Router<Text>) {
+pub fn add_routes(edit router: http.Router<Credential>) {
   router.query("GET /piles/:pile_id/surveys", list_surveys)
   router.change("POST /piles/:pile_id/surveys", log_survey)
   router.change("POST /surveys/:id/void", void_survey)

@@ -6,10 +6,10 @@ import server/db { Page, Tx }
 import server/http { Created }
 import server/row_ids { Id }
 import server/verbs { Verbs }
-import ./access { Admin, Employee, Winters }
+import ./access { Admin, Credential, Employee, Winters }
 import ./units { Name, Paging, SomeTons }
 
-pub fn add_routes(edit router: http.Router<Text>) {
+pub fn add_routes(edit router: http.Router<Credential>) {
   router.read("GET /winters", list_winters)
   router.change("POST /winters", add_winter)
   router.change("PATCH /winters/:id", correct_winter)
