@@ -77,6 +77,17 @@ test "the error in lookalikes' nominal weights isn't pushed onto another loader"
     == "2.0000 indistinguishable, 2.0000 indistinguishable, 1.8000 fitted"
 }
 
+test "a loader that was surveyed by itself is fitted, though it once worked beside a pair" {
+  // The third takes 2.4 tons, as the last survey shows.
+  intervals = [
+    interval([1_000, 1_000, 0], 4_000),
+    interval([0, 51, 100], 384),
+    interval([0, 0, 400], 960),
+  ]
+  expect summary(fleet(3), intervals)
+    == "2.0000 indistinguishable, 2.0000 indistinguishable, 2.4000 fitted"
+}
+
 test "weighing one of a pair settles the other" {
   weighed = Loader { id: 1, name: "L1", nominal_tons: 1.5, min_tons: 1.5, max_tons: 1.5 }
   expect summary(fleet(1) + [weighed], [interval([10, 10], 40)]) == "2.5000 fitted, 1.5000 fixed"
