@@ -96,6 +96,10 @@ fn without(basis: Matrix, column: [Int]) -> List<F64> {
 const surely_matched = 0.0499
 const surely_unmatched = 0.0501
 
+// A match by at most six others has one that does about a sixth of it, and so has less than this
+// left over itself. There's no need to name a loader that has more.
+const clearly_weighed = 1.0 / 3.0
+
 type Fleet { columns: List<List<Int>> }
 
 fn Fleet.everyone(self) -> List<Int> { List.filled_by(@columns.size, i => i) }
@@ -146,6 +150,11 @@ fn check_groups(columns: [List<Int>]) {
   for i in in_doubt { expect groups.any(group => group.has(i)) }
   for i in everyone { expect groups.count(group => group.has(i)) <= 1 }
 
+  // Whatever the others do, a loader that the surveys weigh clearly never loses its fitted weight.
+  for i in everyone.filter(i => fleet.left_over(i, everyone) > clearly_weighed) {
+    expect not groups.any(group => group.has(i))
+  }
+
   for group in groups {
     expect group.size > 1 and fleet.hangs_together(group)
     expect group.any(i => fleet.left_over(i, group) < surely_unmatched)
@@ -184,6 +193,18 @@ test "so do the groups of loaders that nearly keep in step" (seed: Int) {
     columns.push(List.filled_by(surveys, i => leaders.sum(leader => leader[i]) + rng.below(spread)))
   }
 
+  rng.shuffle(edit columns)
+  check_groups(columns)
+}
+
+// Two that are just over 5% apart may be under it once some of the others' work is allowed for.
+test "so do the groups of a fleet with one pair that's near the line" (seed: Int) {
+  var rng = random.new(seed)
+  var columns = List.filled_by(2 + rng.below(5), _ => {
+    List.filled_by(12, _ => if rng.below(3) == 0 { 0 } else { 10 + rng.below(110) })
+  })
+
+  columns.push(columns[0].map(count => count * (86 + rng.below(29)) / 100))
   rng.shuffle(edit columns)
   check_groups(columns)
 }
