@@ -29,6 +29,7 @@ The spec is silent on these. Each says what the service does today.
 - Correcting a pile's density weighs its earlier surveys again.
 - Remaining stock is the last survey, plus later deliveries, less later scoops. If that's below zero, it's zero and the pile `is_overdrawn`.
 - What indistinguishable loaders really took beyond their nominal weights is unexplained loss. It isn't pushed onto other loaders.
+- A loader is also indistinguishable if a mix of others matches its counts to within 5%. Those in the mix that aren't in doubt themselves stay fitted. But if none of them is in doubt, the one that's nearest to it is named, and keeps its nominal weight too.
 - Two loaders that are alike always name each other. A loader also names the rest of their group, even one that it's only linked to through a third.
 - An odd cent goes to the share that rounding took most from. A tie goes to the older department, then to loss, and then to stock.
 - A storm includes its start but not its end, and should cover the loading that was done for it. One with no scoops isn't averaged.

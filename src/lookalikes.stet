@@ -10,8 +10,9 @@ import ./matrix { Matrix, dot }
 // A column is matched if less than one part in this many of its length is left over.
 const parts = 20
 
-// Returns groups of two or more columns. Each is matched by others in its group, or is needed for
-// such a match. `system` has to be made from the same columns.
+// Returns groups of two or more columns. Every column that's matched is in one. The rest are sound,
+// and are left out, except that a match made only of sound columns brings in the one that has least
+// left over. `system` has to be made from the same columns.
 pub fn find(columns: [List<Int>], system: System) -> List<List<Int>> {
   claim every group in result {
     every column in group { 0 <= column < columns.size }
@@ -123,8 +124,13 @@ fn join_mixes(edit joined: UnionFind, system: System) {
 
   for column in order.filter(i => is_matched(duals[i])) {
     others = order.filter(i => i != column)
-    for at in needed_to_match(duals[column], others.map(i => duals[i])) {
-      _ = joined.union(column, others[at])
+    needed = needed_to_match(duals[column], others.map(i => duals[i])).map(at => others[at])
+
+    // A sound loader may have only a sliver of the match, and joining costs it its fitted weight.
+    // So one joins only if the column would have nobody else to name.
+    least_sure = needed.max_by(i => dot(duals[i], duals[i]))
+    for other in needed {
+      if is_matched(duals[other]) or other == least_sure { _ = joined.union(column, other) }
     }
   }
 }

@@ -37,6 +37,10 @@ test "a loader that works beside a pair isn't drawn into it" {
   expect groups_of([[10, 10], [10, 20], [10, 10]]) == [[0, 2]]
 }
 
+test "a loader that's only nearly a mix of sound ones is grouped with the least sure of them" {
+  expect groups_of([[0, 600, 0], [800, 600, 45], [800, 0, 0]]) == [[1, 2]]
+}
+
 test "separate pairs are separate groups" {
   expect groups_of([[5, 0], [0, 3], [9, 0], [0, 4]]) == [[0, 2], [1, 3]]
 }
@@ -124,12 +128,13 @@ fn subsets(items: [Int]) -> List<List<Int>> {
   all
 }
 
-// No part of the group is joined to the rest without a reason.
-fn Fleet.hangs_together(self, group: [Int]) -> Bool {
+// No part of the group is joined to the rest without a reason. Its matches may also use `sound`.
+fn Fleet.hangs_together(self, group: [Int], sound: [Int]) -> Bool {
+  among = Set.of(group).union(Set.of(sound)).keys()
   var reached: List<Int> = [group[0]]
   while reached.size < group.size {
     next = group.first_where(i => {
-      not reached.has(i) and reached.any(j => @needs(i, j, group) or @needs(j, i, group))
+      not reached.has(i) and reached.any(j => @needs(i, j, among) or @needs(j, i, among))
     })
 
     reached.push(next else return false)
@@ -145,6 +150,7 @@ fn check_groups(columns: [List<Int>]) {
   everyone = fleet.everyone()
   in_doubt = everyone.filter(i => fleet.left_over(i, everyone) < surely_matched)
   sound = everyone.filter(i => fleet.left_over(i, everyone) > surely_unmatched)
+  spare = everyone.filter(i => not in_doubt.has(i))
   groups = groups_of(fleet.columns)
 
   for i in in_doubt { expect groups.any(group => group.has(i)) }
@@ -156,16 +162,20 @@ fn check_groups(columns: [List<Int>]) {
   }
 
   for group in groups {
-    expect group.size > 1 and fleet.hangs_together(group)
-    expect group.any(i => fleet.left_over(i, group) < surely_unmatched)
+    expect group.size > 1 and fleet.hangs_together(group, spare)
+    expect group.any(i => not sound.has(i))
 
     for i in group {
-      if in_doubt.has(i) { expect fleet.left_over(i, group) < surely_unmatched }
+      if in_doubt.has(i) { expect fleet.left_over(i, group + spare) < surely_unmatched }
 
       // A sound loader loses its fitted weight here, so those in doubt anyway mustn't be enough.
       if sound.has(i) {
-        spare = everyone.filter(j => not in_doubt.has(j))
         expect group.any(j => j != i and fleet.needs(j, i, spare, given: in_doubt))
+
+        // And it's the least sure loader of some match.
+        own_share = fleet.left_over(i, everyone)
+        surer = everyone.filter(j => fleet.left_over(j, everyone) > own_share - 1e-6)
+        expect group.any(j => j != i and fleet.needs(j, i, surer))
       }
 
       for j in everyone {
