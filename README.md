@@ -73,7 +73,7 @@ A survey's `shapes` are added together:
 |-|-|
 | `fitted` | From the surveys |
 | `at_minimum`, `at_maximum` | From the surveys, but stopped at a bound |
-| `indistinguishable` | Nominal, since surveys can't tell it from the loaders in `indistinguishable_from`. Survey after they've worked apart, or weigh a bucket and set its bounds equal |
+| `indistinguishable` | Nominal, since surveys can't tell it from the loaders in `indistinguishable_from`, or from a mix that they're part of. Survey after they've worked apart, or weigh a bucket and set its bounds equal |
 | `unsurveyed` | Nominal, since no survey has followed its scoops |
 | `fixed` | Nominal, since its bounds are equal |
 
@@ -91,14 +91,15 @@ On four cores, a report on a million scoop entries and 200 loaders takes about 8
 - A loader names the others that the search for lookalikes grouped with it, and no more.
 - `tons_per_storm` is the average that was scooped in the books' storms, rounded up, or the planned figure if there are none. At that rate the total stock covers `storms_left`, and not a tenth of a storm more.
 
-It's also proved that a volume is weighed to the nearest ten-thousandth of a ton, and that the checks for yard staff, surveyors and the budget office each admit that role and admins, and nobody else.
+It's also proved that a volume is weighed to the nearest ten-thousandth of a ton, and that the checks for yard staff, surveyors and the budget office each admit that role and admins, and nobody else, and only after confirming the caller's token.
 
 **Where the proofs stop.** They start from the books as they were read, and end before the JSON is written. They don't say that working out a report can't panic or run out of time. Nor do they cover floating point, so these are **only tested:**
 - The shapes' volumes, against worked examples.
 - That the fit is the best one. Generated tests check that no nearby fit is better, and that extreme loaders and counts don't make it panic. A script plays a noisy winter whose real weights are known.
-- Finding a loader that's matched only by a mix of several others, and that no loader is grouped without a reason. Generated tests check both against a plain version.
+- Finding a loader that's matched only by a mix of several others, that no loader is grouped without a reason, and that one which the surveys weigh clearly stays fitted. Generated tests check those against a plain version, on up to seven loaders.
 - Reading the books from the database, including leaving out what was voided, writing the JSON, and who gets an odd cent. Generated tests send a winter to the server, and compare its weights, tons, costs and supply with a plain walk through the log. Those winters have two piles, two fitted loaders and a fixed one.
 - That a retry counts once, for all four kinds of entry: after a lost reply, a restart or a void, and when it races its first try.
+- That confirming a token refuses one that has ended. A test revokes or replaces one partway through a request to every route.
 - Races between other requests, signing in, which check each route has, and that only an admin can tell who has an account. A search also sends generated requests to every route, and fails on a 500.
 
 **Checked at run time:** the ranges of all inputs. The database also refuses overlapping storms, two surveys of a pile at one time, scoops by another winter's loader, and any change that would undo a void.
