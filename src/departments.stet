@@ -4,6 +4,7 @@ import json { Json }
 import sql { Row }
 import server/db { Page, Tx }
 import server/http { Created }
+import server/row
 import server/row_ids { Id }
 import server/verbs { Verbs }
 import ./access { Admin, Credential, Departments, Employee }
@@ -22,9 +23,25 @@ fn list_departments(_: Employee, paging: Paging) -> Page<Department> {
 }
 
 fn add_department(admin: Admin, edit tx: Tx, new: NewDepartment) -> Created<Department> {
-  added = tx.execute_one<Department>("""
-    insert into {access.departments_for(admin)} (name) values ({new.name})
-    on conflict (name) do nothing returning *
+  if is_taken(edit tx, new.name) {
+    fail error.conflict("A department has that name.", code: "name_taken")
+  }
+
+  Created(
+    row.required(
+      tx.execute_one<Department>(
+        "insert into {access.departments_for(admin)} (name) values ({new.name}) returning *"
+      )
+    )
+  )
+}
+
+// A unique index can't say this, since older departments may match each other. With the "C"
+// collation, `lower` changes just A to Z, whatever the database's language is.
+fn is_taken(edit tx: Tx, name: Str) -> Bool {
+  tx.one<Int>("""
+    select id from {access.departments()}
+    where lower(btrim(name) collate "C") = lower(btrim({name}) collate "C") limit 1
     """)
-  Created(added else fail error.conflict("A department has that name.", code: "name_taken"))
+    is not none
 }

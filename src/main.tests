@@ -96,6 +96,44 @@ test "a department needs a name of its own" {
   })
 }
 
+test "a department's name is taken whatever its outer spaces, and the case of A to Z" {
+  with_server(() => {
+    for name in ["Parks", " Écoles "] { expect add_department(name).text_at("name") == name }
+    for name in ["parks", " PARKS ", "Parks  ", "ÉCOLES"] {
+      refused = add_department(name)
+      expect refused.status() == 409 and refused.text_at("code") == "name_taken"
+    }
+
+    for name in ["Parks East", "Parks  East", "ParksEast", "Park", "P_rks", "écoles"] {
+      expect add_department(name).status() == 201
+    }
+  })
+}
+
+test "of matching departments that are added at once, only one is kept" {
+  names = ["Parks", "Parks", "parks", " PARKS "]
+  with_server(() => {
+    replies = tasks.map_index(names.size, i => add_department(names[i]))
+    refused = replies.filter(reply => reply.status() != 201)
+    expect refused.map(reply => reply.text_at("code")) == ["name_taken", "name_taken", "name_taken"]
+    expect admin().get("/departments").int_at("items.size") == 1
+  })
+}
+
+test "departments that already matched are both still reported" {
+  test_db.run(
+    main,
+    database.Migrations.steps[..15],
+    inserts: ["insert into department (name) values ('Parks'), ('parks')"],
+    () => {
+      report = admin().get("/winters/{id_of(add_winter())}/report")
+      expect report.text_at("total.charges.0.name") == "Parks"
+      expect report.text_at("total.charges.1.name") == "parks"
+      expect add_department("PARKS").text_at("code") == "name_taken"
+    },
+  )
+}
+
 // ## Winters and piles
 
 // A scene's clock starts on 2027-03-01, so this winter is under way.
