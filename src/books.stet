@@ -14,6 +14,7 @@ import ./winters { Winter }
 
 pub fn load(edit tx: Tx, winter: Winter) -> Books {
   Books {
+    starts_at: winter.starts_at,
     departments: tx.all<Department>("select * from {access.departments()} order by id"),
     loaders: tx.all<Loader>(
       "select * from {access.loaders()} where winter_id = {winter.id} order by id"
@@ -53,6 +54,7 @@ fn load_piles(edit tx: Tx, winter: Winter) -> List<Pile> {
     var weighed = List<Survey>()
     for survey in surveys.get(pile.id) else [] {
       weighed.push(Survey {
+        id: survey.id,
         at: survey.at,
         tons: shapes.weight(survey.cubic_ft, pile.lb_per_cubic_ft),
         before: activities.swap_remove(Period { pile_id: pile.id, survey_id: survey.id })

@@ -11,7 +11,7 @@ import server/scenarios {
 }
 import server/test_db
 import server/two_worlds
-import ./plain_log { Kind, Logged, Machine, PlainPile }
+import ./plain_log { Finding, Kind, Logged, Machine, PlainPile }
 import ./units { Tons, Usd }
 
 with scenarios
@@ -512,14 +512,67 @@ test "entries that are logged at once all count, and a report among them is cons
     })
 
     expect replies.map(reply => reply.status()) == [201, 201, 201, 200, 201, 201, 201]
-    costs = ["charges.0", "charges.1", "unexplained_loss", "remaining"]
-    expect costs.sum(part => cost_at(replies[3], part)) == cost_at(replies[3], "supplied")
-    expect costs.map(part => cost_at(yard.report(), part)) == [4_800, 0, 0, 91_200]
+    expect costs_in(replies[3]).sum() == cost_at(replies[3], "supplied")
+    expect costs_in(yard.report()) == [4_800, 0, 0, 91_200]
   })
 }
 
 fn cost_at(report: Reply, part: Str) -> Usd {
   Usd.read(report.json_at("total.{part}.cost")) else panic("a cost has two places")
+}
+
+// ## Stretches
+
+// Streets takes 100 scoops of 2 tons before each of three surveys, whose ids are 1 to 3. Unless the
+// last one finds something else, 120 tons were stolen before it.
+fn robbed_yard(last_found: Int = 280) -> Yard {
+  yard = open_yard()
+  expect admin().patch("/loaders/{yard.cat}", `{"min_tons":1.6}`).status() == 200
+  for at, tons in [800, 600, last_found] {
+    _ = id_of(yard.scoop(january(2 * at + 1), yard.cat, yard.streets, 100))
+    _ = id_of(yard.survey(january(2 * at + 2), tons))
+  }
+
+  yard
+}
+
+// One figure from each of the first pile's stretches.
+fn tons_in(report: Reply, field: Str) -> List<Tons> {
+  List.filled_by(report.int_at("piles.0.stretches.size"), at => {
+    Tons.read(report.json_at("piles.0.stretches.{at}.{field}")) else panic("it has four places")
+  })
+}
+
+fn scoop_in(report: Reply, loader: Int = 0) -> Text {
+  report.json_at("loaders.{loader}.scoop_tons") + " " + report.text_at("loaders.{loader}.basis")
+}
+
+// What Streets pays, what Parks pays, what's lost and what remains.
+fn costs_in(report: Reply) -> List<Usd> {
+  ["charges.0", "charges.1", "unexplained_loss", "remaining"].map(part => cost_at(report, part))
+}
+
+test "a theft reads as heavier scoops, but the stretches show where salt went missing" {
+  with_server(() => {
+    report = robbed_yard().report()
+    expect scoop_in(report) == "2.4000 fitted" and costs_in(report) == [57_600, 0, 0, 22_400]
+    expect tons_in(report, "gone_tons") == [200, 200, 320]
+    expect tons_in(report, "scooped_tons") == [240, 240, 240]
+    expect tons_in(report, "missing_tons") == [-40, -40, 80]
+    expect report.json_at("piles.0.stretches.0")
+      == `{"survey_id":1,"starts_at":"2026-11-01T00:00:00.000Z","ends_at":"2027-01-02T00:00:00.000Z","gone_tons":200.0000,"scooped_tons":240.0000,"missing_tons":-40.0000}`
+  })
+}
+
+test "a pile has no stretches until it's surveyed, and may then have gained salt" {
+  with_server(() => {
+    yard = open_yard()
+    _ = id_of(yard.deliver(january(1), 20, 1_600))
+    expect yard.report().json_at("piles.0.stretches") == "[]"
+
+    _ = id_of(yard.survey(january(2), 1_050))
+    expect tons_in(yard.report(), "gone_tons") == [-30]
+  })
 }
 
 // ## Storms
@@ -863,6 +916,7 @@ fn check_figures(report: Reply, log: [Logged], scoop_tons: [Tons]) {
   for at, pile in both {
     check_account(report, "piles.{at}.account", [pile])
     expect report.json_at("piles.{at}.is_overdrawn") == "{pile.is_overdrawn}"
+    check_stretches(report, "piles.{at}.stretches", pile.findings)
   }
 
   check_account(report, "total", both)
@@ -875,6 +929,19 @@ fn check_account(report: Reply, path: Str, summed: [PlainPile]) {
   for at, part in ["supplied", "charges.0", "charges.1", "unexplained_loss", "remaining"] {
     expect report.json_at("{path}.{part}.tons") == "{summed.sum(pile => pile.tons[at])}"
     expect report.json_at("{path}.{part}.cost") == "{summed.sum(pile => pile.costs[at])}"
+  }
+}
+
+fn check_stretches(report: Reply, path: Str, findings: [Finding]) {
+  expect report.int_at("{path}.size") == findings.size
+  var starts_at = "2026-11-01T00:00:00.000Z"
+  for at, finding in findings {
+    expect report.text_at("{path}.{at}.starts_at") == starts_at
+    expect report.text_at("{path}.{at}.ends_at") == january(finding.survey.day)
+    expect report.json_at("{path}.{at}.gone_tons") == "{finding.scooped + finding.missing}"
+    expect report.json_at("{path}.{at}.scooped_tons") == "{finding.scooped}"
+    expect report.json_at("{path}.{at}.missing_tons") == "{finding.missing}"
+    starts_at = january(finding.survey.day)
   }
 }
 

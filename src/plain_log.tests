@@ -154,12 +154,21 @@ pub fn weights(log: [Logged]) -> List<PlainWeight> {
 
 // `tons` and `costs` are what was supplied, what each department drew, what was lost and what
 // remains.
-pub data PlainPile { tons: List<Tons>, costs: List<Usd>, surplus: Tons, is_overdrawn: Bool }
+pub data PlainPile {
+  tons: List<Tons>,
+  costs: List<Usd>,
+  surplus: Tons,
+  is_overdrawn: Bool,
+  findings: List<Finding>,
+}
+
+// What was scooped since the last survey, and how far this one fell short of the books.
+pub data Finding { survey: Logged, scooped: Tons, missing: Tons }
 
 // Each pile opens with 1,000 tons at $80.
 pub fn pile(log: [Logged], is_south: Bool, scoop_tons: [Tons]) -> PlainPile {
   var supplied = Tons(1_000), stock = Tons(1_000), paid = Usd(80_000)
-  var streets = Tons(0), parks = Tons(0)
+  var streets = Tons(0), parks = Tons(0), findings = List<Finding>()
   for entry in history(log, is_south) {
     match entry.kind {
       :deliveries => {
@@ -172,7 +181,11 @@ pub fn pile(log: [Logged], is_south: Bool, scoop_tons: [Tons]) -> PlainPile {
         if entry.is_parks { parks += tons } else { streets += tons }
         stock -= tons
       }
-      :surveys => stock = Tons(entry.amount)
+      :surveys => {
+        scooped = streets + parks - findings.sum(finding => finding.scooped)
+        findings.push(Finding { survey: entry, scooped, missing: stock - Tons(entry.amount) })
+        stock = Tons(entry.amount)
+      }
       :storms => {}
     }
   }
@@ -185,6 +198,7 @@ pub fn pile(log: [Logged], is_south: Bool, scoop_tons: [Tons]) -> PlainPile {
     costs: [paid] + shares(paid, parts),
     surplus: max(-missing, 0),
     is_overdrawn: stock < 0,
+    findings,
   }
 }
 

@@ -10,6 +10,7 @@ import ./units { SomeTons, Tons, Usd }
 // Each id that they mention is in one of their lists, and no two loaders share one.
 
 pub data Books {
+  starts_at: Moment,
   departments: List<Department>,
   loaders: List<Loader>,
   piles: List<Pile>,
@@ -31,7 +32,7 @@ pub data Pile {
 }
 
 // `before` goes back to the previous survey, or to the start of the winter.
-pub data Survey { at: Moment, tons: Tons, before: Activity }
+pub data Survey { id: Int, at: Moment, tons: Tons, before: Activity }
 
 pub data Activity { delivered: Lot = Lot {}, tallies: List<Tally> = [] }
 pub data Tally is Row { department_id: Int, loader_id: Int, scoops: Int } where scoops > 0
@@ -54,6 +55,17 @@ pub data PileReport {
   last_surveyed_at: Moment?,
   is_overdrawn: Bool,  // More has been scooped since the last survey than the books had left.
   account: Account,
+  stretches: List<Stretch>,  // One for each survey, oldest first.
+}
+
+// What happened to a pile from one known weight to the next.
+pub data Stretch {
+  survey_id: Int,  // The survey that ends it.
+  starts_at: Moment,
+  ends_at: Moment,
+  gone_tons: Tons,
+  scooped_tons: Tons,
+  missing_tons: Tons,  // It's negative if the survey found more than the scoops would leave.
 }
 
 pub fn report(books: Books) -> Report {
@@ -98,7 +110,7 @@ pub fn report(books: Books) -> Report {
   for pile in books.piles {
     invariant is_total(total, piles) and lists_each(total, books.departments)
 
-    pile_report = report_on(pile, books.departments, scale)
+    pile_report = report_on(pile, books.starts_at, books.departments, scale)
     total = total.plus(pile_report.account)
     piles.push(pile_report)
   }
@@ -112,7 +124,7 @@ pub fn report(books: Books) -> Report {
   }
 }
 
-fn report_on(pile: Pile, departments: [Department], scale: Scale) -> PileReport {
+fn report_on(pile: Pile, starts_at: Moment, departments: [Department], scale: Scale) -> PileReport {
   claim accounts_for(result, pile, departments, scale.weights)
 
   var supplied = pile.opening.plus(pile.since_survey.delivered)
@@ -136,24 +148,44 @@ fn report_on(pile: Pile, departments: [Department], scale: Scale) -> PileReport 
     last_surveyed_at: pile.surveys.last()?.at,
     is_overdrawn: on_the_books < 0,
     account: costs.divide(supplied, scale.usages(departments, tallies), max(on_the_books, 0)),
+    stretches: pile.stretches(starts_at, scale),
   }
 }
 
-// The opening stock counts as the first known weight.
+// What left the pile in the stretch that the survey at this position ends. The opening stock counts
+// as the first known weight.
+fn Pile.tons_gone(self, at: Int) -> Tons {
+  known = if at == 0 { @opening.tons } else { @surveys[at - 1].tons }
+  known + @surveys[at].before.delivered.tons - @surveys[at].tons
+}
+
+fn Pile.stretches(self, winter_starts_at: Moment, scale: Scale) -> List<Stretch> {
+  var stretches = List<Stretch>()
+  for at, survey in @surveys {
+    (gone_tons, scooped_tons) = (@tons_gone(at), scale.weigh(survey.before.tallies))
+    stretches.push(Stretch {
+      survey_id: survey.id,
+      starts_at: if at == 0 { winter_starts_at } else { @surveys[at - 1].at },
+      ends_at: survey.at,
+      gone_tons,
+      scooped_tons,
+      missing_tons: gone_tons - scooped_tons,
+    })
+  }
+
+  stretches
+}
+
 fn Pile.intervals(self) -> List<Interval> {
   claim result.size == @surveys.size
   claim every at, survey in @surveys { leads_up_to(result[at], survey, known_after(self, at)) }
 
-  var intervals = List<Interval>(), known = @opening.tons
+  var intervals = List<Interval>()
   for at, survey in @surveys {
-    invariant known == known_after(self, at)
-
     intervals.push(Interval {
-      tons_gone: known + survey.before.delivered.tons - survey.tons,
+      tons_gone: @tons_gone(at),
       scoops: scoops_by_loader(survey.before.tallies),
     })
-
-    known = survey.tons
   }
 
   intervals

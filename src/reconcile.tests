@@ -5,6 +5,7 @@ const small_loader = 8
 
 fn books_of(piles: [Pile]) -> Books {
   Books {
+    starts_at: Moment.epoch(),
     departments: [
       Department { id: streets, name: "Streets" },
       Department { id: parks, name: "Parks" },
@@ -35,7 +36,7 @@ fn drew(department_id: Int, loader_id: Int, scoops: Int) -> Activity {
 }
 
 fn then_found(before: Activity, tons: Tons) -> Survey {
-  Survey { at: Moment.epoch(), tons, before }
+  Survey { id: 1, at: Moment.epoch(), tons, before }
 }
 
 fn charged(account: Account) -> List<Usd> { account.charges.map(charge => charge.cost) }

@@ -48,11 +48,16 @@ def running():
 
 
 def check_rules(report):
-    """Checks the spec's three rules on the JSON that was sent."""
+    """Checks the spec's three rules on the JSON that was sent, and that the stretches add up."""
     for account in [report["total"]] + [pile["account"] for pile in report["piles"]]:
         parts = account["charges"] + [account["unexplained_loss"], account["remaining"]]
         assert sum(part["cost"] for part in parts) == account["supplied"]["cost"], account
         assert all(part["cost"] >= 0 for part in parts), account
+
+    for pile in report["piles"]:
+        net_loss = pile["account"]["unexplained_loss"]["tons"] - pile["account"]["surplus_tons"]
+        missing = sum(stretch["missing_tons"] for stretch in pile["stretches"])
+        assert pile["is_overdrawn"] or missing == net_loss, pile
 
     for weight in report["loaders"]:
         loader = weight["loader"]
