@@ -136,7 +136,7 @@ pub fn sign_in(request: http.SignInRequest, admin_token: keys.Key) -> auth.SignI
 fn account_of(credential: Credential) -> Text { "{credential.account_id}" }
 
 // ## Tables
-// Apart from the accounts, any employee may read them all.
+// Apart from the accounts and what's set aside, any employee may read them all.
 
 pub type Accounts {}
 
@@ -245,6 +245,15 @@ pub Surveys is row_ids.Table {
 
 pub fn surveys() -> sql.Rows<Surveys> { Surveys.rows().read_only() }
 pub fn surveys_for(_: Surveyor) -> sql.Writable<Surveys, sql.Everyone> { Surveys.rows() }
+
+pub type SetAsides {}
+
+SetAsides is tables.Shared {
+  name = "set_aside"
+  fixed = ["survey_id"]
+}
+
+pub fn set_asides_for(_: BudgetOffice) -> sql.Writable<SetAsides, sql.Everyone> { SetAsides.rows() }
 
 pub type Storms {}
 

@@ -4,22 +4,22 @@
 // An entry belongs to the first survey of its pile that's at or after its time.
 import sql { Row }
 import server/db { Tx }
-import ./access
+import ./access { BudgetOffice }
 import ./costs { Lot }
 import ./fit { Loader }
-import ./reconcile { Activity, Books, Department, Pile, Storm, Survey, Tally }
+import ./reconcile { Activity, Books, Department, Pile, SetAside, Storm, Survey, Tally }
 import ./shapes
 import ./units { CubicFeet, Density, Tons, Usd }
 import ./winters { Winter }
 
-pub fn load(edit tx: Tx, winter: Winter) -> Books {
+pub fn load(edit tx: Tx, office: BudgetOffice, winter: Winter) -> Books {
   Books {
     starts_at: winter.starts_at,
     departments: tx.all<Department>("select * from {access.departments()} order by id"),
     loaders: tx.all<Loader>(
       "select * from {access.loaders()} where winter_id = {winter.id} order by id"
     ),
-    piles: load_piles(edit tx, winter),
+    piles: load_piles(edit tx, office, winter),
     storms: load_storms(edit tx, winter),
     planned_tons_per_storm: winter.planned_tons_per_storm,
   }
@@ -38,7 +38,7 @@ data SurveyRow is Row { id: Int, pile_id: Int, at: Moment, cubic_ft: CubicFeet }
 // The time that leads up to a survey. With no survey, it's the time since the pile's last one.
 data Period is Row { pile_id: Int, survey_id: Int? }
 
-fn load_piles(edit tx: Tx, winter: Winter) -> List<Pile> {
+fn load_piles(edit tx: Tx, office: BudgetOffice, winter: Winter) -> List<Pile> {
   piles =
     tx.all<PileRow>("select * from {access.piles()} where winter_id = {winter.id} order by id")
   pile_ids = piles.map(pile => pile.id)
@@ -48,6 +48,7 @@ fn load_piles(edit tx: Tx, winter: Winter) -> List<Pile> {
     """)
     .group_by(survey => survey.pile_id)
 
+  marks = load_marks(edit tx, office, pile_ids)
   var activities = load_activities(edit tx, pile_ids)
   var loaded = List<Pile>()
   for pile in piles {
@@ -59,6 +60,7 @@ fn load_piles(edit tx: Tx, winter: Winter) -> List<Pile> {
         tons: shapes.weight(survey.cubic_ft, pile.lb_per_cubic_ft),
         before: activities.swap_remove(Period { pile_id: pile.id, survey_id: survey.id })
           else Activity {},
+        set_aside: marks.get(survey.id),
       })
     }
 
@@ -77,6 +79,19 @@ fn load_piles(edit tx: Tx, winter: Winter) -> List<Pile> {
   }
 
   loaded
+}
+
+data Marked is Row { survey_id: Int, mark: SetAside }
+
+// Has an entry for the id of each survey whose stretch is set aside.
+fn load_marks(edit tx: Tx, office: BudgetOffice, pile_ids: [Int]) -> Map<Int, SetAside> {
+  rows = tx.all<Marked>("""
+    select survey_id, reason, set_by as by, set_at as at
+    from {access.set_asides_for(office)} join {access.surveys()} on survey.id = survey_id
+    where survey.pile_id = any({pile_ids})
+    """)
+
+  Map.of(rows, row => (row.survey_id, row.mark))
 }
 
 data Delivered is Row { period: Period, lot: Lot }

@@ -146,6 +146,16 @@ pub Migrations is db.Schema {
     db_rules.on_update("scoop_entry_stays_void", "scoop_entry", stays_void),
     db_rules.on_update("survey_stays_void", "survey", stays_void),
     db_rules.on_update("storm_stays_void", "storm", stays_void),
+    db.step(
+      "create_set_aside",
+      """
+        create table set_aside (
+          survey_id bigint primary key references survey,
+          reason text not null,
+          set_by bigint not null references account,
+          set_at timestamptz not null)
+        """,
+    ),
   ]
 }
 

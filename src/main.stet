@@ -18,6 +18,7 @@ import ./loaders
 import ./piles
 import ./reports
 import ./scoops
+import ./set_asides
 import ./storms
 import ./surveys
 import ./winters
@@ -31,6 +32,7 @@ fn add_routes(edit router: http.Router<Credential>) {
   deliveries.add_routes(edit router)
   scoops.add_routes(edit router)
   surveys.add_routes(edit router)
+  set_asides.add_routes(edit router)
   reports.add_routes(edit router)
   storms.add_routes(edit router)
   router.health("/healthz", () => true)

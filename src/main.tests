@@ -3,6 +3,7 @@ import json
 import keys { FakeKeys }
 import sql
 import tasks
+import time
 import server/access_test { Customer }
 import server/db { Schema }
 import server/request_search
@@ -575,6 +576,109 @@ test "a pile has no stretches until it's surveyed, and may then have gained salt
   })
 }
 
+// ## Setting a stretch aside
+
+fn set_aside(by: TestClient, survey: Int, reason: Str = "Gate found open") -> Reply {
+  by.post("/surveys/{survey}/set-aside", json.object().put("reason", reason).finish())
+}
+
+fn put_back(by: TestClient, survey: Int) -> Reply { by.delete("/surveys/{survey}/set-aside") }
+
+// Whether each of the first pile's stretches is set aside.
+fn marks_in(report: Reply) -> List<Bool> {
+  List.filled_by(report.int_at("piles.0.stretches.size"), at => {
+    report.json_at("piles.0.stretches.{at}").contains(`"set_aside"`)
+  })
+}
+
+test "the report says who last set a stretch aside, when and why, until it's put back" {
+  with_server(() => {
+    (yard, budget) = (robbed_yard(), hire(:budget))
+    (before, surveys) = (yard.report().body, yard.list("surveys").body)
+    mark = "piles.0.stretches.2.set_aside"
+    for (person, id, reason) in [(budget, 4, "Gate found open"), (admin(), 1, "Lock was cut")] {
+      move_clock(1h)
+      sent_at = Clock.now()
+      expect set_aside(person, 3, reason).status() == 204
+
+      report = yard.report()
+      expect marks_in(report) == [false, false, true]
+      expect report.text_at("{mark}.reason") == reason and report.int_at("{mark}.by") == id
+      at = time.parse(report.text_at("{mark}.at")) else panic("it's a time")
+      expect sent_at - 1ms <= at <= Clock.now()
+      expect yard.list("surveys").body == surveys
+    }
+
+    for _ in 0..2 {
+      expect put_back(budget, 3).status() == 204 and yard.report().body == before
+    }
+  })
+}
+
+test "putting one stretch back leaves the others set aside" {
+  with_server(() => {
+    yard = robbed_yard()
+    for survey in 1..=3 { expect set_aside(admin(), survey).status() == 204 }
+    expect put_back(admin(), 2).status() == 204
+    expect marks_in(yard.report()) == [true, false, true]
+  })
+}
+
+test "setting aside takes the budget office, a reason, and a survey that counts" {
+  with_server(() => {
+    (yard, budget) = (robbed_yard(), hire(:budget))
+    voided = id_of(yard.survey(january(9), 5))
+    expect yard.surveyor.post("/surveys/{voided}/void", "").status() == 204
+    before = yard.report().body
+
+    for (person, survey, status) in [
+      (yard.staff, 3, 403),
+      (yard.surveyor, 3, 403),
+      (budget, 99, 404),
+      (budget, voided, 409),
+    ] {
+      expect set_aside(person, survey).status() == status
+      expect put_back(person, survey).status() == status
+    }
+
+    longest = "é".repeat(500)
+    for reason in ["", "  ", "\n", "a\u{0}b", "{longest}e"] {
+      expect set_aside(budget, 3, reason).status() == 400
+    }
+
+    expect budget.post("/surveys/3/set-aside", "\{}").status() == 400
+    expect yard.report().body == before
+
+    expect set_aside(budget, 3, longest).status() == 204
+    expect yard.report().text_at("piles.0.stretches.2.set_aside.reason") == longest
+  })
+}
+
+test "of two marks that are sent at once, one is kept whole" {
+  with_server(() => {
+    (yard, people) = (robbed_yard(), [admin(), hire(:budget)])
+    statuses = tasks.map_index(2, i => set_aside(people[i], 3, people[i].name).status())
+    expect statuses == [204, 204]
+
+    (report, mark) = (yard.report(), "piles.0.stretches.2.set_aside")
+    expect (report.int_at("{mark}.by"), report.text_at("{mark}.reason")) is (1, "admin")
+      | (4, "budget")
+  })
+}
+
+test "a stretch that's set aside just as its survey is voided leaves no mark" {
+  with_server(() => {
+    yard = robbed_yard()
+    statuses = tasks.map_index(2, i => match i {
+      0 => set_aside(admin(), 2).status()
+      else => yard.surveyor.post("/surveys/2/void", "").status()
+    })
+
+    expect statuses == [204, 204] or statuses == [409, 204]
+    expect marks_in(yard.report()) == [false, false]
+  })
+}
+
 // ## Storms
 
 fn Yard.storm(self, starts_at: Str, ends_at: Str) -> Reply {
@@ -976,8 +1080,14 @@ test "each job is open to its own role and to an admin, and to nobody else" {
           == if is_allowed { 204 } else { 403 }
       }
 
+      is_office = role is :budget | :admin
       expect person.get("/winters/{yard.winter}/report").status()
-        == if role is :budget | :admin { 200 } else { 403 }
+        == if is_office { 200 } else { 403 }
+
+      survey = id_of(opened.log_one(:surveys, day: 21 + at))
+      for reply in [set_aside(person, survey), put_back(person, survey)] {
+        expect reply.status() == if is_office { 204 } else { 403 }
+      }
     }
   })
 }
@@ -988,12 +1098,14 @@ test "no route serves a caller whose token ended while their request was arrivin
   with_server(() => {
     yard = open_yard()
     for kind in Kind.all { _ = id_of(yard.log_one(kind)) }
+    unvoided = id_of(yard.log_one(:surveys, day: 2))  // The first survey is voided along the way.
     id = id_of(admin().post("/accounts", `{"name":"Leaver","role":"admin"}`))
     token_path = "/accounts/{id}/token"
 
     var served = List<Text>()
     for (method, pattern) in served_routes().filter(route => route.1 != "/healthz") {
-      path = fill_in_path(pattern, ["1"])[0]
+      row_id = if pattern.ends_with("/set-aside") { unvoided } else { 1 }
+      path = fill_in_path(pattern, ["{row_id}"])[0]
       leaver = with_token("leaver", admin().post(token_path, "").text_at("token"))
       expect held_open(leaver, method, path, () => {}).status() is 200 | 201 | 204 | 400
 
@@ -1030,6 +1142,8 @@ fn set_up_winter(name: Str) -> Customer {
     _ = id_of(yard.storm(january(day), january(day + 1)))
   }
 
+  survey = yard.list("surveys").int_at("items.0.id")
+  expect set_aside(budget, survey).status() == 204
   _ = yard.report()
 
   writes = "POST PUT PATCH DELETE /* except"
@@ -1040,8 +1154,8 @@ fn set_up_winter(name: Str) -> Customer {
         staff,
         "{writes} /piles/:pile_id/deliveries /piles/:pile_id/scoops /winters/:winter_id/storms /deliveries/* /scoops/* /storms/*",
       ),
-      (surveyor, "{writes} /piles/:pile_id/surveys /surveys/*"),
-      (budget, "POST PUT PATCH DELETE /*"),
+      (surveyor, "{writes} /piles/:pile_id/surveys /surveys/:id/void"),
+      (budget, "{writes} /surveys/:id/set-aside"),
       (staff, "GET /winters/:winter_id/report"),
       (surveyor, "GET /winters/:winter_id/report"),
       (staff, "GET /accounts"),

@@ -32,7 +32,10 @@ pub data Pile {
 }
 
 // `before` goes back to the previous survey, or to the start of the winter.
-pub data Survey { id: Int, at: Moment, tons: Tons, before: Activity }
+pub data Survey { id: Int, at: Moment, tons: Tons, before: Activity, set_aside: SetAside? = none }
+
+// Why the budget office distrusts the stretch before a survey, which account said so, and when.
+pub data SetAside is Row { reason: Text, by: Int, at: Moment }
 
 pub data Activity { delivered: Lot = Lot {}, tallies: List<Tally> = [] }
 pub data Tally is Row { department_id: Int, loader_id: Int, scoops: Int } where scoops > 0
@@ -66,6 +69,7 @@ pub data Stretch {
   gone_tons: Tons,
   scooped_tons: Tons,
   missing_tons: Tons,  // It's negative if the survey found more than the scoops would leave.
+  set_aside: SetAside?,
 }
 
 pub fn report(books: Books) -> Report {
@@ -170,6 +174,7 @@ fn Pile.stretches(self, winter_starts_at: Moment, scale: Scale) -> List<Stretch>
       gone_tons,
       scooped_tons,
       missing_tons: gone_tons - scooped_tons,
+      set_aside: survey.set_aside,
     })
   }
 

@@ -15,7 +15,7 @@ pub fn add_routes(edit router: http.Router<Credential>) {
   })
 }
 
-fn show_report(_: BudgetOffice, request: http.Request, winter_id: Id<Winters>) -> Report {
-  loaded = db.snapshot(tx => books.load(edit tx, winters.find(edit tx, winter_id)))
+fn show_report(office: BudgetOffice, request: http.Request, winter_id: Id<Winters>) -> Report {
+  loaded = db.snapshot(tx => books.load(edit tx, office, winters.find(edit tx, winter_id)))
   request.compute(() => reconcile.report(loaded))
 }

@@ -1,0 +1,43 @@
+// The budget office's marks on the stretches that it distrusts. Each is kept with the survey that
+// ends its stretch.
+import error
+import json { Json }
+import server/db { Tx }
+import server/http
+import server/row_ids { Id }
+import server/verbs { Verbs }
+import ./access { BudgetOffice, Credential, Surveys }
+import ./entries { Trail }
+
+pub fn add_routes(edit router: http.Router<Credential>) {
+  router.change("POST /surveys/:id/set-aside", set_aside)
+  router.change("DELETE /surveys/:id/set-aside", put_back)
+}
+
+type Reason = Text
+  where not it.is_blank() and it.char_count() <= 500, "must have 1 to 500 characters"
+
+data NewMark is Json { reason: Reason }
+
+fn set_aside(office: BudgetOffice, edit tx: Tx, id: Id<Surveys>, new: NewMark) {
+  check_survey(edit tx, id)
+  tx.execute("""
+    insert into {access.set_asides_for(office)} (survey_id, reason, set_by, set_at)
+    values ({id}, {new.reason}, {office.account_id}, now())
+    on conflict (survey_id) do update
+    set reason = excluded.reason, set_by = excluded.set_by, set_at = excluded.set_at
+    """)
+}
+
+fn put_back(office: BudgetOffice, edit tx: Tx, id: Id<Surveys>) {
+  check_survey(edit tx, id)
+  tx.execute("delete from {access.set_asides_for(office)} where survey_id = {id}")
+}
+
+// Fails with 404 if there's no such survey, and with 409 if it's voided, and so ends no stretch.
+fn check_survey(edit tx: Tx, id: Id<Surveys>) {
+  trail = error.found(tx.one<Trail>("select * from {access.surveys()} where id = {id}"))
+  if trail.voided_at is not none {
+    fail error.conflict("That survey was voided.", code: "survey_voided")
+  }
+}
