@@ -23,7 +23,7 @@ pub type Basis =
   | at_minimum  // The fit stopped at one of the loader's bounds.
   | at_maximum
   | indistinguishable
-  | unsurveyed  // No survey has followed any of its scoops.
+  | unsurveyed  // No survey has followed any of its scoops, apart from those set aside.
   | fixed       // Its bounds are equal, as when its bucket has been weighed.
 
 pub type ScoopWeight {

@@ -615,6 +615,100 @@ test "the report says who last set a stretch aside, when and why, until it's put
   })
 }
 
+test "a theft that's set aside is a loss, even after a restart, until it's put back" {
+  with_server(() => {
+    (yard, budget) = (robbed_yard(), hire(:budget))
+    before = yard.report().body
+    expect set_aside(budget, 3).status() == 204
+
+    report = yard.report()
+    expect scoop_in(report) == "2.0000 fitted" and marks_in(report) == [false, false, true]
+    expect tons_in(report, "missing_tons") == [0, 0, 120]
+    expect costs_in(report) == [48_000, 0, 9_600, 22_400]
+    expect report.json_at("total.unexplained_loss.tons") == "120.0000"
+
+    kill()
+    start([])
+    expect yard.report().body == report.body
+    expect put_back(budget, 3).status() == 204 and yard.report().body == before
+  })
+}
+
+test "a loader whose stretches are all set aside is unsurveyed, unless it's fixed" {
+  with_server(() => {
+    yard = robbed_yard()
+    for survey in 1..=3 { expect set_aside(admin(), survey).status() == 204 }
+    expect scoop_in(yard.report()) == "2.0000 unsurveyed"
+    expect costs_in(yard.report()) == [48_000, 0, 9_600, 22_400]
+
+    expect admin().patch("/loaders/{yard.cat}", `{"min_tons":2,"max_tons":2}`).status() == 200
+    expect scoop_in(yard.report()) == "2.0000 fixed"
+  })
+}
+
+test "a mark covers a longer stretch once the survey before it is voided" {
+  with_server(() => {
+    yard = robbed_yard()
+    expect set_aside(admin(), 3).status() == 204
+    expect yard.surveyor.post("/surveys/2/void", "").status() == 204
+
+    report = yard.report()
+    expect marks_in(report) == [false, true] and report.int_at("piles.0.stretches.1.survey_id") == 3
+    expect report.text_at("piles.0.stretches.1.starts_at") == january(2)
+    expect tons_in(report, "gone_tons") == [200, 520]
+    expect tons_in(report, "scooped_tons") == [200, 400]
+    expect tons_in(report, "missing_tons") == [0, 120]
+    expect costs_in(report) == [48_000, 0, 9_600, 22_400]
+    expect set_aside(admin(), 2).status() == 409
+  })
+}
+
+test "and a shorter one once a survey is logged within it" {
+  with_server(() => {
+    yard = robbed_yard()
+    expect set_aside(admin(), 3).status() == 204
+    _ = id_of(yard.survey(january(5), 400))
+
+    report = yard.report()
+    expect marks_in(report) == [false, false, false, true]
+    expect tons_in(report, "missing_tons") == [0, 0, 0, 120]
+  })
+}
+
+test "a stretch that's set aside may hold a surplus" {
+  with_server(() => {
+    yard = robbed_yard(last_found: 460)
+    expect set_aside(admin(), 3).status() == 204
+
+    report = yard.report()
+    expect scoop_in(report) == "2.0000 fitted" and tons_in(report, "missing_tons") == [0, 0, -60]
+    expect report.json_at("total.surplus_tons") == "60.0000"
+    expect costs_in(report) == [45_283.02, 0, 0, 34_716.98]
+  })
+}
+
+test "a stretch that's set aside doesn't tell two loaders apart" {
+  with_server(() => {
+    yard = open_yard()
+    for loader in [yard.cat, yard.deere] {
+      expect admin().patch("/loaders/{loader}", `{"min_tons":1.6}`).status() == 200
+    }
+
+    _ = id_of(yard.scoop(january(1), yard.cat, yard.streets, 100))
+    _ = id_of(yard.scoop(january(1), yard.deere, yard.parks, 50))
+    _ = id_of(yard.survey(january(2), 690))
+    _ = id_of(yard.scoop(january(3), yard.cat, yard.streets, 100))
+    second = id_of(yard.survey(january(4), 470))
+    expect [0, 1].map(at => scoop_in(yard.report(), at)) == ["2.2000 fitted", "1.8000 fitted"]
+
+    expect set_aside(admin(), second).status() == 204
+    report = yard.report()
+    for at in 0..2 { expect scoop_in(report, at) == "2.0000 indistinguishable" }
+    expect tons_in(report, "missing_tons") == [10, 20]
+    expect costs_in(report) == [32_000, 8_000, 2_400, 37_600]
+  })
+}
+
 test "putting one stretch back leaves the others set aside" {
   with_server(() => {
     yard = robbed_yard()
@@ -976,7 +1070,14 @@ fn check_against_plain_log(logbook: [Logged]) {
       reply = (if entry.is_south { south } else { north }).log(entry, loader_ids)
       if counted.any(other => entry.clashes_with(other)) {
         expect reply.status() == 409
-      } else if entry.is_voided {
+        continue
+      }
+
+      if entry.kind == :surveys and entry.is_set_aside {
+        expect set_aside(admin(), id_of(reply)).status() == 204
+      }
+
+      if entry.is_voided {
         expect admin().post("/{entry.kind.name}/{id_of(reply)}/void", "").status() == 204
       } else {
         expect reply.status() == 201
@@ -1045,6 +1146,7 @@ fn check_stretches(report: Reply, path: Str, findings: [Finding]) {
     expect report.json_at("{path}.{at}.gone_tons") == "{finding.scooped + finding.missing}"
     expect report.json_at("{path}.{at}.scooped_tons") == "{finding.scooped}"
     expect report.json_at("{path}.{at}.missing_tons") == "{finding.missing}"
+    expect report.json_at("{path}.{at}").contains(`"set_aside"`) == finding.survey.is_set_aside
     starts_at = january(finding.survey.day)
   }
 }

@@ -26,6 +26,7 @@ pub data Logged {
   is_parks: Bool,
   is_long: Bool,  // A storm lasts two days, and not one.
   is_voided: Bool,
+  is_set_aside: Bool,  // Only a survey's is used.
 }
 
 pub fn Logged.last_day(self) -> Int {
@@ -61,6 +62,7 @@ pub fn likely_winter(seed: Int) -> List<Logged> {
     is_parks: rng.below(2) == 0,
     is_long: rng.below(2) == 0,
     is_voided: rng.below(8) == 0,
+    is_set_aside: rng.below(4) == 0,
   })
 
   real = Machine.all.map(loader => loader.limit(F64(loader.nominal) + rng.float() * 0.6 - 0.3))
@@ -96,7 +98,10 @@ fn stretches(log: [Logged]) -> List<Stretch> {
         (:scoops, :deere) => open.deere += entry.amount
         (:scoops, :weighed) => open.tons -= F64(Machine.weighed.nominal * entry.amount)
         (:surveys, _) => {
-          ended.push(Stretch { ..open, tons: open.tons - F64(entry.amount) })
+          if not entry.is_set_aside {
+            ended.push(Stretch { ..open, tons: open.tons - F64(entry.amount) })
+          }
+
           open = Stretch { tons: F64(entry.amount) }
         }
         (:storms, _) => {}

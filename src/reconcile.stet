@@ -100,7 +100,7 @@ pub fn report(books: Books) -> Report {
   claim result.loaders.size == books.loaders.size
   claim every i in 0..books.loaders.size { result.loaders[i].loader == books.loaders[i] }
 
-  // The scoop weights are the fit's own, from every survey of every pile.
+  // The scoop weights are the fit's own, from every stretch that isn't set aside.
   spec intervals = books.piles.flat_map(pile => pile.intervals())
   claim result.loaders == fit.scoop_weights(books.loaders, intervals)
   claim fit.names_alike_pairs(result.loaders, intervals)
@@ -181,19 +181,19 @@ fn Pile.stretches(self, winter_starts_at: Moment, scale: Scale) -> List<Stretch>
   stretches
 }
 
+// What the fit goes by: one for each stretch that isn't set aside.
 fn Pile.intervals(self) -> List<Interval> {
-  claim result.size == @surveys.size
-  claim every at, survey in @surveys { leads_up_to(result[at], survey, known_after(self, at)) }
+  spec trusted = range_list(0, @surveys.size).filter(at => @surveys[at].set_aside is none)
+  claim result.size == trusted.size
+  claim every i, at in trusted { leads_up_to(result[i], @surveys[at], known_after(self, at)) }
 
-  var intervals = List<Interval>()
-  for at, survey in @surveys {
-    intervals.push(Interval {
+  List
+    .filled_by(@surveys.size, at => at)
+    .filter(at => @surveys[at].set_aside is none)
+    .map(at => Interval {
       tons_gone: @tons_gone(at),
-      scoops: scoops_by_loader(survey.before.tallies),
+      scoops: scoops_by_loader(@surveys[at].before.tallies),
     })
-  }
-
-  intervals
 }
 
 fn scoops_by_loader(tallies: [Tally]) -> Map<Int, Int> {
