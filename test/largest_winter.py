@@ -65,10 +65,20 @@ with running():
     sql("insert into department select n, n from generate_series(1, 20) n")
 
     add_winter(1, piles=100, surveys=30, entries=1_000_000, spread=0.4)
+
+    # Each pile is robbed of 120 tons before its last survey, and that stretch is set aside.
+    sql("""
+        with robbed as (
+          update survey set cubic_ft = cubic_ft - 25 * 120 where at = (select max(at) from survey)
+          returning id)
+        insert into set_aside select id, repeat('é', 500), 1, now() from robbed
+        """)
     report = report_on(1)
     for weight in report["loaders"]:
         assert weight["scoop_tons"] == 2 + Decimal("0.04") * (weight["loader"]["id"] % 21 - 10), weight
-    assert report["total"]["unexplained_loss"]["cost"] == 0 and report["total"]["surplus_tons"] == 0
+    for pile in report["piles"]:
+        assert [stretch["missing_tons"] for stretch in pile["stretches"]] == [0] * 29 + [120], pile
+    assert report["total"]["unexplained_loss"]["tons"] == 12_000 and report["total"]["surplus_tons"] == 0
 
     # With one survey, every loader is a lookalike of every other.
     add_winter(2, piles=1, surveys=1, entries=5_000, spread=0.4)
