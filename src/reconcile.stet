@@ -82,6 +82,10 @@ pub fn report(books: Books) -> Report {
     accounts_for(result.piles[i], books.piles[i], books.departments, result.loaders)
   }
 
+  claim every i in 0..books.piles.size {
+    lists_stretches(result.piles[i].stretches, books.piles[i], books.starts_at, result.loaders)
+  }
+
   // Whatever the surveys find, nobody pays toward a pile that they never drew from.
   claim every i in 0..books.piles.size {
     every charge in result.piles[i].account.charges {
@@ -130,6 +134,7 @@ pub fn report(books: Books) -> Report {
 
 fn report_on(pile: Pile, starts_at: Moment, departments: [Department], scale: Scale) -> PileReport {
   claim accounts_for(result, pile, departments, scale.weights)
+  claim lists_stretches(result.stretches, pile, starts_at, scale.weights)
 
   var supplied = pile.opening.plus(pile.since_survey.delivered)
   for survey in pile.surveys { supplied = supplied.plus(survey.before.delivered) }
@@ -164,6 +169,8 @@ fn Pile.tons_gone(self, at: Int) -> Tons {
 }
 
 fn Pile.stretches(self, winter_starts_at: Moment, scale: Scale) -> List<Stretch> {
+  claim lists_stretches(result, self, winter_starts_at, scale.weights)
+
   var stretches = List<Stretch>()
   for at, survey in @surveys {
     (gone_tons, scooped_tons) = (@tons_gone(at), scale.weigh(survey.before.tallies))
@@ -183,17 +190,20 @@ fn Pile.stretches(self, winter_starts_at: Moment, scale: Scale) -> List<Stretch>
 
 // What the fit goes by: one for each stretch that isn't set aside.
 fn Pile.intervals(self) -> List<Interval> {
-  spec trusted = range_list(0, @surveys.size).filter(at => @surveys[at].set_aside is none)
-  claim result.size == trusted.size
-  claim every i, at in trusted { leads_up_to(result[i], @surveys[at], known_after(self, at)) }
+  claim are_trusted_intervals(result, self, @surveys.size)
 
-  List
-    .filled_by(@surveys.size, at => at)
-    .filter(at => @surveys[at].set_aside is none)
-    .map(at => Interval {
+  var intervals = List<Interval>()
+  for at, survey in @surveys {
+    invariant are_trusted_intervals(intervals, self, at)
+
+    if survey.set_aside is not none { continue }
+    intervals.push(Interval {
       tons_gone: @tons_gone(at),
-      scoops: scoops_by_loader(@surveys[at].before.tallies),
+      scoops: scoops_by_loader(survey.before.tallies),
     })
+  }
+
+  intervals
 }
 
 fn scoops_by_loader(tallies: [Tally]) -> Map<Int, Int> {
@@ -306,6 +316,24 @@ spec fn accounts_for(
     and costs.is_fairly_divided(account)
 }
 
+// There's one for each survey, in the same order.
+spec fn lists_stretches(
+  shown: [Stretch],
+  pile: Pile,
+  winter_starts_at: Moment,
+  weights: [ScoopWeight],
+) -> Bool {
+  shown.size == pile.surveys.size and every at, survey in pile.surveys {
+    shown[at].survey_id == survey.id
+      and shown[at].starts_at == (pile.surveys.get(at - 1)?.at else winter_starts_at)
+      and shown[at].ends_at == survey.at
+      and known_after(pile, at) + survey.before.delivered.tons - shown[at].gone_tons == survey.tons
+      and shown[at].scooped_tons == scooped(survey.before.tallies, weights)
+      and shown[at].scooped_tons + shown[at].missing_tons == shown[at].gone_tons
+      and shown[at].set_aside == survey.set_aside
+  }
+}
+
 spec fn supplied_to(pile: Pile) -> Tons {
   pile.opening.tons
     + pile.surveys.sum(survey => survey.before.delivered.tons)
@@ -339,6 +367,15 @@ spec fn left_in(pile: Pile, weights: [ScoopWeight]) -> Tons {
 // What the pile was last known to weigh, once it had been surveyed this many times.
 spec fn known_after(pile: Pile, surveys: Int) -> Tons {
   if 0 < surveys <= pile.surveys.size { pile.surveys[surveys - 1].tons } else { pile.opening.tons }
+}
+
+// There's one for each of the pile's first so many surveys, in order, but for those set aside.
+spec fn are_trusted_intervals(intervals: [Interval], pile: Pile, surveys: Int) -> Bool {
+  trusted = range_list(0, surveys).filter(at => pile.surveys.get(at)?.set_aside is none)
+  intervals.size == trusted.size and every i, at in trusted {
+    pile.surveys.get(at) is some(survey)
+      and leads_up_to(intervals[i], survey, known_after(pile, at))
+  }
 }
 
 spec fn leads_up_to(interval: Interval, survey: Survey, tons_before: Tons) -> Bool {
