@@ -7,11 +7,11 @@ import ./supply { Supply }
 import ./units { SomeTons, Tons, Usd }
 
 // ## The books
-// Each id that they mention is in one of their lists, and no two loaders share one.
+// Each id that they mention is in one of their lists, and no two loaders or departments share one.
 
 pub data Books {
   starts_at: Moment,
-  departments: List<Department>,
+  departments: List<Department>,  // Oldest first.
   loaders: List<Loader>,
   piles: List<Pile>,
   storms: List<Storm>,
@@ -19,7 +19,7 @@ pub data Books {
 }
   where every i in 0..loaders.size {
     every j in 0..i { loaders[i].id != loaders[j].id }
-  }
+  } and every i in 1..departments.size { departments[i - 1].id < departments[i].id }
 
 pub data Department is Row { id: Int, name: Text }
 
@@ -86,6 +86,8 @@ pub fn report(books: Books) -> Report {
     lists_stretches(result.piles[i].stretches, books.piles[i], books.starts_at, result.loaders)
   }
 
+  claim every pile in result.piles { traces_its_loss(pile) }
+
   // Whatever the surveys find, nobody pays toward a pile that they never drew from.
   claim every i in 0..books.piles.size {
     every charge in result.piles[i].account.charges {
@@ -111,6 +113,7 @@ pub fn report(books: Books) -> Report {
 
   loaders = fit.scoop_weights(books.loaders, books.piles.flat_map(pile => pile.intervals()))
   scale = Scale(loaders)
+  proof rising_ids_differ(books.departments)
 
   var total = costs.divide(Lot {}, scale.usages(books.departments, []), 0)
   prove every charge in total.charges { charge.tons == 0 }
@@ -133,7 +136,10 @@ pub fn report(books: Books) -> Report {
 }
 
 fn report_on(pile: Pile, starts_at: Moment, departments: [Department], scale: Scale) -> PileReport {
+  proved require departments.all_distinct(department => department.id)
+
   claim accounts_for(result, pile, departments, scale.weights)
+  claim traces_its_loss(result)
   claim lists_stretches(result.stretches, pile, starts_at, scale.weights)
 
   var supplied = pile.opening.plus(pile.since_survey.delivered)
@@ -151,12 +157,19 @@ fn report_on(pile: Pile, starts_at: Moment, departments: [Department], scale: Sc
     drawn_across(pile.surveys, department.id, scale.weights)
   }
 
+  usages = scale.usages(departments, tallies)
+  proof each_scoop_is_drawn_once(departments, tallies, scale.weights)
+  prove usages.sum(usage => usage.tons) == scooped(tallies, scale.weights)
+  proof scooped_across(pile.surveys, scale.weights)
+  account = costs.divide(supplied, usages, max(on_the_books, 0))
+  prove account.charges.sum(charge => charge.tons) == usages.sum(usage => usage.tons)
+
   PileReport {
     id: pile.id,
     name: pile.name,
     last_surveyed_at: pile.surveys.last()?.at,
     is_overdrawn: on_the_books < 0,
-    account: costs.divide(supplied, scale.usages(departments, tallies), max(on_the_books, 0)),
+    account,
     stretches: pile.stretches(starts_at, scale),
   }
 }
@@ -170,9 +183,14 @@ fn Pile.tons_gone(self, at: Int) -> Tons {
 
 fn Pile.stretches(self, winter_starts_at: Moment, scale: Scale) -> List<Stretch> {
   claim lists_stretches(result, self, winter_starts_at, scale.weights)
+  claim result.sum(stretch => stretch.missing_tons)
+    == missing_up_to(self, @surveys.size, scale.weights)
 
   var stretches = List<Stretch>()
   for at, survey in @surveys {
+    invariant stretches.sum(stretch => stretch.missing_tons)
+      == missing_up_to(self, at, scale.weights)
+
     (gone_tons, scooped_tons) = (@tons_gone(at), scale.weigh(survey.before.tallies))
     stretches.push(Stretch {
       survey_id: survey.id,
@@ -251,6 +269,10 @@ fn Scale.usages(self, departments: [Department], tallies: [Tally]) -> List<Usage
     usage.department_id == departments[at].id
       and usage.name == departments[at].name
       and usage.tons == drawn_by(usage.department_id, tallies, @weights)
+  }
+
+  claim every tally in tallies {
+    departments.any(department => department.id == tally.department_id)
   }
 
   var drawn = Map.of(departments, department => (department.id, Tons(0)))
@@ -334,6 +356,22 @@ spec fn lists_stretches(
   }
 }
 
+// Each ton of the pile's net loss went missing in one of its stretches.
+spec fn traces_its_loss(shown: PileReport) -> Bool {
+  shown.is_overdrawn
+    or shown.stretches.sum(stretch => stretch.missing_tons)
+      == shown.account.unexplained_loss.tons - shown.account.surplus_tons
+}
+
+// How far the pile was short of its books, once it had been surveyed this many times.
+spec fn missing_up_to(pile: Pile, surveys: Int, weights: [ScoopWeight]) -> Tons {
+  if not (0 <= surveys <= pile.surveys.size) { return 0 }
+  pile.opening.tons
+    + pile.surveys[..surveys].sum(survey => survey.before.delivered.tons)
+    - pile.surveys[..surveys].sum(survey => scooped(survey.before.tallies, weights))
+    - known_after(pile, surveys)
+}
+
 spec fn supplied_to(pile: Pile) -> Tons {
   pile.opening.tons
     + pile.surveys.sum(survey => survey.before.delivered.tons)
@@ -414,6 +452,30 @@ spec fn scoop_of(loader_id: Int, weights: [ScoopWeight]) -> Tons {
 proof fn drawn_across(surveys: [Survey], department_id: Int, weights: [ScoopWeight]) {
   claim drawn_by(department_id, surveys.flat_map(survey => survey.before.tallies), weights)
     == surveys.sum(survey => drawn_by(department_id, survey.before.tallies, weights))
+}
+
+proof fn scooped_across(surveys: [Survey], weights: [ScoopWeight]) {
+  claim scooped(surveys.flat_map(survey => survey.before.tallies), weights)
+    == surveys.sum(survey => scooped(survey.before.tallies, weights))
+}
+
+proof fn rising_ids_differ(departments: [Department]) {
+  require every i in 1..departments.size { departments[i - 1].id < departments[i].id }
+  claim departments.all_distinct(department => department.id)
+}
+
+proof fn each_scoop_is_drawn_once(
+  departments: [Department],
+  tallies: [Tally],
+  weights: [ScoopWeight],
+) {
+  require departments.all_distinct(department => department.id)
+  require every tally in tallies {
+    departments.any(department => department.id == tally.department_id)
+  }
+
+  claim departments.sum(department => drawn_by(department.id, tallies, weights))
+    == scooped(tallies, weights)
 }
 
 proof fn no_scoops_no_tons(pile: Pile, department_id: Int, weights: [ScoopWeight]) {
