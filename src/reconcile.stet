@@ -135,6 +135,29 @@ pub fn report(books: Books) -> Report {
   }
 }
 
+// Whatever was delivered or scooped in the stretches that are set aside, each loader has the same
+// scoop weight and basis.
+pub proof fn set_aside_moves_no_weight(one: Books, other: Books) {
+  require one.loaders == other.loaders and one.piles.size == other.piles.size
+  require every i in 0..one.piles.size { agree_where_trusted(one.piles[i], other.piles[i]) }
+
+  // Working out a report could panic, as when a sum overflows.
+  require every pile in one.piles { pile.intervals() returns _ }
+  require every pile in other.piles { pile.intervals() returns _ }
+
+  claim if report(one) returns first and report(other) returns second {
+    first.loaders == second.loaders
+  }
+
+  prove every i in 0..one.piles.size {
+    identical(one.piles[i].intervals(), other.piles[i].intervals())
+  } by {
+    same_intervals(one.piles[i], other.piles[i])
+  }
+
+  flat_map_same(one.piles, pile => pile.intervals(), other.piles, pile => pile.intervals())
+}
+
 fn report_on(pile: Pile, starts_at: Moment, departments: [Department], scale: Scale) -> PileReport {
   proved require departments.all_distinct(department => department.id)
 
@@ -210,9 +233,17 @@ fn Pile.stretches(self, winter_starts_at: Moment, scale: Scale) -> List<Stretch>
 fn Pile.intervals(self) -> List<Interval> {
   claim are_trusted_intervals(result, self, @surveys.size)
 
+  // Even the order of each one's counts depends on that stretch alone.
+  claim every i, at in trusted_among(self, @surveys.size) {
+    identical(result[i].scoops, scoops_by_loader(@surveys[at].before.tallies))
+  }
+
   var intervals = List<Interval>()
   for at, survey in @surveys {
     invariant are_trusted_intervals(intervals, self, at)
+    invariant every i, earlier in trusted_among(self, at) {
+      identical(intervals[i].scoops, scoops_by_loader(@surveys[earlier].before.tallies))
+    }
 
     if survey.set_aside is not none { continue }
     intervals.push(Interval {
@@ -407,13 +438,29 @@ spec fn known_after(pile: Pile, surveys: Int) -> Tons {
   if 0 < surveys <= pile.surveys.size { pile.surveys[surveys - 1].tons } else { pile.opening.tons }
 }
 
-// There's one for each of the pile's first so many surveys, in order, but for those set aside.
+// The positions of those among the pile's first so many surveys whose stretches aren't set aside.
+spec fn trusted_among(pile: Pile, surveys: Int) -> [Int] {
+  range_list(0, surveys).filter(at => pile.surveys.get(at)?.set_aside is none)
+}
+
+// There's one for each of those stretches, in the same order.
 spec fn are_trusted_intervals(intervals: [Interval], pile: Pile, surveys: Int) -> Bool {
-  trusted = range_list(0, surveys).filter(at => pile.surveys.get(at)?.set_aside is none)
+  trusted = trusted_among(pile, surveys)
   intervals.size == trusted.size and every i, at in trusted {
     pile.surveys.get(at) is some(survey)
       and leads_up_to(intervals[i], survey, known_after(pile, at))
   }
+}
+
+// They've had the same known weights, and the same entries in each stretch that isn't set aside.
+spec fn agree_where_trusted(one: Pile, other: Pile) -> Bool {
+  one.opening.tons == other.opening.tons
+    and one.surveys.size == other.surveys.size
+    and every at, survey in one.surveys {
+      survey.tons == other.surveys[at].tons
+        and (survey.set_aside is none) == (other.surveys[at].set_aside is none)
+        and (survey.set_aside is not none or survey.before == other.surveys[at].before)
+    }
 }
 
 spec fn leads_up_to(interval: Interval, survey: Survey, tons_before: Tons) -> Bool {
@@ -452,6 +499,26 @@ spec fn scoop_of(loader_id: Int, weights: [ScoopWeight]) -> Tons {
 proof fn drawn_across(surveys: [Survey], department_id: Int, weights: [ScoopWeight]) {
   claim drawn_by(department_id, surveys.flat_map(survey => survey.before.tallies), weights)
     == surveys.sum(survey => drawn_by(department_id, survey.before.tallies, weights))
+}
+
+proof fn same_intervals(one: Pile, other: Pile) {
+  require agree_where_trusted(one, other)
+  claim identical(one.intervals(), other.intervals())
+
+  spec trusted = trusted_among(one, one.surveys.size)
+  prove trusted == trusted_among(other, other.surveys.size)
+  prove every at in trusted {
+    0 <= at < one.surveys.size and identical(one.surveys[at].before, other.surveys[at].before)
+  }
+
+  prove every at in trusted { known_after(one, at) == known_after(other, at) }
+  prove every i in 0..trusted.size {
+    one.intervals()[i].tons_gone == other.intervals()[i].tons_gone
+  }
+
+  prove every i in 0..trusted.size {
+    identical(one.intervals()[i].scoops, other.intervals()[i].scoops)
+  }
 }
 
 proof fn scooped_across(surveys: [Survey], weights: [ScoopWeight]) {
