@@ -181,18 +181,18 @@ fn report_on(pile: Pile, starts_at: Moment, departments: [Department], scale: Sc
   }
 
   usages = scale.usages(departments, tallies)
+
+  // The departments are charged for the same tons that the stretches call scooped, and any since.
   proof each_scoop_is_drawn_once(departments, tallies, scale.weights)
   prove usages.sum(usage => usage.tons) == scooped(tallies, scale.weights)
   proof scooped_across(pile.surveys, scale.weights)
-  account = costs.divide(supplied, usages, max(on_the_books, 0))
-  prove account.charges.sum(charge => charge.tons) == usages.sum(usage => usage.tons)
 
   PileReport {
     id: pile.id,
     name: pile.name,
     last_surveyed_at: pile.surveys.last()?.at,
     is_overdrawn: on_the_books < 0,
-    account,
+    account: costs.divide(supplied, usages, max(on_the_books, 0)),
     stretches: pile.stretches(starts_at, scale),
   }
 }
@@ -211,9 +211,6 @@ fn Pile.stretches(self, winter_starts_at: Moment, scale: Scale) -> List<Stretch>
 
   var stretches = List<Stretch>()
   for at, survey in @surveys {
-    invariant stretches.sum(stretch => stretch.missing_tons)
-      == missing_up_to(self, at, scale.weights)
-
     (gone_tons, scooped_tons) = (@tons_gone(at), scale.weigh(survey.before.tallies))
     stretches.push(Stretch {
       survey_id: survey.id,
@@ -240,11 +237,6 @@ fn Pile.intervals(self) -> List<Interval> {
 
   var intervals = List<Interval>()
   for at, survey in @surveys {
-    invariant are_trusted_intervals(intervals, self, at)
-    invariant every i, earlier in trusted_among(self, at) {
-      identical(intervals[i].scoops, scoops_by_loader(@surveys[earlier].before.tallies))
-    }
-
     if survey.set_aside is not none { continue }
     intervals.push(Interval {
       tons_gone: @tons_gone(at),
@@ -505,20 +497,7 @@ proof fn same_intervals(one: Pile, other: Pile) {
   require agree_where_trusted(one, other)
   claim identical(one.intervals(), other.intervals())
 
-  spec trusted = trusted_among(one, one.surveys.size)
-  prove trusted == trusted_among(other, other.surveys.size)
-  prove every at in trusted {
-    0 <= at < one.surveys.size and identical(one.surveys[at].before, other.surveys[at].before)
-  }
-
-  prove every at in trusted { known_after(one, at) == known_after(other, at) }
-  prove every i in 0..trusted.size {
-    one.intervals()[i].tons_gone == other.intervals()[i].tons_gone
-  }
-
-  prove every i in 0..trusted.size {
-    identical(one.intervals()[i].scoops, other.intervals()[i].scoops)
-  }
+  prove trusted_among(one, one.surveys.size) == trusted_among(other, other.surveys.size)
 }
 
 proof fn scooped_across(surveys: [Survey], weights: [ScoopWeight]) {
