@@ -36,6 +36,8 @@ To give someone an account and a token, with a role of `yard`, `surveyor`, `budg
     salt /accounts --json '{"name": "Ann", "role": "yard"}'
     salt /accounts/2/token -X POST
 
+A token outlasts the admin who handed it out, and they saw it. So when an admin leaves, revoke their token and replace each one that they handed out. If they knew ADMIN_TOKEN, change that too.
+
 ## Routes
 Weights are US short tons, lengths are feet, costs are dollars and times are RFC 3339. An admin may use every route.
 
@@ -53,6 +55,8 @@ Weights are US short tons, lengths are feet, costs are dollars and times are RFC
 
 Anyone who's signed in may read those lists, apart from the accounts. A list takes `limit`, and `after` set to the last page's `next`. To retry a write safely, send it with the same `Idempotency-Key` header within a day. `/healthz` needs no token.
 
+A new department gets 409 `name_taken` if its name matches another's, apart from outer spaces and the case of the letters A to Z.
+
 A survey's `shapes` are added together:
 
 | `type` | Measurements |
@@ -66,6 +70,7 @@ A survey's `shapes` are added together:
 ## The report
 `GET /winters/:id/report` is for the budget office.
 - `total`, and each pile's `account`, have what was `supplied`, the departments' `charges`, the `unexplained_loss` and what's `remaining`, each in `tons` and `cost`. `surplus_tons` is salt beyond what the records explain.
+- Each pile has its `stretches`, which are described below.
 - `supply` has `storms_left`, and the `tons_per_storm` and `storms_averaged` behind it.
 - `loaders` has each one's `scoop_tons`, and its `basis`:
 
@@ -74,20 +79,55 @@ A survey's `shapes` are added together:
 | `fitted` | From the surveys |
 | `at_minimum`, `at_maximum` | From the surveys, but stopped at a bound |
 | `indistinguishable` | Nominal, since surveys can't tell it from the loaders in `indistinguishable_from`, or from a mix that they're part of. Survey after they've worked apart, or weigh a bucket and set its bounds equal |
-| `unsurveyed` | Nominal, since no survey has followed its scoops |
+| `unsurveyed` | Nominal, since no survey has followed its scoops, or only in stretches that are set aside |
 | `fixed` | Nominal, since its bounds are equal |
 
 On four cores, a report on a million scoop entries and 200 loaders takes about 8 seconds and 250 MB.
 
+## When salt goes missing
+Salt that's stolen while crews are scooping looks like heavier scoops, and the departments pay for it. The service can't know which figures to distrust, so it shows where the salt went, and the budget office decides.
+
+A pile's `stretches` has one for each survey that isn't voided, oldest first:
+
+| Field | |
+|-|-|
+| `survey_id`, `ends_at` | The survey that ends it |
+| `starts_at` | The previous survey's time, or else the winter's start |
+| `gone_tons` | The previous survey or the opening stock, plus the stretch's deliveries, less this survey. It may be negative |
+| `scooped_tons` | Its scoops, at the reported weights |
+| `missing_tons` | Gone less scooped. It may be negative |
+| `set_aside` | Only if it is: the `reason`, the account's id (`by`) and the time (`at`) |
+
+Say that a pile opens with 1,000 tons at $80. Streets takes 100 scoops before each of three surveys, which find 800, 600 and 280 tons. The third stretch stands out, so the budget office sets it aside, by the id of the survey that ends it:
+
+    salt /surveys/3/set-aside --json '{"reason": "Gate found open"}'
+
+| | A scoop | `missing_tons` | Streets pays | Loss | Remaining |
+|-|-|-|-|-|-|
+| Before | 2.4 tons | -40, -40, 80 | $57,600 | $0 | $22,400 |
+| After | 2 tons | 0, 0, 120 | $48,000 | $9,600 | $22,400 |
+
+That stretch is now left out of the fit, and out of judging whether loaders can be told apart. Its scoops are still charged, at the reported weights, its deliveries count, and its survey still gives the pile's weight. Sending it again replaces the reason, account and time. To put it back:
+
+    salt /surveys/3/set-aside -X DELETE
+
+Both routes are for the budget office, and answer 204. An unknown survey is 404, and a voided one 409. A reason can't be blank or over 500 characters, and only the report shows it.
+
+- **A steady leak, or a theft that nobody sets aside, still reads as heavier scoops,** as far as the loaders' bounds allow.
+- **A wrong survey is voided, not set aside.** Otherwise it would still give the pile's weight, and spoil the next stretch too.
+- The mark stays with its survey. If an earlier survey is logged or voided, it covers the stretch that now ends there. If its own survey is voided, the mark goes with it, so look at the stretches again.
+
 ## What's proved, and what's only tested
 **Proved,** of any report that's worked out from a winter's books:
-- Charges, unexplained loss and remaining stock add up to the salt's cost to the cent, for each pile and in total, and none is negative. A pile's cost is that of its opening stock and its deliveries.
+- Charges, unexplained loss and remaining stock add up to the salt's cost to the cent, for each pile and in total, and none is negative, whatever is set aside. A pile's cost is that of its opening stock and its deliveries.
 - Each of the total's tons and costs is the sum of the piles'.
 - A department's tons at a pile are its own scoops there, at the reported scoop weights. It pays nothing toward a pile that it never drew from.
 - A pile's remaining stock is its last survey (or its opening stock), plus later deliveries, less later scoops, and it's overdrawn just if that's below zero. The tons left unaccounted for are its loss or its surplus, and it never has both.
+- A pile has one stretch for each survey, with the times, tons and mark that are described above. Unless it's overdrawn, their missing tons add up exactly to its unexplained loss less its surplus.
+- The fit is given every stretch that isn't set aside, and no other. Whatever was delivered or scooped in those that are set aside, each loader has the same scoop weight and basis.
 - Each share of a pile's cost is less than a cent from exact. The total adds those up, so it can be out by that much for each pile.
-- Every scoop weight is within its loader's bounds. `at_minimum` and `at_maximum` are at that bound, and `fitted` is strictly between. A loader is `fixed` just if its bounds are equal, and otherwise `unsurveyed` just if no survey has followed its scoops. Those two, and `indistinguishable`, have the nominal weight.
-- Take any two loaders that aren't `fixed` or `unsurveyed`. If their scoop counts from survey to survey are in proportion to within 5%, both are `indistinguishable`, and each names the other.
+- Every scoop weight is within its loader's bounds. `at_minimum` and `at_maximum` are at that bound, and `fitted` is strictly between. A loader is `fixed` just if its bounds are equal, and otherwise `unsurveyed` just if it has no scoops in a stretch that the fit is given. Those two, and `indistinguishable`, have the nominal weight.
+- Take any two loaders that aren't `fixed` or `unsurveyed`. If their scoop counts in the stretches that the fit is given are in proportion to within 5%, both are `indistinguishable`, and each names the other.
 - A loader names the others that the search for lookalikes grouped with it, and no more.
 - `tons_per_storm` is the average that was scooped in the books' storms, rounded up, or the planned figure if there are none. At that rate the total stock covers `storms_left`, and not a tenth of a storm more.
 
@@ -97,7 +137,8 @@ It's also proved that a volume is weighed to the nearest ten-thousandth of a ton
 - The shapes' volumes, against worked examples.
 - That the fit is the best one. Generated tests check that no nearby fit is better, and that extreme loaders and counts don't make it panic. A script plays a noisy winter whose real weights are known.
 - Finding a loader that's matched only by a mix of several others, that no loader is grouped without a reason, and that one which the surveys weigh clearly stays fitted. Generated tests check those against a plain version, on up to seven loaders.
-- Reading the books from the database, including leaving out what was voided, writing the JSON, and who gets an odd cent. Generated tests send a winter to the server, and compare its weights, tons, costs and supply with a plain walk through the log. Those winters have two piles, two fitted loaders and a fixed one.
+- Reading the books from the database, including leaving out what was voided, putting surveys in order and finding their marks, writing the JSON, and who gets an odd cent. Generated tests send a winter to the server, and compare its weights, tons, costs, stretches and supply with a plain walk through the log. Those winters have two piles, two fitted loaders and a fixed one.
+- Setting a stretch aside and putting it back, that the list of surveys doesn't show the reason, and matching departments' names, even when requests race.
 - That a retry counts once, for all four kinds of entry: after a lost reply, a restart or a void, and when it races its first try.
 - That confirming a token refuses one that has ended. A test revokes or replaces one partway through a request to every route.
 - Races between other requests, signing in, which check each route has, and that only an admin can tell who has an account. A search also sends generated requests to every route, and fails on a 500.
