@@ -9,11 +9,14 @@ None.
 3. When surveys can't tell two loaders apart, the report says so and keeps their nominal weights. Stretches that are set aside don't count toward that.
 4. A department pays only for its share of the piles that it drew from, and no charge, loss or stock is negative.
 5. An entry counts once, even if it's sent again under the same key, and not at all once it's voided.
-6. Only yard staff log deliveries, scoops and storms, only surveyors log surveys, and only the budget office gets the report, sets a stretch aside or puts it back. An admin may do all of those.
+6. Only yard staff log deliveries, scoops and storms, only surveyors log surveys, and only the budget office gets the report, sets a stretch aside, puts it back, issues or reads statements, or reopens a winter. An admin may do all of those.
 7. Once a token is revoked or replaced, no route starts work for it, even on a request that was already arriving.
 8. The deliveries and scoops in a stretch that's set aside have no effect on any loader's scoop weight or basis.
 9. Unless a pile is overdrawn, its stretches' missing tons add up exactly to its unexplained loss less its surplus.
 10. Only the report shows why a stretch was set aside.
+11. An issued statement never changes, whatever happens afterward.
+12. On every statement, the departments' amounts due so far, the unexplained loss and the remaining stock add up to the cost supplied, to the cent, even when requests race.
+13. While a winter is closed, each department's amounts due add up to its charge in the report. A write that races the final statement is either counted in it or refused.
 
 ## Other rules
 - A winter's piles and loaders are its own, and departments are shared. To carry salt over, give the new winter's pile the old one's remaining tons and cost as its opening stock.
@@ -23,9 +26,14 @@ None.
 - The mark stays with its survey. If an earlier survey is logged or voided, it covers the stretch that now ends there. If its own survey is voided, it covers nothing, and can't be changed or removed.
 - A pile's loss and surplus are netted over the winter, since counting survey by survey would turn measuring error into loss. So a later surplus, or overdrawing the pile, cancels its earlier loss. One pile's surplus doesn't hide another's loss.
 - Nobody is billed for more than the city paid. A pile with a surplus has no loss, and its cost is spread over more tons.
-- In the report, a ton costs its pile's average for the winter, including the opening stock. So a late delivery or survey changes earlier charges.
+- In the report, a ton costs its pile's average for the winter, including the opening stock. So a late delivery or survey changes earlier charges, and the next statement trues them up.
 - Entries count by their `at`, whenever they were logged. A survey includes the deliveries and scoops at its own time.
-- An entry or a storm has to be within its winter, and no more than five minutes in the future. A winter's dates can't be changed so as to leave one out.
+- An entry or a storm has to be within its winter, and no more than five minutes in the future. A winter's dates can't be changed so as to leave one out, or a statement's `through`.
+- A `through` is checked like an entry's time, so a winter can't be closed until five minutes before its end. An empty `?through=` is refused.
+- A preview leaves out a storm that hadn't ended, but still charges the scoops that were taken in it by then.
+- A scoop is new by its date, and not by when it was logged. So one that's logged late, in a billed period, is all true-up.
+- A write to a closed winter that's wrong in another way gets that other refusal, even if it's a 409 such as `out_of_order`. One that would change nothing, such as voiding an entry again, is `winter_closed`.
+- A final statement stays `final` after its winter is reopened, so a winter may have several. Only the winter's `is_closed` says whether it's closed.
 - A voided entry stays in its list, with who voided it. A void can't be undone, so log the entry again.
 - Correcting a pile's density weighs its earlier surveys again.
 - Remaining stock is the last survey, plus later deliveries, less later scoops. If that's below zero, it's zero and the pile `is_overdrawn`.
