@@ -12,15 +12,16 @@ import ./shapes
 import ./units { CubicFeet, Density, Tons, Usd }
 import ./winters { Winter }
 
-pub fn load(edit tx: Tx, office: BudgetOffice, winter: Winter) -> Books {
+// Has the entries that are dated at or before `through`, and the storms that had ended by then.
+pub fn load(edit tx: Tx, office: BudgetOffice, winter: Winter, through: Moment) -> Books {
   Books {
     starts_at: winter.starts_at,
     departments: tx.all<Department>("select * from {access.departments()} order by id"),
     loaders: tx.all<Loader>(
       "select * from {access.loaders()} where winter_id = {winter.id} order by id"
     ),
-    piles: load_piles(edit tx, office, winter),
-    storms: load_storms(edit tx, winter),
+    piles: load_piles(edit tx, office, winter, through),
+    storms: load_storms(edit tx, winter, through),
     planned_tons_per_storm: winter.planned_tons_per_storm,
   }
 }
@@ -38,18 +39,18 @@ data SurveyRow is Row { id: Int, pile_id: Int, at: Moment, cubic_ft: CubicFeet }
 // The time that leads up to a survey. With no survey, it's the time since the pile's last one.
 data Period is Row { pile_id: Int, survey_id: Int? }
 
-fn load_piles(edit tx: Tx, office: BudgetOffice, winter: Winter) -> List<Pile> {
+fn load_piles(edit tx: Tx, office: BudgetOffice, winter: Winter, through: Moment) -> List<Pile> {
   piles =
     tx.all<PileRow>("select * from {access.piles()} where winter_id = {winter.id} order by id")
   pile_ids = piles.map(pile => pile.id)
   surveys = tx.all<SurveyRow>("""
     select id, pile_id, at, cubic_ft from {access.surveys()}
-    where pile_id = any({pile_ids}) and voided_at is null order by at
+    where pile_id = any({pile_ids}) and at <= {through} and voided_at is null order by at
     """)
     .group_by(survey => survey.pile_id)
 
   marks = load_marks(edit tx, office, pile_ids)
-  var activities = load_activities(edit tx, pile_ids)
+  var activities = load_activities(edit tx, pile_ids, through)
   var loaded = List<Pile>()
   for pile in piles {
     var weighed = List<Survey>()
@@ -98,15 +99,16 @@ data Delivered is Row { period: Period, lot: Lot }
 data Scooped is Row { period: Period, tally: Tally }
 
 // Leaves out the periods in which nothing happened.
-fn load_activities(edit tx: Tx, pile_ids: [Int]) -> Map<Period, Activity> {
+fn load_activities(edit tx: Tx, pile_ids: [Int], through: Moment) -> Map<Period, Activity> {
   deliveries = tx.all<Delivered>("""
     select entry.pile_id, next.id as survey_id, sum(entry.tons) as tons, sum(entry.cost) as cost
     from {access.deliveries()} entry
     left join lateral (
       select survey.id from {access.surveys()}
-      where survey.pile_id = entry.pile_id and survey.at >= entry.at and survey.voided_at is null
+      where survey.pile_id = entry.pile_id and survey.at between entry.at and {through}
+        and survey.voided_at is null
       order by survey.at limit 1) next on true
-    where entry.pile_id = any({pile_ids}) and entry.voided_at is null
+    where entry.pile_id = any({pile_ids}) and entry.at <= {through} and entry.voided_at is null
     group by 1, 2
     """)
 
@@ -116,9 +118,10 @@ fn load_activities(edit tx: Tx, pile_ids: [Int]) -> Map<Period, Activity> {
     from {access.scoops()} entry
     left join lateral (
       select survey.id from {access.surveys()}
-      where survey.pile_id = entry.pile_id and survey.at >= entry.at and survey.voided_at is null
+      where survey.pile_id = entry.pile_id and survey.at between entry.at and {through}
+        and survey.voided_at is null
       order by survey.at limit 1) next on true
-    where entry.pile_id = any({pile_ids}) and entry.voided_at is null
+    where entry.pile_id = any({pile_ids}) and entry.at <= {through} and entry.voided_at is null
     group by 1, 2, 3, 4
     """)
 
@@ -137,13 +140,14 @@ fn load_activities(edit tx: Tx, pile_ids: [Int]) -> Map<Period, Activity> {
 data ScoopedInStorm is Row { storm_id: Int, tally: Tally }
 
 // Leaves out a storm that has no scoops, which would make the supply look longer than it is.
-fn load_storms(edit tx: Tx, winter: Winter) -> List<Storm> {
+fn load_storms(edit tx: Tx, winter: Winter, through: Moment) -> List<Storm> {
   rows = tx.all<ScoopedInStorm>("""
     select storm.id as storm_id, entry.loader_id, entry.department_id, sum(entry.count) as scoops
     from {access.storms()}
     join {access.scoops()} entry on entry.winter_id = storm.winter_id
       and entry.at >= storm.starts_at and entry.at < storm.ends_at
-    where storm.winter_id = {winter.id} and storm.voided_at is null and entry.voided_at is null
+    where storm.winter_id = {winter.id} and storm.ends_at <= {through}
+      and storm.voided_at is null and entry.voided_at is null
     group by 1, 2, 3
     """)
 

@@ -845,6 +845,68 @@ test "a storm counts only its own winter's scoops, and only in that winter's rep
   })
 }
 
+// ## Previews
+
+fn Yard.preview(self, through: Str) -> Reply {
+  admin().get("/winters/{@winter}/report?through={through}")
+}
+
+test "a preview is the report as it was before the later entries were logged" {
+  with_server(() => {
+    yard = open_yard()
+    _ = id_of(yard.scoop(january(1), yard.cat, yard.streets, 100))
+    _ = id_of(yard.storm(january(1), january(2)))
+    _ = id_of(yard.deliver(january(2), 100, 9_000))
+    _ = id_of(yard.scoop(january(2), yard.cat, yard.parks, 10))
+    _ = id_of(yard.survey(january(2), 858))
+    surveyed = yard.report().body
+
+    _ = id_of(yard.scoop(january(3), yard.deere, yard.parks, 10))
+    _ = id_of(yard.deliver(january(3), 100, 9_000))
+    before = yard.report().body
+
+    just_after = "2027-01-03T00:00:00.000001Z"
+    _ = id_of(yard.storm(january(3), just_after))
+    _ = id_of(yard.deliver(just_after, 100, 20_000))
+    _ = id_of(yard.scoop(just_after, yard.deere, yard.streets, 10))
+    _ = id_of(yard.survey(just_after, 1_000))
+
+    expect yard.preview(january(2)).body == surveyed and yard.preview(january(3)).body == before
+    expect yard.preview("2027-01-03T01:00:00%2B01:00").body == before
+    expect yard.preview(just_after).body == yard.report().body and yard.report().body != before
+  })
+}
+
+test "a preview goes by today's voids, marks, piles and loaders" {
+  with_server(() => {
+    yard = robbed_yard()
+    expect set_aside(admin(), 1).status() == 204
+    expect yard.staff.post("/scoops/2/void", "").status() == 204
+    expect admin().patch("/loaders/{yard.cat}", `{"nominal_tons":1.8}`).status() == 200
+    _ = id_of(add_pile(yard.winter, "South"))
+
+    preview = yard.preview(january(4))
+    expect marks_in(preview) == [true, false] and scoop_in(preview) == "1.8000 unsurveyed"
+    expect costs_in(preview) == [14_400, 0, 17_600, 128_000]
+  })
+}
+
+test "a preview's time is checked like an entry's" {
+  with_server(() => {
+    yard = open_yard()
+    expect yard.preview("2026-10-31T23:59:59Z").text_at("code") == "outside_winter"
+    expect yard.preview("2026-11-01T00:00:00Z").status() == 200
+    expect yard.preview("2027-03-01T09:04:00Z").status() == 200
+    expect yard.preview("2027-03-01T09:10:00Z").text_at("code") == "in_future"
+    for through in ["", "2027-01-01", "soon", "2027-05-02T00:00:00Z"] {
+      refused = yard.preview(through)
+      expect refused.status() == 400 and refused.text_at("field") == "through"
+    }
+
+    expect Yard { ..yard, winter: 99 }.preview(january(1)).status() == 404
+  })
+}
+
 // ## Correcting a winter
 
 test "a winter can't be cut short in the middle of a storm" {

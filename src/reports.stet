@@ -15,7 +15,21 @@ pub fn add_routes(edit router: http.Router<Credential>) {
   })
 }
 
-fn show_report(office: BudgetOffice, request: http.Request, winter_id: Id<Winters>) -> Report {
-  loaded = db.snapshot(tx => books.load(edit tx, office, winters.find(edit tx, winter_id)))
+// An empty `through` is refused, so that a slip can't pass the whole winter off as a preview.
+data Preview { through: Moment? }
+Preview is http.Query { null_is_none = false }
+
+fn show_report(
+  office: BudgetOffice,
+  request: http.Request,
+  winter_id: Id<Winters>,
+  preview: Preview,
+) -> Report {
+  loaded = db.snapshot(tx => {
+    winter = winters.find(edit tx, winter_id)
+    if preview.through is some(through) { winter.check_time("through", through, Clock.now()) }
+    books.load(edit tx, office, winter, preview.through else winter.ends_at)
+  })
+
   request.compute(() => reconcile.report(loaded))
 }
