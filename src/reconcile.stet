@@ -261,10 +261,10 @@ fn scoops_by_loader(tallies: [Tally]) -> Map<Int, Int> {
 }
 
 // Turns scoops into tons, by each loader's id. `weights` is only there for the claims to go by.
-type Scale { weights: List<ScoopWeight>, scoop_tons: Map<Int, Tons> }
+pub type Scale { weights: List<ScoopWeight>, scoop_tons: Map<Int, Tons> }
   claim every id, tons in @scoop_tons { tons == scoop_of(id, @weights) }
 
-fn Scale.new(weights: [ScoopWeight]) -> Scale {
+pub fn Scale.new(weights: [ScoopWeight]) -> Scale {
   proved require weights.all_distinct(weight => weight.loader.id)
   claim result.weights == weights
 
@@ -286,7 +286,7 @@ fn Scale.weigh(self, tallies: [Tally]) -> Tons {
   tallies.sum(tally => @tons_of(tally))
 }
 
-fn Scale.usages(self, departments: [Department], tallies: [Tally]) -> List<Usage> {
+pub fn Scale.usages(self, departments: [Department], tallies: [Tally]) -> List<Usage> {
   claim result.size == departments.size
   claim every at, usage in result {
     usage.department_id == departments[at].id
