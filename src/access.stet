@@ -136,7 +136,7 @@ pub fn sign_in(request: http.SignInRequest, admin_token: keys.Key) -> auth.SignI
 fn account_of(credential: Credential) -> Text { "{credential.account_id}" }
 
 // ## Tables
-// Apart from the accounts and what's set aside, any employee may read them all.
+// Apart from the accounts, what's set aside and the statements, any employee may read them all.
 
 pub type Accounts {}
 
@@ -269,3 +269,15 @@ pub Storms is row_ids.Table {
 
 pub fn storms() -> sql.Rows<Storms> { Storms.rows().read_only() }
 pub fn storms_for(_: YardStaff) -> sql.Writable<Storms, sql.Everyone> { Storms.rows() }
+
+pub type Statements {}
+Statements is tables.Shared { name = "statement" }
+
+pub Statements is row_ids.Table {
+  Key = Int
+  fn column() -> row_ids.Column { Statements.whole().ids_in("id") }
+}
+
+pub fn statements_for(_: BudgetOffice) -> sql.Writable<Statements, sql.Everyone> {
+  Statements.rows()
+}

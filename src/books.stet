@@ -5,6 +5,7 @@
 import sql { Row }
 import server/db { Tx }
 import ./access { BudgetOffice }
+import ./bills { NewScoops }
 import ./costs { Lot }
 import ./fit { Loader }
 import ./reconcile { Activity, Books, Department, Pile, SetAside, Storm, Survey, Tally }
@@ -154,4 +155,25 @@ fn load_storms(edit tx: Tx, winter: Winter, through: Moment) -> List<Storm> {
   rows
     .group_by(row => row.storm_id)
     .map((_, group) => Storm { tallies: group.map(row => row.tally) })
+}
+
+data ScoopedAtPile is Row { pile_id: Int, tally: Tally }
+
+// With no `billed_through`, they're all new, even those at the very start of the winter.
+pub fn load_new_scoops(
+  edit tx: Tx,
+  winter: Winter,
+  billed_through: Moment?,
+  through: Moment,
+) -> NewScoops {
+  rows = tx.all<ScoopedAtPile>("""
+    select pile_id, loader_id, department_id, sum(count) as scoops from {access.scoops()}
+    where winter_id = {winter.id} and voided_at is null
+      and at > coalesce({billed_through}, timestamptz '-infinity') and at <= {through}
+    group by 1, 2, 3
+    """)
+
+  var scoops: NewScoops = Map()
+  for row in rows { scoops.get_or_insert(row.pile_id, []).push(row.tally) }
+  scoops
 }

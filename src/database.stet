@@ -156,6 +156,22 @@ pub Migrations is db.Schema {
           set_at timestamptz not null)
         """,
     ),
+    db.step(
+      "create_statement",
+      """
+        create table statement (
+          id bigserial primary key,
+          winter_id bigint not null references winter,
+          number integer not null check (number > 0),
+          through timestamptz not null,
+          issued_by bigint not null references account,
+          issued_at timestamptz not null default now(),
+          bill jsonb not null,
+          unique (winter_id, number))
+        """,
+    ),
+    db_rules.on_update("statement_never_changes", "statement", "false"),
+    db_rules.on_delete("statement_is_kept", "statement", "false"),
   ]
 }
 

@@ -19,6 +19,7 @@ import ./piles
 import ./reports
 import ./scoops
 import ./set_asides
+import ./statements
 import ./storms
 import ./surveys
 import ./winters
@@ -34,6 +35,7 @@ fn add_routes(edit router: http.Router<Credential>) {
   surveys.add_routes(edit router)
   set_asides.add_routes(edit router)
   reports.add_routes(edit router)
+  statements.add_routes(edit router)
   storms.add_routes(edit router)
   router.health("/healthz", () => true)
 }

@@ -959,6 +959,194 @@ test "a winter can't be cut short just as a later entry is logged" {
   })
 }
 
+// ## Statements
+
+// A day of the winter that runs from 1 November 2025 to 1 May 2026, and so is over.
+fn on(month: Int, day: Int) -> Text {
+  "{if month >= 10 { 2025 } else { 2026 }}-{month.zero_pad(2)}-{day.zero_pad(2)}T00:00:00.000Z"
+}
+
+fn past_yard() -> Yard {
+  yard = open_yard()
+  dates = json.object().put("starts_at", on(11, 1)).put("ends_at", on(5, 1))
+  expect admin().patch("/winters/{yard.winter}", dates.finish()).status() == 200
+  expect admin().patch("/loaders/{yard.cat}", `{"min_tons":1.6}`).status() == 200
+  yard
+}
+
+// Streets has taken 200 scoops, and Parks 100. Those entries' ids are 1 and 2.
+fn november_yard() -> Yard {
+  yard = past_yard()
+  _ = id_of(yard.scoop(on(11, 10), yard.cat, yard.streets, 200))
+  _ = id_of(yard.scoop(on(11, 10), yard.cat, yard.parks, 100))
+  yard
+}
+
+fn Yard.issue(self, through: Str, by: TestClient = admin()) -> Reply {
+  by.post("/winters/{@winter}/statements", json.object().put("through", through).finish())
+}
+
+fn Yard.statements(self, query: Str = "") -> Reply {
+  admin().get("/winters/{@winter}/statements{query}")
+}
+
+type Figure = Decimal(4)  // Tons or dollars.
+
+// A line's tons, cost, billed_before, amount_due, new_tons, new_cost and true_up.
+fn line_in(statement: Reply, at: Int) -> List<Figure> {
+  ["tons", "cost", "billed_before", "amount_due", "new_tons", "new_cost", "true_up"].map(field => {
+    Figure.read(statement.json_at("lines.{at}.{field}")) else panic("it's a number")
+  })
+}
+
+fn usd_at(reply: Reply, path: Str) -> Usd {
+  Usd.read(reply.json_at(path)) else panic("it has two places")
+}
+
+// What was supplied, what's lost and what remains.
+fn totals_in(statement: Reply) -> List<Usd> {
+  ["supplied", "unexplained_loss", "remaining"].map(part => usd_at(statement, "{part}.cost"))
+}
+
+// Returns three statements: one for November, one after a dearer delivery in December, and one
+// after Parks' scoops are corrected.
+fn Yard.bill_to_new_year(self) -> List<Reply> {
+  first = @issue(on(11, 30))
+
+  _ = id_of(@deliver(on(12, 5), 1_000, 110_000))
+  _ = id_of(@scoop(on(12, 10), @cat, @streets, 100))
+  expect costs_in(@preview(on(11, 30))) == [32_000, 16_000, 0, 32_000]
+  second = @issue(on(12, 31))
+
+  expect @staff.post("/scoops/2/void", "").status() == 204
+  _ = id_of(@scoop(on(11, 10), @cat, @parks, 50))
+  [first, second, @issue(on(12, 31))]
+}
+
+test "a statement says who issued it, and when" {
+  with_server(() => {
+    (yard, budget) = (november_yard(), hire(:budget))
+    sent_at = Clock.now()
+    issued = yard.issue(on(11, 30), by: budget)
+    at = time.parse(issued.text_at("issued_at")) else panic("it's a time")
+    expect issued.status() == 201 and sent_at - 1ms <= at <= Clock.now()
+    expect issued.body.replace(issued.text_at("issued_at"), "NOW")
+      == `{"id":1,"winter_id":1,"number":1,"through":"2025-11-30T00:00:00.000Z","issued_by":4,"issued_at":"NOW",`
+        + `"supplied":{"tons":1000.0000,"cost":80000.00},"unexplained_loss":{"tons":0.0000,"cost":0.00},"remaining":{"tons":400.0000,"cost":32000.00},"lines":[`
+        + `{"department_id":1,"name":"Streets","tons":400.0000,"cost":32000.00,"billed_before":0.00,"amount_due":32000.00,"new_tons":400.0000,"new_cost":32000.00,"true_up":0.00},`
+        + `{"department_id":2,"name":"Parks","tons":200.0000,"cost":16000.00,"billed_before":0.00,"amount_due":16000.00,"new_tons":200.0000,"new_cost":16000.00,"true_up":0.00}]}`
+  })
+}
+
+test "each statement trues up the earlier ones, which stay as they were, even after a restart" {
+  with_server(() => {
+    yard = november_yard()
+    issued = yard.bill_to_new_year()
+    expect issued.map(statement => statement.int_at("number")) == [1, 2, 3]
+
+    expect line_in(issued[1], 0) == [600, 57_000, 32_000, 25_000, 200, 19_000, 6_000]
+    expect line_in(issued[1], 1) == [200, 19_000, 16_000, 3_000, 0, 0, 3_000]
+    expect totals_in(issued[1]) == [190_000, 0, 114_000]
+
+    expect line_in(issued[2], 0) == [600, 57_000, 57_000, 0, 0, 0, 0]
+    expect line_in(issued[2], 1) == [100, 9_500, 19_000, -9_500, 0, 0, -9_500]
+    expect cost_at(yard.preview(on(11, 30)), "charges.1") == 8_000
+
+    for _ in 0..2 {
+      for at, statement in issued {
+        expect admin().get("/statements/{id_of(statement)}").body == statement.body
+        expect yard.statements().json_at("items.{at}") == statement.body
+      }
+
+      kill()
+      start([])
+    }
+  })
+}
+
+test "a new cost is rounded at each pile" {
+  with_server(() => {
+    north = past_yard()
+    for yard in [Yard { ..copy north, pile: id_of(add_pile(north.winter, "South")) }, copy north] {
+      opening = `{"opening_tons":8,"opening_cost":100.01}`
+      expect admin().patch("/piles/{yard.pile}", opening).status() == 200
+      for at in [on(11, 30), on(12, 10)] { _ = id_of(yard.scoop(at, yard.cat, yard.streets, 2)) }
+    }
+
+    expect line_in(north.issue(on(11, 30)), 0) == [8, 100.02, 0, 100.02, 8, 100.02, 0]
+    expect line_in(north.issue(on(12, 31)), 0) == [16, 200.02, 100.02, 100, 8, 100.02, -0.02]
+  })
+}
+
+test "scoops at the very start of the winter are new on the first statement alone" {
+  with_server(() => {
+    yard = past_yard()
+    _ = id_of(yard.scoop(on(11, 1), yard.cat, yard.streets, 5))
+    expect line_in(yard.issue(on(11, 1)), 0) == [10, 800, 0, 800, 10, 800, 0]
+    expect line_in(yard.issue(on(11, 1)), 0) == [10, 800, 800, 0, 0, 0, 0]
+  })
+}
+
+test "a statement that's out of order, or not of its winter, issues nothing" {
+  with_server(() => {
+    yard = november_yard()
+    _ = yard.bill_to_new_year()
+
+    refused = yard.issue(on(12, 30))
+    expect refused.status() == 409 and refused.text_at("code") == "out_of_order"
+    for through in [on(5, 2), on(10, 31), ""] { expect yard.issue(through).status() == 400 }
+    expect yard.preview(on(5, 2)).status() == 400
+    expect admin().post("/winters/{yard.winter}/statements", "\{}").status() == 400
+    expect yard.statements().int_at("items.size") == 3
+
+    under_way = Yard { ..copy yard, winter: id_of(add_winter("Under way")) }
+    expect under_way.issue("2027-03-01T09:10:00Z").text_at("code") == "in_future"
+
+    unknown = Yard { ..copy yard, winter: 99 }
+    expect unknown.issue(on(12, 31)).status() == 404 and unknown.statements().status() == 404
+    expect admin().get("/statements/99").status() == 404
+  })
+}
+
+test "each winter numbers, bills and lists its own statements, a page at a time" {
+  with_server(() => {
+    (one, other) = (open_yard("A"), open_yard("B"))
+    _ = id_of(one.scoop(january(1), one.cat, one.streets, 5))
+    for day in 5..=7 { _ = id_of(one.issue(january(day))) }
+
+    first = other.issue(january(2))
+    expect first.int_at("number") == 1 and line_in(first, 0) == [0, 0, 0, 0, 0, 0, 0]
+    expect other.statements().json_at("items") == "[{first.body}]"
+
+    page = one.statements("?limit=2")
+    expect page.int_at("items.size") == 2 and page.int_at("items.1.number") == 2
+    rest = one.statements("?after={page.text_at("next").percent_encode()}")
+    expect rest.int_at("items.size") == 1 and rest.int_at("items.0.number") == 3
+  })
+}
+
+test "statements that are sent at once are numbered without a gap, and bill only once" {
+  with_server(() => {
+    yard = november_yard()
+    replies = tasks.map_index(10, _ => yard.issue(on(11, 30)))
+    for at, issued in replies.sorted_by(reply => reply.int_at("number")) {
+      expect issued.int_at("number") == at + 1
+      expect usd_at(issued, "lines.0.amount_due") == if at == 0 { 32_000 } else { 0 }
+    }
+
+    expect yard.statements().int_at("items.size") == 10
+  })
+}
+
+test "a retry issues nothing more, if it races its first try or a reply is lost" {
+  with_server(() => {
+    (yard, keyed) = (november_yard(), admin().with_header("idempotency-key", "November"))
+    _ = simulate(only: [:lost_reply], () => tasks.map_index(2, _ => yard.issue(on(11, 30), keyed)))
+    retried = yard.issue(on(11, 30), keyed)
+    expect retried.status() == 201 and yard.statements().json_at("items") == "[{retried.body}]"
+  })
+}
+
 // ## Retries
 
 fn Yard.log_one(self, kind: Kind, day: Int = 1) -> Reply {
@@ -1082,6 +1270,15 @@ test "the database keeps a voided entry void" {
       expect is_refused("update {table} set voided_at = null, voided_by = null")
       expect is_refused("update {table} set voided_by = 1")
     }
+  })
+}
+
+test "the database refuses to change or delete a statement" {
+  with_server(() => {
+    _ = id_of(november_yard().issue(on(11, 30)))
+    expect is_refused("update statement set bill = bill - 'lines'")
+    expect is_refused("update statement set through = now()")
+    expect is_refused("delete from statement")
   })
 }
 
@@ -1248,6 +1445,15 @@ test "each job is open to its own role and to an admin, and to nobody else" {
       expect person.get("/winters/{yard.winter}/report").status()
         == if is_office { 200 } else { 403 }
 
+      expect yard.issue(january(1), by: person).status() == if is_office { 201 } else { 403 }
+      for path in [
+        "/winters/{yard.winter}/report?through={january(1)}",
+        "/winters/{yard.winter}/statements",
+        "/statements/{id_of(yard.issue(january(1)))}",
+      ] {
+        expect person.get(path).status() == if is_office { 200 } else { 403 }
+      }
+
       survey = id_of(opened.log_one(:surveys, day: 21 + at))
       for reply in [set_aside(person, survey), put_back(person, survey)] {
         expect reply.status() == if is_office { 204 } else { 403 }
@@ -1263,6 +1469,7 @@ test "no route serves a caller whose token ended while their request was arrivin
     yard = open_yard()
     for kind in Kind.all { _ = id_of(yard.log_one(kind)) }
     unvoided = id_of(yard.log_one(:surveys, day: 2))  // The first survey is voided along the way.
+    _ = id_of(yard.issue(january(1)))
     id = id_of(admin().post("/accounts", `{"name":"Leaver","role":"admin"}`))
     token_path = "/accounts/{id}/token"
 
@@ -1309,6 +1516,7 @@ fn set_up_winter(name: Str) -> Customer {
   survey = yard.list("surveys").int_at("items.0.id")
   expect set_aside(budget, survey).status() == 204
   _ = yard.report()
+  _ = id_of(yard.issue(january(1), by: budget))
 
   writes = "POST PUT PATCH DELETE /* except"
   Customer {
@@ -1319,9 +1527,13 @@ fn set_up_winter(name: Str) -> Customer {
         "{writes} /piles/:pile_id/deliveries /piles/:pile_id/scoops /winters/:winter_id/storms /deliveries/* /scoops/* /storms/*",
       ),
       (surveyor, "{writes} /piles/:pile_id/surveys /surveys/:id/void"),
-      (budget, "{writes} /surveys/:id/set-aside"),
+      (budget, "{writes} /surveys/:id/set-aside /winters/:winter_id/statements"),
       (staff, "GET /winters/:winter_id/report"),
       (surveyor, "GET /winters/:winter_id/report"),
+      (staff, "GET /winters/:winter_id/statements"),
+      (surveyor, "GET /winters/:winter_id/statements"),
+      (staff, "GET /statements/:id"),
+      (surveyor, "GET /statements/:id"),
       (staff, "GET /accounts"),
       (surveyor, "GET /accounts"),
       (budget, "GET /accounts"),

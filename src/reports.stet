@@ -8,11 +8,11 @@ import ./books
 import ./reconcile { Report }
 import ./winters
 
+// The usual limits are too small to read the tallies of a winter with a million entries.
+pub const limits = http.Options { cpu: 10s, memory: 1 << 30, time_limit: 2m }
+
 pub fn add_routes(edit router: http.Router<Credential>) {
-  // The usual limits are too small to read the tallies of a winter with a million entries.
-  router.with(http.Options { cpu: 10s, memory: 1 << 30, time_limit: 2m }, group => {
-    group.read("GET /winters/:winter_id/report", show_report)
-  })
+  router.with(limits, group => group.read("GET /winters/:winter_id/report", show_report))
 }
 
 // An empty `through` is refused, so that a slip can't pass the whole winter off as a preview.

@@ -1,0 +1,95 @@
+// The bills that the budget office has issued. Each is saved whole, and is never worked out again.
+import error
+import format { Flat }
+import json { AsText, Json }
+import sql { Row }
+import server/db { Page, Tx }
+import server/http { Created }
+import server/row
+import server/row_ids { Id }
+import server/verbs { Verbs }
+import ./access { BudgetOffice, Credential, Statements, Winters }
+import ./bills { Bill }
+import ./books
+import ./reports
+import ./units { Paging }
+import ./winters
+
+pub fn add_routes(edit router: http.Router<Credential>) {
+  router.with(reports.limits, group => {
+    group.query("GET /winters/:winter_id/statements", list_statements)
+    group.change("POST /winters/:winter_id/statements", issue_statement)
+    group.query("GET /statements/:id", show_statement)
+  })
+}
+
+data Heading is Json, Row {
+  id: Id<Statements>,
+  winter_id: Id<Winters>,
+  number: Int,
+  through: Moment,
+  issued_by: Int,
+  issued_at: Moment,
+}
+
+data Saved is Row { heading: Heading, bill: AsText<Bill> }
+data Statement is Json { heading: Flat<Heading>, bill: Flat<Bill> }
+
+// The departments' names are part of the statement's own row.
+Statement is row_ids.Searchable { skip bill }
+
+fn Saved.shown(self) -> Statement {
+  Statement { heading: Flat(@heading), bill: Flat(@bill.value) }
+}
+
+fn list_statements(
+  office: BudgetOffice,
+  edit tx: Tx,
+  winter_id: Id<Winters>,
+  paging: Paging,
+) -> Page<Statement> {
+  winter = winters.find(edit tx, winter_id)
+  rows = access.statements_for(office).where("winter_id = {winter.id}")
+  page = tx.page<Saved>(rows, "number", paging.page())
+  Page { items: page.items.map(saved => saved.shown()), next: page.next }
+}
+
+fn show_statement(office: BudgetOffice, edit tx: Tx, id: Id<Statements>) -> Statement {
+  error.found(tx.one<Saved>("select * from {access.statements_for(office)} where id = {id}"))
+    .shown()
+}
+
+data NewStatement is Json { through: Moment }
+
+// The books and the earlier statements are read in the transaction that saves this one. So it's
+// worked out again if another statement gets in first.
+fn issue_statement(
+  office: BudgetOffice,
+  edit tx: Tx,
+  winter_id: Id<Winters>,
+  new: NewStatement,
+) -> Created<Statement> {
+  winter = winters.find(edit tx, winter_id)
+  winter.check_time("through", new.through, Clock.now())
+
+  earlier = tx.all<Saved>(
+    "select * from {access.statements_for(office)} where winter_id = {winter.id} order by number"
+  )
+  billed_through = earlier.last()?.heading.through
+  if billed_through is some(previous) and new.through < previous {
+    fail error.conflict("The last statement goes further than that.", code: "out_of_order")
+  }
+
+  bill = bills.work_out(
+    books.load(edit tx, office, winter, new.through),
+    books.load_new_scoops(edit tx, winter, billed_through, new.through),
+    earlier.flat_map(saved => saved.bill.value.lines),
+  )
+
+  saved = tx.execute_one<Saved>("""
+    insert into {access.statements_for(office)} (winter_id, number, through, issued_by, bill)
+    values ({winter.id}, {earlier.size + 1}, {new.through}, {office.account_id}, {AsText(bill)})
+    returning *
+    """)
+  Created(row.required(saved).shown())
+}
