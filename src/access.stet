@@ -278,6 +278,9 @@ pub Statements is row_ids.Table {
   fn column() -> row_ids.Column { Statements.whole().ids_in("id") }
 }
 
+// An admin who changes a winter's dates has to keep its statements within them.
+pub fn issued_statements(_: Admin) -> sql.Rows<Statements> { Statements.rows().read_only() }
+
 pub fn statements_for(_: BudgetOffice) -> sql.Writable<Statements, sql.Everyone> {
   Statements.rows()
 }

@@ -1096,6 +1096,7 @@ test "a statement that's out of order, or not of its winter, issues nothing" {
     expect refused.status() == 409 and refused.text_at("code") == "out_of_order"
     for through in [on(5, 2), on(10, 31), ""] { expect yard.issue(through).status() == 400 }
     expect yard.preview(on(5, 2)).status() == 400
+    expect yard.move("ends_at", on(12, 20)).status() == 409
     expect admin().post("/winters/{yard.winter}/statements", "\{}").status() == 400
     expect yard.statements().int_at("items.size") == 3
 
@@ -1144,6 +1145,38 @@ test "a retry issues nothing more, if it races its first try or a reply is lost"
     _ = simulate(only: [:lost_reply], () => tasks.map_index(2, _ => yard.issue(on(11, 30), keyed)))
     retried = yard.issue(on(11, 30), keyed)
     expect retried.status() == 201 and yard.statements().json_at("items") == "[{retried.body}]"
+  })
+}
+
+fn Yard.move(self, field: Str, to: Str) -> Reply {
+  admin().patch("/winters/{@winter}", json.object().put(field, to).finish())
+}
+
+test "a winter's dates can't leave out one of its statements" {
+  with_server(() => {
+    (yard, other) = (past_yard(), open_yard("Another"))
+    for through in [on(11, 30), on(12, 31)] { _ = id_of(yard.issue(through)) }
+    _ = id_of(other.issue(january(1)))
+
+    for (field, to) in [("ends_at", on(12, 20)), ("starts_at", on(12, 1))] {
+      refused = yard.move(field, to)
+      expect refused.status() == 409 and refused.text_at("code") == "statements_outside"
+    }
+
+    expect yard.move("ends_at", on(12, 31)).status() == 200
+    expect yard.move("starts_at", on(11, 30)).status() == 200
+  })
+}
+
+test "a winter can't be cut short just as a later statement is issued" {
+  with_server(() => {
+    yard = november_yard()
+    statuses = tasks.map_index(2, i => match i {
+      0 => yard.move("ends_at", on(12, 20)).status()
+      else => yard.issue(on(12, 31)).status()
+    })
+
+    expect statuses == [200, 400] or statuses == [409, 201]
   })
 }
 

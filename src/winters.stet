@@ -80,6 +80,10 @@ fn correct_winter(
     fail error.conflict("Those dates would leave out an entry.", code: "entries_outside")
   }
 
+  if is_narrower and has_statement_outside(edit tx, admin, id, details) {
+    fail error.conflict("Those dates would leave out a statement.", code: "statements_outside")
+  }
+
   tx.save(access.winters_for(admin), before, Editable { id, details })
   find(edit tx, id)
 }
@@ -95,6 +99,14 @@ fn has_entry_outside(edit tx: Tx, id: Id<Winters>, starts_at: Moment, ends_at: M
       union all select starts_at, voided_at from {access.storms()} where winter_id = {id}
       union all select ends_at, voided_at from {access.storms()} where winter_id = {id}) entry
     where voided_at is null and at not between {starts_at} and {ends_at} limit 1
+    """)
+    is not none
+}
+
+fn has_statement_outside(edit tx: Tx, admin: Admin, id: Id<Winters>, details: Details) -> Bool {
+  tx.one<Int>("""
+    select id from {access.issued_statements(admin)}
+    where winter_id = {id} and through not between {details.starts_at} and {details.ends_at} limit 1
     """)
     is not none
 }
