@@ -170,6 +170,7 @@ pub Winters is row_ids.Table {
 
 pub fn winters() -> sql.Rows<Winters> { Winters.rows().read_only() }
 pub fn winters_for(_: Admin) -> sql.Writable<Winters, sql.Everyone> { Winters.rows() }
+pub fn winters_to_close(_: BudgetOffice) -> sql.Writable<Winters, sql.Everyone> { Winters.rows() }
 
 pub type Piles {}
 

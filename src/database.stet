@@ -164,6 +164,7 @@ pub Migrations is db.Schema {
           winter_id bigint not null references winter,
           number integer not null check (number > 0),
           through timestamptz not null,
+          final boolean not null,
           issued_by bigint not null references account,
           issued_at timestamptz not null default now(),
           bill jsonb not null,
@@ -172,6 +173,10 @@ pub Migrations is db.Schema {
     ),
     db_rules.on_update("statement_never_changes", "statement", "false"),
     db_rules.on_delete("statement_is_kept", "statement", "false"),
+    db.step(
+      "add_winter_is_closed",
+      "alter table winter add column is_closed boolean not null default false",
+    ),
   ]
 }
 

@@ -1,4 +1,5 @@
 // Salt that was bought by the ton, and tipped onto a pile.
+import error
 import json { Json }
 import sql { Row }
 import server/db { Page, Tx }
@@ -40,7 +41,8 @@ fn log_delivery(
   pile_id: Id<Piles>,
   new: NewDelivery,
 ) -> Created<Delivery> {
-  pile = entries.pile_for(edit tx, pile_id, new.at)
+  (pile, winter) = entries.place_for(edit tx, pile_id, new.at)
+  winter.check_open()
   Created(row.required(tx.execute_one<Delivery>("""
     insert into {access.deliveries_for(staff)} (pile_id, at, tons, cost, logged_by)
     values ({pile.id}, {new.at}, {new.tons}, {new.cost}, {staff.account_id}) returning *
@@ -49,5 +51,8 @@ fn log_delivery(
 
 fn void_delivery(staff: YardStaff, edit tx: Tx, id: Id<Deliveries>) {
   voided = entries.voiding<Deliveries>(staff.account_id)
-  tx.must_change("update {access.deliveries_for(staff)} set {voided} where id = {id}")
+  pile_id = tx.execute_one<Id<Piles>>(
+    "update {access.deliveries_for(staff)} set {voided} where id = {id} returning pile_id"
+  )
+  piles.winter_of(edit tx, error.found(pile_id)).check_open()
 }

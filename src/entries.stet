@@ -6,7 +6,7 @@ import server/db { Tx }
 import server/row_ids { Id }
 import ./access { Piles }
 import ./piles { Pile }
-import ./winters
+import ./winters { Winter }
 
 // The accounts that logged an entry and voided it, and when they did.
 pub data Trail is Json, Row {
@@ -16,11 +16,12 @@ pub data Trail is Json, Row {
   voided_at: Moment?,
 }
 
-// Finds the pile for a new entry, and refuses a time that doesn't suit it.
-pub fn pile_for(edit tx: Tx, pile_id: Id<Piles>, at: Moment) -> Pile {
+// Finds the pile and the winter for a new entry, and refuses a time that doesn't suit them.
+pub fn place_for(edit tx: Tx, pile_id: Id<Piles>, at: Moment) -> (Pile, Winter) {
   pile = piles.find(edit tx, pile_id)
-  winters.find(edit tx, pile.winter_id).check_time("at", at, Clock.now())
-  pile
+  winter = winters.find(edit tx, pile.winter_id)
+  winter.check_time("at", at, Clock.now())
+  (pile, winter)
 }
 
 // Sets the columns that void an entry. Voiding it again keeps the first one's name and time.

@@ -53,7 +53,10 @@ fn add_loader(admin: Admin, edit tx: Tx, winter_id: Id<Winters>, new: Details) -
     values ({winter.id}, {new.name}, {new.nominal_tons}, {new.min_tons}, {new.max_tons})
     on conflict (winter_id, name) do nothing returning *
     """)
-  Created(added else fail error.conflict("A loader has that name this winter.", code: "name_taken"))
+    else fail error.conflict("A loader has that name this winter.", code: "name_taken")
+
+  winter.check_open()
+  Created(added)
 }
 
 data Editable is Row { id: Id<Loaders>, details: Details }
@@ -70,5 +73,7 @@ fn correct_loader(
     details: patch.applied_to(before.details),
   })
 
-  row.required(tx.find<Loader>(access.loaders(), id))
+  loader = row.required(tx.find<Loader>(access.loaders(), id))
+  winters.find(edit tx, loader.winter_id).check_open()
+  loader
 }

@@ -1031,7 +1031,7 @@ test "a statement says who issued it, and when" {
     at = time.parse(issued.text_at("issued_at")) else panic("it's a time")
     expect issued.status() == 201 and sent_at - 1ms <= at <= Clock.now()
     expect issued.body.replace(issued.text_at("issued_at"), "NOW")
-      == `{"id":1,"winter_id":1,"number":1,"through":"2025-11-30T00:00:00.000Z","issued_by":4,"issued_at":"NOW",`
+      == `{"id":1,"winter_id":1,"number":1,"through":"2025-11-30T00:00:00.000Z","final":false,"issued_by":4,"issued_at":"NOW",`
         + `"supplied":{"tons":1000.0000,"cost":80000.00},"unexplained_loss":{"tons":0.0000,"cost":0.00},"remaining":{"tons":400.0000,"cost":32000.00},"lines":[`
         + `{"department_id":1,"name":"Streets","tons":400.0000,"cost":32000.00,"billed_before":0.00,"amount_due":32000.00,"new_tons":400.0000,"new_cost":32000.00,"true_up":0.00},`
         + `{"department_id":2,"name":"Parks","tons":200.0000,"cost":16000.00,"billed_before":0.00,"amount_due":16000.00,"new_tons":200.0000,"new_cost":16000.00,"true_up":0.00}]}`
@@ -1177,6 +1177,242 @@ test "a winter can't be cut short just as a later statement is issued" {
     })
 
     expect statuses == [200, 400] or statuses == [409, 201]
+  })
+}
+
+// ## Closing a winter
+
+fn Yard.close(self, through: Str = on(5, 1), by: TestClient = admin()) -> Reply {
+  body = json.object().put("through", through).put("final", true)
+  by.post("/winters/{@winter}/statements", body.finish())
+}
+
+fn Yard.reopen(self, by: TestClient = admin()) -> Reply { by.post("/winters/{@winter}/reopen", "") }
+
+// Whether each winter is closed.
+fn closed_winters() -> List<Bool> {
+  listed = admin().get("/winters")
+  List.filled_by(
+    listed.int_at("items.size"),
+    at => listed.json_at("items.{at}.is_closed") == "true",
+  )
+}
+
+fn is_closed_out(reply: Reply) -> Bool {
+  reply.status() == 409 and reply.text_at("code") == "winter_closed"
+}
+
+test "a winter is closed by its final statement, and can be reopened and closed again" {
+  with_server(() => {
+    yard = november_yard()
+    _ = yard.bill_to_new_year()
+    expect yard.close(through: on(1, 31)).status() == 400 and closed_winters() == [false]
+
+    surveyed = yard.under_key("January").survey(on(1, 15), 1_230)
+    expect scoop_in(yard.report()) == "2.2000 fitted"
+    expect scoop_in(yard.preview(on(12, 31))) == "2.0000 unsurveyed"
+
+    fourth = yard.close()
+    expect fourth.int_at("number") == 4 and fourth.json_at("final") == "true"
+    expect line_in(fourth, 0) == [660, 62_700, 57_000, 5_700, 0, 0, 5_700]
+    expect line_in(fourth, 1) == [110, 10_450, 9_500, 950, 0, 0, 950]
+    expect totals_in(fourth) == [190_000, 0, 116_850] and closed_winters() == [true]
+
+    expect is_closed_out(yard.scoop(on(2, 1), yard.cat, yard.streets, 1))
+    expect is_closed_out(yard.staff.post("/deliveries/1/void", ""))
+    expect is_closed_out(set_aside(admin(), id_of(surveyed)))
+    expect is_closed_out(admin().patch("/piles/{yard.pile}", `{"lb_per_cubic_ft":75}`))
+    expect is_closed_out(yard.close())
+    retried = yard.under_key("January").survey(on(1, 15), 1_230)
+    expect retried.status() == 201 and retried.body == surveyed.body
+
+    winter = id_of(add_winter("Another"))
+    _ = id_of(Yard { ..copy yard, winter, pile: id_of(add_pile(winter)) }.log_one(:deliveries))
+
+    for _ in 0..2 {
+      expect yard.reopen().status() == 204 and closed_winters() == [false, false]
+    }
+
+    expect set_aside(admin(), id_of(surveyed)).status() == 204
+    _ = id_of(add_department("Schools"))
+
+    fifth = yard.close()
+    expect fifth.int_at("number") == 5 and closed_winters() == [true, false]
+    expect line_in(fifth, 0) == [600, 57_000, 62_700, -5_700, 0, 0, -5_700]
+    expect line_in(fifth, 1) == [100, 9_500, 10_450, -950, 0, 0, -950]
+    expect fifth.text_at("lines.2.name") == "Schools" and line_in(fifth, 2) == [0, 0, 0, 0, 0, 0, 0]
+    expect fifth.json_at("unexplained_loss") == `{"tons":70.0000,"cost":6650.00}`
+    expect admin().get("/statements/{id_of(fourth)}").body == fourth.body
+    expect fourth.int_at("lines.size") == 2
+  })
+}
+
+test "only a final statement closes a winter, and only once that has ended" {
+  with_server(() => {
+    (yard, under_way) = (past_yard(), open_yard("Another"))
+    expect yard.issue(on(5, 1)).json_at("final") == "false"
+    expect under_way.close(through: "2027-05-01T00:00:00Z").text_at("code") == "in_future"
+    expect closed_winters() == [false, false]
+    expect admin().patch("/winters/{yard.winter}", `{"is_closed":true}`).status() == 400
+
+    _ = id_of(yard.close(through: "2026-04-30T19:00:00-05:00"))
+    expect under_way.reopen().status() == 204 and closed_winters() == [true, false]
+    expect Yard { ..yard, winter: 99 }.reopen().status() == 404
+  })
+}
+
+test "a winter that was stored before there were statements is open, and has none" {
+  test_db.run(
+    main,
+    database.Migrations.steps[..16],
+    inserts: ["insert into winter values (1, 'Stored', '2025-11-01Z', '2026-05-01Z', 100)"],
+    () => {
+      expect closed_winters() == [false]
+      expect admin().get("/winters/1/statements").json_at("items") == "[]"
+    },
+  )
+}
+
+// It has one entry of each kind, whose id is 1, and a second survey, whose stretch is set aside.
+fn busy_yard() -> Yard {
+  yard = past_yard()
+  _ = id_of(yard.deliver(on(11, 5), 100, 12_000))
+  _ = id_of(yard.scoop(on(11, 10), yard.cat, yard.streets, 100))
+  _ = id_of(yard.storm(on(11, 10), on(11, 11)))
+  _ = id_of(yard.survey(on(11, 20), 880))
+  _ = id_of(yard.scoop(on(12, 10), yard.cat, yard.parks, 100))
+  expect set_aside(admin(), id_of(yard.survey(on(12, 20), 640))).status() == 204
+  yard
+}
+
+data Write { method: Str, route: Str, id: Int = 1, body: Str = "" }
+
+fn Write.send(self, by: TestClient = admin()) -> Reply {
+  by.call(@method, fill_in_path(@route, ["{@id}"])[0], @body)
+}
+
+// Each of these is valid in a `busy_yard`, whichever of the others have been sent.
+const writes_to_a_winter: List<Write> = [
+  Write { method: "PATCH", route: "/winters/:id", body: `{"planned_tons_per_storm":5}` },
+  Write {
+    method: "POST",
+    route: "/winters/:winter_id/piles",
+    body: `{"name":"South","lb_per_cubic_ft":80,"opening_tons":1,"opening_cost":80}`,
+  },
+  Write { method: "PATCH", route: "/piles/:id", body: `{"lb_per_cubic_ft":81}` },
+  Write {
+    method: "POST",
+    route: "/winters/:winter_id/loaders",
+    body: `{"name":"Volvo","nominal_tons":2,"min_tons":2,"max_tons":2}`,
+  },
+  Write { method: "PATCH", route: "/loaders/:id", body: `{"max_tons":2.1}` },
+  Write {
+    method: "POST",
+    route: "/piles/:pile_id/deliveries",
+    body: `{"at":"2026-02-01T00:00:00Z","tons":10,"cost":5000}`,
+  },
+  Write {
+    method: "POST",
+    route: "/piles/:pile_id/scoops",
+    body: `{"at":"2026-02-01T00:00:00Z","loader_id":1,"department_id":2,"count":7}`,
+  },
+  Write {
+    method: "POST",
+    route: "/piles/:pile_id/surveys",
+    body: `{"at":"2026-02-01T00:00:00Z","shapes":[{"type":"empty"}]}`,
+  },
+  Write {
+    method: "POST",
+    route: "/winters/:winter_id/storms",
+    body: `{"starts_at":"2026-02-01T00:00:00Z","ends_at":"2026-02-02T00:00:00Z"}`,
+  },
+  Write { method: "POST", route: "/deliveries/:id/void" },
+  Write { method: "POST", route: "/scoops/:id/void" },
+  Write { method: "POST", route: "/surveys/:id/void" },
+  Write { method: "POST", route: "/storms/:id/void" },
+  Write { method: "DELETE", route: "/surveys/:id/set-aside", id: 2 },
+  Write { method: "POST", route: "/surveys/:id/set-aside", id: 2, body: `{"reason":"Theft"}` },
+  Write {
+    method: "POST",
+    route: "/winters/:winter_id/statements",
+    body: `{"through":"2026-05-01T00:00:00Z"}`,
+  },
+]
+
+// All that can be read of the first winter.
+fn whole_winter() -> List<Text> {
+  served_routes()
+    .filter(((method, route)) => method == "GET" and route != "/statements/:id")
+    .map(((_, route)) => {
+      reply = admin().get(fill_in_path(route, ["1"])[0])
+      expect reply.status() == 200
+      copy reply.body
+    })
+}
+
+// This finds each route by itself, so one that's added later has to be listed above or here.
+test "a closed winter refuses every write to it, until it's reopened" {
+  with_server(() => {
+    yard = busy_yard()
+    others = served_routes().filter(((method, route)) => {
+      method != "GET" and not writes_to_a_winter.any(w => w.method == method and w.route == route)
+    })
+
+    expect others.map(((_, route)) => copy route).sorted() == [
+      "/accounts",
+      "/accounts/:id/token",
+      "/accounts/:id/token",
+      "/departments",
+      "/winters",
+      "/winters/:id/reopen",
+    ]
+
+    _ = id_of(yard.close())
+    kill()
+    start([])
+    before = whole_winter()
+    for write in writes_to_a_winter { expect is_closed_out(write.send()) }
+    expect whole_winter() == before
+
+    expect yard.reopen(by: hire(:budget)).status() == 204
+    for write in writes_to_a_winter { expect write.send().status() is 200 | 201 | 204 }
+  })
+}
+
+test "a retry of any write from before the closing gets its first reply" {
+  with_server(() => {
+    yard = busy_yard()
+    keyed = List.filled_by(writes_to_a_winter.size, at => {
+      admin().with_header("idempotency-key", "write {at}")
+    })
+
+    firsts = List.filled_by(keyed.size, at => writes_to_a_winter[at].send(by: keyed[at]))
+    closer = admin().with_header("idempotency-key", "final")
+    final = yard.close(by: closer)
+    before = whole_winter()
+
+    for at, first in firsts {
+      retried = writes_to_a_winter[at].send(by: keyed[at])
+      expect retried.status() == first.status() and retried.body == first.body
+    }
+
+    expect id_of(yard.close(by: closer)) == id_of(final) and whole_winter() == before
+    expect yard.reopen().status() == 204
+    expect yard.close(by: closer).body == final.body and closed_winters() == [false]
+  })
+}
+
+test "a write to a closed winter that's wrong anyway is refused for that" {
+  with_server(() => {
+    yard = busy_yard()
+    _ = id_of(yard.close())
+    expect yard.deliver(on(5, 2), 1, 80).text_at("code") == "outside_winter"
+    expect yard.scoop(on(2, 1), 99, yard.parks, 1).text_at("field") == "loader_id"
+    expect yard.survey(on(11, 20), 5).text_at("code") == "already_surveyed"
+    expect yard.issue(on(1, 31)).text_at("code") == "out_of_order"
+    expect add_pile(yard.winter).text_at("code") == "name_taken"
+    expect admin().patch("/loaders/{yard.cat}", `{"max_tons":1}`).status() == 400
+    expect yard.surveyor.post("/scoops/1/void", "").status() == 403
   })
 }
 
@@ -1488,7 +1724,7 @@ test "each job is open to its own role and to an admin, and to nobody else" {
       }
 
       survey = id_of(opened.log_one(:surveys, day: 21 + at))
-      for reply in [set_aside(person, survey), put_back(person, survey)] {
+      for reply in [set_aside(person, survey), put_back(person, survey), yard.reopen(by: person)] {
         expect reply.status() == if is_office { 204 } else { 403 }
       }
     }
@@ -1551,6 +1787,11 @@ fn set_up_winter(name: Str) -> Customer {
   _ = yard.report()
   _ = id_of(yard.issue(january(1), by: budget))
 
+  expect yard.move("ends_at", january(20)).status() == 200
+  _ = id_of(yard.close(through: january(20), by: budget))
+  expect yard.reopen(by: budget).status() == 204
+  expect yard.move("ends_at", "2027-05-01T00:00:00Z").status() == 200
+
   writes = "POST PUT PATCH DELETE /* except"
   Customer {
     people: [admin(), staff, surveyor, budget],
@@ -1560,7 +1801,10 @@ fn set_up_winter(name: Str) -> Customer {
         "{writes} /piles/:pile_id/deliveries /piles/:pile_id/scoops /winters/:winter_id/storms /deliveries/* /scoops/* /storms/*",
       ),
       (surveyor, "{writes} /piles/:pile_id/surveys /surveys/:id/void"),
-      (budget, "{writes} /surveys/:id/set-aside /winters/:winter_id/statements"),
+      (
+        budget,
+        "{writes} /surveys/:id/set-aside /winters/:winter_id/statements /winters/:id/reopen",
+      ),
       (staff, "GET /winters/:winter_id/report"),
       (surveyor, "GET /winters/:winter_id/report"),
       (staff, "GET /winters/:winter_id/statements"),

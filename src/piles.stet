@@ -8,7 +8,7 @@ import server/row_ids { Id }
 import server/verbs { Verbs }
 import ./access { Admin, Credential, Employee, Piles, Winters }
 import ./units { Density, Name, Paging, Price, StockTons, Tons, Usd }
-import ./winters
+import ./winters { Winter }
 
 pub fn add_routes(edit router: http.Router<Credential>) {
   router.query("GET /winters/:winter_id/piles", list_piles)
@@ -36,6 +36,10 @@ data Details is Json, Row {
 // Fails with 404 if there's none.
 pub fn find(edit tx: Tx, id: Id<Piles>) -> Pile { error.found(tx.find<Pile>(access.piles(), id)) }
 
+pub fn winter_of(edit tx: Tx, id: Id<Piles>) -> Winter {
+  winters.find(edit tx, find(edit tx, id).winter_id)
+}
+
 fn list_piles(_: Employee, edit tx: Tx, winter_id: Id<Winters>, paging: Paging) -> Page<Pile> {
   winter = winters.find(edit tx, winter_id)
   tx.page<Pile>(access.piles().where("winter_id = {winter.id}"), "id", paging.page())
@@ -48,7 +52,10 @@ fn add_pile(admin: Admin, edit tx: Tx, winter_id: Id<Winters>, new: Details) -> 
     values ({winter.id}, {new.name}, {new.lb_per_cubic_ft}, {new.opening_tons}, {new.opening_cost})
     on conflict (winter_id, name) do nothing returning *
     """)
-  Created(added else fail error.conflict("A pile has that name this winter.", code: "name_taken"))
+    else fail error.conflict("A pile has that name this winter.", code: "name_taken")
+
+  winter.check_open()
+  Created(added)
 }
 
 data Editable is Row { id: Id<Piles>, details: Details }
@@ -60,5 +67,7 @@ fn correct_pile(admin: Admin, edit tx: Tx, id: Id<Piles>, patch: http.Patch<Deta
     details: patch.applied_to(before.details),
   })
 
-  find(edit tx, id)
+  pile = find(edit tx, id)
+  winters.find(edit tx, pile.winter_id).check_open()
+  pile
 }

@@ -44,7 +44,7 @@ fn list_scoops(_: Employee, edit tx: Tx, pile_id: Id<Piles>, paging: Paging) -> 
 }
 
 fn log_scoops(staff: YardStaff, edit tx: Tx, pile_id: Id<Piles>, new: NewEntry) -> Created<Entry> {
-  pile = entries.pile_for(edit tx, pile_id, new.at)
+  (pile, winter) = entries.place_for(edit tx, pile_id, new.at)
 
   loader = tx.one<Int>(
     "select id from {access.loaders()} where id = {new.loader_id} and winter_id = {pile.winter_id}"
@@ -54,6 +54,7 @@ fn log_scoops(staff: YardStaff, edit tx: Tx, pile_id: Id<Piles>, new: NewEntry) 
   department = tx.one<Int>("select id from {access.departments()} where id = {new.department_id}")
   department_id = error.check_field("department_id", department, "isn't a department")
 
+  winter.check_open()
   Created(row.required(tx.execute_one<Entry>("""
     insert into {access.scoops_for(staff)}
       (winter_id, pile_id, at, loader_id, department_id, count, logged_by)
@@ -65,5 +66,8 @@ fn log_scoops(staff: YardStaff, edit tx: Tx, pile_id: Id<Piles>, new: NewEntry) 
 
 fn void_scoops(staff: YardStaff, edit tx: Tx, id: Id<Scoops>) {
   voided = entries.voiding<Scoops>(staff.account_id)
-  tx.must_change("update {access.scoops_for(staff)} set {voided} where id = {id}")
+  pile_id = tx.execute_one<Id<Piles>>(
+    "update {access.scoops_for(staff)} set {voided} where id = {id} returning pile_id"
+  )
+  piles.winter_of(edit tx, error.found(pile_id)).check_open()
 }

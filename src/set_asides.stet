@@ -2,12 +2,14 @@
 // ends its stretch.
 import error
 import json { Json }
+import sql { Row }
 import server/db { Tx }
 import server/http
 import server/row_ids { Id }
 import server/verbs { Verbs }
-import ./access { BudgetOffice, Credential, Surveys }
+import ./access { BudgetOffice, Credential, Piles, Surveys }
 import ./entries { Trail }
+import ./piles
 
 pub fn add_routes(edit router: http.Router<Credential>) {
   router.change("POST /surveys/:id/set-aside", set_aside)
@@ -34,10 +36,15 @@ fn put_back(office: BudgetOffice, edit tx: Tx, id: Id<Surveys>) {
   tx.execute("delete from {access.set_asides_for(office)} where survey_id = {id}")
 }
 
-// Fails with 404 if there's no such survey, and with 409 if it's voided, and so ends no stretch.
+data Survey is Row { pile_id: Id<Piles>, trail: Trail }
+
+// Fails with 404 if there's no such survey. Fails with 409 if it's voided, and so ends no stretch,
+// or if its winter is closed.
 fn check_survey(edit tx: Tx, id: Id<Surveys>) {
-  trail = error.found(tx.one<Trail>("select * from {access.surveys()} where id = {id}"))
-  if trail.voided_at is not none {
+  survey = error.found(tx.one<Survey>("select * from {access.surveys()} where id = {id}"))
+  if survey.trail.voided_at is not none {
     fail error.conflict("That survey was voided.", code: "survey_voided")
   }
+
+  piles.winter_of(edit tx, survey.pile_id).check_open()
 }

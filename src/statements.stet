@@ -28,6 +28,7 @@ data Heading is Json, Row {
   winter_id: Id<Winters>,
   number: Int,
   through: Moment,
+  final: Bool,
   issued_by: Int,
   issued_at: Moment,
 }
@@ -59,10 +60,10 @@ fn show_statement(office: BudgetOffice, edit tx: Tx, id: Id<Statements>) -> Stat
     .shown()
 }
 
-data NewStatement is Json { through: Moment }
+data NewStatement is Json { through: Moment, final: Bool = false }
 
 // The books and the earlier statements are read in the transaction that saves this one. So it's
-// worked out again if another statement gets in first.
+// worked out again if another statement gets in first, or if it's final and an entry does.
 fn issue_statement(
   office: BudgetOffice,
   edit tx: Tx,
@@ -71,6 +72,10 @@ fn issue_statement(
 ) -> Created<Statement> {
   winter = winters.find(edit tx, winter_id)
   winter.check_time("through", new.through, Clock.now())
+  if new.final and new.through != winter.ends_at {
+    refusal = error.bad_request("has to be the winter's end", code: "not_winter_end")
+    fail error.with_field(refusal, "through")
+  }
 
   earlier = tx.all<Saved>(
     "select * from {access.statements_for(office)} where winter_id = {winter.id} order by number"
@@ -80,15 +85,24 @@ fn issue_statement(
     fail error.conflict("The last statement goes further than that.", code: "out_of_order")
   }
 
+  winter.check_open()
+
   bill = bills.work_out(
     books.load(edit tx, office, winter, new.through),
     books.load_new_scoops(edit tx, winter, billed_through, new.through),
     earlier.flat_map(saved => saved.bill.value.lines),
   )
 
+  if new.final {
+    tx.must_change(
+      "update {access.winters_to_close(office)} set is_closed = true where id = {winter.id}"
+    )
+  }
+
   saved = tx.execute_one<Saved>("""
-    insert into {access.statements_for(office)} (winter_id, number, through, issued_by, bill)
-    values ({winter.id}, {earlier.size + 1}, {new.through}, {office.account_id}, {AsText(bill)})
+    insert into {access.statements_for(office)} (winter_id, number, through, final, issued_by, bill)
+    values ({winter.id}, {earlier.size + 1}, {new.through}, {new.final}, {office.account_id},
+      {AsText(bill)})
     returning *
     """)
   Created(row.required(saved).shown())

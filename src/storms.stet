@@ -50,10 +50,16 @@ fn log_storm(
     values ({winter.id}, {new.starts_at}, {new.ends_at}, {staff.account_id})
     on conflict do nothing returning *
     """)
-  Created(added else fail error.conflict("That overlaps another storm.", code: "storms_overlap"))
+    else fail error.conflict("That overlaps another storm.", code: "storms_overlap")
+
+  winter.check_open()
+  Created(added)
 }
 
 fn void_storm(staff: YardStaff, edit tx: Tx, id: Id<Storms>) {
   voided = entries.voiding<Storms>(staff.account_id)
-  tx.must_change("update {access.storms_for(staff)} set {voided} where id = {id}")
+  winter_id = tx.execute_one<Id<Winters>>(
+    "update {access.storms_for(staff)} set {voided} where id = {id} returning winter_id"
+  )
+  winters.find(edit tx, error.found(winter_id)).check_open()
 }

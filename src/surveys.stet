@@ -65,7 +65,7 @@ fn log_survey(
   pile_id: Id<Piles>,
   new: NewSurvey,
 ) -> Created<Survey> {
-  pile = entries.pile_for(edit tx, pile_id, new.at)
+  (pile, winter) = entries.place_for(edit tx, pile_id, new.at)
   measured = AsText(Measured { shapes: new.shapes })
   saved = tx.execute_one<Saved>("""
     insert into {access.surveys_for(surveyor)} (pile_id, at, measured, cubic_ft, logged_by)
@@ -74,10 +74,14 @@ fn log_survey(
     """)
     else fail error.conflict("The pile has a survey at that time.", code: "already_surveyed")
 
+  winter.check_open()
   Created(saved.weighed(pile))
 }
 
 fn void_survey(surveyor: Surveyor, edit tx: Tx, id: Id<Surveys>) {
   voided = entries.voiding<Surveys>(surveyor.account_id)
-  tx.must_change("update {access.surveys_for(surveyor)} set {voided} where id = {id}")
+  pile_id = tx.execute_one<Id<Piles>>(
+    "update {access.surveys_for(surveyor)} set {voided} where id = {id} returning pile_id"
+  )
+  piles.winter_of(edit tx, error.found(pile_id)).check_open()
 }

@@ -6,13 +6,14 @@ import server/db { Page, Tx }
 import server/http { Created }
 import server/row_ids { Id }
 import server/verbs { Verbs }
-import ./access { Admin, Credential, Employee, Winters }
+import ./access { Admin, BudgetOffice, Credential, Employee, Winters }
 import ./units { Name, Paging, SomeTons }
 
 pub fn add_routes(edit router: http.Router<Credential>) {
   router.read("GET /winters", list_winters)
   router.change("POST /winters", add_winter)
   router.change("PATCH /winters/:id", correct_winter)
+  router.change("POST /winters/:id/reopen", reopen_winter)
 }
 
 pub data Winter is Json, Row {
@@ -21,6 +22,7 @@ pub data Winter is Json, Row {
   starts_at: Moment,
   ends_at: Moment,
   planned_tons_per_storm: SomeTons,
+  is_closed: Bool,
 }
 
 data Details is Json, Row {
@@ -47,6 +49,15 @@ pub fn Winter.check_time(self, field: Str, at: Moment, now: Moment) {
 
   if at > now + clock_allowance {
     fail error.with_field(error.bad_request("is in the future", code: "in_future"), field)
+  }
+}
+
+// Each write to a winter calls this in its own transaction, so it can't slip past a final
+// statement. It comes after the write's other checks, even if those are part of the write itself,
+// since failing undoes that.
+pub fn Winter.check_open(self) {
+  if @is_closed {
+    fail error.conflict("That winter is closed.", code: "winter_closed")
   }
 }
 
@@ -85,7 +96,13 @@ fn correct_winter(
   }
 
   tx.save(access.winters_for(admin), before, Editable { id, details })
-  find(edit tx, id)
+  winter = find(edit tx, id)
+  winter.check_open()
+  winter
+}
+
+fn reopen_winter(office: BudgetOffice, edit tx: Tx, id: Id<Winters>) {
+  tx.must_change("update {access.winters_to_close(office)} set is_closed = false where id = {id}")
 }
 
 fn has_entry_outside(edit tx: Tx, id: Id<Winters>, starts_at: Moment, ends_at: Moment) -> Bool {
