@@ -1416,6 +1416,64 @@ test "a write to a closed winter that's wrong anyway is refused for that" {
   })
 }
 
+// Checks that each of the winter's statements adds up. Returns what each department has been billed
+// in all.
+fn Yard.checked_bills(self) -> List<Usd> {
+  listed = @statements()
+  var billed: List<Usd> = [0, 0]
+  for at in 0..listed.int_at("items.size") {
+    for line in 0..2 {
+      billed[line] += usd_at(listed, "items.{at}.lines.{line}.amount_due")
+    }
+
+    expect listed.int_at("items.{at}.number") == at + 1
+    expect billed.sum()
+        + usd_at(listed, "items.{at}.unexplained_loss.cost")
+        + usd_at(listed, "items.{at}.remaining.cost")
+      == usd_at(listed, "items.{at}.supplied.cost")
+  }
+
+  billed
+}
+
+test "a write that races the final statement is either counted in it or refused" {
+  write = writes_to_a_winter[each(0..writes_to_a_winter.size)]
+  is_write_first = each(true, false)
+  with_server(() => {
+    yard = busy_yard()
+    before = yard.report().body
+    replies = tasks.map_index(2, i => {
+      if (i == 0) == is_write_first { write.send() } else { yard.close() }
+    })
+
+    (written, final) = if is_write_first { (0, 1) } else { (1, 0) }
+    expect replies[final].status() == 201 and closed_winters() == [true]
+    expect replies[written].status() is 200 | 201 | 204
+      or (is_closed_out(replies[written]) and yard.report().body == before)
+    expect yard.checked_bills() == costs_in(yard.report())[..2]
+  })
+}
+
+test "the bills add up when entries, statements and a closing race, even if a reply is lost" {
+  with_server(() => {
+    yard = busy_yard()
+    keyed = admin().with_header("idempotency-key", "final")
+    _ = simulate(only: [:lost_reply], () => tasks.map_index(4, i => match i {
+      0 => yard.issue(on(12, 31))
+      1 => yard.scoop(on(11, 15), yard.cat, yard.parks, 3)
+      2 => yard.close(by: keyed)
+      else => yard.deliver(on(11, 15), 7, 1_000.01)
+    }))
+
+    _ = id_of(yard.close(by: keyed))
+    billed = yard.checked_bills()
+    expect billed == costs_in(yard.report())[..2]
+
+    _ = id_of(add_department("Schools"))
+    expect billed == costs_in(yard.report())[..2] and cost_at(yard.report(), "charges.2") == 0
+  })
+}
+
 // ## Retries
 
 fn Yard.log_one(self, kind: Kind, day: Int = 1) -> Reply {
@@ -1787,10 +1845,11 @@ fn set_up_winter(name: Str) -> Customer {
   _ = yard.report()
   _ = id_of(yard.issue(january(1), by: budget))
 
-  expect yard.move("ends_at", january(20)).status() == 200
-  _ = id_of(yard.close(through: january(20), by: budget))
-  expect yard.reopen(by: budget).status() == 204
-  expect yard.move("ends_at", "2027-05-01T00:00:00Z").status() == 200
+  // Only a winter that has ended can be closed.
+  ended = Yard { ..copy yard, winter: id_of(add_winter("{name} ended")) }
+  expect ended.move("ends_at", january(20)).status() == 200
+  _ = id_of(ended.close(through: january(20), by: budget))
+  expect ended.reopen(by: budget).status() == 204
 
   writes = "POST PUT PATCH DELETE /* except"
   Customer {
