@@ -12,7 +12,7 @@ import server/scenarios {
 }
 import server/test_db
 import server/two_worlds
-import ./plain_log { Finding, Kind, Logged, Machine, PlainPile }
+import ./plain_log { Day, Finding, Kind, Logged, Machine, PlainPile }
 import ./units { Tons, Usd }
 
 with scenarios
@@ -1636,21 +1636,27 @@ fn Yard.log(self, entry: Logged, loader_ids: [Int]) -> Reply {
   }
 }
 
+// Returns the north pile, the south pile and an id for each Machine.
+fn plain_yards() -> (Yard, Yard, [Int; 3]) {
+  north = open_yard()
+  south = Yard { ..copy north, pile: id_of(add_pile(north.winter, "South")) }
+  loader_ids = [north.cat, north.deere, id_of(add_loader(north.winter, "Weighed"))]
+  for at, loader in Machine.all {
+    body = json.object()
+      .put("nominal_tons", loader.nominal)
+      .put("min_tons", loader.lightest)
+      .put("max_tons", loader.heaviest)
+    expect admin().patch("/loaders/{loader_ids[at]}", body.finish()).status() == 200
+  }
+
+  (north, south, loader_ids)
+}
+
 // Sends each entry to a new server, and compares the whole report with what plain_log makes of
 // them.
 fn check_against_plain_log(logbook: [Logged]) {
   with_server(() => {
-    north = open_yard()
-    south = Yard { ..copy north, pile: id_of(add_pile(north.winter, "South")) }
-    loader_ids = [north.cat, north.deere, id_of(add_loader(north.winter, "Weighed"))]
-    for at, loader in Machine.all {
-      body = json.object()
-        .put("nominal_tons", loader.nominal)
-        .put("min_tons", loader.lightest)
-        .put("max_tons", loader.heaviest)
-      expect admin().patch("/loaders/{loader_ids[at]}", body.finish()).status() == 200
-    }
-
+    (north, south, loader_ids) = plain_yards()
     var counted = List<Logged>()
     for entry in logbook {
       reply = (if entry.is_south { south } else { north }).log(entry, loader_ids)
@@ -1748,6 +1754,67 @@ test "in whatever order entries are logged, the report agrees with a plain log" 
 test "the report of a busy winter, with likely surveys, agrees with a plain log too" (seed: Int) {
   set_time_limit(2m)
   check_against_plain_log(plain_log.likely_winter(seed))
+}
+
+// Compares the preview and the next statement with plain_log. `billed_day` is 0 at first.
+fn Yard.check_statement(self, log: [Logged], loader_ids: [Int], billed_day: Int, day: Int) {
+  (preview, so_far) = (@preview(january(day)), plain_log.through(log, day))
+  scoop_tons = checked_weights(preview, so_far, loader_ids)
+  check_figures(preview, so_far, scoop_tons)
+
+  billed = @checked_bills()
+  statement = @issue(january(day))
+  for part in ["supplied", "unexplained_loss", "remaining"] {
+    expect statement.json_at(part) == preview.json_at("total.{part}")
+  }
+
+  for at, is_parks in [false, true] {
+    plain = plain_log.line(so_far, is_parks, scoop_tons, billed_day)
+    due = plain.cost - billed[at]
+    expect statement.json_at("lines.{at}.tons") == "{plain.tons}"
+    expect statement.json_at("lines.{at}.new_tons") == "{plain.new_tons}"
+    expect ["cost", "billed_before", "amount_due", "new_cost", "true_up"].map(field => {
+      usd_at(statement, "lines.{at}.{field}")
+    }) == [plain.cost, billed[at], due, plain.new_cost, due - plain.new_cost]
+  }
+}
+
+// The entries come in no order, so many are logged or voided after their day has been billed.
+test "previews and statements agree with a plain log that keeps being corrected" (
+  seed: Int,
+  days: [Day; 3],
+) {
+  set_time_limit(2m)
+  with_server(() => {
+    (north, south, loader_ids) = plain_yards()
+    logbook = plain_log.likely_winter(seed)
+    var counted = List<(Int, Logged)>(), billed_day = 0
+    for round, day in days.sorted() {
+      for (id, entry) in counted {
+        if entry.is_voided {
+          expect admin().post("/{entry.kind.name}/{id}/void", "").status() == 204
+        } else if entry.kind == :surveys and entry.is_set_aside {
+          expect set_aside(admin(), id).status() == 204
+        }
+      }
+
+      counted.retain(((_, entry)) => not entry.is_voided)
+      var log = counted.map(((_, entry)) => entry)
+      for at in round..logbook.size by 3 {
+        entry = logbook[at]
+        if log.any(other => entry.clashes_with(other)) { continue }
+
+        id = id_of((if entry.is_south { south } else { north }).log(entry, loader_ids))
+        counted.push((id, entry))
+        log.push(Logged { ..entry, is_set_aside: false })
+      }
+
+      north.check_statement(log, loader_ids, billed_day, day)
+      billed_day = day
+    }
+
+    expect north.checked_bills() == costs_in(north.preview(january(billed_day)))[..2]
+  })
 }
 
 // ## Every route

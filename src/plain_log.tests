@@ -1,5 +1,5 @@
-// A slow and obvious version of the report, for main.tests to compare the server with. It works
-// from the log as NOTES.md describes it, and calls none of the real code.
+// A slow and obvious version of the report and the statements, for main.tests to compare the server
+// with. It works from the log as NOTES.md describes it, and calls none of the real code.
 import random
 import ./units { Tons, Usd }
 
@@ -237,4 +237,36 @@ pub fn supply(log: [Logged], scoop_tons: [Tons], remaining: Tons) -> Text {
   while per_storm * (tenths + 1) <= remaining * 10 { tenths += 1 }
 
   "\{\"storms_left\":{tenths / 10}.{tenths % 10},\"tons_per_storm\":{per_storm},\"storms_averaged\":{used.size}}"
+}
+
+// ## Statements
+
+// The entries up to the start of this day, and the storms that were over by then.
+pub fn through(log: [Logged], day: Int) -> List<Logged> {
+  log.filter(entry => if entry.kind == :storms { entry.last_day() < day } else { entry.day <= day })
+}
+
+pub data PlainLine { tons: Tons = 0, cost: Usd = 0, new_tons: Tons = 0, new_cost: Usd = 0 }
+
+// One department's figures, where the scoops after `billed_day` are new.
+pub fn line(log: [Logged], is_parks: Bool, scoop_tons: [Tons], billed_day: Int) -> PlainLine {
+  var sum = PlainLine {}
+  for is_south in [false, true] {
+    (account, at) = (pile(log, is_south, scoop_tons), if is_parks { 2 } else { 1 })
+    (tons, cost) = (account.tons[at], account.costs[at])
+    new_tons = history(log, is_south)
+      .filter(
+        entry => entry.kind == :scoops and entry.is_parks == is_parks and entry.day > billed_day
+      )
+      .sum(entry => scoop_tons[Int(entry.loader)] * entry.amount)
+
+    sum.tons += tons
+    sum.cost += cost
+    sum.new_tons += new_tons
+    if tons > 0 {
+      sum.new_cost += Usd.units((2 * cost.units * new_tons.units + tons.units) / (2 * tons.units))
+    }
+  }
+
+  sum
 }
