@@ -58,6 +58,10 @@ fn main() {
   // Transactions behave as if they ran one at a time, across all copies of the server. So what a
   // handler has checked is still true when it commits.
   var opened = db.open_from_settings(db.all_serializable())
+
+  // If a statement keeps losing to new entries, they wait while it's tried alone. The usual pause
+  // is too short for a large winter, which could then never be billed while the yard was busy.
+  opened.max_write_pause = 15s
   opened.migrate<database.Migrations>()
 
   // Up to four cores serve requests. They share what's created above, and the database's

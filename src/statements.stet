@@ -15,11 +15,17 @@ import ./reports
 import ./units { Paging }
 import ./winters
 
+// A transaction can't hand its work to another thread, as the report does. So a large winter's bill
+// keeps both a core and the database waiting for longer than they usually allow.
+const longest_to_work_out = 60s
+
 pub fn add_routes(edit router: http.Router<Credential>) {
   router.with(reports.limits, group => {
     group.query("GET /winters/:winter_id/statements", list_statements)
-    group.change("POST /winters/:winter_id/statements", issue_statement)
     group.query("GET /statements/:id", show_statement)
+    group.with(http.Options { cpu: longest_to_work_out }, slow => {
+      slow.change("POST /winters/:winter_id/statements", issue_statement)
+    })
   })
 }
 
@@ -87,6 +93,7 @@ fn issue_statement(
 
   winter.check_open()
 
+  allow_idling(edit tx)
   bill = bills.work_out(
     books.load(edit tx, office, winter, new.through),
     books.load_new_scoops(edit tx, winter, billed_through, new.through),
@@ -106,4 +113,10 @@ fn issue_statement(
     returning *
     """)
   Created(row.required(saved).shown())
+}
+
+// It only lasts until this transaction ends.
+fn allow_idling(edit tx: Tx) {
+  limit = "{longest_to_work_out.ms()}ms"
+  _ = tx.one<Text>("select set_config('idle_in_transaction_session_timeout', {limit}, true)")
 }

@@ -7,12 +7,14 @@ import subprocess
 import time
 import urllib.error
 import urllib.request
+from collections import Counter
 from decimal import Decimal
 
 TOKEN = secrets.token_hex(16)
 
 
-def call(path, body=None):
+def send(path, body=None):
+    """Returns the reply's status, and its JSON if it has any."""
     request = urllib.request.Request(
         os.environ["URL"] + path,
         data=None if body is None else json.dumps(body).encode(),
@@ -20,9 +22,16 @@ def call(path, body=None):
     )
     try:
         with urllib.request.urlopen(request, timeout=150) as reply:
-            return json.load(reply, parse_float=Decimal)
+            return reply.status, None if reply.status == 204 else json.load(reply, parse_float=Decimal)
     except urllib.error.HTTPError as error:
-        raise SystemExit(f"{path}: {error.code} {error.read().decode()}")
+        return error.code, json.load(error)
+
+
+def call(path, body=None):
+    status, reply = send(path, body)
+    if status >= 300:
+        raise SystemExit(f"{path}: {status} {reply}")
+    return reply
 
 
 def add(path, **fields):
@@ -64,3 +73,16 @@ def check_rules(report):
         assert loader["min_tons"] <= weight["scoop_tons"] <= loader["max_tons"], weight
         if weight["indistinguishable_from"]:
             assert weight["scoop_tons"] == loader["nominal_tons"], weight
+
+
+def check_bills(winter):
+    """Checks that each of a closed winter's statements adds up, and that together they bill the report."""
+    billed = Counter()
+    for number, statement in enumerate(call(f"/winters/{winter}/statements?limit=500")["items"], 1):
+        billed.update({line["department_id"]: line["amount_due"] for line in statement["lines"]})
+        unbilled = statement["unexplained_loss"]["cost"] + statement["remaining"]["cost"]
+        assert statement["number"] == number, statement
+        assert sum(billed.values()) + unbilled == statement["supplied"]["cost"], statement
+
+    for charge in call(f"/winters/{winter}/report")["total"]["charges"]:
+        assert billed[charge["department_id"]] == charge["cost"], charge
