@@ -1,7 +1,7 @@
 // Works out what a statement asks of each department. Nothing here reads the database.
 import json { Json }
 import ./costs { Charge, Lot }
-import ./reconcile { Books, Scale, Tally }
+import ./reconcile { Books, Department, PileReport, Report, Scale, Tally }
 import ./units { Tons, Usd }
 
 // A statement's figures.
@@ -24,32 +24,98 @@ pub type NewScoops = Map<Int, List<Tally>>
 
 // `earlier` has the lines of all the winter's earlier statements.
 pub fn work_out(books: Books, new_scoops: NewScoops, earlier: [Line]) -> Bill {
-  preview = reconcile.report(books)
-  scale = Scale(preview.loaders)
+  // All that has been billed, with the loss and the stock, comes to what the city paid.
+  claim earlier.sum(line => line.amount_due)
+      + result.lines.sum(line => line.amount_due)
+      + result.unexplained_loss.cost
+      + result.remaining.cost
+    == result.supplied.cost
 
-  var new = List.filled(books.departments.size, Lot {})
-  for pile in preview.piles {
-    usages = scale.usages(books.departments, new_scoops.get(pile.id) else [])
-    for at, usage in usages {
-      new[at] = new[at].plus(part_of(pile.account.charges[at], usage.tons))
-    }
+  // Nothing is billed twice or left out: each department has now been billed its charge.
+  spec report = reconcile.report(books)
+  claim result.lines.size == books.departments.size
+  claim every at, line in result.lines {
+    line.department_id == books.departments[at].id
+      and billed_to(line.department_id, earlier) + billed_to(line.department_id, result.lines)
+        == report.total.charges[at].cost
   }
 
-  billed = billed_by_department(earlier)
+  claim every line in result.lines {
+    0 <= line.new_tons <= line.tons and 0 <= line.new_cost <= line.cost
+  }
+
+  claim result.supplied == report.total.supplied
+    and result.unexplained_loss == report.total.unexplained_loss
+    and result.remaining == report.total.remaining
+  claim every at, line in result.lines {
+    bills_charge(line, report.total.charges[at], earlier)
+      and is_new_salt(line.new_tons, line.new_cost, at, report.piles, new_scoops, report)
+  }
+
+  preview = reconcile.report(books)
+  new = new_salt(preview, books.departments, new_scoops)
+  billed = billed_by_department(books.departments, earlier)
+
+  var lines = List<Line>()
+  for at, charge in preview.total.charges {
+    invariant lines.size == at
+    invariant lines.sum(line => line.amount_due)
+        + books.departments[..at].sum(department => billed_to(department.id, earlier))
+      == preview.total.charges[..at].sum(done => done.cost)
+
+    invariant every i, line in lines {
+      line.department_id == books.departments[i].id
+        and line.new_tons == new[i].tons
+        and line.new_cost == new[i].cost
+    }
+
+    lines.push(line_for(charge, billed[at], new[at]))
+  }
+
+  proof reconcile.rising_ids_differ(books.departments)
+  proof each_line_is_billed_once(books.departments, earlier)
+  proof one_line_each(books.departments, lines)
+
   Bill {
     supplied: preview.total.supplied,
     unexplained_loss: preview.total.unexplained_loss,
     remaining: preview.total.remaining,
-    lines: List.filled_by(new.size, at => {
-      charge = preview.total.charges[at]
-      line_for(charge, billed.get(charge.department_id) else 0, new[at])
-    }),
+    lines,
   }
+}
+
+// Has one for each department.
+fn new_salt(preview: Report, departments: [Department], new_scoops: NewScoops) -> List<Lot> {
+  proved require preview.loaders.all_distinct(weight => weight.loader.id)
+  proved require every pile in preview.piles { reconcile.lists_each(pile.account, departments) }
+
+  claim result.size == departments.size
+  claim every at, lot in result {
+    is_new_salt(lot.tons, lot.cost, at, preview.piles, new_scoops, preview)
+  }
+
+  scale = Scale(preview.loaders)
+  var new = List.filled(departments.size, Lot {})
+  for done, pile in preview.piles {
+    invariant new.size == departments.size
+    invariant every at, lot in new {
+      is_new_salt(lot.tons, lot.cost, at, preview.piles[..done], new_scoops, preview)
+    }
+
+    usages = scale.usages(departments, new_scoops.get(pile.id) else [])
+    new = List.filled_by(new.size, at => {
+      new[at].plus(part_of(pile.account.charges[at], usages[at].tons))
+    })
+  }
+
+  new
 }
 
 // Prices some of the tons that a department drew from one pile.
 fn part_of(charge: Charge, tons: Tons) -> Lot {
   require 0 <= tons <= charge.tons
+  claim result.tons == tons and result.cost.units == nearest_cents(charge, tons)
+  claim if charge.cost >= 0 { result.cost <= charge.cost }
 
   if tons == 0 { return Lot {} }
   cost =
@@ -57,14 +123,22 @@ fn part_of(charge: Charge, tons: Tons) -> Lot {
   Lot { tons, cost }
 }
 
-// Leaves out a department that has never had a line.
-fn billed_by_department(lines: [Line]) -> Map<Int, Usd> {
-  var billed = Map<Int, Usd>()
-  for line in lines {
-    billed.get_or_insert(line.department_id, 0) += line.amount_due
+fn billed_by_department(departments: [Department], lines: [Line]) -> List<Usd> {
+  claim result.size == departments.size
+  claim every at, department in departments { result[at] == billed_to(department.id, lines) }
+  claim every line in lines {
+    departments.any(department => department.id == line.department_id)
   }
 
-  billed
+  var billed = Map.of(departments, department => (department.id, Usd(0)))
+  for at, line in lines {
+    invariant every id, amount in billed { amount == billed_to(id, lines[..at]) }
+
+    edit amount = billed.get(line.department_id) else panic("a department is never deleted")
+    amount += line.amount_due
+  }
+
+  departments.map(department => billed.get(department.id) else panic("each was added above"))
 }
 
 fn line_for(charge: Charge, billed_before: Usd, new: Lot) -> Line {
@@ -80,4 +154,69 @@ fn line_for(charge: Charge, billed_before: Usd, new: Lot) -> Line {
     new_cost: new.cost,
     true_up: amount_due - new.cost,
   }
+}
+
+// ## What the claims mean
+
+spec fn billed_to(department_id: Int, lines: [Line]) -> Usd {
+  lines.sum(line => if line.department_id == department_id { line.amount_due } else { 0 })
+}
+
+spec fn bills_charge(line: Line, charge: Charge, earlier: [Line]) -> Bool {
+  line.department_id == charge.department_id
+    and line.name == charge.name
+    and line.tons == charge.tons
+    and line.cost == charge.cost
+    and line.billed_before == billed_to(charge.department_id, earlier)
+    and line.billed_before + line.amount_due == charge.cost
+    and line.new_cost + line.true_up == line.amount_due
+}
+
+// These three are of the department at this position.
+spec fn is_new_salt(
+  tons: Tons,
+  cost: Usd,
+  at: Int,
+  piles: [PileReport],
+  new_scoops: NewScoops,
+  report: Report,
+) -> Bool {
+  tons == piles.sum(pile => new_tons_at(pile, at, new_scoops, report))
+    and cost.units == piles.sum(pile => new_cents_at(pile, at, new_scoops, report))
+    and tons <= piles.sum(pile => pile.account.charges.get(at)?.tons else 0)
+    and cost <= piles.sum(pile => pile.account.charges.get(at)?.cost else 0)
+}
+
+spec fn new_tons_at(pile: PileReport, at: Int, new_scoops: NewScoops, report: Report) -> Tons {
+  charge = pile.account.charges.get(at) else return 0
+  tallies = new_scoops.get(pile.id) else return 0
+  reconcile.drawn_by(charge.department_id, tallies, report.loaders)
+}
+
+spec fn new_cents_at(pile: PileReport, at: Int, new_scoops: NewScoops, report: Report) -> Int {
+  charge = pile.account.charges.get(at) else return 0
+  nearest_cents(charge, new_tons_at(pile, at, new_scoops, report))
+}
+
+// The exact share, plus half a cent, rounded down.
+spec fn nearest_cents(charge: Charge, tons: Tons) -> Int {
+  if charge.tons <= 0 { return 0 }
+  (2 * charge.cost.units * tons.units + charge.tons.units) / (2 * charge.tons.units)
+}
+
+proof fn each_line_is_billed_once(departments: [Department], lines: [Line]) {
+  require departments.all_distinct(department => department.id)
+  require every line in lines {
+    departments.any(department => department.id == line.department_id)
+  }
+
+  claim departments.sum(department => billed_to(department.id, lines))
+    == lines.sum(line => line.amount_due)
+}
+
+proof fn one_line_each(departments: [Department], lines: [Line]) {
+  require departments.all_distinct(department => department.id) and lines.size == departments.size
+  require every at, line in lines { line.department_id == departments[at].id }
+
+  claim every line in lines { billed_to(line.department_id, lines) == line.amount_due }
 }

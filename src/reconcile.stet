@@ -332,7 +332,7 @@ spec fn is_total(total: Account, piles: [PileReport]) -> Bool {
 }
 
 // The account has one charge for each department, in the same order.
-spec fn lists_each(account: Account, departments: [Department]) -> Bool {
+pub spec fn lists_each(account: Account, departments: [Department]) -> Bool {
   account.charges.size == departments.size and every at, department in departments {
     account.charges[at].department_id == department.id
       and account.charges[at].name == department.name
@@ -468,7 +468,7 @@ spec fn counts_each_loader(scoops: Map<Int, Int>, tallies: [Tally]) -> Bool {
   }
 }
 
-spec fn drawn_by(department_id: Int, tallies: [Tally], weights: [ScoopWeight]) -> Tons {
+pub spec fn drawn_by(department_id: Int, tallies: [Tally], weights: [ScoopWeight]) -> Tons {
   tallies.sum(tally => if tally.department_id == department_id {
     weight_of(tally, weights)
   } else {
@@ -505,7 +505,7 @@ proof fn scooped_across(surveys: [Survey], weights: [ScoopWeight]) {
     == surveys.sum(survey => scooped(survey.before.tallies, weights))
 }
 
-proof fn rising_ids_differ(departments: [Department]) {
+pub proof fn rising_ids_differ(departments: [Department]) {
   require every i in 1..departments.size { departments[i - 1].id < departments[i].id }
   claim departments.all_distinct(department => department.id)
 }
