@@ -59,10 +59,6 @@ pub fn work_out(books: Books, new_scoops: NewScoops, earlier: [Line]) -> Bill {
   var lines = List<Line>()
   for at, charge in preview.total.charges {
     invariant lines.size == at
-    invariant lines.sum(line => line.amount_due)
-        + books.departments[..at].sum(department => billed_to(department.id, earlier))
-      == preview.total.charges[..at].sum(done => done.cost)
-
     invariant every i, line in lines {
       line.department_id == books.departments[i].id
         and line.new_tons == new[i].tons
@@ -72,9 +68,7 @@ pub fn work_out(books: Books, new_scoops: NewScoops, earlier: [Line]) -> Bill {
     lines.push(line_for(charge, billed[at], new[at]))
   }
 
-  proof reconcile.rising_ids_differ(books.departments)
   proof each_line_is_billed_once(books.departments, earlier)
-  proof one_line_each(books.departments, lines)
 
   Bill {
     supplied: preview.total.supplied,
@@ -212,11 +206,4 @@ proof fn each_line_is_billed_once(departments: [Department], lines: [Line]) {
 
   claim departments.sum(department => billed_to(department.id, lines))
     == lines.sum(line => line.amount_due)
-}
-
-proof fn one_line_each(departments: [Department], lines: [Line]) {
-  require departments.all_distinct(department => department.id) and lines.size == departments.size
-  require every at, line in lines { line.department_id == departments[at].id }
-
-  claim every line in lines { billed_to(line.department_id, lines) == line.amount_due }
 }

@@ -505,7 +505,7 @@ proof fn scooped_across(surveys: [Survey], weights: [ScoopWeight]) {
     == surveys.sum(survey => scooped(survey.before.tallies, weights))
 }
 
-pub proof fn rising_ids_differ(departments: [Department]) {
+proof fn rising_ids_differ(departments: [Department]) {
   require every i in 1..departments.size { departments[i - 1].id < departments[i].id }
   claim departments.all_distinct(department => department.id)
 }
