@@ -68,7 +68,7 @@ A survey's `shapes` are added together:
 | `empty` | None |
 
 ## The report
-`GET /winters/:id/report` is for the budget office.
+`GET /winters/:id/report` is for the budget office. With `?through=TIME` it's a preview, as if the winter had only the entries dated at or before that time, and the storms that had ended by then. A preview goes by today's voids, marks, piles and loaders. Write a `+` in the time as `%2B`.
 - `total`, and each pile's `account`, have what was `supplied`, the departments' `charges`, the `unexplained_loss` and what's `remaining`, each in `tons` and `cost`. `surplus_tons` is salt beyond what the records explain.
 - Each pile has its `stretches`, which are described below.
 - `supply` has `storms_left`, and the `tons_per_storm` and `storms_averaged` behind it.
@@ -117,6 +117,44 @@ Both routes are for the budget office, and answer 204. An unknown survey is 404,
 - **A wrong survey is voided, not set aside.** Otherwise it would still give the pile's weight, and spoil the next stretch too.
 - The mark stays with its survey. If an earlier survey is logged or voided, it covers the stretch that now ends there. If its own survey is voided, the mark goes with it, so look at the stretches again.
 
+## Billing, and closing a winter
+The report keeps moving, so the budget office bills by statements, which never change. Each asks a department for what the preview charges it, less what it has been billed already.
+
+Going on from the short winter above, bill it through December. Then a dearer delivery comes, Streets takes more salt, and a final statement closes the winter:
+
+    salt '/winters/1/report?through=2025-12-31T00:00:00Z'
+    salt /winters/1/statements --json '{"through": "2025-12-31T00:00:00Z"}'
+
+    salt /piles/1/deliveries --json '{"at": "2026-02-01T14:00:00Z", "tons": 1000, "cost": 110000}'
+    salt /piles/1/scoops --json '{"at": "2026-02-10T06:00:00Z", "loader_id": 1, "department_id": 1, "count": 50}'
+    salt /winters/1/statements --json '{"through": "2026-05-01T00:00:00Z", "final": true}'
+
+| Streets' line | | Statement 1 | Statement 2 |
+|-|-|-|-|
+| `tons`, `cost` | Its charge in the preview | 222.94 tons, $17,835.16 | 334.41 tons, $31,768.95 |
+| `billed_before` | Its amounts due on this winter's earlier statements | $0 | $17,835.16 |
+| `amount_due` | Cost less billed before. If it's negative, it's a credit | $17,835.16 | $13,933.79 |
+| `new_tons`, `new_cost` | Its scoops dated after the previous statement's `through`, and their share of its cost at each pile, to the nearest cent | 222.94 tons, $17,835.16 | 111.47 tons, $10,589.65 |
+| `true_up` | Amount due less new cost: what changed prices, changed weights and late corrections did to earlier bills | $0 | $3,344.14 |
+
+`lines` has one for every department, oldest first, with its `department_id` and `name`. A statement also has its `id`, `winter_id`, `number`, `through`, `final`, `issued_by` and `issued_at`, and the preview's `supplied`, `unexplained_loss` and `remaining`.
+
+The winter now `is_closed`. Any write to it, or to its piles, loaders, entries, storms, marks or statements, gets 409 `winter_closed`. To correct something, reopen it, and close it again. This statement credits Streets $10,589.65:
+
+    salt /winters/1/reopen -X POST
+    salt /scoops/2/void -X POST
+    salt /winters/1/statements --json '{"through": "2026-05-01T00:00:00Z", "final": true}'
+
+`GET /statements/:id` gives one as it was issued, and `GET /winters/:id/statements` lists them, oldest first. All of these routes are for the budget office.
+
+- A `through` is checked like an entry's time. A final one has to be the winter's end, or it's 400.
+- One that's before the previous statement's is 409 `out_of_order`. Use the same time again to bill a correction.
+- Entries in a billed period can still be logged or voided while the winter is open, and the next statement trues them up.
+- Dates for the winter that would leave out a statement's `through` are refused with 409.
+- **Don't run a build from before statements on the same database,** since it would write to a closed winter.
+
+A statement takes a little longer than a report, and keeps one core from other requests while it's worked out. If it keeps losing a race with new entries, all writes wait while it's tried alone. With a million entries that wait is about 9 seconds. A statement that takes over 15 seconds may get 503 until the yard is quiet.
+
 ## What's proved, and what's only tested
 **Proved,** of any report that's worked out from a winter's books:
 - Charges, unexplained loss and remaining stock add up to the salt's cost to the cent, for each pile and in total, and none is negative, whatever is set aside. A pile's cost is that of its opening stock and its deliveries.
@@ -131,16 +169,28 @@ Both routes are for the budget office, and answer 204. An unknown survey is 404,
 - A loader names the others that the search for lookalikes grouped with it, and no more.
 - `tons_per_storm` is the average that was scooped in the books' storms, rounded up, or the planned figure if there are none. At that rate the total stock covers `storms_left`, and not a tenth of a storm more.
 
+**Proved,** of any statement that's worked out from the books, the new scoops and the earlier statements' lines:
+- The amounts due on it and on the earlier ones, its unexplained loss and its remaining stock add up to the cost supplied, to the cent.
+- It has one line for each department. That department's amounts due so far add up to its charge in the report on those books.
+- Each of its figures is as described above, with a half cent of new cost rounded up at each pile.
+
 It's also proved that a volume is weighed to the nearest ten-thousandth of a ton, and that the checks for yard staff, surveyors and the budget office each admit that role and admins, and nobody else, and only after confirming the caller's token.
 
-**Where the proofs stop.** They start from the books as they were read, and end before the JSON is written. They don't say that working out a report can't panic or run out of time. Nor do they cover floating point, so these are **only tested:**
+**Where the proofs stop.** They start from the books as they were read, and end before the JSON is written. They don't say that working out a report or a statement can't panic or run out of time. Nor do they cover floating point, so these are **only tested:**
 - The shapes' volumes, against worked examples.
 - That the fit is the best one. Generated tests check that no nearby fit is better, and that extreme loaders and counts don't make it panic. A script plays a noisy winter whose real weights are known.
 - Finding a loader that's matched only by a mix of several others, that no loader is grouped without a reason, and that one which the surveys weigh clearly stays fitted. Generated tests check those against a plain version, on up to seven loaders.
 - Reading the books from the database, including leaving out what was voided, putting surveys in order and finding their marks, writing the JSON, and who gets an odd cent. Generated tests send a winter to the server, and compare its weights, tons, costs, stretches and supply with a plain walk through the log. Those winters have two piles, two fitted loaders and a fixed one.
 - Setting a stretch aside and putting it back, that the list of surveys doesn't show the reason, and matching departments' names, even when requests race.
-- That a retry counts once, for all four kinds of entry: after a lost reply, a restart or a void, and when it races its first try.
+- Which entries a preview has, which scoops are new, and saving and reading statements. Generated tests compare previews and statements with the plain walk, while entries are logged and voided in billed periods.
+- That statements are in order and numbered without a gap, that a closed winter refuses every write, and that one which races the final statement is counted in it or refused. So it's only tested that a closed winter's report stays as it was billed. The tests try each route that writes to a winter, and a script closes one under real load.
+- That a retry counts once, for all four kinds of entry: after a lost reply, a restart or a void, and when it races its first try. Also that a retried statement is issued once, and that a retry gets its first reply after the closing.
 - That confirming a token refuses one that has ended. A test revokes or replaces one partway through a request to every route.
 - Races between other requests, signing in, which check each route has, and that only an admin can tell who has an account. A search also sends generated requests to every route, and fails on a 500.
 
-**Checked at run time:** the ranges of all inputs. The database also refuses overlapping storms, two surveys of a pile at one time, scoops by another winter's loader, and any change that would undo a void.
+**Checked at run time:** the ranges of all inputs, and that a department's new tons at a pile are no more than all its tons there. The database also refuses overlapping storms, two surveys of a pile at one time, scoops by another winter's loader, any change that would undo a void, and any change to a statement or its deletion.
+
+slow/largest_bills.py bills the largest winters. It takes a few minutes, so the gate leaves it out. Run it on a new database, with psql installed:
+
+    stet build
+    DATA=$(mktemp -d) PORT=8311 URL=http://127.0.0.1:8311 PROGRAM=tmp/main kit/bin/with-database slow/largest_bills.py
