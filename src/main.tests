@@ -1148,6 +1148,24 @@ test "a retry issues nothing more, if it races its first try or a reply is lost"
   })
 }
 
+test "a retry gets its first reply, even if that's over a megabyte" {
+  test_db.run(
+    main,
+    database.Migrations.steps,
+    inserts: [
+      "insert into department (name) select repeat('x', 96) || n from generate_series(1, 5000) n",
+    ],
+    () => {
+      (yard, keyed) = (past_yard(), admin().with_header("idempotency-key", "November"))
+      first = yard.issue(on(11, 30), keyed)
+      expect first.status() == 201 and first.body.size > 1 << 20
+
+      retried = yard.issue(on(11, 30), keyed)
+      expect retried.status() == 201 and retried.body == first.body
+    },
+  )
+}
+
 fn Yard.move(self, field: Str, to: Str) -> Reply {
   admin().patch("/winters/{@winter}", json.object().put(field, to).finish())
 }

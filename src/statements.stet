@@ -24,7 +24,8 @@ pub fn add_routes(edit router: http.Router<Credential>) {
     group.query("GET /winters/:winter_id/statements", list_statements)
     group.query("GET /statements/:id", show_statement)
     group.with(http.Options { cpu: longest_to_work_out }, slow => {
-      slow.change("POST /winters/:winter_id/statements", issue_statement)
+      // A retry's reply is read again, since one with thousands of lines is too large to be kept.
+      slow.change_then("POST /winters/:winter_id/statements", issue_statement, show_issued)
     })
   })
 }
@@ -41,9 +42,6 @@ data Heading is Json, Row {
 
 data Saved is Row { heading: Heading, bill: AsText<Bill> }
 data Statement is Json { heading: Flat<Heading>, bill: Flat<Bill> }
-
-// The departments' names are part of the statement's own row.
-Statement is row_ids.Searchable { skip bill }
 
 fn Saved.shown(self) -> Statement {
   Statement { heading: Flat(@heading), bill: Flat(@bill.value) }
@@ -75,7 +73,7 @@ fn issue_statement(
   edit tx: Tx,
   winter_id: Id<Winters>,
   new: NewStatement,
-) -> Created<Statement> {
+) -> http.Noted<db.NoNote, Id<Statements>> {
   winter = winters.find(edit tx, winter_id)
   winter.check_time("through", new.through, Clock.now())
   if new.final and new.through != winter.ends_at {
@@ -106,13 +104,17 @@ fn issue_statement(
     )
   }
 
-  saved = tx.execute_one<Saved>("""
+  id = tx.execute_one<Id<Statements>>("""
     insert into {access.statements_for(office)} (winter_id, number, through, final, issued_by, bill)
     values ({winter.id}, {earlier.size + 1}, {new.through}, {new.final}, {office.account_id},
       {AsText(bill)})
-    returning *
+    returning id
     """)
-  Created(row.required(saved).shown())
+  http.Noted { note: (), reply: row.required(id) }
+}
+
+fn show_issued(office: BudgetOffice, edit tx: Tx, id: Id<Statements>) -> Created<Statement>? {
+  Created(show_statement(office, edit tx, id))
 }
 
 // It only lasts until this transaction ends.
