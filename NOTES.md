@@ -1,7 +1,7 @@
 # Notes
 
 ## Open questions
-None.
+- May a department be removed while a statement's bill to it stands? Its ticket only refuses one that has scoops, and leaves it off later statements. But if it was billed before its scoops were voided, it would then never get its credit, which breaks rules 12 and 13. So for now that removal is refused too, until a statement has credited it. The other way would be to remove it at once, and keep its line on one more statement.
 
 ## Rules that must always hold
 1. Departmental charges, unexplained loss and remaining stock add up to the salt's cost, to the cent, whatever is set aside.
@@ -17,10 +17,16 @@ None.
 11. An issued statement never changes, whatever happens afterward.
 12. On every statement, the departments' amounts due so far, the unexplained loss and the remaining stock add up to the cost supplied, to the cent, even when requests race.
 13. While a winter is closed, each department's amounts due add up to its charge in the report. A write that races the final statement is either counted in it or refused.
+14. No scoops that count ever belong to a removed department, even when requests race.
+15. Removing a department changes no other department's tons or cost, and no loss or stock, in any report.
+16. Only an admin removes a department, and a removal can't be undone.
 
 ## Other rules
 - A winter's piles and loaders are its own, and departments are shared. To carry salt over, give the new winter's pile the old one's remaining tons and cost as its opening stock.
-- A new department is refused if its name matches another's, apart from outer spaces and the case of the letters A to Z. A tab or a no-break space isn't a space here. A name is stored as it was sent, and departments that already match stay as they are. None can be renamed or merged.
+- A new department is refused if its name matches that of one that hasn't been removed, apart from outer spaces and the case of the letters A to Z. A tab or a no-break space isn't a space here. A name is stored as it was sent, and departments that already match stay as they are. None can be renamed or merged.
+- A department can't be removed while it has scoops that aren't voided, or while its amounts due on any winter's statements don't add up to zero. Both are 409 `department_in_use`, with different messages.
+- A removed department stays on the statements that were already issued, and its voided entries keep its id. It's left out of everything else, even a closed winter's report.
+- A retry of the request that added a department, or that logged its scoops, gets its first reply after the removal, and brings nothing back.
 - The opening stock counts as a pile's first survey. Every stretch between two surveys counts equally in the fit, unless it's set aside. The service never sets one aside by itself.
 - A stretch that's set aside is only left out of the fit. Its scoops are charged at the reported weights, its deliveries count, and its survey still gives the pile's weight.
 - The mark stays with its survey. If an earlier survey is logged or voided, it covers the stretch that now ends there. If its own survey is voided, it covers nothing, and can't be changed or removed.
