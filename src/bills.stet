@@ -22,7 +22,8 @@ pub data Line {
 // Those of the books' scoops that are dated after the previous statement, by the id of their pile.
 pub type NewScoops = Map<Int, List<Tally>>
 
-// `earlier` has the lines of all the winter's earlier statements.
+// `earlier` has the lines of all the winter's earlier statements, even those of a department that
+// has since been removed, and so isn't in the books.
 pub fn work_out(books: Books, new_scoops: NewScoops, earlier: [Line]) -> Bill {
   // All that has been billed, with the loss and the stock, comes to what the city paid.
   claim earlier.sum(line => line.amount_due)
@@ -122,17 +123,22 @@ fn billed_by_department(departments: [Department], lines: [Line]) -> List<Usd> {
   claim every at, department in departments { result[at] == billed_to(department.id, lines) }
   claim every line in lines {
     departments.any(department => department.id == line.department_id)
+      or billed_to(line.department_id, lines) == 0
   }
 
-  var billed = Map.of(departments, department => (department.id, Usd(0)))
+  var billed = Map<Int, Usd>()
   for at, line in lines {
-    invariant every id, amount in billed { amount == billed_to(id, lines[..at]) }
+    invariant every id: Int { (billed.get(id) else 0) == billed_to(id, lines[..at]) }
 
-    edit amount = billed.get(line.department_id) else panic("a department is never deleted")
-    amount += line.amount_due
+    billed.get_or_insert(line.department_id, 0) += line.amount_due
   }
 
-  departments.map(department => billed.get(department.id) else panic("each was added above"))
+  listed = Set.of(departments.map(department => department.id))
+  if billed.any((id, amount) => amount != 0 and not listed.has(id)) {
+    panic("a department is only removed once its bills add up to zero")
+  }
+
+  departments.map(department => billed.get(department.id) else 0)
 }
 
 fn line_for(charge: Charge, billed_before: Usd, new: Lot) -> Line {

@@ -53,6 +53,19 @@ test "a dearer delivery is trued up on the next bill, and a correction is a cred
   expect third.map(line => line.amounts()) == [[57_000, 0, 0, 0], [19_000, -9_500, 0, -9_500]]
 }
 
+test "a department that was billed, credited and removed has no line" {
+  mistaken = [pile_of(1, 1_000, 80_000, [took(streets, 200), took(parks, 100)])]
+  first = work_out(books_of(mistaken), all_new(mistaken), []).lines
+
+  corrected = books_of([pile_of(1, 1_000, 80_000, [took(parks, 300)])])
+  second = work_out(corrected, Map(), first).lines
+  expect second.map(line => line.amount_due) == [-32_000, 32_000]
+
+  without_streets = Books { ..corrected, departments: [Department { id: parks, name: "Parks" }] }
+  third = work_out(without_streets, Map(), first + second).lines
+  expect third.map(line => (line.department_id, line.amounts())) == [(parks, [48_000, 0, 0, 0])]
+}
+
 test "new salt costs what its own pile does" {
   piles = [
     pile_of(4, 100, 8_000, [took(streets, 10)]),
