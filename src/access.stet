@@ -157,8 +157,16 @@ pub Departments is row_ids.Table {
   fn column() -> row_ids.Column { Departments.whole().ids_in("id") }
 }
 
-pub fn departments() -> sql.Rows<Departments> { Departments.rows().read_only() }
-pub fn departments_for(_: Admin) -> sql.Writable<Departments, sql.Everyone> { Departments.rows() }
+// A removed department keeps its row, for its voided entries to refer to. No query reaches it.
+fn current_departments() -> sql.Writable<Departments, sql.Everyone> {
+  Departments.rows().where("not is_removed")
+}
+
+pub fn departments() -> sql.Rows<Departments> { current_departments().read_only() }
+
+pub fn departments_for(_: Admin) -> sql.Writable<Departments, sql.Everyone> {
+  current_departments()
+}
 
 pub type Winters {}
 Winters is tables.Shared { name = "winter" }

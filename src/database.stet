@@ -177,6 +177,19 @@ pub Migrations is db.Schema {
       "add_winter_is_closed",
       "alter table winter add column is_closed boolean not null default false",
     ),
+    // An older build would list a removed department, and log scoops for it, so it mustn't start.
+    db.step(
+      "add_department_is_removed",
+      """
+        alter table department add column is_removed boolean not null default false;
+        alter table department drop constraint department_name_key;
+        create unique index department_name_key on department (name) where not is_removed
+        """,
+    ).block_rollback(),
+    db.step(
+      "index_scoop_entry_by_department",
+      "create index concurrently if not exists scoop_entry_by_department on scoop_entry (department_id)",
+    ),
   ]
 }
 

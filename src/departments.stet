@@ -13,6 +13,7 @@ import ./units { Name, Paging }
 pub fn add_routes(edit router: http.Router<Credential>) {
   router.read("GET /departments", list_departments)
   router.change("POST /departments", add_department)
+  router.change("DELETE /departments/:id", remove_department)
 }
 
 pub data Department is Json, Row { id: Id<Departments>, name: Text }
@@ -44,4 +45,19 @@ fn is_taken(edit tx: Tx, name: Str) -> Bool {
     where lower(btrim(name) collate "C") = lower(btrim({name}) collate "C") limit 1
     """)
     is not none
+}
+
+// Logging scoops reads their department in its own transaction, so they can't slip past this.
+fn remove_department(admin: Admin, edit tx: Tx, id: Id<Departments>) {
+  if has_scoops(edit tx, id) {
+    fail error.conflict("That department has scoops that aren't voided.", code: "department_in_use")
+  }
+
+  tx.must_change("update {access.departments_for(admin)} set is_removed = true where id = {id}")
+}
+
+fn has_scoops(edit tx: Tx, id: Id<Departments>) -> Bool {
+  tx.one<Int>(
+    "select id from {access.scoops()} where department_id = {id} and voided_at is null limit 1"
+  ) is not none
 }

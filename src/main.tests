@@ -1381,6 +1381,7 @@ test "a closed winter refuses every write to it, until it's reopened" {
       "/accounts/:id/token",
       "/accounts/:id/token",
       "/departments",
+      "/departments/:id",
       "/winters",
       "/winters/:id/reopen",
     ]
@@ -1490,6 +1491,164 @@ test "the bills add up when entries, statements and a closing race, even if a re
     _ = id_of(add_department("Schools"))
     expect billed == costs_in(yard.report())[..2] and cost_at(yard.report(), "charges.2") == 0
   })
+}
+
+// ## Removing a department
+
+fn remove_department(id: Int, by: TestClient = admin()) -> Reply { by.delete("/departments/{id}") }
+
+fn is_in_use(reply: Reply) -> Bool {
+  reply.status() == 409 and reply.text_at("code") == "department_in_use"
+}
+
+fn is_no_department(reply: Reply) -> Bool {
+  reply.status() == 400 and reply.text_at("field") == "department_id"
+}
+
+// The name of each item in the list at this path.
+fn names_in(reply: Reply, path: Str) -> List<Text> {
+  List.filled_by(reply.int_at("{path}.size"), at => reply.text_at("{path}.{at}.name"))
+}
+
+fn department_names() -> List<Text> { names_in(admin().get("/departments"), "items") }
+
+const prks = 2
+
+// The departments are Streets, Prks and Parks, whose ids are 1 to 3.
+fn mistaken_yard() -> Yard {
+  for name in ["Streets", "Prks", "Parks"] { _ = id_of(add_department(name)) }
+  past_winter("2025-26")
+}
+
+// Another winter of a `mistaken_yard`.
+fn past_winter(name: Str) -> Yard {
+  winter = id_of(add_winter(name))
+  cat = id_of(add_loader(winter, "Cat"))
+  dates = json.object().put("starts_at", on(11, 1)).put("ends_at", on(5, 1))
+  expect admin().patch("/winters/{winter}", dates.finish()).status() == 200
+  expect admin().patch("/loaders/{cat}", `{"min_tons":1.6}`).status() == 200
+  Yard {
+    staff: hire(:yard),
+    surveyor: hire(:surveyor),
+    winter,
+    pile: id_of(add_pile(winter)),
+    cat,
+    deere: cat,
+    streets: 1,
+    parks: 3,
+  }
+}
+
+fn Yard.void_scoops(self, id: Int) { expect @staff.post("/scoops/{id}/void", "").status() == 204 }
+
+test "a mistaken department is removed once its scoops are voided, and its name is free again" {
+  with_server(() => {
+    yard = mistaken_yard()
+    _ = id_of(yard.scoop(on(11, 10), yard.cat, yard.streets, 200))
+    mistake = id_of(yard.scoop(on(11, 10), yard.cat, prks, 100))
+    keyed = admin().with_header("idempotency-key", "typo")
+    expect is_in_use(remove_department(prks, keyed))
+    expect yard.report().json_at("total.charges.1")
+      == `{"department_id":2,"name":"Prks","tons":200.0000,"cost":16000.00}`
+
+    yard.void_scoops(mistake)
+    _ = id_of(yard.scoop(on(11, 10), yard.cat, yard.parks, 100))
+    for person in [yard.staff, yard.surveyor, hire(:budget)] {
+      expect remove_department(prks, person).status() == 403
+    }
+
+    expect remove_department(prks, keyed).status() == 204
+    expect admin().get("/departments").json_at("items")
+      == `[{"id":1,"name":"Streets"},{"id":3,"name":"Parks"}]`
+    for report in [yard.report(), yard.preview(on(11, 30))] {
+      expect report.json_at("total.charges")
+        == `[{"department_id":1,"name":"Streets","tons":400.0000,"cost":32000.00},`
+          + `{"department_id":3,"name":"Parks","tons":200.0000,"cost":16000.00}]`
+      expect report.json_at("piles.0.account") == report.json_at("total")
+      expect costs_in(report) == [32_000, 16_000, 0, 32_000]
+    }
+
+    expect yard.list("scoops").int_at("items.1.department_id") == prks
+    expect yard.list("scoops").int_at("items.1.trail.voided_by") == 2
+
+    kill()
+    start([])
+    expect remove_department(prks, keyed).status() == 204
+    expect remove_department(prks).status() == 404 and remove_department(99).status() == 404
+    refused = yard.scoop(on(11, 10), yard.cat, prks, 1)
+    expect is_no_department(refused)
+      and refused.body == yard.scoop(on(11, 10), yard.cat, 99, 1).body
+
+    statement = yard.issue(on(11, 30))
+    expect names_in(statement, "lines") == ["Streets", "Parks"]
+    expect [0, 1].map(at => usd_at(statement, "lines.{at}.amount_due")) == [32_000, 16_000]
+
+    expect id_of(add_department("Prks")) == 4 and department_names() == ["Streets", "Parks", "Prks"]
+    expect yard.report().json_at("total.charges.2")
+      == `{"department_id":4,"name":"Prks","tons":0.0000,"cost":0.00}`
+    expect is_no_department(yard.scoop(on(11, 10), yard.cat, prks, 1))
+    expect add_department("prks").text_at("code") == "name_taken"
+  })
+}
+
+test "scoops in any winter keep a department from being removed" {
+  with_server(() => {
+    (yard, other) = (mistaken_yard(), past_winter("Another"))
+    mistake = id_of(other.scoop(on(11, 10), other.cat, prks, 1))
+    expect is_in_use(remove_department(prks))
+
+    other.void_scoops(mistake)
+    expect remove_department(prks).status() == 204
+    for report in [yard.report(), other.report()] {
+      expect names_in(report, "total.charges") == ["Streets", "Parks"]
+    }
+  })
+}
+
+test "a removed department leaves a closed winter's report, and stays on its issued statements" {
+  with_server(() => {
+    yard = mistaken_yard()
+    _ = id_of(yard.scoop(on(11, 10), yard.cat, yard.parks, 100))
+    final = yard.close()
+    expect is_in_use(remove_department(yard.parks)) and remove_department(prks).status() == 204
+    expect costs_in(yard.report()) == [0, 16_000, 0, 64_000]
+    expect names_in(final, "lines") == ["Streets", "Prks", "Parks"]
+    expect admin().get("/statements/{id_of(final)}").body == final.body
+
+    expect yard.reopen().status() == 204
+    next = yard.close()
+    expect names_in(next, "lines") == ["Streets", "Parks"]
+    expect line_in(next, 1) == [200, 16_000, 16_000, 0, 0, 0, 0]
+  })
+}
+
+test "a retry doesn't bring back a removed department, or its scoops" {
+  with_server(() => {
+    (yard, keyed) = (past_yard(), admin().with_header("idempotency-key", "typo"))
+    added = keyed.post("/departments", `{"name":"Prks"}`)
+    logged = yard.under_key("ticket 7").scoop(on(11, 10), yard.cat, id_of(added), 10)
+    yard.void_scoops(id_of(logged))
+    expect remove_department(id_of(added)).status() == 204
+    before = whole_winter()
+
+    expect keyed.post("/departments", `{"name":"Prks"}`).body == added.body
+    expect yard.under_key("ticket 7").scoop(on(11, 10), yard.cat, id_of(added), 10).body
+      == logged.body
+    expect whole_winter() == before
+  })
+}
+
+test "stored departments start as they are, and one of two that match can be removed" {
+  test_db.run(
+    main,
+    database.Migrations.steps[..20],
+    inserts: ["insert into department (name) values ('Parks'), ('parks')"],
+    () => {
+      expect department_names() == ["Parks", "parks"]
+      expect remove_department(2).status() == 204 and department_names() == ["Parks"]
+      expect add_department("parks").text_at("code") == "name_taken"
+    },
+  )
 }
 
 // ## Retries
@@ -1882,12 +2041,18 @@ test "no route serves a caller whose token ended while their request was arrivin
     for kind in Kind.all { _ = id_of(yard.log_one(kind)) }
     unvoided = id_of(yard.log_one(:surveys, day: 2))  // The first survey is voided along the way.
     _ = id_of(yard.issue(january(1)))
+    unused = id_of(add_department("Prks"))
     id = id_of(admin().post("/accounts", `{"name":"Leaver","role":"admin"}`))
     token_path = "/accounts/{id}/token"
 
     var served = List<Text>()
     for (method, pattern) in served_routes().filter(route => route.1 != "/healthz") {
-      row_id = if pattern.ends_with("/set-aside") { unvoided } else { 1 }
+      row_id = match pattern {
+        "/surveys/:id/set-aside" => unvoided
+        "/departments/:id" => unused
+        else => 1
+      }
+
       path = fill_in_path(pattern, ["{row_id}"])[0]
       leaver = with_token("leaver", admin().post(token_path, "").text_at("token"))
       expect held_open(leaver, method, path, () => {}).status() is 200 | 201 | 204 | 400
@@ -1929,6 +2094,7 @@ fn set_up_winter(name: Str) -> Customer {
   expect set_aside(budget, survey).status() == 204
   _ = yard.report()
   _ = id_of(yard.issue(january(1), by: budget))
+  expect remove_department(id_of(add_department("{name}Prks"))).status() == 204
 
   // Only a winter that has ended can be closed.
   ended = Yard { ..copy yard, winter: id_of(add_winter("{name} ended")) }
