@@ -287,7 +287,7 @@ pub Statements is row_ids.Table {
   fn column() -> row_ids.Column { Statements.whole().ids_in("id") }
 }
 
-// An admin who changes a winter's dates has to keep its statements within them.
+// An admin's change to a winter's dates, or removal of a department, has to suit what was billed.
 pub fn issued_statements(_: Admin) -> sql.Rows<Statements> { Statements.rows().read_only() }
 
 pub fn statements_for(_: BudgetOffice) -> sql.Writable<Statements, sql.Everyone> {

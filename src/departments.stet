@@ -47,10 +47,19 @@ fn is_taken(edit tx: Tx, name: Str) -> Bool {
     is not none
 }
 
-// Logging scoops reads their department in its own transaction, so they can't slip past this.
+// New scoops and statements read the departments in their own transactions, so neither can slip
+// past these checks.
 fn remove_department(admin: Admin, edit tx: Tx, id: Id<Departments>) {
   if has_scoops(edit tx, id) {
     fail error.conflict("That department has scoops that aren't voided.", code: "department_in_use")
+  }
+
+  // Later statements leave it out, so it would never get its credit.
+  if is_billed(edit tx, admin, id) {
+    fail error.conflict(
+      "That department has been billed, so a statement has to credit it first.",
+      code: "department_in_use",
+    )
   }
 
   tx.must_change("update {access.departments_for(admin)} set is_removed = true where id = {id}")
@@ -60,4 +69,15 @@ fn has_scoops(edit tx: Tx, id: Id<Departments>) -> Bool {
   tx.one<Int>(
     "select id from {access.scoops()} where department_id = {id} and voided_at is null limit 1"
   ) is not none
+}
+
+// Whether its amounts due fail to add up to zero in any winter.
+fn is_billed(edit tx: Tx, admin: Admin, id: Id<Departments>) -> Bool {
+  tx.one<Int>("""
+    select winter_id from {access.issued_statements(admin)},
+      jsonb_to_recordset(bill -> 'lines') line (department_id bigint, amount_due numeric)
+    where line.department_id = {id}
+    group by winter_id having sum(line.amount_due) <> 0 limit 1
+    """)
+    is not none
 }

@@ -1436,13 +1436,14 @@ test "a write to a closed winter that's wrong anyway is refused for that" {
 }
 
 // Checks that each of the winter's statements adds up. Returns what each department has been billed
-// in all.
-fn Yard.checked_bills(self) -> List<Usd> {
+// in all, in the order of their ids.
+fn Yard.checked_bills(self, departments: Size = 2) -> List<Usd> {
   listed = @statements()
-  var billed: List<Usd> = [0, 0]
+  var billed = List.filled(departments, Usd(0))
   for at in 0..listed.int_at("items.size") {
-    for line in 0..2 {
-      billed[line] += usd_at(listed, "items.{at}.lines.{line}.amount_due")
+    for line in 0..listed.int_at("items.{at}.lines.size") {
+      path = "items.{at}.lines.{line}"
+      billed[listed.int_at("{path}.department_id") - 1] += usd_at(listed, "{path}.amount_due")
     }
 
     expect listed.int_at("items.{at}.number") == at + 1
@@ -1602,6 +1603,44 @@ test "scoops in any winter keep a department from being removed" {
     for report in [yard.report(), other.report()] {
       expect names_in(report, "total.charges") == ["Streets", "Parks"]
     }
+  })
+}
+
+test "a department that was billed isn't removed until each winter has credited it" {
+  with_server(() => {
+    yards = [mistaken_yard(), past_winter("Another")]
+    for yard in yards {
+      mistake = id_of(yard.scoop(on(11, 10), yard.cat, prks, 100))
+      expect usd_at(yard.issue(on(11, 30)), "lines.1.amount_due") == 16_000
+      yard.void_scoops(mistake)
+      _ = id_of(yard.scoop(on(11, 10), yard.cat, yard.parks, 100))
+    }
+
+    for yard in yards {
+      expect is_in_use(remove_department(prks))
+      expect line_in(yard.issue(on(11, 30)), 1) == [0, 0, 16_000, -16_000, 0, 0, -16_000]
+    }
+
+    expect remove_department(prks).status() == 204
+    for yard in yards {
+      final = yard.close()
+      expect names_in(final, "lines") == ["Streets", "Parks"]
+      expect line_in(final, 1) == [200, 16_000, 16_000, 0, 0, 0, 0]
+      expect yard.checked_bills(departments: 3) == [0, 0, 16_000]
+    }
+  })
+}
+
+test "a department that was billed nothing for its salt needs no credit" {
+  with_server(() => {
+    yard = mistaken_yard()
+    expect admin().patch("/piles/{yard.pile}", `{"opening_cost":0}`).status() == 200
+    mistake = id_of(yard.scoop(on(11, 10), yard.cat, prks, 100))
+    expect line_in(yard.issue(on(11, 30)), 1) == [200, 0, 0, 0, 200, 0, 0]
+
+    yard.void_scoops(mistake)
+    expect remove_department(prks).status() == 204
+    expect names_in(yard.close(), "lines") == ["Streets", "Parks"]
   })
 }
 
