@@ -190,6 +190,11 @@ pub Migrations is db.Schema {
       "index_scoop_entry_by_department",
       "create index concurrently if not exists scoop_entry_by_department on scoop_entry (department_id)",
     ),
+    db_rules.on_update(
+      "department_stays_removed",
+      "department",
+      "new.is_removed or not old.is_removed",
+    ),
   ]
 }
 

@@ -1816,6 +1816,14 @@ test "the database keeps a voided entry void" {
   })
 }
 
+test "the database keeps a removed department removed" {
+  with_server(() => {
+    _ = id_of(add_department("Prks"))
+    expect not is_refused("update department set is_removed = true")
+    expect is_refused("update department set is_removed = false")
+  })
+}
+
 test "the database refuses to change or delete a statement" {
   with_server(() => {
     _ = id_of(november_yard().issue(on(11, 30)))
