@@ -1677,6 +1677,70 @@ test "a retry doesn't bring back a removed department, or its scoops" {
   })
 }
 
+test "scoops that race their department's removal either stop it or are refused" {
+  head_start = each(0ms, 2ms, 10ms, 50ms)
+  with_server(() => {
+    yard = mistaken_yard()
+    (logged, removed) = simulate(
+      only: [],
+      () => tasks.all(
+        () => yard.scoop(on(11, 10), yard.cat, prks, 10),
+        () => {
+          wait(head_start)
+          remove_department(prks)
+        },
+      ),
+    )
+
+    if logged.status() == 201 {
+      expect is_in_use(removed) and cost_at(yard.report(), "charges.1") == 1_600
+    } else {
+      expect removed.status() == 204 and is_no_department(logged)
+      expect yard.list("scoops").int_at("items.size") == 0
+    }
+  })
+}
+
+test "a statement that races a void and a removal never bills a removed department" {
+  head_start = each(0ms, 2ms, 10ms, 50ms)
+  with_server(() => {
+    yard = mistaken_yard()
+    mistake = id_of(yard.scoop(on(11, 10), yard.cat, prks, 10))
+    (statement, removed) = simulate(
+      only: [],
+      () => tasks.all(
+        () => yard.issue(on(11, 30)),
+        () => {
+          wait(head_start)
+          yard.void_scoops(mistake)
+          remove_department(prks)
+        },
+      ),
+    )
+
+    expect statement.status() == 201
+    if yard.checked_bills(departments: 3)[1] == 0 {
+      expect removed.status() == 204
+    } else {
+      expect is_in_use(removed)
+    }
+
+    _ = id_of(yard.close())
+    expect yard.checked_bills(departments: 3) == [0, 0, 0]
+  })
+}
+
+test "of removals that are sent at once, one succeeds, and so do its own retries" {
+  with_server(() => {
+    _ = mistaken_yard()
+    expect tasks.map_index(3, _ => remove_department(1).status()).sorted() == [204, 404, 404]
+
+    keyed = admin().with_header("idempotency-key", "typo")
+    expect tasks.map_index(3, _ => remove_department(prks, keyed).status()) == [204, 204, 204]
+    expect department_names() == ["Parks"]
+  })
+}
+
 test "stored departments start as they are, and one of two that match can be removed" {
   test_db.run(
     main,

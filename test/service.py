@@ -13,12 +13,13 @@ from decimal import Decimal
 TOKEN = secrets.token_hex(16)
 
 
-def send(path, body=None):
+def send(path, body=None, method=None):
     """Returns the reply's status, and its JSON if it has any."""
     request = urllib.request.Request(
         os.environ["URL"] + path,
         data=None if body is None else json.dumps(body).encode(),
         headers={"Authorization": f"Bearer {TOKEN}", "Content-Type": "application/json"},
+        method=method,
     )
     try:
         with urllib.request.urlopen(request, timeout=150) as reply:
