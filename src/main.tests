@@ -1,6 +1,7 @@
 // These tests run the real server beside an empty database, on a simulated network and clock.
 import json
 import keys { FakeKeys }
+import random
 import sql
 import tasks
 import time
@@ -12,7 +13,7 @@ import server/scenarios {
 }
 import server/test_db
 import server/two_worlds
-import ./plain_log { Day, Finding, Kind, Logged, Machine, PlainPile }
+import ./plain_log { Day, Finding, Kind, Logged, Machine, PlainDepartment, PlainPile }
 import ./units { Tons, Usd }
 
 with scenarios
@@ -2102,6 +2103,58 @@ test "previews and statements agree with a plain log that keeps being corrected"
     }
 
     expect north.checked_bills() == costs_in(north.preview(january(billed_day)))[..2]
+  })
+}
+
+// Compares a report's charges, or a statement's lines, with the departments that aren't removed.
+fn check_listed(reply: Reply, path: Str, model: [PlainDepartment], winter: Int) {
+  current = model.filter(department => not department.is_removed)
+  expect names_in(reply, path) == current.map(department => copy department.name)
+  for at, department in current {
+    expect reply.int_at("{path}.{at}.department_id") == department.id
+    expect usd_at(reply, "{path}.{at}.cost") == department.charge(winter)
+  }
+}
+
+type Step = add | scoop | void | issue | remove
+
+test "departments agree with a plain list as they're added, billed and removed" (seed: Int) {
+  set_time_limit(2m)
+  with_server(() => {
+    (yards, names) = ([mistaken_yard(), past_winter("Another")], ["Streets", "Prks", "Parks"])
+    var model = List.filled_by(3, at => PlainDepartment { id: at + 1, name: names[at] })
+    var rng = random.new(seed)
+    for _ in 0..60 {
+      (at, winter) = (rng.below(model.size), rng.below(2))
+      (chosen, yard) = (copy model[at], yards[winter])
+      match Step.all[rng.below(Step.all.size)] {
+        :add => if model.any(other => other.name == chosen.name and not other.is_removed) {
+          expect add_department(chosen.name).status() == 409
+        } else {
+          model.push(PlainDepartment { id: model.size + 1, name: chosen.name })
+          expect id_of(add_department(chosen.name)) == model.size
+        }
+        :scoop => if chosen.is_removed {
+          expect is_no_department(yard.scoop(on(11, 10), yard.cat, chosen.id, 1))
+        } else {
+          model[at].entries.push((id_of(yard.scoop(on(11, 10), yard.cat, chosen.id, 1)), winter))
+        }
+        :void => while model[at].entries.pop() is some((id, _)) { yard.void_scoops(id) }
+        :issue => {
+          check_listed(yard.issue(on(11, 30)), "lines", model, winter)
+          for edit department in model { department.billed[winter] = department.charge(winter) }
+        }
+        :remove => {
+          expect remove_department(chosen.id).status() == chosen.removal_status()
+          if chosen.removal_status() == 204 { model[at].is_removed = true }
+          check_listed(yard.report(), "total.charges", model, winter)
+        }
+      }
+    }
+
+    for winter, yard in yards {
+      expect yard.checked_bills(model.size) == model.map(department => department.billed[winter])
+    }
   })
 }
 

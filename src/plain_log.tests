@@ -270,3 +270,24 @@ pub fn line(log: [Logged], is_parks: Bool, scoop_tons: [Tons], billed_day: Int) 
 
   sum
 }
+
+// ## Removing a department
+
+// It draws from two winters, in which a scoop always costs $160. `entries` has the id and the
+// winter of each of its entries that isn't voided, and each of those is one scoop.
+pub data PlainDepartment {
+  id: Int,
+  name: Text,
+  entries: List<(Int, Int)> = [],
+  billed: [Usd; 2] = [0, 0],
+  is_removed: Bool = false,
+}
+
+pub fn PlainDepartment.charge(self, winter: Int) -> Usd {
+  Usd(160) * @entries.count(entry => entry.1 == winter)
+}
+
+pub fn PlainDepartment.removal_status(self) -> Int {
+  if @is_removed { return 404 }
+  if @entries.is_empty() and @billed == [0, 0] { 204 } else { 409 }
+}

@@ -119,3 +119,48 @@ test "whatever the surveys find, a department that drew nothing pays nothing" (
   paid = log.sum(visits => Usd(80_000) + visits.sum(visit => visit.cost))
   expect charged(total) == [paid - total.unexplained_loss.cost - total.remaining.cost, 0]
 }
+
+// What's charged to the others, what's lost and what remains, in total and at each pile.
+fn apart_from(department_id: Int, found: Report) -> List<(List<costs.Charge>, Lot, Lot, Tons)> {
+  ([found.total] + found.piles.map(pile => pile.account)).map(
+    account => (
+      account.charges.filter(charge => charge.department_id != department_id),
+      account.unexplained_loss,
+      account.remaining,
+      account.surplus_tons,
+    )
+  )
+}
+
+// With so few cents and scoops, shares often tie for an odd cent.
+type FewCents = Usd where 0 <= it <= 0.20
+type Few = Int where 1 <= it <= 3
+data SmallPile { cost: FewCents, scoops: [Few; 2], lost: Few, found: Few }
+
+test "removing a department that has no scoops moves nothing else, not even an odd cent" (
+  small: List<SmallPile>,
+  removed: Few,
+) {
+  everyone = List.filled_by(3, at => Department { id: at + 1, name: "D{at}" })
+  others = everyone.filter(department => department.id != removed)
+  piles = small.map(pile => {
+    tallies = List.filled_by(2, at => Tally {
+      department_id: others[at].id,
+      loader_id: big_loader,
+      scoops: pile.scoops[at],
+    })
+
+    Pile {
+      ..pile_of([then_found(Activity { tallies }, Tons(2 * pile.found))]),
+      opening: Lot {
+        tons: Tons(2 * (pile.scoops.sum() + pile.lost + pile.found)),
+        cost: pile.cost,
+      },
+    }
+  })
+
+  before = report(Books { ..books_of(piles), departments: everyone })
+  after = report(Books { ..books_of(piles), departments: others })
+  expect apart_from(removed, after) == apart_from(removed, before)
+  expect after.loaders == before.loaders and after.supply == before.supply
+}
