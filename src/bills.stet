@@ -41,6 +41,9 @@ pub fn work_out(books: Books, new_scoops: NewScoops, earlier: [Line]) -> Bill {
         == report.total.charges[at].cost
   }
 
+  // Nobody who is left off this bill has paid for anything, or is owed a credit.
+  claim the_removed_owe_nothing(books.departments, earlier)
+
   claim every line in result.lines {
     0 <= line.new_tons <= line.tons and 0 <= line.new_cost <= line.cost
   }
@@ -69,7 +72,7 @@ pub fn work_out(books: Books, new_scoops: NewScoops, earlier: [Line]) -> Bill {
     lines.push(line_for(charge, billed[at], new[at]))
   }
 
-  proof each_line_is_billed_once(books.departments, earlier)
+  proof no_amount_is_left_out(books.departments, earlier)
 
   Bill {
     supplied: preview.total.supplied,
@@ -121,10 +124,7 @@ fn part_of(charge: Charge, tons: Tons) -> Lot {
 fn billed_by_department(departments: [Department], lines: [Line]) -> List<Usd> {
   claim result.size == departments.size
   claim every at, department in departments { result[at] == billed_to(department.id, lines) }
-  claim every line in lines {
-    departments.any(department => department.id == line.department_id)
-      or billed_to(line.department_id, lines) == 0
-  }
+  claim the_removed_owe_nothing(departments, lines)
 
   var billed = Map<Int, Usd>()
   for at, line in lines {
@@ -160,6 +160,14 @@ fn line_for(charge: Charge, billed_before: Usd, new: Lot) -> Line {
 
 spec fn billed_to(department_id: Int, lines: [Line]) -> Usd {
   lines.sum(line => if line.department_id == department_id { line.amount_due } else { 0 })
+}
+
+// Whoever has one of these lines, and isn't among the departments, was billed zero in all.
+spec fn the_removed_owe_nothing(departments: [Department], lines: [Line]) -> Bool {
+  every line in lines {
+    departments.any(department => department.id == line.department_id)
+      or billed_to(line.department_id, lines) == 0
+  }
 }
 
 spec fn bills_charge(line: Line, charge: Charge, earlier: [Line]) -> Bool {
@@ -202,6 +210,43 @@ spec fn new_cents_at(pile: PileReport, at: Int, new_scoops: NewScoops, report: R
 spec fn nearest_cents(charge: Charge, tons: Tons) -> Int {
   if charge.tons <= 0 { return 0 }
   (2 * charge.cost.units * tons.units + charge.tons.units) / (2 * charge.tons.units)
+}
+
+// Takes away one removed department's lines at a time, until the rest are all of the departments.
+proof fn no_amount_is_left_out(departments: [Department], lines: [Line]) {
+  require departments.all_distinct(department => department.id)
+  require the_removed_owe_nothing(departments, lines)
+
+  claim departments.sum(department => billed_to(department.id, lines))
+    == lines.sum(line => line.amount_due)
+
+  decreases lines.size
+
+  removed = lines.first_where(line => {
+    not departments.any(department => department.id == line.department_id)
+  })
+
+  if removed is some(gone) {
+    rest = lines.filter(line => line.department_id != gone.department_id)
+    apart_from(gone.department_id, lines)
+    prove rest.size < lines.size
+    prove every department in departments {
+      billed_to(department.id, rest) == billed_to(department.id, lines)
+    }
+
+    no_amount_is_left_out(departments, rest)
+  } else {
+    each_line_is_billed_once(departments, lines)
+  }
+}
+
+proof fn apart_from(department_id: Int, lines: [Line]) {
+  spec rest = lines.filter(line => line.department_id != department_id)
+  claim rest.sum(line => line.amount_due) + billed_to(department_id, lines)
+    == lines.sum(line => line.amount_due)
+  claim every other: Int {
+    other == department_id or billed_to(other, rest) == billed_to(other, lines)
+  }
 }
 
 proof fn each_line_is_billed_once(departments: [Department], lines: [Line]) {
