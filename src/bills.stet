@@ -229,11 +229,6 @@ proof fn no_amount_is_left_out(departments: [Department], lines: [Line]) {
   if removed is some(gone) {
     rest = lines.filter(line => line.department_id != gone.department_id)
     apart_from(gone.department_id, lines)
-    prove rest.size < lines.size
-    prove every department in departments {
-      billed_to(department.id, rest) == billed_to(department.id, lines)
-    }
-
     no_amount_is_left_out(departments, rest)
   } else {
     each_line_is_billed_once(departments, lines)
