@@ -44,7 +44,7 @@ Weights are US short tons, lengths are feet, costs are dollars and times are RFC
 | POST to add, GET to list | Who adds | Body | To correct one |
 |-|-|-|-|
 | `/accounts` | admin | `name`, `role` | POST or DELETE `/accounts/:id/token` |
-| `/departments` | admin | `name` | |
+| `/departments` | admin | `name` | DELETE `/departments/:id` |
 | `/winters` | admin | `name`, `starts_at`, `ends_at`, `planned_tons_per_storm` | PATCH `/winters/:id` |
 | `/winters/:id/piles` | admin | `name`, `lb_per_cubic_ft`, `opening_tons`, `opening_cost` | PATCH `/piles/:id` |
 | `/winters/:id/loaders` | admin | `name`, `nominal_tons`, `min_tons`, `max_tons` | PATCH `/loaders/:id` |
@@ -66,6 +66,20 @@ A survey's `shapes` are added together:
 | `flat_top`, on a rectangular base | `length_ft`, `width_ft`, `top_length_ft`, `top_width_ft`, `height_ft` |
 | `bay`, between three walls | `length_ft` and `top_length_ft` (from the back wall), `width_ft`, `height_ft` |
 | `empty` | None |
+
+## Removing a department
+An admin can remove a department that was added by mistake. That can't be undone.
+
+    salt /departments --json '{"name": "Prks"}'
+    salt /departments/2 -X DELETE
+
+It answers 204, or 404 if the department is unknown or already removed. It's 409 `department_in_use`, and changes nothing, in two cases:
+- **It has scoops that aren't voided,** in any winter. Void those, and log them again for the right department.
+- **A statement has billed it, and none has credited that yet.** Once its scoops are voided, have the budget office issue that winter's next statement, which may have the same `through` as the last.
+
+It's then left out of the list, of every winter's report and previews, and of later statements, and scoops for it are 400. Its voided entries and the statements that were already issued stay as they are. Its name is free for a new department, which gets a new id.
+
+A build from before removals won't start on a database that this one has opened. Stop any that's still running before you remove a department.
 
 ## The report
 `GET /winters/:id/report` is for the budget office. With `?through=TIME` it's a preview, as if the winter had only the entries dated at or before that time, and the storms that had ended by then. A preview goes by today's voids, marks, piles and loaders. Write a `+` in the time as `%2B`.
@@ -137,7 +151,7 @@ Going on from the short winter above, bill it through December. Then a dearer de
 | `new_tons`, `new_cost` | Its scoops dated after the previous statement's `through`, and their share of its cost at each pile, to the nearest cent | 222.94 tons, $17,835.16 | 111.47 tons, $10,589.65 |
 | `true_up` | Amount due less new cost: what changed prices, changed weights and late corrections did to earlier bills | $0 | $3,344.14 |
 
-`lines` has one for every department, oldest first, with its `department_id` and `name`. A statement also has its `id`, `winter_id`, `number`, `through`, `final`, `issued_by` and `issued_at`, and the preview's `supplied`, `unexplained_loss` and `remaining`.
+`lines` has one for every department that hasn't been removed, oldest first, with its `department_id` and `name`. A statement also has its `id`, `winter_id`, `number`, `through`, `final`, `issued_by` and `issued_at`, and the preview's `supplied`, `unexplained_loss` and `remaining`.
 
 The winter now `is_closed`. Any write to it, or to its piles, loaders, entries, storms, marks or statements, gets 409 `winter_closed`. To correct something, reopen it, and close it again. This statement credits Streets $10,589.65:
 
@@ -170,8 +184,8 @@ A statement takes a little longer than a report, and keeps one core from other r
 - `tons_per_storm` is the average that was scooped in the books' storms, rounded up, or the planned figure if there are none. At that rate the total stock covers `storms_left`, and not a tenth of a storm more.
 
 **Proved,** of any statement that's worked out from the books, the new scoops and the earlier statements' lines:
-- The amounts due on it and on the earlier ones, its unexplained loss and its remaining stock add up to the cost supplied, to the cent.
-- It has one line for each department. That department's amounts due so far add up to its charge in the report on those books.
+- The amounts due on it and on the earlier ones, its unexplained loss and its remaining stock add up to the cost supplied, to the cent. That counts the earlier lines of removed departments. That each of those adds up to zero is checked on every call.
+- It has one line for each department in the books. That department's amounts due so far add up to its charge in the report on those books.
 - Each of its figures is as described above, with a half cent of new cost rounded up at each pile.
 
 It's also proved that a volume is weighed to the nearest ten-thousandth of a ton, and that the checks for yard staff, surveyors and the budget office each admit that role and admins, and nobody else, and only after confirming the caller's token.
@@ -184,11 +198,12 @@ It's also proved that a volume is weighed to the nearest ten-thousandth of a ton
 - Setting a stretch aside and putting it back, that the list of surveys doesn't show the reason, and matching departments' names, even when requests race.
 - Which entries a preview has, which scoops are new, and saving and reading statements. Generated tests compare previews and statements with the plain walk, while entries are logged and voided in billed periods.
 - That statements are in order and numbered without a gap, that a closed winter refuses every write, and that one which races the final statement is counted in it or refused. So it's only tested that a closed winter's report stays as it was billed. The tests try each route that writes to a winter, and a script closes one under real load.
+- Removing a department: when it's refused, what it's then left out of, and that it moves no other figure, not even an odd cent. Generated tests compare it with a plain list. Tests and a script race it with scoops and with statements.
 - That a retry counts once, for all four kinds of entry: after a lost reply, a restart or a void, and when it races its first try. Also that a retried statement is issued once, and that a retry gets its first reply after the closing.
 - That confirming a token refuses one that has ended. A test revokes or replaces one partway through a request to every route.
 - Races between other requests, signing in, which check each route has, and that only an admin can tell who has an account. A search also sends generated requests to every route, and fails on a 500.
 
-**Checked at run time:** the ranges of all inputs, and that a department's new tons at a pile are no more than all its tons there. The database also refuses overlapping storms, two surveys of a pile at one time, scoops by another winter's loader, any change that would undo a void, and any change to a statement or its deletion.
+**Checked at run time:** the ranges of all inputs, and that a department's new tons at a pile are no more than all its tons there. The database also refuses overlapping storms, two surveys of a pile at one time, scoops by another winter's loader, any change that would undo a void or a department's removal, and any change to a statement or its deletion.
 
 slow/largest_bills.py bills the largest winters. It takes a few minutes, so the gate leaves it out. Run it on a new database, with psql installed:
 
