@@ -170,33 +170,37 @@ The winter now `is_closed`. Any write to it, or to its piles, loaders, entries, 
 A statement takes a little longer than a report, and keeps one core from other requests while it's worked out. If it keeps losing a race with new entries, all writes wait while it's tried alone. With a million entries that wait is about 9 seconds. A statement that takes over 15 seconds may get 503 until the yard is quiet.
 
 ## What's proved, and what's only tested
-**Proved,** of any report that's worked out from a winter's books:
+The proofs are about the arithmetic. They start from a winter's *books*, which are its surveys, and its deliveries and scoops added up by stretch and by storm. Reading those from the database is only tested, and so is writing the answer as JSON. Nor is it proved that a report or a statement can't fail or run out of time.
+
+**Proved,** of a report's costs and tons:
 - Charges, unexplained loss and remaining stock add up to the salt's cost to the cent, for each pile and in total, and none is negative, whatever is set aside. A pile's cost is that of its opening stock and its deliveries.
-- Each of the total's tons and costs is the sum of the piles'.
+- A pile's cost is divided by weight, and each share is less than a cent from exact. The total's figures are the sums of the piles', so a share there can be out by that much for each pile.
 - A department's tons at a pile are its own scoops there, at the reported scoop weights. It pays nothing toward a pile that it never drew from.
-- A pile's remaining stock is its last survey (or its opening stock), plus later deliveries, less later scoops, and it's overdrawn just if that's below zero. The tons left unaccounted for are its loss or its surplus, and it never has both.
+- A pile's remaining stock is its last survey (or its opening stock), plus later deliveries, less later scoops. If that's below zero, and only then, the pile is overdrawn and its stock is zero. The tons left unaccounted for are its loss or its surplus, and it never has both.
 - A pile has one stretch for each survey, with the times, tons and mark that are described above. Unless it's overdrawn, their missing tons add up exactly to its unexplained loss less its surplus.
-- The fit is given every stretch that isn't set aside, and no other. Whatever was delivered or scooped in those that are set aside, each loader has the same scoop weight and basis.
-- Each share of a pile's cost is less than a cent from exact. The total adds those up, so it can be out by that much for each pile.
-- Every scoop weight is within its loader's bounds. `at_minimum` and `at_maximum` are at that bound, and `fitted` is strictly between. A loader is `fixed` just if its bounds are equal, and otherwise `unsurveyed` just if it has no scoops in a stretch that the fit is given. Those two, and `indistinguishable`, have the nominal weight.
-- Take any two loaders that aren't `fixed` or `unsurveyed`. If their scoop counts in the stretches that the fit is given are in proportion to within 5%, both are `indistinguishable`, and each names the other.
-- A loader names the others that the search for lookalikes grouped with it, and no more.
-- `tons_per_storm` is the average that was scooped in the books' storms, rounded up, or the planned figure if there are none. At that rate the total stock covers `storms_left`, and not a tenth of a storm more.
+- `tons_per_storm` is the average that was scooped in a storm, rounded up, or the planned figure if no storm has scoops. At that rate the total stock covers `storms_left`, and not a tenth of a storm more.
+- A survey's volume is turned into tons to the nearest ten-thousandth.
 
-**Proved,** of any statement that's worked out from the books, the new scoops and the earlier statements' lines:
-- The amounts due on it and on the earlier ones, its unexplained loss and its remaining stock add up to the cost supplied, to the cent. That counts the earlier lines of removed departments. That each of those adds up to zero is checked on every call.
-- It has one line for each department in the books. That department's amounts due so far add up to its charge in the report on those books.
-- Each of its figures is as described above, with a half cent of new cost rounded up at each pile.
+**Proved,** of its scoop weights:
+- Every scoop weight is within its loader's bounds. `at_minimum` and `at_maximum` are at that bound, and `fitted` is strictly between. That a fitted weight agrees with the surveys is only tested.
+- The fit is given every stretch that isn't set aside, and no other. What was delivered or scooped in one that's set aside changes no loader's scoop weight or basis.
+- A loader is `fixed` just if its bounds are equal. Otherwise it's `unsurveyed` just if it has no scoops in the stretches that the fit is given. A `fixed`, `unsurveyed` or `indistinguishable` loader has its nominal weight.
+- Of the loaders that aren't `fixed` or `unsurveyed`, any two whose scoop counts are in proportion to within 5% are both `indistinguishable`, and name each other. The 5% is over all of those stretches together, so a busy one can outweigh quiet ones in which they worked apart. That no loader is called `indistinguishable`, or named, without a reason is only tested.
 
-It's also proved that a volume is weighed to the nearest ten-thousandth of a ton, and that the checks for yard staff, surveyors and the budget office each admit that role and admins, and nobody else, and only after confirming the caller's token.
+**Proved,** of a statement:
+- The amounts due on it and on the winter's earlier statements, its unexplained loss and its remaining stock add up to the cost supplied, to the cent. This relies on a removed department's earlier amounts adding up to zero, which is checked each time a statement is issued.
+- It has one line for each department. That department's amounts due so far add up to its charge in the preview.
+- Its tons and dollars are worked out as described above, with a half cent of new cost rounded up at each pile.
 
-**Where the proofs stop.** They start from the books as they were read, and end before the JSON is written. They don't say that working out a report or a statement can't panic or run out of time. Nor do they cover floating point, so these are **only tested:**
+**Proved,** of who may call: the checks for yard staff, surveyors and the budget office each admit that role and admins, and nobody else, and only after confirming the caller's token. The check for admins alone is only tested.
+
+**Only tested:**
 - The shapes' volumes, against worked examples.
-- That the fit is the best one. Generated tests check that no nearby fit is better, and that extreme loaders and counts don't make it panic. A script plays a noisy winter whose real weights are known.
-- Finding a loader that's matched only by a mix of several others, that no loader is grouped without a reason, and that one which the surveys weigh clearly stays fitted. Generated tests check those against a plain version, on up to seven loaders.
-- Reading the books from the database, including leaving out what was voided, putting surveys in order and finding their marks, writing the JSON, and who gets an odd cent. Generated tests send a winter to the server, and compare its weights, tons, costs, stretches and supply with a plain walk through the log. Those winters have two piles, two fitted loaders and a fixed one.
+- That the fit is the best one for the surveys. Generated tests check that no nearby fit is better, and that extreme loaders and counts don't make it fail. A script plays a noisy winter whose real weights are known.
+- Finding a loader that's matched only by a mix of several others, and that one which the surveys weigh clearly stays fitted. Generated tests check which loaders name each other against a simpler version, on up to seven loaders.
+- Reading the books: leaving out voided entries and removed departments, adding each entry to the right stretch and storm, putting surveys in order, and finding their pile's density and their marks. Also who gets an odd cent. Generated tests send a winter to the server, and compare its weights, tons, costs, stretches and supply with a plain walk through the log. Those winters have two piles, two fitted loaders and a fixed one.
 - Setting a stretch aside and putting it back, that the list of surveys doesn't show the reason, and matching departments' names, even when requests race.
-- Which entries a preview has, which scoops are new, and saving and reading statements. Generated tests compare previews and statements with the plain walk, while entries are logged and voided in billed periods.
+- Which entries a preview or a statement has, which scoops are new, and saving statements and finding the earlier ones. Generated tests compare previews and statements with the plain walk, while entries are logged and voided in billed periods.
 - That statements are in order and numbered without a gap, that a closed winter refuses every write, and that one which races the final statement is counted in it or refused. So it's only tested that a closed winter's report stays as it was billed. The tests try each route that writes to a winter, and a script closes one under real load.
 - Removing a department: when it's refused, what it's then left out of, and that it moves no other figure, not even an odd cent. Generated tests compare it with a plain list. Tests and a script race it with scoops and with statements.
 - That a retry counts once, for all four kinds of entry: after a lost reply, a restart or a void, and when it races its first try. Also that a retried statement is issued once, and that a retry gets its first reply after the closing.
