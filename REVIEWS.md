@@ -22,3 +22,21 @@ These look deliberate, and README.md or NOTES.md gives the rule behind all but t
 9. **A dismissed admin can stay an admin.** They make a token for account 1, and it still works once their own is revoked. What they then do is recorded as account 1's.
 10. **Smaller ones.** A delivery that's sent again under its key from another account counts twice. "Écoles" and "écoles" are two departments, and so are "Parks" with and without a trailing no-break space. A surveyor can list what deliveries cost.
 11. **A misspelled `through` is ignored.** `/report?thru=TIME` answers 200 with the whole winter, and a report doesn't say what time it goes through. In one winter that was $64,160 in place of $160.
+
+## 7 January 2027, at 7fac32f
+**No bug was found.** This review looked where the first didn't, again on the built program and Postgres:
+- A failing database. Its connections were cut 4,329 times, 729 of them in place of a commit's reply, and it was out of reach four times, while clients retried under their keys. Each of 6,352 entries counted once, and 106 statements were numbered without a gap and added up to the report.
+- Upgrading from the builds at 16157d2 and 555745a, with a million entries. The new build was killed while it made its index, and then two copies started at once. The index was mended, charges and retries were as before, and neither old build would start again.
+- 192 winters of up to 200 loaders, with nominal weights on a bound, bounds 0.0001 apart, and a survey that's out by a million tons. A separate search found no better fit. With 200 loaders and too few surveys, a report took half a second.
+- A winter in progress, fractions of a microsecond, leap seconds, years 0 and 9999, repeated fields, each PATCH route, another list's `after`, and a key that's used again on another route or after a later change.
+- A winter that cost $630 billion, and 500 statements of 300 lines, which were listed in 0.3 seconds. A new winter of 90,000 entries beside an old one of a million took 2 seconds to report or bill, with Postgres's statistics out of date.
+
+### For the owner to decide
+These go on from the list above, with the same price and loader. A pile opens with 1,000 tons unless it says otherwise.
+
+12. **Salt that's moved between piles can't be recorded.** Streets takes 100 scoops from North before each of two surveys, which find 800 and 400 tons, since 200 were trucked to an empty South. Streets pays $40,000, and not $32,000. Setting that stretch aside mends its bill, but $16,000 is called loss, and Parks then takes South's 200 tons for $0. Logging them as a delivery makes the cost supplied $96,000, where the city paid $80,000. Should there be an entry for a move?
+13. **A missing delivery ticket at one pile changes the bills at another.** Streets takes 400 scoops from North, which is surveyed at 40 tons, and pays $76,800. The same loader takes 400 for Parks from South, which is surveyed at 1,040, since a delivery of 1,000 hasn't been logged. Streets now pays $51,200, and North has a $25,600 loss. The report shows `at_minimum` and a surplus, but a statement has neither, and nothing stops it from being final.
+14. **A tally that's dated after a survey takes its salt twice.** A crew takes 200 scoops, and a survey finds exactly 600 tons. If the last 100 are logged at the end of their shift, after the survey, Streets pays $40,000 and not $32,000, the loss is $12,000, and the stock is 350 tons. README.md doesn't tell the yard to split a tally at a survey.
+15. **A pair of lookalikes can cost a third loader its fit.** Two loaders always work together at North, with 400 scoops each over ten surveys. A third takes 400 at South, and a survey puts it at 2.405 tons. Both piles open with 2,000. Log one scoop at South by one of the pair, and the third is `indistinguishable` from both, since its counts match the *difference* between theirs. Its department's $76,960 becomes $64,000, with $12,800 of loss, though that one scoop could move its weight by only about 0.001 tons.
+16. **Reopening a winter doesn't correct the next one's opening stock.** Close one with 800 tons left, and open the next with those, at $64,000. Reopen the first, log 100 late scoops, and close it again. That $16,000 is billed, and is also still in the next winter's stock, to be billed again or called loss. Nothing warns of it.
+17. **Two kinds of retry don't get their first reply.** A refusal isn't remembered, so a removal that got 409 is carried out if it's sent again under its key once the scoops are voided. And `POST /accounts/:id/token` ignores its key, so a duplicate ends the token that the first reply gave. README.md and NOTES.md mention neither.
