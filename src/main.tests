@@ -647,32 +647,42 @@ test "a loader whose stretches are all set aside is unsurveyed, unless it's fixe
   })
 }
 
-test "a mark covers a longer stretch once the survey before it is voided" {
+fn void_survey(by: TestClient, survey: Int) -> Reply { by.post("/surveys/{survey}/void", "") }
+
+fn is_held_by_mark(reply: Reply) -> Bool {
+  reply.status() == 409 and reply.text_at("code") == "stretch_set_aside"
+}
+
+test "nobody can void either end of a stretch that's set aside, or log a survey within it" {
   with_server(() => {
     yard = robbed_yard()
-    expect set_aside(admin(), 3).status() == 204
-    expect yard.surveyor.post("/surveys/2/void", "").status() == 204
+    expect set_aside(hire(:budget), 3).status() == 204
+    (before, surveys) = (yard.report().body, yard.list("surveys").body)
 
-    report = yard.report()
-    expect marks_in(report) == [false, true] and report.int_at("piles.0.stretches.1.survey_id") == 3
-    expect report.text_at("piles.0.stretches.1.starts_at") == january(2)
-    expect tons_in(report, "gone_tons") == [200, 520]
-    expect tons_in(report, "scooped_tons") == [200, 400]
-    expect tons_in(report, "missing_tons") == [0, 120]
-    expect costs_in(report) == [48_000, 0, 9_600, 22_400]
-    expect set_aside(admin(), 2).status() == 409
+    for person in [yard.surveyor, admin()] {
+      within = Yard { ..copy yard, surveyor: person }.survey(january(5), 400)
+      for refused in [void_survey(person, 3), void_survey(person, 2), within] {
+        expect is_held_by_mark(refused) and not refused.contains("Gate")
+      }
+    }
+
+    expect yard.report().body == before and yard.list("surveys").body == surveys
+    expect costs_in(yard.report()) == [48_000, 0, 9_600, 22_400]
+
+    expect void_survey(yard.surveyor, 1).status() == 204
+    expect costs_in(yard.report()) == [48_000, 0, 9_600, 22_400]
+    expect yard.survey(january(7), 280).status() == 201
+    expect costs_in(yard.report()) == [48_000, 0, 9_600, 22_400]
   })
 }
 
-test "and a shorter one once a survey is logged within it" {
+test "a survey is corrected once its stretch has been put back" {
   with_server(() => {
-    yard = robbed_yard()
-    expect set_aside(admin(), 3).status() == 204
-    _ = id_of(yard.survey(january(5), 400))
-
-    report = yard.report()
-    expect marks_in(report) == [false, false, false, true]
-    expect tons_in(report, "missing_tons") == [0, 0, 0, 120]
+    (yard, budget) = (robbed_yard(), hire(:budget))
+    expect set_aside(budget, 3).status() == 204 and put_back(budget, 3).status() == 204
+    expect void_survey(yard.surveyor, 3).status() == 204
+    expect set_aside(budget, id_of(yard.survey(january(6), 281))).status() == 204
+    expect costs_in(yard.report()) == [48_000, 0, 9_520, 22_480]
   })
 }
 
