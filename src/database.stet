@@ -195,6 +195,25 @@ pub Migrations is db.Schema {
       "department",
       "new.is_removed or not old.is_removed",
     ),
+    db_rules.on_insert(
+      "set_aside_is_never_split",
+      "survey",
+      """
+        not exists (select 1 from set_aside where survey_id = (
+          select id from survey where pile_id = new.pile_id and at > new.at and voided_at is null
+          order by at limit 1))
+        """,
+    ),
+    db_rules.on_update(
+      "set_aside_keeps_its_ends",
+      "survey",
+      """
+        old.voided_at is not null or new.voided_at is null
+          or not exists (select 1 from set_aside where survey_id in (new.id, (
+            select id from survey where pile_id = new.pile_id and at > new.at and voided_at is null
+            order by at limit 1)))
+        """,
+    ),
   ]
 }
 

@@ -13,7 +13,9 @@ import server/scenarios {
 }
 import server/test_db
 import server/two_worlds
-import ./plain_log { Day, Finding, Kind, Logged, Machine, PlainDepartment, PlainPile }
+import ./plain_log {
+  Day, Finding, Kind, Logged, Machine, PlainDepartment, PlainMark, PlainPile, PlainSurvey,
+}
 import ./units { Tons, Usd }
 
 with scenarios
@@ -771,16 +773,27 @@ test "of two marks that are sent at once, one is kept whole" {
   })
 }
 
-test "a stretch that's set aside just as its survey is voided leaves no mark" {
+test "of a mark and a void of its survey that are sent at once, just one succeeds" {
+  head_start = each(0ms, 2ms, 10ms, 50ms)
   with_server(() => {
     yard = robbed_yard()
-    statuses = tasks.map_index(2, i => match i {
-      0 => set_aside(admin(), 2).status()
-      else => yard.surveyor.post("/surveys/2/void", "").status()
-    })
+    (voided, marked) = simulate(
+      only: [],
+      () => tasks.all(
+        () => void_survey(yard.surveyor, 2),
+        () => {
+          wait(head_start)
+          set_aside(admin(), 2)
+        },
+      ),
+    )
 
-    expect statuses == [204, 204] or statuses == [409, 204]
-    expect marks_in(yard.report()) == [false, false]
+    if marked.status() == 204 {
+      expect is_held_by_mark(voided) and marks_in(yard.report()) == [false, true, false]
+    } else {
+      expect voided.status() == 204 and marked.text_at("code") == "survey_voided"
+      expect marks_in(yard.report()) == [false, false]
+    }
   })
 }
 
@@ -1891,6 +1904,22 @@ test "the database keeps a voided entry void" {
   })
 }
 
+test "the database keeps the ends of a stretch that's set aside, and adds no survey between them" {
+  with_server(() => {
+    _ = robbed_yard()
+    expect set_aside(admin(), 3).status() == 204
+    for id in 1..=3 {
+      expect is_refused("update survey set voided_at = now(), voided_by = 1 where id = {id}")
+        == (id > 1)
+      expect is_refused("""
+        insert into survey (pile_id, at, measured, cubic_ft, logged_by)
+        select pile_id, at + interval '1 hour', measured, 0, 1 from survey where id = {id}
+        """)
+        == (id == 2)
+    }
+  })
+}
+
 test "the database keeps a removed department removed" {
   with_server(() => {
     _ = id_of(add_department("Prks"))
@@ -2113,6 +2142,72 @@ test "previews and statements agree with a plain log that keeps being corrected"
     }
 
     expect north.checked_bills() == costs_in(north.preview(january(billed_day)))[..2]
+  })
+}
+
+type SurveyStep = log | void | set_aside | put_back
+
+// Each stretch that the report has as set aside: its pile's position, its start and its end.
+fn marked_spans_in(report: Reply) -> List<(Int, Text, Text)> {
+  var spans = List<(Int, Text, Text)>()
+  for pile in 0..report.int_at("piles.size") {
+    for at in 0..report.int_at("piles.{pile}.stretches.size") {
+      path = "piles.{pile}.stretches.{at}"
+      if report.json_at(path).contains(`"set_aside"`) {
+        spans.push((pile, report.text_at("{path}.starts_at"), report.text_at("{path}.ends_at")))
+      }
+    }
+  }
+
+  spans
+}
+
+test "a stretch stays as it was set aside until it's put back, and holds up nothing else" (
+  seed: Int,
+) {
+  set_time_limit(2m)
+  with_server(() => {
+    north = open_yard()
+    expect north.move("starts_at", january(1)).status() == 200
+    yards = [copy north, Yard { ..copy north, pile: id_of(add_pile(north.winter, "South")) }]
+    var rng = random.new(seed), surveys = List<PlainSurvey>(), marks = List<PlainMark>()
+    for _ in 0..40 {
+      step = if surveys.size < 3 { :log } else { SurveyStep.all[rng.below(SurveyStep.all.size)] }
+      if step == :log {
+        (pile, day) = (rng.below(2), 1 + rng.below(8))
+        reply = yards[pile].survey(january(day), 900)
+        if surveys.any(other => other.pile == pile and other.day == day and not other.is_voided) {
+          expect reply.text_at("code") == "already_surveyed"
+        } else if marks.any(mark => mark.covers(pile, day)) {
+          expect is_held_by_mark(reply)
+        } else {
+          surveys.push(PlainSurvey { id: id_of(reply), pile, day })
+        }
+      } else {
+        edit chosen = surveys[rng.below(surveys.size)]
+        reply = match step {
+          :void => void_survey(north.surveyor, chosen.id)
+          :set_aside => set_aside(admin(), chosen.id)
+          else => put_back(admin(), chosen.id)
+        }
+
+        if chosen.is_voided {
+          expect reply.status() == if step == :void { 204 } else { 409 }
+        } else if step == :void and marks.any(mark => mark.covers(chosen.pile, chosen.day)) {
+          expect is_held_by_mark(reply)
+        } else {
+          expect reply.status() == 204
+          chosen.is_voided = step == :void
+          marks.retain(mark => mark.end.id != chosen.id)
+          if step == :set_aside { marks.push(PlainMark.ending_at(copy chosen, surveys)) }
+        }
+      }
+
+      expect marked_spans_in(north.report())
+        == marks
+          .map(mark => (mark.end.pile, january(max(mark.from_day, 1)), january(mark.end.day)))
+          .sorted()
+    }
   })
 }
 

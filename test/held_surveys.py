@@ -1,0 +1,57 @@
+#!/usr/bin/env python3
+"""Holds a surveyor's request up after it has begun, and meanwhile sets aside the stretch that it
+would change. The request can't see that mark, and still has to be refused."""
+import contextlib
+import os
+import subprocess
+from concurrent.futures import ThreadPoolExecutor
+
+from bulk import sql
+from service import add, call, running, send
+
+
+@contextlib.contextmanager
+def surveys_locked():
+    with subprocess.Popen(["psql", "-qXAt", os.environ["DATABASE_URL"]], text=True,
+                          stdin=subprocess.PIPE, stdout=subprocess.PIPE) as psql:
+        print("begin; lock table survey in share mode; select 'locked';", file=psql.stdin, flush=True)
+        assert psql.stdout.readline() == "locked\n"
+        yield
+
+
+def wait_until_held():
+    sql("""
+        set statement_timeout = '60s';
+        do $$ begin
+          while not exists (select 1 from pg_locks where relation = 'survey'::regclass and not granted)
+          loop perform pg_sleep(0.01); end loop;
+        end $$
+        """)
+
+
+def survey(day):
+    return dict(at=f"2026-01-0{day}T00:00:00Z", shapes=[{"type": "empty"}])
+
+
+with ThreadPoolExecutor(1) as pool, running():
+    add("/winters", name="W", starts_at="2025-11-01T00:00:00Z", ends_at="2026-05-01T00:00:00Z",
+        planned_tons_per_storm=500)
+    add("/winters/1/piles", name="North", lb_per_cubic_ft=80, opening_tons=1_000, opening_cost=80_000)
+    first, last = [add("/piles/1/surveys", **survey(day)) for day in [2, 4]]
+
+    for marked, path, body in [
+        (last, f"/surveys/{last}/void", {}),
+        (last, f"/surveys/{first}/void", {}),
+        (last, "/piles/1/surveys", survey(3)),
+        (first, "/piles/1/surveys", survey(1)),
+    ]:
+        with surveys_locked():
+            held = pool.submit(send, path, body)
+            wait_until_held()
+            call(f"/surveys/{marked}/set-aside", dict(reason="Gate found open"))
+            as_marked = call("/winters/1/report")
+
+        status, reply = held.result()
+        assert status == 409 and reply["code"] == "stretch_set_aside", (path, status, reply)
+        assert call("/winters/1/report") == as_marked
+        assert send(f"/surveys/{marked}/set-aside", method="DELETE")[0] == 204
