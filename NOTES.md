@@ -20,6 +20,7 @@
 14. No scoops that count ever belong to a removed department, even when requests race.
 15. Removing a department changes no other department's tons or cost, and no loss or stock, in any report.
 16. Only an admin removes a department, and a removal can't be undone.
+17. A stretch that's set aside keeps the surveys at its ends, and gains none between them, until it's put back, even when requests race.
 
 ## Other rules
 - A winter's piles and loaders are its own, and departments are shared. To carry salt over, give the new winter's pile the old one's remaining tons and cost as its opening stock.
@@ -29,7 +30,8 @@
 - A retry of the request that added a department, or that logged its scoops, gets its first reply after the removal, and brings nothing back.
 - The opening stock counts as a pile's first survey. Every stretch between two surveys counts equally in the fit, unless it's set aside. The service never sets one aside by itself.
 - A stretch that's set aside is only left out of the fit. Its scoops are charged at the reported weights, its deliveries count, and its survey still gives the pile's weight.
-- The mark stays with its survey. If an earlier survey is logged or voided, it covers the stretch that now ends there. If its own survey is voided, it covers nothing, and can't be changed or removed.
+- A survey at the same time as either end of a stretch that's set aside is `already_surveyed`. Voiding one again is 204, even if it's within such a stretch.
+- A stored mark on a voided survey covers nothing and blocks nothing, and can't be changed or removed.
 - A pile's loss and surplus are netted over the winter, since counting survey by survey would turn measuring error into loss. So a later surplus, or overdrawing the pile, cancels its earlier loss. One pile's surplus doesn't hide another's loss.
 - Nobody is billed for more than the city paid. A pile with a surplus has no loss, and its cost is spread over more tons.
 - In the report, a ton costs its pile's average for the winter, including the opening stock. So a late delivery or survey changes earlier charges, and the next statement trues them up.

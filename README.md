@@ -129,7 +129,7 @@ Both routes are for the budget office, and answer 204. An unknown survey is 404,
 
 - **A steady leak, or a theft that nobody sets aside, still reads as heavier scoops,** as far as the loaders' bounds allow.
 - **A wrong survey is voided, not set aside.** Otherwise it would still give the pile's weight, and spoil the next stretch too.
-- The mark stays with its survey. If an earlier survey is logged or voided, it covers the stretch that now ends there. If its own survey is voided, the mark goes with it, so look at the stretches again.
+- **A stretch can't change while it's set aside.** Voiding the survey at either end, or logging one within it, is 409 `stretch_set_aside`, even for an admin. The budget office puts it back first, and sets it aside again once the surveys are right.
 
 ## Billing, and closing a winter
 The report keeps moving, so the budget office bills by statements, which never change. Each asks a department for what the preview charges it, less what it has been billed already.
@@ -199,7 +199,8 @@ The proofs are about the arithmetic. They start from a winter's *books*, which a
 - That the fit is the best one for the surveys. Generated tests check that no nearby fit is better, and that extreme loaders and counts don't make it fail. A script plays a noisy winter whose real weights are known.
 - Finding a loader that's matched only by a mix of several others, and that one which the surveys weigh clearly stays fitted. Generated tests check which loaders name each other against a simpler version, on up to seven loaders.
 - Reading the books: leaving out voided entries and removed departments, adding each entry to the right stretch and storm, putting surveys in order, and finding their pile's density and their marks. Also who gets an odd cent. Generated tests send a winter to the server, and compare its weights, tons, costs, stretches and supply with a plain walk through the log. Those winters have two piles, two fitted loaders and a fixed one.
-- Setting a stretch aside and putting it back, that the list of surveys doesn't show the reason, and matching departments' names, even when requests race.
+- Setting a stretch aside and putting it back, that neither the list of surveys nor a refusal shows the reason, and matching departments' names, even when requests race.
+- That a stretch stays as it was set aside. Generated tests compare it with a plain list, and a script holds up a surveyor's request while the mark is made.
 - Which entries a preview or a statement has, which scoops are new, and saving statements and finding the earlier ones. Generated tests compare previews and statements with the plain walk, while entries are logged and voided in billed periods.
 - That statements are in order and numbered without a gap, that a closed winter refuses every write, and that one which races the final statement is counted in it or refused. So it's only tested that a closed winter's report stays as it was billed. The tests try each route that writes to a winter, and a script closes one under real load.
 - Removing a department: when it's refused, what it's then left out of, and that it moves no other figure, not even an odd cent. Generated tests compare it with a plain list. Tests and a script race it with scoops and with statements.
@@ -207,7 +208,7 @@ The proofs are about the arithmetic. They start from a winter's *books*, which a
 - That confirming a token refuses one that has ended. A test revokes or replaces one partway through a request to every route.
 - Races between other requests, signing in, which check each route has, and that only an admin can tell who has an account. A search also sends generated requests to every route, and fails on a 500.
 
-**Checked at run time:** the ranges of all inputs, and that a department's new tons at a pile are no more than all its tons there. The database also refuses overlapping storms, two surveys of a pile at one time, scoops by another winter's loader, any change that would undo a void or a department's removal, and any change to a statement or its deletion.
+**Checked at run time:** the ranges of all inputs, and that a department's new tons at a pile are no more than all its tons there. The database also refuses overlapping storms, two surveys of a pile at one time, scoops by another winter's loader, voiding a survey at either end of a stretch that's set aside or adding one within it, any change that would undo a void or a department's removal, and any change to a statement or its deletion.
 
 slow/largest_bills.py bills the largest winters. It takes a few minutes, so the gate leaves it out. Run it on a new database, with psql installed:
 

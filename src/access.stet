@@ -264,6 +264,13 @@ SetAsides is tables.Shared {
 
 pub fn set_asides_for(_: BudgetOffice) -> sql.Writable<SetAsides, sql.Everyone> { SetAsides.rows() }
 
+// Says which surveys have a mark, and leaves out its reason.
+pub fn marked_surveys(_: Surveyor) -> sql.Rows<Marked> {
+  "select survey_id from {SetAsides.rows()}"
+}
+
+pub data Marked is Row { survey_id: Int }
+
 pub type Storms {}
 
 Storms is tables.Shared {

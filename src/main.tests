@@ -688,6 +688,25 @@ test "a survey is corrected once its stretch has been put back" {
   })
 }
 
+test "a stored mark on a voided survey covers nothing, and blocks nothing" {
+  test_db.run(
+    main,
+    database.Migrations.steps[..23],
+    inserts: [
+      "insert into winter values (9, 'Stored', '2026-11-01Z', '2027-05-01Z', 100)",
+      "insert into pile values (9, 9, 'North', 80, 1000, 80000)",
+      "insert into survey values (9, 9, '2027-01-04Z', jsonb_build_object('shapes', jsonb_build_array(jsonb_build_object('type', 'empty'))), 0, 1, now(), 1, now())",
+      "insert into set_aside values (9, 'Gate found open', 1, now())",
+    ],
+    () => {
+      yard = Yard { ..open_yard(), winter: 9, pile: 9 }
+      ids = [3, 5, 4].map(day => id_of(yard.survey(january(day), 900)))
+      expect marks_in(yard.report()) == [false, false, false]
+      for id in [9, ids[2], ids[0], ids[1]] { expect void_survey(admin(), id).status() == 204 }
+    },
+  )
+}
+
 test "a stretch that's set aside may hold a surplus" {
   with_server(() => {
     yard = robbed_yard(last_found: 460)
@@ -1315,13 +1334,14 @@ test "a winter that was stored before there were statements is open, and has non
   )
 }
 
-// It has one entry of each kind, whose id is 1, and a second survey, whose stretch is set aside.
+// It has one entry of each kind, whose id is 1, and two more surveys. The last one's stretch is set
+// aside.
 fn busy_yard() -> Yard {
   yard = past_yard()
   _ = id_of(yard.deliver(on(11, 5), 100, 12_000))
   _ = id_of(yard.scoop(on(11, 10), yard.cat, yard.streets, 100))
   _ = id_of(yard.storm(on(11, 10), on(11, 11)))
-  _ = id_of(yard.survey(on(11, 20), 880))
+  for day in [20, 30] { _ = id_of(yard.survey(on(11, day), 880)) }
   _ = id_of(yard.scoop(on(12, 10), yard.cat, yard.parks, 100))
   expect set_aside(admin(), id_of(yard.survey(on(12, 20), 640))).status() == 204
   yard
@@ -1372,8 +1392,8 @@ const writes_to_a_winter: List<Write> = [
   Write { method: "POST", route: "/scoops/:id/void" },
   Write { method: "POST", route: "/surveys/:id/void" },
   Write { method: "POST", route: "/storms/:id/void" },
-  Write { method: "DELETE", route: "/surveys/:id/set-aside", id: 2 },
-  Write { method: "POST", route: "/surveys/:id/set-aside", id: 2, body: `{"reason":"Theft"}` },
+  Write { method: "DELETE", route: "/surveys/:id/set-aside", id: 3 },
+  Write { method: "POST", route: "/surveys/:id/set-aside", id: 3, body: `{"reason":"Theft"}` },
   Write {
     method: "POST",
     route: "/winters/:winter_id/statements",
@@ -1452,6 +1472,7 @@ test "a write to a closed winter that's wrong anyway is refused for that" {
     expect yard.deliver(on(5, 2), 1, 80).text_at("code") == "outside_winter"
     expect yard.scoop(on(2, 1), 99, yard.parks, 1).text_at("field") == "loader_id"
     expect yard.survey(on(11, 20), 5).text_at("code") == "already_surveyed"
+    expect is_held_by_mark(yard.survey(on(12, 1), 5)) and is_held_by_mark(void_survey(admin(), 3))
     expect yard.issue(on(1, 31)).text_at("code") == "out_of_order"
     expect add_pile(yard.winter).text_at("code") == "name_taken"
     expect admin().patch("/loaders/{yard.cat}", `{"max_tons":1}`).status() == 400
@@ -1985,7 +2006,7 @@ fn plain_yards() -> (Yard, Yard, [Int; 3]) {
 fn check_against_plain_log(logbook: [Logged]) {
   with_server(() => {
     (north, south, loader_ids) = plain_yards()
-    var counted = List<Logged>()
+    var counted = List<Logged>(), to_set_aside = List<Int>()
     for entry in logbook {
       reply = (if entry.is_south { south } else { north }).log(entry, loader_ids)
       if counted.any(other => entry.clashes_with(other)) {
@@ -1993,17 +2014,16 @@ fn check_against_plain_log(logbook: [Logged]) {
         continue
       }
 
-      if entry.kind == :surveys and entry.is_set_aside {
-        expect set_aside(admin(), id_of(reply)).status() == 204
-      }
-
       if entry.is_voided {
         expect admin().post("/{entry.kind.name}/{id_of(reply)}/void", "").status() == 204
       } else {
         expect reply.status() == 201
         counted.push(entry)
+        if entry.kind == :surveys and entry.is_set_aside { to_set_aside.push(id_of(reply)) }
       }
     }
+
+    for id in to_set_aside { expect set_aside(admin(), id).status() == 204 }
 
     report = north.report()
     check_figures(report, counted, checked_weights(report, counted, loader_ids))
@@ -2121,12 +2141,11 @@ test "previews and statements agree with a plain log that keeps being corrected"
       for (id, entry) in counted {
         if entry.is_voided {
           expect admin().post("/{entry.kind.name}/{id}/void", "").status() == 204
-        } else if entry.kind == :surveys and entry.is_set_aside {
-          expect set_aside(admin(), id).status() == 204
         }
       }
 
       counted.retain(((_, entry)) => not entry.is_voided)
+      marked = counted.filter(((_, entry)) => entry.kind == :surveys and entry.is_set_aside)
       var log = counted.map(((_, entry)) => entry)
       for at in round..logbook.size by 3 {
         entry = logbook[at]
@@ -2137,7 +2156,10 @@ test "previews and statements agree with a plain log that keeps being corrected"
         log.push(Logged { ..entry, is_set_aside: false })
       }
 
+      // The marks are put back afterward, so that the next round's surveys aren't refused.
+      for (id, _) in marked { expect set_aside(admin(), id).status() == 204 }
       north.check_statement(log, loader_ids, billed_day, day)
+      for (id, _) in marked { expect put_back(admin(), id).status() == 204 }
       billed_day = day
     }
 

@@ -74,14 +74,40 @@ fn log_survey(
     """)
     else fail error.conflict("The pile has a survey at that time.", code: "already_surveyed")
 
+  check_not_set_aside(edit tx, surveyor, pile.id, saved.at)
   winter.check_open()
   Created(saved.weighed(pile))
 }
 
+data Placed is Row { pile_id: Id<Piles>, at: Moment, voided_at: Moment? }
+
 fn void_survey(surveyor: Surveyor, edit tx: Tx, id: Id<Surveys>) {
+  survey = error.found(tx.one<Placed>("select * from {access.surveys()} where id = {id}"))
+  if survey.voided_at is none {
+    check_not_set_aside(edit tx, surveyor, survey.pile_id, survey.at)
+  }
+
+  piles.winter_of(edit tx, survey.pile_id).check_open()
   voided = entries.voiding<Surveys>(surveyor.account_id)
-  pile_id = tx.execute_one<Id<Piles>>(
-    "update {access.surveys_for(surveyor)} set {voided} where id = {id} returning pile_id"
-  )
-  piles.winter_of(edit tx, error.found(pile_id)).check_open()
+  tx.must_change("update {access.surveys_for(surveyor)} set {voided} where id = {id}")
+}
+
+// Fails with 409 if the stretch on either side of the pile's survey at this time is set aside.
+// Those are the stretches that it and the next survey end.
+fn check_not_set_aside(edit tx: Tx, surveyor: Surveyor, pile_id: Id<Piles>, at: Moment) {
+  marked = tx.one<Int>("""
+    select mark.survey_id from {access.marked_surveys(surveyor)} mark
+    where mark.survey_id in (
+      select survey.id from {access.surveys()}
+      where survey.pile_id = {pile_id} and survey.at >= {at} and survey.voided_at is null
+      order by survey.at limit 2)
+    limit 1
+    """)
+
+  if marked is not none {
+    fail error.conflict(
+      "That would change a stretch that's set aside, so the budget office has to put it back first.",
+      code: "stretch_set_aside",
+    )
+  }
 }

@@ -39,6 +39,15 @@ with ThreadPoolExecutor(1) as pool, running():
     add("/winters/1/piles", name="North", lb_per_cubic_ft=80, opening_tons=1_000, opening_cost=80_000)
     first, last = [add("/piles/1/surveys", **survey(day)) for day in [2, 4]]
 
+    # Postgres would read a small table whole, and so see a conflict between any two requests.
+    add("/winters/1/piles", name="South", lb_per_cubic_ft=80, opening_tons=0, opening_cost=0)
+    sql("""
+        insert into survey (pile_id, at, measured, cubic_ft, logged_by)
+          select 2, timestamptz '2025-11-01Z' + n * interval '1 minute', '{"shapes": [{"type": "empty"}]}', 0, 1
+          from generate_series(1, 5000) n;
+        analyze survey
+        """)
+
     for marked, path, body in [
         (last, f"/surveys/{last}/void", {}),
         (last, f"/surveys/{first}/void", {}),
