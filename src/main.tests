@@ -525,6 +525,60 @@ fn cost_at(report: Reply, part: Str) -> Usd {
   Usd.read(report.json_at("total.{part}.cost")) else panic("a cost has two places")
 }
 
+// ## Too few scoops
+
+// Its pile opens with 2,000 tons at $80, and its loaders may take from 1.6 to 2.5.
+fn large_yard() -> Yard {
+  yard = past_yard()
+  expect admin().patch("/piles/{yard.pile}", large_opening).status() == 200
+  expect admin().patch("/loaders/{yard.deere}", `{"min_tons":1.6}`).status() == 200
+  yard
+}
+
+const large_opening: Str = `{"opening_tons":2000,"opening_cost":160000}`
+
+test "one surveyed scoop doesn't price a whole winter" {
+  with_server(() => {
+    yard = large_yard()
+    _ = id_of(yard.scoop(on(11, 10), yard.cat, yard.streets, 1))
+    _ = id_of(yard.survey(on(11, 20), 1_990))
+    _ = id_of(yard.scoop(on(1, 10), yard.cat, yard.streets, 400))
+    expect scoop_in(yard.report()) == "2.0000 too_few_scoops"
+    expect costs_in(yard.report()) == [64_160, 0, 640, 95_200]
+    expect usd_at(yard.close(), "lines.0.amount_due") == 64_160
+    expect costs_in(yard.report()) == [64_160, 0, 640, 95_200]
+  })
+}
+
+test "a loader is fitted from its fiftieth surveyed scoop" {
+  with_server(() => {
+    yard = large_yard()
+    _ = id_of(yard.scoop(on(11, 10), yard.cat, yard.streets, 49))
+    _ = id_of(yard.survey(on(11, 20), 1_890))
+    expect scoop_in(yard.report()) == "2.0000 too_few_scoops"
+    expect costs_in(yard.report()) == [7_840, 0, 960, 151_200]
+
+    _ = id_of(yard.scoop(on(11, 15), yard.cat, yard.streets, 1))
+    expect scoop_in(yard.report()) == "2.2000 fitted"
+    expect costs_in(yard.report()) == [8_800, 0, 0, 151_200]
+  })
+}
+
+test "a loader with too few scoops doesn't push its error onto another" {
+  with_server(() => {
+    yard = large_yard()
+    _ = id_of(yard.scoop(on(11, 10), yard.cat, yard.streets, 100))
+    _ = id_of(yard.survey(on(11, 20), 1_780))
+    _ = id_of(yard.scoop(on(12, 10), yard.cat, yard.streets, 100))
+    _ = id_of(yard.scoop(on(12, 10), yard.deere, yard.parks, 10))
+    _ = id_of(yard.survey(on(12, 20), 1_536))
+
+    report = yard.report()
+    expect [0, 1].map(at => scoop_in(report, at)) == ["2.2000 fitted", "2.0000 too_few_scoops"]
+    expect costs_in(report) == [35_200, 1_600, 320, 122_880]
+  })
+}
+
 // ## Stretches
 
 // Streets takes 100 scoops of 2 tons before each of three surveys, whose ids are 1 to 3. Unless the
