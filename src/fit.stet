@@ -55,6 +55,7 @@ pub fn scoop_weights(loaders: [Loader], intervals: [Interval]) -> List<ScoopWeig
   }
 
   claim names_alike_pairs(result, intervals)
+  claim rest_on_enough_scoops(result, intervals)
 
   // A loader names those that the search grouped with it, and no others.
   spec unknowns = unknowns_among(loaders, intervals)
@@ -87,6 +88,17 @@ spec fn is_surveyed(loader: Loader, intervals: [Interval]) -> Bool {
 spec fn is_unknown(loader: Loader, intervals: [Interval]) -> Bool {
   loader.min_tons < loader.max_tons and is_surveyed(loader, intervals)
 }
+
+// A loader with fewer than 50 scoops in the intervals gets no weight from the surveys.
+pub spec fn rest_on_enough_scoops(weights: [ScoopWeight], intervals: [Interval]) -> Bool {
+  every weight in weights {
+    if weight.scoop_tons != weight.loader.nominal_tons or is_from_surveys(weight.basis) {
+      counts_of(weight.loader, intervals).sum() >= 50
+    }
+  }
+}
+
+spec fn is_from_surveys(basis: Basis) -> Bool { basis is :fitted | :at_minimum | :at_maximum }
 
 // Any two loaders whose scoop counts are alike name each other, unless one of them needs no fit.
 pub spec fn names_alike_pairs(weights: [ScoopWeight], intervals: [Interval]) -> Bool {

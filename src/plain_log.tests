@@ -149,10 +149,18 @@ pub fn weights(log: [Logged]) -> List<PlainWeight> {
   }
 
   [
-    if cat_squared > 0 { PlainWeight { tons: cat } } else { Machine.cat.kept("unsurveyed") },
-    if deere_squared > 0 { PlainWeight { tons: deere } } else { Machine.deere.kept("unsurveyed") },
+    Machine.cat.settled(cat, all.sum(s => s.cat)),
+    Machine.deere.settled(deere, all.sum(s => s.deere)),
     Machine.weighed.kept("fixed"),
   ]
+}
+
+fn Machine.settled(self, tons: F64, scoops: Int) -> PlainWeight {
+  match scoops {
+    0 => @kept("unsurveyed")
+    1..=49 => @kept("too_few_scoops")
+    else => PlainWeight { tons }
+  }
 }
 
 // ## Piles

@@ -110,6 +110,7 @@ pub fn report(books: Books) -> Report {
   spec intervals = books.piles.flat_map(pile => pile.intervals())
   claim result.loaders == fit.scoop_weights(books.loaders, intervals)
   claim fit.names_alike_pairs(result.loaders, intervals)
+  claim fit.rest_on_enough_scoops(result.loaders, intervals)
 
   loaders = fit.scoop_weights(books.loaders, books.piles.flat_map(pile => pile.intervals()))
   scale = Scale(loaders)
