@@ -21,6 +21,7 @@
 15. Removing a department changes no other department's tons or cost, and no loss or stock, in any report.
 16. Only an admin removes a department, and a removal can't be undone.
 17. A stretch that's set aside keeps the surveys at its ends, and gains none between them, until it's put back, even when requests race.
+18. No weight comes from the surveys unless the loader has at least 50 scoops in stretches that aren't set aside, apart from in a winter that was closed before that rule and hasn't been reopened.
 
 ## Other rules
 - A winter's piles and loaders are its own, and departments are shared. To carry salt over, give the new winter's pile the old one's remaining tons and cost as its opening stock.
@@ -46,7 +47,8 @@
 - Correcting a pile's density weighs its earlier surveys again.
 - Remaining stock is the last survey, plus later deliveries, less later scoops. If that's below zero, it's zero and the pile `is_overdrawn`.
 - Two loaders can't be told apart if their counts are alike to within 5%, whatever their sizes. If one takes 400 scoops and another just one, before their only survey, both keep their nominal weights.
-- What indistinguishable loaders really took beyond their nominal weights is unexplained loss. It isn't pushed onto other loaders, unless it's more than their own bounds allow.
+- A loader with too few scoops still counts in judging which loaders can be told apart, and is `indistinguishable` if it's both. A preview counts only the scoops in its own stretches.
+- What a loader that's indistinguishable, or has too few scoops, really took beyond its nominal weight is unexplained loss. It isn't pushed onto other loaders, unless it's more than its own bounds allow.
 - A loader is also indistinguishable if a mix of others matches its counts to within 5%. Those in the mix that aren't in doubt themselves stay fitted. But if none of them is in doubt, the one that's nearest to it is named, and keeps its nominal weight too.
 - Two loaders that are alike always name each other. A loader also names the rest of their group, even one that it's only linked to through a third.
 - An odd cent goes to the share that rounding took most from. A tie goes to the older department, then to loss, and then to stock.

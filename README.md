@@ -93,8 +93,13 @@ A build from before removals won't start on a database that this one has opened.
 | `fitted` | From the surveys |
 | `at_minimum`, `at_maximum` | From the surveys, but stopped at a bound |
 | `indistinguishable` | Nominal, since surveys can't tell it from the loaders in `indistinguishable_from`, or from a mix that they're part of. Survey after they've worked apart, or weigh a bucket and set its bounds equal |
+| `too_few_scoops` | Nominal, since it has fewer than 50 scoops in all, in the stretches that aren't set aside |
 | `unsurveyed` | Nominal, since no survey has followed its scoops, or only in stretches that are set aside |
 | `fixed` | Nominal, since its bounds are equal |
+
+**A weight from 50 scoops can still follow a survey's error.** If a survey is out by 8 tons, that moves it by 0.16 tons, and all of the loader's later scoops are charged at that weight.
+
+A winter that was closed before there was a least number of scoops keeps its report and its previews until it's reopened. Its next statement then trues up the difference. A build from before that won't start on a database that this one has opened.
 
 On four cores, a report on a million scoop entries and 200 loaders takes about 8 seconds and 250 MB.
 
@@ -184,7 +189,8 @@ The proofs are about the arithmetic. They start from a winter's *books*, which a
 **Proved,** of its scoop weights:
 - Every scoop weight is within its loader's bounds. `at_minimum` and `at_maximum` are at that bound, and `fitted` is strictly between. That a fitted weight agrees with the surveys is only tested.
 - The fit is given every stretch that isn't set aside, and no other. What was delivered or scooped in one that's set aside changes no loader's scoop weight or basis.
-- A loader is `fixed` just if its bounds are equal. Otherwise it's `unsurveyed` just if it has no scoops in the stretches that the fit is given. A `fixed`, `unsurveyed` or `indistinguishable` loader has its nominal weight.
+- A loader is `fixed` just if its bounds are equal. Otherwise it's `unsurveyed` just if it has no scoops in the stretches that the fit is given. A `fixed`, `unsurveyed`, `too_few_scoops` or `indistinguishable` loader has its nominal weight.
+- A loader with fewer than 50 scoops in those stretches gets no weight from the surveys, and no other is called `too_few_scoops`. That leaves out a winter that was closed before this rule, and finding which winters those are is only tested.
 - Of the loaders that aren't `fixed` or `unsurveyed`, any two whose scoop counts are in proportion to within 5% are both `indistinguishable`, and name each other. The 5% is over all of those stretches together, so a busy one can outweigh quiet ones in which they worked apart. That no loader is called `indistinguishable`, or named, without a reason is only tested.
 
 **Proved,** of a statement:
@@ -197,6 +203,7 @@ The proofs are about the arithmetic. They start from a winter's *books*, which a
 **Only tested:**
 - The shapes' volumes, against worked examples.
 - That the fit is the best one for the surveys. Generated tests check that no nearby fit is better, and that extreme loaders and counts don't make it fail. A script plays a noisy winter whose real weights are known.
+- That a loader's having too few scoops changes no other's weight or basis, by generated tests.
 - Finding a loader that's matched only by a mix of several others, and that one which the surveys weigh clearly stays fitted. Generated tests check which loaders name each other against a simpler version, on up to seven loaders.
 - Reading the books: leaving out voided entries and removed departments, adding each entry to the right stretch and storm, putting surveys in order, and finding their pile's density and their marks. Also who gets an odd cent. Generated tests send a winter to the server, and compare its weights, tons, costs, stretches and supply with a plain walk through the log. Those winters have two piles, two fitted loaders and a fixed one.
 - Setting a stretch aside and putting it back, that neither the list of surveys nor a refusal shows the reason, and matching departments' names, even when requests race.

@@ -4,10 +4,11 @@
 // An entry belongs to the first survey of its pile that's at or after its time.
 import sql { Row }
 import server/db { Tx }
+import server/row
 import ./access { BudgetOffice }
 import ./bills { NewScoops }
 import ./costs { Lot }
-import ./fit { Loader }
+import ./fit { Loader, Rules }
 import ./reconcile { Activity, Books, Department, Pile, SetAside, Storm, Survey, Tally }
 import ./shapes
 import ./units { CubicFeet, Density, Tons, Usd }
@@ -24,7 +25,18 @@ pub fn load(edit tx: Tx, office: BudgetOffice, winter: Winter, through: Moment) 
     piles: load_piles(edit tx, office, winter, through),
     storms: load_storms(edit tx, winter, through),
     planned_tons_per_storm: winter.planned_tons_per_storm,
+    fit_rules: load_fit_rules(edit tx, office, winter),
   }
+}
+
+// A closed winter keeps the rules of the statement that closed it, which is its last.
+fn load_fit_rules(edit tx: Tx, office: BudgetOffice, winter: Winter) -> Rules {
+  if not winter.is_closed { return :revised }
+
+  row.required(tx.one<Rules>("""
+    select fit_rules from {access.statements_for(office)}
+    where winter_id = {winter.id} order by number desc limit 1
+    """))
 }
 
 data PileRow is Row {

@@ -216,6 +216,13 @@ pub Migrations is db.Schema {
             order by at limit 1)))
         """,
     ),
+    // The default is also right for a statement that an older build issues while it's still
+    // serving. That build mustn't start again, since it would report every closed winter by its own
+    // rules.
+    db.step(
+      "add_statement_fit_rules",
+      "alter table statement add column fit_rules text not null default 'original'",
+    ).block_rollback(),
   ]
 }
 

@@ -17,12 +17,21 @@ pub data Loader is Json, Row {
 // deliveries, less the second. `scoops` has a count above zero for each loader's id that it lists.
 pub data Interval { tons_gone: Tons, scoops: Map<Int, Int> }
 
+// The `original` rules fit a loader from any number of scoops. They're kept only for the winters
+// that were closed under them, whose reports have to stay as they were billed.
+pub type Rules = original | revised
+pub Rules is Row
+
+// With fewer, a weight says more about the surveys' errors than about the loader.
+const fewest_scoops = 50
+
 // Where a scoop weight comes from.
 pub type Basis =
   | fitted
   | at_minimum  // The fit stopped at one of the loader's bounds.
   | at_maximum
   | indistinguishable
+  | too_few_scoops
   | unsurveyed  // No survey has followed any of its scoops, apart from those set aside.
   | fixed       // Its bounds are equal, as when its bucket has been weighed.
 
@@ -33,7 +42,7 @@ pub type ScoopWeight {
   pub readonly indistinguishable_from: List<Int> = [],
 }
   claim @loader.min_tons <= @scoop_tons <= @loader.max_tons
-  claim if @basis is :indistinguishable | :unsurveyed | :fixed {
+  claim if @basis is :indistinguishable | :too_few_scoops | :unsurveyed | :fixed {
     @scoop_tons == @loader.nominal_tons
   }
   claim if @basis is :at_minimum { @scoop_tons == @loader.min_tons }
@@ -44,7 +53,7 @@ pub type ScoopWeight {
 
 pub ScoopWeight is Json
 
-pub fn scoop_weights(loaders: [Loader], intervals: [Interval]) -> List<ScoopWeight> {
+pub fn scoop_weights(loaders: [Loader], intervals: [Interval], rules: Rules) -> List<ScoopWeight> {
   proved require loaders.all_distinct(loader => loader.id)
 
   claim result.size == loaders.size
@@ -55,7 +64,12 @@ pub fn scoop_weights(loaders: [Loader], intervals: [Interval]) -> List<ScoopWeig
   }
 
   claim names_alike_pairs(result, intervals)
-  claim rest_on_enough_scoops(result, intervals)
+  claim if rules is :revised { rest_on_enough_scoops(result, intervals) }
+  claim every weight in result {
+    if weight.basis is :too_few_scoops {
+      rules is :revised and counts_of(weight.loader, intervals).sum() < 50
+    }
+  }
 
   // A loader names those that the search grouped with it, and no others.
   spec unknowns = unknowns_among(loaders, intervals)
@@ -70,7 +84,7 @@ pub fn scoop_weights(loaders: [Loader], intervals: [Interval]) -> List<ScoopWeig
   }
 
   estimates = estimate(loaders, intervals)
-  weights = loaders.map(loader => settle(loader, estimates.get(loader.id)))
+  weights = loaders.map(loader => settle(loader, estimates.get(loader.id), rules))
   prove every i, weight in weights {
     weight.loader == loaders[i]
       and if estimates.get(loaders[i].id) is some(entry) {
@@ -129,9 +143,9 @@ spec fn names_group(ids: [Int], at: Int, unknowns: [Loader], groups: [List<Int>]
   }
 }
 
-data Estimate { tons: Tons, lookalike_ids: List<Int> }
+data Estimate { tons: Tons, scoops: Int, lookalike_ids: List<Int> }
 
-fn settle(loader: Loader, estimate: read Estimate?) -> ScoopWeight {
+fn settle(loader: Loader, estimate: read Estimate?, rules: Rules) -> ScoopWeight {
   proved require estimate is none or loader.min_tons < loader.max_tons
 
   claim result.loader == loader
@@ -141,7 +155,12 @@ fn settle(loader: Loader, estimate: read Estimate?) -> ScoopWeight {
   }
 
   claim if estimate is some(found) and found.lookalike_ids.is_empty() {
-    result.scoop_tons == max(loader.min_tons, min(found.tons, loader.max_tons))
+    if rules is :revised and found.scoops < 50 {
+      result.basis is :too_few_scoops
+    } else {
+      is_from_surveys(result.basis)
+        and result.scoop_tons == max(loader.min_tons, min(found.tons, loader.max_tons))
+    }
   }
 
   found = estimate else {
@@ -156,6 +175,8 @@ fn settle(loader: Loader, estimate: read Estimate?) -> ScoopWeight {
       basis: :indistinguishable,
       indistinguishable_from: found.lookalike_ids,
     }
+  } else if rules is :revised and found.scoops < fewest_scoops {
+    ScoopWeight { loader, scoop_tons: loader.nominal_tons, basis: :too_few_scoops }
   } else if found.tons <= loader.min_tons {
     ScoopWeight { loader, scoop_tons: loader.min_tons, basis: :at_minimum }
   } else if found.tons >= loader.max_tons {
@@ -169,12 +190,16 @@ fn Loader.is_fixed(self) -> Bool { @min_tons == @max_tons }
 
 // Has an entry for the id of each loader that the surveys say anything about.
 //
-// Lookalikes take part in the fit, although their estimates are then thrown away. If they were held
-// at their nominal weights, their error would be pushed onto the loaders that worked beside them.
+// Lookalikes, and loaders with too few scoops, take part in the fit, although their estimates are
+// then thrown away. If they were held at their nominal weights, their error would be pushed onto
+// the loaders that worked beside them.
 fn estimate(loaders: [Loader], intervals: [Interval]) -> Map<Int, Estimate> {
   proved require loaders.all_distinct(loader => loader.id)
 
   claim every loader in loaders { result.has(loader.id) == is_unknown(loader, intervals) }
+  claim every loader in loaders {
+    if result.get(loader.id) is some(entry) { entry.scoops == counts_of(loader, intervals).sum() }
+  }
 
   spec fitted = unknowns_among(loaders, intervals)
   spec found =
@@ -198,7 +223,8 @@ fn estimate(loaders: [Loader], intervals: [Interval]) -> Map<Int, Estimate> {
     high: F64(loader.max_tons - loader.nominal_tons),
   }))
 
-  groups = lookalikes.find(columns_for(unknowns, intervals), system)
+  columns = columns_for(unknowns, intervals)
+  groups = lookalikes.find(columns, system)
 
   prove every i, one in unknowns {
     every j, other in unknowns {
@@ -210,6 +236,7 @@ fn estimate(loaders: [Loader], intervals: [Interval]) -> Map<Int, Estimate> {
   for at, loader in unknowns {
     invariant every i in 0..at {
       estimates.get(unknowns[i].id) is some(entry)
+        and entry.scoops == columns[i].sum()
         and names_group(entry.lookalike_ids, i, unknowns, groups)
     }
 
@@ -220,6 +247,7 @@ fn estimate(loaders: [Loader], intervals: [Interval]) -> Map<Int, Estimate> {
     correction = Tons.from_float(corrections[at], :half_even) else panic("it's within its range")
     estimates[loader.id] = Estimate {
       tons: loader.nominal_tons + correction,
+      scoops: columns[at].sum(),
       lookalike_ids: lookalike_ids(at, unknowns, groups),
     }
   }

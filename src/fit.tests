@@ -21,7 +21,7 @@ fn interval(counts: [Int], tons_gone: Tons) -> Interval {
 }
 
 fn summary(loaders: [Loader], intervals: [Interval]) -> Text {
-  scoop_weights(loaders, intervals)
+  scoop_weights(loaders, intervals, :revised)
     .map(weight => "{weight.scoop_tons} {weight.basis.name}")
     .join(", ")
 }
@@ -32,30 +32,42 @@ test "surveys find each loader's real scoop" {
 }
 
 test "a scoop weight stops at the loader's bounds" {
-  intervals = [interval([10, 0], 500), interval([0, 10], -40)]
+  intervals = [interval([100, 0], 5_000), interval([0, 100], -400)]
   expect summary(fleet(2), intervals) == "3.0000 at_maximum, 1.0000 at_minimum"
 }
 
 test "the others are fitted around a loader that stops at either of two uneven bounds" {
   uneven = Loader { id: 1, name: "L1", nominal_tons: 2, min_tons: 1.9, max_tons: 2.3 }
   loaders = fleet(1) + [uneven]
-  expect summary(loaders, [interval([10, 10], 35), interval([0, 10], 10)])
+  expect summary(loaders, [interval([100, 100], 350), interval([0, 100], 100)])
     == "1.6000 fitted, 1.9000 at_minimum"
-  expect summary(loaders, [interval([10, 10], 48), interval([0, 10], 30)])
+  expect summary(loaders, [interval([100, 100], 480), interval([0, 100], 300)])
     == "2.5000 fitted, 2.3000 at_maximum"
 }
 
 test "a loader that no survey has followed keeps its nominal weight" {
   expect summary(fleet(1), []) == "2.0000 unsurveyed"
-  expect summary(fleet(2), [interval([0, 10], 25), interval([], 9)])
+  expect summary(fleet(2), [interval([0, 100], 250), interval([], 9)])
     == "2.0000 unsurveyed, 2.5000 fitted"
+}
+
+test "a loader needs 50 scoops in all the intervals together, even to stop at a bound" {
+  for (tons, fitted) in [
+    (Tons(0), "1.0000 at_minimum"),
+    (55, "2.2000 fitted"),
+    (99, "3.0000 at_maximum"),
+  ] {
+    expect summary(fleet(1), [interval([25], tons), interval([24], tons)])
+      == "2.0000 too_few_scoops"
+    expect summary(fleet(1), [interval([25], tons), interval([25], tons)]) == fitted
+  }
 }
 
 test "lookalikes keep their nominal weights, and name each other" {
   intervals = [interval([0, 10, 20], 75), interval([0, 30, 60], 225)]
   expect summary(fleet(3), intervals)
     == "2.0000 unsurveyed, 2.0000 indistinguishable, 2.0000 indistinguishable"
-  expect scoop_weights(fleet(3), intervals).map(weight => weight.indistinguishable_from)
+  expect scoop_weights(fleet(3), intervals, :revised).map(weight => weight.indistinguishable_from)
     == [[], [2], [1]]
 }
 
@@ -66,13 +78,13 @@ test "two lookalikes name each other, even if each is also like another" {
     interval([0, 0, 40, 0], 88),
     interval([0, 0, 0, 40], 88),
   ]
-  expect scoop_weights(fleet(4), intervals).map(weight => weight.indistinguishable_from)
+  expect scoop_weights(fleet(4), intervals, :revised).map(weight => weight.indistinguishable_from)
     == [[1, 2, 3], [0, 2, 3], [0, 1, 3], [0, 1, 2]]
 }
 
 test "the error in lookalikes' nominal weights isn't pushed onto another loader" {
   // The pair really take 5 tons between them, and the third takes 1.8.
-  intervals = [interval([10, 10, 0], 50), interval([10, 10, 10], 68)]
+  intervals = [interval([100, 100, 0], 500), interval([100, 100, 100], 680)]
   expect summary(fleet(3), intervals)
     == "2.0000 indistinguishable, 2.0000 indistinguishable, 1.8000 fitted"
 }
@@ -90,7 +102,7 @@ test "a loader that was surveyed by itself is fitted, though it once worked besi
 
 test "weighing one of a pair settles the other" {
   weighed = Loader { id: 1, name: "L1", nominal_tons: 1.5, min_tons: 1.5, max_tons: 1.5 }
-  expect summary(fleet(1) + [weighed], [interval([10, 10], 40)]) == "2.5000 fitted, 1.5000 fixed"
+  expect summary(fleet(1) + [weighed], [interval([100, 100], 400)]) == "2.5000 fitted, 1.5000 fixed"
 }
 
 type Count = Int where 0 <= it <= 400
@@ -104,8 +116,29 @@ test "with exact surveys, a weight that's fitted is the real one" (
     interval(counts.map(count => Int(count)), List.filled_by(4, i => real[i] * counts[i]).sum())
   })
 
-  for id, weight in scoop_weights(fleet(4), intervals) {
+  for id, weight in scoop_weights(fleet(4), intervals, :revised) {
     if weight.basis is :fitted | :at_minimum | :at_maximum { expect weight.scoop_tons == real[id] }
+  }
+}
+
+type FewScoops = Int where 0 <= it <= 30
+
+test "a loader's having too few scoops changes no other's weight or basis" (
+  real: [RealTons; 4],
+  log: List<[FewScoops; 4]>,
+) {
+  intervals = log.map(counts => {
+    interval(counts.map(count => Int(count)), List.filled_by(4, i => real[i] * counts[i]).sum() + 1)
+  })
+
+  revised = scoop_weights(fleet(4), intervals, :revised)
+  for id, original in scoop_weights(fleet(4), intervals, :original) {
+    if original.basis is :fitted | :at_minimum | :at_maximum
+        and log.sum(counts => counts[id]) < 50 {
+      expect revised[id].basis == :too_few_scoops and revised[id].scoop_tons == 2
+    } else {
+      expect revised[id] == original
+    }
   }
 }
 
@@ -128,7 +161,7 @@ test "the lightest and heaviest scoops, and the smallest and largest counts, can
     interval(loaders.map(_ => counts[rng.below(counts.size)]), gone[rng.below(gone.size)])
   })
 
-  for weight in scoop_weights(loaders, intervals) {
+  for weight in scoop_weights(loaders, intervals, :revised) {
     expect weight.loader.min_tons <= weight.scoop_tons <= weight.loader.max_tons
   }
 }

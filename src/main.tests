@@ -457,12 +457,12 @@ test "the report says when it can't tell two loaders apart, until a survey can" 
 test "an entry counts by its time, and a survey includes those at its own time" {
   with_server(() => {
     yard = open_yard()
-    _ = yard.survey(january(2), 1_078)
+    _ = yard.survey(january(2), 880)
     _ = yard.scoop("2027-01-02T00:00:00.000001Z", yard.cat, yard.parks, 5)
-    _ = yard.scoop(january(2), yard.cat, yard.streets, 10)
+    _ = yard.scoop(january(2), yard.cat, yard.streets, 100)
     _ = yard.deliver(january(2), 100, 8_000)
     expect yard.report().json_at("loaders.0.scoop_tons") == "2.2000"
-    expect yard.report().json_at("total.remaining.tons") == "1067.0000"
+    expect yard.report().json_at("total.remaining.tons") == "869.0000"
   })
 }
 
@@ -1388,6 +1388,55 @@ test "a winter that was stored before there were statements is open, and has non
   )
 }
 
+// Starts with a winter that a build with the original rules closed, which has a pile of 2,000 tons
+// and a loader. `entries` add the rest, and `bill` is what that build saved.
+fn with_winter_closed_before(entries: [Sql], scene: fn(Yard)) {
+  stored: List<Sql> = [
+    "insert into department values (8, 'Streets'), (9, 'Parks')",
+    "insert into winter values (9, 'Stored', '2025-11-01Z', '2026-05-01Z', 100, true)",
+    "insert into pile values (9, 9, 'North', 80, 2000, 160000)",
+    "insert into loader values (9, 9, 'A', 2, 1.6, 2.5)",
+  ]
+
+  test_db.run(main, database.Migrations.steps[..23], inserts: stored + entries, () => {
+    scene(Yard {
+      staff: admin(),
+      surveyor: admin(),
+      winter: 9,
+      pile: 9,
+      cat: 9,
+      deere: 9,
+      streets: 8,
+      parks: 9,
+    })
+  })
+}
+
+test "a winter that was closed on one surveyed scoop keeps its report until it's reopened" {
+  entries: [Sql] = [
+    "insert into scoop_entry values (8, 9, 9, '2025-11-10Z', 9, 8, 1, 1), (9, 9, 9, '2026-01-10Z', 9, 8, 400, 1)",
+    `insert into survey values (9, 9, '2025-11-20Z', '{"shapes":[{"type":"empty"}]}', 25 * 1990, 1)`,
+    `insert into statement values (9, 9, 1, '2026-05-01Z', true, 1, now(), '{"supplied":{"tons":2000,"cost":160000},"unexplained_loss":{"tons":7.5,"cost":600},"remaining":{"tons":990,"cost":79200},"lines":[{"department_id":8,"name":"Streets","tons":1002.5,"cost":80200,"billed_before":0,"amount_due":80200,"new_tons":1002.5,"new_cost":80200,"true_up":0}]}')`,
+  ]
+
+  with_winter_closed_before(entries, yard => {
+    for _ in 0..2 {
+      expect scoop_in(yard.report()) == "2.5000 at_maximum"
+      expect costs_in(yard.report()) == [80_200, 0, 600, 79_200]
+      expect scoop_in(yard.preview(on(11, 30))) == "2.5000 at_maximum"
+      kill()
+      start([])
+    }
+
+    expect yard.reopen().status() == 204
+    reopened = yard.report()
+    expect scoop_in(reopened) == "2.0000 too_few_scoops"
+    expect costs_in(reopened) == [64_160, 0, 640, 95_200]
+    expect usd_at(yard.close(), "lines.0.amount_due") == -16_040
+    expect yard.report().body == reopened.body
+  })
+}
+
 // It has one entry of each kind, whose id is 1, and two more surveys. The last one's stretch is set
 // aside.
 fn busy_yard() -> Yard {
@@ -2192,6 +2241,11 @@ test "previews and statements agree with a plain log that keeps being corrected"
     logbook = plain_log.likely_winter(seed)
     var counted = List<(Int, Logged)>(), billed_day = 0
     for round, day in days.sorted() {
+      // The last round's marks are put back for now, so that this one's surveys aren't refused.
+      for (id, entry) in counted {
+        if entry.kind == :surveys { expect put_back(admin(), id).status() == 204 }
+      }
+
       for (id, entry) in counted {
         if entry.is_voided {
           expect admin().post("/{entry.kind.name}/{id}/void", "").status() == 204
@@ -2210,10 +2264,8 @@ test "previews and statements agree with a plain log that keeps being corrected"
         log.push(Logged { ..entry, is_set_aside: false })
       }
 
-      // The marks are put back afterward, so that the next round's surveys aren't refused.
       for (id, _) in marked { expect set_aside(admin(), id).status() == 204 }
       north.check_statement(log, loader_ids, billed_day, day)
-      for (id, _) in marked { expect put_back(admin(), id).status() == 204 }
       billed_day = day
     }
 

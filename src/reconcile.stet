@@ -2,7 +2,7 @@
 import json { Json }
 import sql { Row }
 import ./costs { Account, Lot, Usage }
-import ./fit { Interval, Loader, ScoopWeight }
+import ./fit { Interval, Loader, Rules, ScoopWeight }
 import ./supply { Supply }
 import ./units { SomeTons, Tons, Usd }
 
@@ -16,6 +16,7 @@ pub data Books {
   piles: List<Pile>,
   storms: List<Storm>,
   planned_tons_per_storm: SomeTons,
+  fit_rules: Rules,
 }
   where every i in 0..loaders.size {
     every j in 0..i { loaders[i].id != loaders[j].id }
@@ -108,11 +109,15 @@ pub fn report(books: Books) -> Report {
 
   // The scoop weights are the fit's own, from every stretch that isn't set aside.
   spec intervals = books.piles.flat_map(pile => pile.intervals())
-  claim result.loaders == fit.scoop_weights(books.loaders, intervals)
+  claim result.loaders == fit.scoop_weights(books.loaders, intervals, books.fit_rules)
   claim fit.names_alike_pairs(result.loaders, intervals)
-  claim fit.rest_on_enough_scoops(result.loaders, intervals)
+  claim if books.fit_rules is :revised { fit.rest_on_enough_scoops(result.loaders, intervals) }
 
-  loaders = fit.scoop_weights(books.loaders, books.piles.flat_map(pile => pile.intervals()))
+  loaders = fit.scoop_weights(
+    books.loaders,
+    books.piles.flat_map(pile => pile.intervals()),
+    books.fit_rules,
+  )
   scale = Scale(loaders)
   proof rising_ids_differ(books.departments)
 
@@ -139,7 +144,8 @@ pub fn report(books: Books) -> Report {
 // Whatever was delivered or scooped in the stretches that are set aside, each loader has the same
 // scoop weight and basis.
 pub proof fn set_aside_moves_no_weight(one: Books, other: Books) {
-  require one.loaders == other.loaders and one.piles.size == other.piles.size
+  require one.loaders == other.loaders and one.fit_rules == other.fit_rules
+  require one.piles.size == other.piles.size
   require every i in 0..one.piles.size { agree_where_trusted(one.piles[i], other.piles[i]) }
 
   // Working out a report could panic, as when a sum overflows.

@@ -17,6 +17,7 @@ fn books_of(piles: [Pile]) -> Books {
     piles: copy piles,
     storms: [],
     planned_tons_per_storm: 100,
+    fit_rules: :revised,
   }
 }
 

@@ -92,8 +92,9 @@ fn issue_statement(
   winter.check_open()
 
   allow_idling(edit tx)
+  loaded = books.load(edit tx, office, winter, new.through)
   bill = bills.work_out(
-    books.load(edit tx, office, winter, new.through),
+    loaded,
     books.load_new_scoops(edit tx, winter, billed_through, new.through),
     earlier.flat_map(saved => saved.bill.value.lines),
   )
@@ -105,9 +106,10 @@ fn issue_statement(
   }
 
   id = tx.execute_one<Id<Statements>>("""
-    insert into {access.statements_for(office)} (winter_id, number, through, final, issued_by, bill)
+    insert into {access.statements_for(office)}
+      (winter_id, number, through, final, issued_by, bill, fit_rules)
     values ({winter.id}, {earlier.size + 1}, {new.through}, {new.final}, {office.account_id},
-      {AsText(bill)})
+      {AsText(bill)}, {loaded.fit_rules})
     returning id
     """)
   http.Noted { note: (), reply: row.required(id) }
