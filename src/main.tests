@@ -579,6 +579,71 @@ test "a loader with too few scoops doesn't push its error onto another" {
   })
 }
 
+// ## A loader that worked alone
+
+// The first two loaders work together at North. At South, a third takes `own` scoops for Parks, and
+// the first takes `stray` for Streets.
+fn report_with_strays(own: Int, stray: Int, found: Int) -> Reply {
+  north = large_yard()
+  south = Yard { ..copy north, pile: id_of(add_pile(north.winter, "South")) }
+  third = id_of(add_loader(north.winter, "Volvo"))
+  expect admin().patch("/piles/{south.pile}", large_opening).status() == 200
+  expect admin().patch("/loaders/{third}", `{"min_tons":1.6}`).status() == 200
+
+  for loader in [north.cat, north.deere] {
+    _ = id_of(north.scoop(on(11, 10), loader, north.streets, 400))
+  }
+
+  _ = id_of(north.survey(on(11, 20), 400))
+  _ = id_of(south.scoop(on(11, 10), third, south.parks, own))
+  _ = id_of(south.scoop(on(11, 10), south.cat, south.streets, stray))
+  _ = id_of(south.survey(on(11, 20), found))
+  north.report()
+}
+
+fn is_fitted_within(report: Reply, loader: Int, low: Tons, high: Tons) -> Bool {
+  tons = Tons.read(report.json_at("loaders.{loader}.scoop_tons")) else panic("it has four places")
+  report.text_at("loaders.{loader}.basis") == "fitted" and low <= tons <= high
+}
+
+test "one stray scoop by one of a pair doesn't cost a third loader its fit" {
+  with_server(() => {
+    report = report_with_strays(own: 400, stray: 1, found: 1_038)
+    expect is_fitted_within(report, 2, 2.399, 2.401)
+    expect 76_765 <= cost_at(report, "charges.1") <= 76_835
+    for at, other in [2, 1] {
+      expect scoop_in(report, at) == "2.0000 indistinguishable"
+      expect report.json_at("loaders.{at}.indistinguishable_from") == "[{other}]"
+    }
+  })
+}
+
+test "a loader that took 95% of a stretch's scoops keeps its fit" {
+  with_server(() => {
+    expect is_fitted_within(report_with_strays(own: 380, stray: 20, found: 1_048), 2, 2.378, 2.422)
+  })
+}
+
+test "one that took a scoop less is in doubt" {
+  with_server(() => {
+    report = report_with_strays(own: 379, stray: 21, found: 1_048)
+    for at in 0..3 { expect scoop_in(report, at) == "2.0000 indistinguishable" }
+    expect cost_at(report, "charges.1") == 60_640
+  })
+}
+
+test "a loader that worked almost alone is still indistinguishable from one that's like it" {
+  with_server(() => {
+    yard = large_yard()
+    _ = id_of(yard.scoop(on(11, 10), yard.cat, yard.streets, 400))
+    _ = id_of(yard.scoop(on(11, 10), yard.deere, yard.parks, 1))
+    _ = id_of(yard.survey(on(11, 20), 1_038))
+    for at in 0..2 {
+      expect scoop_in(yard.report(), at) == "2.0000 indistinguishable"
+    }
+  })
+}
+
 // ## Stretches
 
 // Streets takes 100 scoops of 2 tons before each of three surveys, whose ids are 1 to 3. Unless the
