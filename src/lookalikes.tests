@@ -112,6 +112,18 @@ fn Fleet.left_over(self, loader: Int, among: [Int]) -> F64 {
   left_over(@columns[loader], among.filter(i => i != loader).map(i => @columns[i]))
 }
 
+// In some stretch it took at least 50 scoops, and at least 95% of them all.
+fn Fleet.has_worked_alone(self, loader: Int) -> Bool {
+  List
+    .filled_by(@columns[loader].size, at => @columns.map(column => column[at]))
+    .any(counts => counts[loader] >= 50 and 100 * counts[loader] >= 95 * counts.sum())
+}
+
+// No one other loader leaves less than this share of it over.
+fn Fleet.is_unlike_each(self, loader: Int, share: F64) -> Bool {
+  @everyone().all(other => @left_over(loader, [other]) > share)
+}
+
 // Some of `optional`, together with all of `given`, match the loader with the helper and don't
 // without it.
 fn Fleet.needs(self, loader: Int, helper: Int, optional: [Int], given: [Int] = []) -> Bool {
@@ -148,8 +160,11 @@ fn check_groups(columns: [List<Int>]) {
   if fleet.columns.is_empty() { return }
 
   everyone = fleet.everyone()
-  in_doubt = everyone.filter(i => fleet.left_over(i, everyone) < surely_matched)
-  sound = everyone.filter(i => fleet.left_over(i, everyone) > surely_unmatched)
+  lone = everyone.filter(i => fleet.has_worked_alone(i) and fleet.is_unlike_each(i, surely_matched))
+  surely_lone = lone.filter(i => fleet.is_unlike_each(i, surely_unmatched))
+  in_doubt = everyone.filter(i => fleet.left_over(i, everyone) < surely_matched and not lone.has(i))
+  sound =
+    everyone.filter(i => fleet.left_over(i, everyone) > surely_unmatched or surely_lone.has(i))
   spare = everyone.filter(i => not in_doubt.has(i))
   groups = groups_of(fleet.columns)
 
@@ -174,8 +189,16 @@ fn check_groups(columns: [List<Int>]) {
 
         // And it's the least sure loader of some match.
         own_share = fleet.left_over(i, everyone)
-        surer = everyone.filter(j => fleet.left_over(j, everyone) > own_share - 1e-6)
+        surer = everyone.filter(j => fleet.left_over(j, everyone) > own_share - 1e-6 or lone.has(j))
         expect group.any(j => j != i and fleet.needs(j, i, surer))
+      }
+
+      // One that worked alone is only ever named by loaders that have nobody else to name.
+      if surely_lone.has(i) {
+        for j in group.filter(j => j != i) {
+          expect not sound.has(j) and fleet.is_unlike_each(j, surely_matched)
+          expect fleet.needs(j, i, spare, given: in_doubt)
+        }
       }
 
       for j in everyone {
@@ -216,5 +239,19 @@ test "so do the groups of a fleet with one pair that's near the line" (seed: Int
 
   columns.push(columns[0].map(count => count * (86 + rng.below(29)) / 100))
   rng.shuffle(edit columns)
+  check_groups(columns)
+}
+
+// In each stretch, two loaders work together, or one works by itself. Others may add a few scoops.
+test "so do the groups of loaders that often work alone" (seed: Int) {
+  var rng = random.new(seed)
+  var columns = List.filled(3 + rng.below(5), List<Int>())
+  for _ in 0..2 + rng.below(4) {
+    var counts = columns.map(_ => if rng.below(4) == 0 { 1 + rng.below(12) } else { 0 })
+    busy = [49, 50, 95, 190, 400][rng.below(5)]
+    for _ in 0..1 + rng.below(2) { counts[rng.below(counts.size)] = busy }
+    for at, count in counts { columns[at].push(count) }
+  }
+
   check_groups(columns)
 }
