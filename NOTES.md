@@ -49,7 +49,7 @@
 - Two loaders can't be told apart if their counts are alike to within 5%, whatever their sizes. If one takes 400 scoops and another just one, before their only survey, both keep their nominal weights.
 - A loader with too few scoops still counts in judging which loaders can be told apart, and is `indistinguishable` if it's both. A preview counts only the scoops in its own stretches.
 - What a loader that's indistinguishable, or has too few scoops, really took beyond its nominal weight is unexplained loss. It isn't pushed onto other loaders, unless it's more than its own bounds allow.
-- A loader is also indistinguishable if a mix of others matches its counts to within 5%. Those in the mix that aren't in doubt themselves stay fitted. But if none of them is in doubt, the one that's nearest to it is named, and keeps its nominal weight too.
+- A loader is also indistinguishable if a mix of others matches its counts to within 5%, unless it worked alone, as README.md describes. Those in the mix that aren't in doubt themselves stay fitted. But if none of them is in doubt, the one that's nearest to it is named, and keeps its nominal weight too. If that one worked alone, it's only named if the loader in doubt would otherwise name nobody.
 - Two loaders that are alike always name each other. A loader also names the rest of their group, even one that it's only linked to through a third.
 - An odd cent goes to the share that rounding took most from. A tie goes to the older department, then to loss, and then to stock.
 - A storm's worth of salt is the average that was scooped during this winter's logged storms. Until there's one, it's the winter's planned figure.

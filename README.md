@@ -99,7 +99,9 @@ A build from before removals won't start on a database that this one has opened.
 
 **A weight from 50 scoops can still follow a survey's error.** If a survey is out by 8 tons, that moves it by 0.16 tons, and all of the loader's later scoops are charged at that weight.
 
-A winter that was closed before there was a least number of scoops keeps its report and its previews until it's reopened. Its next statement then trues up the difference. A build from before that won't start on a database that this one has opened.
+**A mix of other loaders doesn't put one in doubt if it worked alone.** That means that in some stretch that isn't set aside, it took at least 50 scoops, and at least 95% of those by loaders that aren't `fixed`. The others' scoops there can still move its weight a little. It's `indistinguishable` all the same if another loader's counts are like its own to within 5%, or if it's the nearest to a loader in doubt that has nobody else to name.
+
+A winter that was closed before those two rules keeps its report and its previews until it's reopened. Its next statement then trues up the difference. A build from before them won't start on a database that this one has opened.
 
 On four cores, a report on a million scoop entries and 200 loaders takes about 8 seconds and 250 MB.
 
@@ -204,7 +206,7 @@ The proofs are about the arithmetic. They start from a winter's *books*, which a
 - The shapes' volumes, against worked examples.
 - That the fit is the best one for the surveys. Generated tests check that no nearby fit is better, and that extreme loaders and counts don't make it fail. A script plays a noisy winter whose real weights are known.
 - That a loader's having too few scoops changes no other's weight or basis, by generated tests.
-- Finding a loader that's matched only by a mix of several others, and that one which the surveys weigh clearly stays fitted. Generated tests check which loaders name each other against a simpler version, on up to seven loaders.
+- Finding a loader that's matched only by a mix of several others, that one which the surveys weigh clearly is never named, and the rule for one that worked alone. Generated tests check which loaders name each other against a simpler version, on up to seven loaders.
 - Reading the books: leaving out voided entries and removed departments, adding each entry to the right stretch and storm, putting surveys in order, and finding their pile's density and their marks. Also who gets an odd cent. Generated tests send a winter to the server, and compare its weights, tons, costs, stretches and supply with a plain walk through the log. Those winters have two piles, two fitted loaders and a fixed one.
 - Setting a stretch aside and putting it back, that neither the list of surveys nor a refusal shows the reason, and matching departments' names, even when requests race.
 - That a stretch stays as it was set aside. Generated tests compare it with a plain list, and a script holds up a surveyor's request while the mark is made.

@@ -17,7 +17,8 @@ pub data Loader is Json, Row {
 // deliveries, less the second. `scoops` has a count above zero for each loader's id that it lists.
 pub data Interval { tons_gone: Tons, scoops: Map<Int, Int> }
 
-// The `original` rules fit a loader from any number of scoops. They're kept only for the winters
+// The `original` rules fit a loader from any number of scoops, and let a mix of others put any
+// loader in doubt. They're kept only for the winters
 // that were closed under them, whose reports have to stay as they were billed.
 pub type Rules = original | revised
 pub Rules is Row
@@ -74,7 +75,7 @@ pub fn scoop_weights(loaders: [Loader], intervals: [Interval], rules: Rules) -> 
   // A loader names those that the search grouped with it, and no others.
   spec unknowns = unknowns_among(loaders, intervals)
   spec groups =
-    lookalikes.find(columns_for(unknowns, intervals), system_for(unknowns, loaders, intervals))
+    groups_of(columns_for(unknowns, intervals), system_for(unknowns, loaders, intervals), rules)
   claim every weight in result {
     every at, unknown in unknowns {
       if weight.loader == unknown {
@@ -83,7 +84,7 @@ pub fn scoop_weights(loaders: [Loader], intervals: [Interval], rules: Rules) -> 
     }
   }
 
-  estimates = estimate(loaders, intervals)
+  estimates = estimate(loaders, intervals, rules)
   weights = loaders.map(loader => settle(loader, estimates.get(loader.id), rules))
   prove every i, weight in weights {
     weight.loader == loaders[i]
@@ -193,7 +194,7 @@ fn Loader.is_fixed(self) -> Bool { @min_tons == @max_tons }
 // Lookalikes, and loaders with too few scoops, take part in the fit, although their estimates are
 // then thrown away. If they were held at their nominal weights, their error would be pushed onto
 // the loaders that worked beside them.
-fn estimate(loaders: [Loader], intervals: [Interval]) -> Map<Int, Estimate> {
+fn estimate(loaders: [Loader], intervals: [Interval], rules: Rules) -> Map<Int, Estimate> {
   proved require loaders.all_distinct(loader => loader.id)
 
   claim every loader in loaders { result.has(loader.id) == is_unknown(loader, intervals) }
@@ -203,7 +204,7 @@ fn estimate(loaders: [Loader], intervals: [Interval]) -> Map<Int, Estimate> {
 
   spec fitted = unknowns_among(loaders, intervals)
   spec found =
-    lookalikes.find(columns_for(fitted, intervals), system_for(fitted, loaders, intervals))
+    groups_of(columns_for(fitted, intervals), system_for(fitted, loaders, intervals), rules)
   claim every at, unknown in fitted {
     result.get(unknown.id) is some(entry) and names_group(entry.lookalike_ids, at, fitted, found)
   }
@@ -224,7 +225,7 @@ fn estimate(loaders: [Loader], intervals: [Interval]) -> Map<Int, Estimate> {
   }))
 
   columns = columns_for(unknowns, intervals)
-  groups = lookalikes.find(columns, system)
+  groups = groups_of(columns, system, rules)
 
   prove every i, one in unknowns {
     every j, other in unknowns {
@@ -253,6 +254,15 @@ fn estimate(loaders: [Loader], intervals: [Interval]) -> Map<Int, Estimate> {
   }
 
   estimates
+}
+
+fn groups_of(columns: [List<Int>], system: System, rules: Rules) -> List<List<Int>> {
+  is_lone = match rules {
+    :original => columns.map(_ => false)
+    :revised => lookalikes.lone_workers(columns, fewest_scoops)
+  }
+
+  lookalikes.find(columns, system, is_lone)
 }
 
 fn lookalike_ids(at: Int, unknowns: [Loader], groups: [List<Int>]) -> List<Int> {

@@ -100,6 +100,16 @@ test "a loader that was surveyed by itself is fitted, though it once worked besi
     == "2.0000 indistinguishable, 2.0000 indistinguishable, 2.4000 fitted"
 }
 
+test "working alone takes 50 scoops in one interval, and a fixed loader's don't count against it" {
+  weighed = Loader { id: 3, name: "L3", nominal_tons: 2, min_tons: 2, max_tons: 2 }
+  for (own, basis) in [(49, Basis.indistinguishable), (50, :fitted)] {
+    alone = interval([1, 0, own, 500], Tons(2 * (own + 501)))
+    intervals = [interval([400, 400], 1_600), copy alone, alone]
+    expect scoop_weights(fleet(3) + [weighed], intervals, :revised)[2].basis == basis
+    expect scoop_weights(fleet(3) + [weighed], intervals, :original)[2].basis == :indistinguishable
+  }
+}
+
 test "weighing one of a pair settles the other" {
   weighed = Loader { id: 1, name: "L1", nominal_tons: 1.5, min_tons: 1.5, max_tons: 1.5 }
   expect summary(fleet(1) + [weighed], [interval([100, 100], 400)]) == "2.5000 fitted, 1.5000 fixed"
@@ -108,7 +118,7 @@ test "weighing one of a pair settles the other" {
 type Count = Int where 0 <= it <= 400
 type RealTons = Tons where 1 <= it <= 3
 
-test "with exact surveys, a weight that's fitted is the real one" (
+test "with exact surveys, a weight that's fitted is the real one, but for stray scoops" (
   real: [RealTons; 4],
   log: List<[Count; 4]>,
 ) {
@@ -116,8 +126,17 @@ test "with exact surveys, a weight that's fitted is the real one" (
     interval(counts.map(count => Int(count)), List.filled_by(4, i => real[i] * counts[i]).sum())
   })
 
+  original = scoop_weights(fleet(4), intervals, :original)
   for id, weight in scoop_weights(fleet(4), intervals, :revised) {
-    if weight.basis is :fitted | :at_minimum | :at_maximum { expect weight.scoop_tons == real[id] }
+    if weight.basis is :fitted | :at_minimum | :at_maximum and weight.scoop_tons != real[id] {
+      // A mix matches it, but it worked alone. Each stray scoop beside it may be out by 2 tons.
+      expect original[id].basis == :indistinguishable
+      expect log.any(counts => {
+        (own, strays) = (Int(counts[id]), counts.sum(count => Int(count)) - counts[id])
+        error = (weight.scoop_tons - real[id]).abs() - 0.0001
+        own >= 50 and own >= 19 * strays and error * own <= Tons(2) * strays
+      })
+    }
   }
 }
 

@@ -10,10 +10,11 @@ import ./matrix { Matrix, dot }
 // A column is matched if less than one part in this many of its length is left over.
 const parts = 20
 
-// Returns groups of two or more columns. Every column that's matched is in one. The rest are sound,
-// and are left out, except that a match made only of sound columns brings in the one that has least
-// left over. `system` has to be made from the same columns.
-pub fn find(columns: [List<Int>], system: System) -> List<List<Int>> {
+// Returns groups of two or more columns. Every column that's in doubt is in one. A column is in
+// doubt if it's matched, except that a lone worker has to be matched by one other column, and not
+// by a mix. The rest are sound, and are left out, except that a match made only of sound columns
+// brings in the nearest. `system` and `is_lone` have to be made from the same columns.
+pub fn find(columns: [List<Int>], system: System, is_lone: [Bool]) -> List<List<Int>> {
   claim every group in result {
     every column in group { 0 <= column < columns.size }
   }
@@ -27,12 +28,22 @@ pub fn find(columns: [List<Int>], system: System) -> List<List<Int>> {
   }
 
   var joined = UnionFind()
-  join_mixes(edit joined, system)
-
-  // That takes just one match for each column, which may pass over another that's much like it.
   join_pairs(edit joined, columns)
-
+  join_mixes(edit joined, system, is_lone)
   groups_in(joined, columns.size)
+}
+
+// Says of each column whether, between some two surveys, it has at least `fewest` scoops and at
+// least 95% of all the columns'.
+pub fn lone_workers(columns: [List<Int>], fewest: Int) -> List<Bool> {
+  totals = List.filled_by(columns.first()?.size else 0, at => columns.sum(column => column[at]))
+  columns.map(column => {
+    for at, count in column {
+      if count >= fewest and 100 * count >= 95 * totals[at] { return true }
+    }
+
+    false
+  })
 }
 
 // The nearest multiple of either column misses the other by less than 5% of its length. That share
@@ -114,46 +125,89 @@ fn groups_in(joined: UnionFind, size: Size) -> List<List<Int>> {
   sets.filter(set => set.size > 1)
 }
 
-fn join_mixes(edit joined: UnionFind, system: System) {
+// `joined` starts with the pairs that are alike. This takes just one match for each column.
+fn join_mixes(edit joined: UnionFind, system: System, is_lone: [Bool]) {
+  claim every one: Int {
+    every other: Int {
+      if (old joined).smallest_in_set(one) == (old joined).smallest_in_set(other) {
+        joined.smallest_in_set(one) == joined.smallest_in_set(other)
+      }
+    }
+  }
+
   // A column's dual is at right angles to all of the other columns, and its length is one over the
   // share of the column that they leave over.
   duals = system.triangle.inverse()
+  is_paired = has_company(joined, duals.size)
+  is_in_doubt =
+    List.filled_by(duals.size, i => { is_matched(duals[i]) and (is_paired[i] or not is_lone[i]) })
 
   // Those that are in doubt anyway go last, so a sound loader only joins a group that needs it.
-  order = List.filled_by(duals.size, i => i).sorted_by(i => is_matched(duals[i]))
+  order = List.filled_by(duals.size, i => i).sorted_by(i => is_in_doubt[i])
 
-  for column in order.filter(i => is_matched(duals[i])) {
-    others = order.filter(i => i != column)
-    needed = needed_to_match(duals[column], others.map(i => duals[i])).map(at => others[at])
+  var last_resorts = List<(Int, Int)>()
+  for column in order.filter(i => is_in_doubt[i]) {
+    others = order.filter(i => i != column).map(i => Part { column: i, dual: duals[i] })
+    needed = needed_to_match(duals[column], others)
 
     // A sound loader may have only a sliver of the match, and joining costs it its fitted weight.
     // So one joins only if the column would have nobody else to name.
-    least_sure = needed.max_by(i => dot(duals[i], duals[i]))
-    for other in needed {
-      if is_matched(duals[other]) or other == least_sure { _ = joined.union(column, other) }
+    doubtful = needed.filter(part => is_in_doubt[part.column])
+    for part in doubtful { _ = joined.union(column, part.column) }
+    if doubtful.is_empty() and nearest_of(needed, duals) is some(nearest) {
+      if is_lone[nearest] {
+        last_resorts.push((column, nearest))
+      } else {
+        _ = joined.union(column, nearest)
+      }
     }
   }
+
+  // A lone worker is spared if another loader's match has given the column somebody to name.
+  is_named = has_company(joined, duals.size)
+  for (column, nearest) in last_resorts {
+    if not is_named[column] { _ = joined.union(column, nearest) }
+  }
+}
+
+// Says of each column whether it's joined to another.
+fn has_company(joined: UnionFind, size: Size) -> List<Bool> {
+  labels = joined.labels(size)
+  labels.map(label => labels.count(other => other == label) > 1)
 }
 
 fn is_matched(dual: [F64]) -> Bool { dot(dual, dual).sqrt() > F64(parts) }
 
-// Drops each of the other columns in turn, unless the match needs it, and returns the positions of
-// those that stay. Dropping a column takes its dual's direction out of the rest.
-fn needed_to_match(take dual: List<F64>, take others: Matrix) -> List<Int> {
-  var needed = List<Int>()
+// A column in a match, and its dual among the columns that haven't been dropped.
+data Part { column: Int, dual: List<F64> }
+
+// Drops each of the other columns in turn, unless the match needs it, and returns those that stay.
+// Dropping a column takes its dual's direction out of the rest.
+fn needed_to_match(take dual: List<F64>, take others: List<Part>) -> List<Part> {
+  var needed = List<Part>()
   for at in 0..others.size {
-    direction = matrix.unit(others[at])
+    direction = matrix.unit(others[at].dual)
     var without = copy dual
     matrix.remove_direction(edit without, direction)
     if is_matched(without) {
       dual = without
-      for edit later in others[at + 1..] { matrix.remove_direction(edit later, direction) }
+      for edit part in needed { matrix.remove_direction(edit part.dual, direction) }
+      for edit part in others[at + 1..] { matrix.remove_direction(edit part.dual, direction) }
     } else {
-      needed.push(at)
+      needed.push(others[at])
     }
   }
 
   needed
+}
+
+// Of a match's sound columns, the one that has least left over. A lone worker may have nothing left
+// over because of some other mix, so for one that's matched, only this match counts.
+fn nearest_of(needed: [Part], duals: Matrix) -> Int? {
+  needed.max_by(part => {
+    dual = if is_matched(duals[part.column]) { part.dual } else { duals[part.column] }
+    dot(dual, dual)
+  })?.column
 }
 
 proof fn alike_both_ways(one: [Int], other: [Int]) {

@@ -8,7 +8,7 @@ fn groups_of(columns: [List<Int>]) -> List<List<Int>> {
     total: 0.0,
   })
 
-  find(columns, System(columns.size, equations))
+  find(columns, System(columns.size, equations), lone_workers(columns, 50))
 }
 
 test "loaders that work different amounts at different times are told apart" {
@@ -39,6 +39,26 @@ test "a loader that works beside a pair isn't drawn into it" {
 
 test "a loader that's only nearly a mix of sound ones is grouped with the least sure of them" {
   expect groups_of([[0, 600, 0], [800, 600, 45], [800, 0, 0]]) == [[1, 2]]
+}
+
+test "a loader that's a mix of lone workers names just the nearest" {
+  expect groups_of([[400, 0], [0, 100], [20, 5]]) == [[0, 2]]
+  expect groups_of([[400, 0], [0, 100], [5, 20]]) == [[1, 2]]
+}
+
+test "a lone worker isn't the nearest just because some other mix matches it" {
+  expect groups_of([[900, 0, 0], [0, 900, 0], [0, 0, 900], [0, 16, 12], [10, 0, 30]])
+    == [[1, 3], [2, 4]]
+}
+
+test "no lone worker is named by a loader that has somebody else to name, whatever their order" {
+  var columns: List<List<Int>> = [[400, 0, 0], [0, 400, 0], [0, 0, 400]]
+  columns.swap(2, each(0..3))
+  expect groups_of(columns + [[10, 10, 0], [10, 10, 10]]) == [[3, 4]]
+}
+
+test "a lone worker that has a lookalike is in doubt, so a mix names it and spares the others" {
+  expect groups_of([[400, 0, 0], [400, 0, 1], [0, 400, 0], [5, 20, 0]]) == [[0, 1, 3]]
 }
 
 test "separate pairs are separate groups" {

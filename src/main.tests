@@ -1454,7 +1454,7 @@ test "a winter that was stored before there were statements is open, and has non
 }
 
 // Starts with a winter that a build with the original rules closed, which has a pile of 2,000 tons
-// and a loader. `entries` add the rest, and `bill` is what that build saved.
+// and a loader. `entries` add the rest.
 fn with_winter_closed_before(entries: [Sql], scene: fn(Yard)) {
   stored: List<Sql> = [
     "insert into department values (8, 'Streets'), (9, 'Parks')",
@@ -1499,6 +1499,29 @@ test "a winter that was closed on one surveyed scoop keeps its report until it's
     expect costs_in(reopened) == [64_160, 0, 640, 95_200]
     expect usd_at(yard.close(), "lines.0.amount_due") == -16_040
     expect yard.report().body == reopened.body
+  })
+}
+
+test "so does one that was closed with a stray scoop" {
+  entries: [Sql] = [
+    "insert into pile values (10, 9, 'South', 80, 2000, 160000)",
+    "insert into loader values (10, 9, 'B', 2, 1.6, 2.5), (11, 9, 'C', 2, 1.6, 2.5)",
+    "insert into scoop_entry values (6, 9, 9, '2025-11-10Z', 9, 8, 400, 1), (7, 9, 9, '2025-11-10Z', 10, 8, 400, 1)",
+    "insert into scoop_entry values (8, 9, 10, '2025-11-10Z', 11, 9, 400, 1), (9, 9, 10, '2025-11-10Z', 9, 8, 1, 1)",
+    `insert into survey values (8, 9, '2025-11-20Z', '{"shapes":[{"type":"empty"}]}', 25 * 400, 1)`,
+    `insert into survey values (9, 10, '2025-11-20Z', '{"shapes":[{"type":"empty"}]}', 25 * 1038, 1)`,
+    `insert into statement values (9, 9, 1, '2026-05-01Z', true, 1, now(), '{"supplied":{"tons":4000,"cost":320000},"unexplained_loss":{"tons":160,"cost":12800},"remaining":{"tons":1438,"cost":115040},"lines":[{"department_id":8,"name":"Streets","tons":1602,"cost":128160,"billed_before":0,"amount_due":128160,"new_tons":1602,"new_cost":128160,"true_up":0},{"department_id":9,"name":"Parks","tons":800,"cost":64000,"billed_before":0,"amount_due":64000,"new_tons":800,"new_cost":64000,"true_up":0}]}')`,
+  ]
+
+  with_winter_closed_before(entries, yard => {
+    expect scoop_in(yard.report(), 2) == "2.0000 indistinguishable"
+    expect costs_in(yard.report()) == [128_160, 64_000, 12_800, 115_040]
+
+    expect yard.reopen().status() == 204
+    expect is_fitted_within(yard.report(), 2, 2.399, 2.401)
+    _ = id_of(yard.close())
+    expect is_fitted_within(yard.report(), 2, 2.399, 2.401)
+    expect yard.checked_bills(departments: 9)[7..] == costs_in(yard.report())[..2]
   })
 }
 
