@@ -91,6 +91,37 @@ test "an admin who is dismissed during a request can't use it to get a new token
   })
 }
 
+test "nobody can make a token for the settings' account" {
+  with_server(() => {
+    for person in [admin(), hire(:admin)] {
+      refused = person.post("/accounts/1/token", "")
+      expect refused.status() == 409 and refused.text_at("code") == "settings_account"
+    }
+
+    expect hire(:yard).post("/accounts/1/token", "").status() == 403
+    expect admin().delete("/accounts/1/token").status() == 204
+    expect admin().get("/accounts").status() == 200
+  })
+}
+
+test "a stored token for the settings' account no longer signs in, and another's still does" {
+  (backdoor, surveyors) = ("a".repeat(43), "b".repeat(43))
+  test_db.run(
+    main,
+    database.Migrations.steps[..23],
+    inserts: [
+      "update account set token_hash = sha256(repeat('a', 43)::bytea)",
+      "insert into account (name, role, token_hash) values ('Sue', 'surveyor', sha256(repeat('b', 43)::bytea))",
+    ],
+    () => {
+      expect with_token("surveyor", surveyors).get("/winters").status() == 200
+      expect admin().get("/accounts").status() == 200
+      expect with_token("dismissed", backdoor).get("/winters").status() == 401
+      expect with_token("dismissed", backdoor).post("/accounts/2/token", "").status() == 401
+    },
+  )
+}
+
 test "a department needs a name of its own" {
   with_server(() => {
     expect admin().post("/departments", `{"name":"Parks"}`).text_at("name") == "Parks"
