@@ -21,6 +21,8 @@ pub Role is Row
 
 // What a caller signed in with. The admin's token from the settings has no hash.
 pub type Credential { account_id: Int, token_hash: [u8; 32]? }
+  // That token acts as the first account, and no stored one does.
+  claim (@account_id == 1) == (@token_hash is none)
 
 pub check Employee {}
 
