@@ -22,6 +22,7 @@
 16. Only an admin removes a department, and a removal can't be undone.
 17. A stretch that's set aside keeps the surveys at its ends, and gains none between them, until it's put back, even when requests race.
 18. No weight comes from the surveys unless the loader has at least 50 scoops in stretches that aren't set aside, apart from in a winter that was closed before that rule and hasn't been reopened.
+19. Only the token from the settings acts as account 1.
 
 ## Other rules
 - A winter's piles and loaders are its own, and departments are shared. To carry salt over, give the new winter's pile the old one's remaining tons and cost as its opening stock.
@@ -59,4 +60,4 @@
 - Any employee may list the deliveries, scoops and surveys, though the charges could be worked out from those.
 - Tokens outlast the admin who handed them out.
 - `/healthz` says that the server is up, and doesn't ask the database.
-- The admin token from the settings can't be revoked by a route. Change the setting instead. That doesn't end a token that a route made for the same account.
+- The admin token from the settings can't be revoked by a route. `DELETE /accounts/1/token` is 204, and leaves it working. Change the setting instead.

@@ -38,6 +38,8 @@ To give someone an account and a token, with a role of `yard`, `surveyor`, `budg
 
 A token outlasts the admin who handed it out, and they saw it. So when an admin leaves, revoke their token and replace each one that they handed out. If they knew ADMIN_TOKEN, change that too.
 
+Only ADMIN_TOKEN signs in as account 1. Making a token for that account is 409 `settings_account`, and one that an older build made gets 401.
+
 ## Routes
 Weights are US short tons, lengths are feet, costs are dollars and times are RFC 3339. An admin may use every route.
 
@@ -200,7 +202,7 @@ The proofs are about the arithmetic. They start from a winter's *books*, which a
 - It has one line for each department. That department's amounts due so far add up to its charge in the preview.
 - Its tons and dollars are worked out as described above, with a half cent of new cost rounded up at each pile.
 
-**Proved,** of who may call: the checks for yard staff, surveyors and the budget office each admit that role and admins, and nobody else, and only after confirming the caller's token. The check for admins alone is only tested.
+**Proved,** of who may call: the checks for yard staff, surveyors and the budget office each admit that role and admins, and nobody else, and only after confirming the caller's token. The check for admins alone is only tested. No stored token signs in as account 1.
 
 **Only tested:**
 - The shapes' volumes, against worked examples.

@@ -112,8 +112,9 @@ fn confirm_token(edit tx: Tx, by: SignedIn<Credential>) {
   }
 }
 
-// The first migration adds this account, which is an admin.
-const admin_id = 1
+// The first migration adds this account, which is an admin. Only the settings' token signs in as
+// it.
+pub const admin_id = 1
 
 data TokenOwner is Row { id: Int, role: Role }
 
@@ -130,6 +131,7 @@ pub fn sign_in(request: http.SignInRequest, admin_token: keys.Key) -> auth.SignI
 
   auth.by_hash_with_id(request.bearer(), hash => {
     owner = Accounts.whole().find_by_token<TokenOwner>("token_hash", hash) else return :unknown
+    if owner.id == admin_id { return :unknown }  // An older build may have stored one for it.
     :found(Credential { account_id: owner.id, token_hash: hash }, Int(owner.role))
   }, account_of)
 }

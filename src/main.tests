@@ -2566,6 +2566,7 @@ test "no route serves a caller whose token ended while their request was arrivin
       row_id = match pattern {
         "/surveys/:id/set-aside" => unvoided
         "/departments/:id" => unused
+        "/accounts/:id/token" => 2
         else => 1
       }
 
