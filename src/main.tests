@@ -1100,6 +1100,27 @@ test "a preview's time is checked like an entry's" {
   })
 }
 
+test "a misspelled through is refused, and doesn't give the whole winter" {
+  with_server(() => {
+    yard = large_yard()
+    _ = id_of(yard.scoop(on(11, 10), yard.cat, yard.streets, 1))
+    _ = id_of(yard.scoop(on(1, 10), yard.cat, yard.streets, 400))
+    expect cost_at(yard.preview("2025-11-30T00:00:00Z"), "charges.0") == 160
+    expect cost_at(yard.report(), "charges.0") == 64_160
+
+    for (query, name) in [
+      ("thru=2025-11-30T00:00:00Z", "thru"),
+      ("Through=2025-11-30T00:00:00Z", "Through"),
+      ("through=2025-11-30T00:00:00Z&limit=5", "limit"),
+    ] {
+      refused = admin().get("/winters/{yard.winter}/report?{query}")
+      expect refused.status() == 400 and refused.text_at("field") == name
+      expect yard.staff.get("/winters/{yard.winter}/report?{query}").status() == 403
+      expect admin().get("/winters/{yard.winter}/piles?{query}").status() == 200
+    }
+  })
+}
+
 // ## Correcting a winter
 
 test "a winter can't be cut short in the middle of a storm" {
