@@ -1121,6 +1121,27 @@ test "a misspelled through is refused, and doesn't give the whole winter" {
   })
 }
 
+test "any other name in the report's query is refused just as it would be in a body" (
+  drawn: Text,
+  is_after_through: Bool,
+  has_value: Bool,
+) {
+  with_server(() => {
+    path = "/winters/{id_of(add_winter())}/report"
+    for name in [copy drawn, "through{drawn}", "{drawn}through"] {
+      if name is "through" | "name" or (name.is_empty() and not has_value) { continue }
+
+      var query = if is_after_through { "through={january(1)}&" } else { "" }
+      query.add(name.percent_encode())
+      if has_value { query.add("={january(2)}") }
+
+      in_body = admin().post("/departments", json.object().put(name, 1).put("name", "A").finish())
+      refused = admin().get("{path}?{query}")
+      expect refused.status() == 400 and refused.body == in_body.body
+    }
+  })
+}
+
 // ## Correcting a winter
 
 test "a winter can't be cut short in the middle of a storm" {
