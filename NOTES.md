@@ -39,7 +39,7 @@
 - In the report, a ton costs its pile's average for the winter, including the opening stock. So a late delivery or survey changes earlier charges, and the next statement trues them up.
 - Entries count by their `at`, whenever they were logged. A survey includes the deliveries and scoops at its own time.
 - An entry or a storm has to be within its winter, and no more than five minutes in the future. A winter's dates can't be changed so as to leave one out, or a statement's `through`.
-- A `through` is checked like an entry's time, so a winter can't be closed until five minutes before its end. An empty `?through=` is refused.
+- A `through` is checked like an entry's time, so a winter can't be closed until five minutes before its end. An empty `?through=` is refused. Only the report refuses a query name that it doesn't know.
 - A preview leaves out a storm that hadn't ended, but still charges the scoops that were taken in it by then.
 - A scoop is new by its date, and not by when it was logged. So one that's logged late, in a billed period, is all true-up.
 - A write to a closed winter that's wrong in another way gets that other refusal, even if it's a 409 such as `out_of_order`. One that would change nothing, such as voiding an entry again, is `winter_closed`.

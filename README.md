@@ -84,7 +84,7 @@ It's then left out of the list, of every winter's report and previews, and of la
 A build from before removals won't start on a database that this one has opened. Stop any that's still running before you remove a department.
 
 ## The report
-`GET /winters/:id/report` is for the budget office. With `?through=TIME` it's a preview, as if the winter had only the entries dated at or before that time, and the storms that had ended by then. A preview goes by today's voids, marks, piles and loaders. Write a `+` in the time as `%2B`.
+`GET /winters/:id/report` is for the budget office. With `?through=TIME` it's a preview, as if the winter had only the entries dated at or before that time, and the storms that had ended by then. A preview goes by today's voids, marks, piles and loaders. Write a `+` in the time as `%2B`. Any other name in the query gets 400 `unknown_name`.
 - `total`, and each pile's `account`, have what was `supplied`, the departments' `charges`, the `unexplained_loss` and what's `remaining`, each in `tons` and `cost`. `surplus_tons` is salt beyond what the records explain.
 - Each pile has its `stretches`, which are described below.
 - `supply` has `storms_left`, and the `tons_per_storm` and `storms_averaged` behind it.
@@ -212,6 +212,7 @@ The proofs are about the arithmetic. They start from a winter's *books*, which a
 - Reading the books: leaving out voided entries and removed departments, adding each entry to the right stretch and storm, putting surveys in order, and finding their pile's density and their marks. Also who gets an odd cent. Generated tests send a winter to the server, and compare its weights, tons, costs, stretches and supply with a plain walk through the log. Those winters have two piles, two fitted loaders and a fixed one.
 - Setting a stretch aside and putting it back, that neither the list of surveys nor a refusal shows the reason, and matching departments' names, even when requests race.
 - That a stretch stays as it was set aside. Generated tests compare it with a plain list, and a script holds up a surveyor's request while the mark is made.
+- That the report refuses any other query name, on generated names.
 - Which entries a preview or a statement has, which scoops are new, and saving statements and finding the earlier ones. Generated tests compare previews and statements with the plain walk, while entries are logged and voided in billed periods.
 - That statements are in order and numbered without a gap, that a closed winter refuses every write, and that one which races the final statement is counted in it or refused. So it's only tested that a closed winter's report stays as it was billed. The tests try each route that writes to a winter, and a script closes one under real load.
 - Removing a department: when it's refused, what it's then left out of, and that it moves no other figure, not even an odd cent. Generated tests compare it with a plain list. Tests and a script race it with scoops and with statements.

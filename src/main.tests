@@ -1115,13 +1115,15 @@ test "a misspelled through is refused, and doesn't give the whole winter" {
     ] {
       refused = admin().get("/winters/{yard.winter}/report?{query}")
       expect refused.status() == 400 and refused.text_at("field") == name
+      in_body = admin().post("/departments", json.object().put("name", "A").put(name, 1).finish())
+      expect refused.body == in_body.body
       expect yard.staff.get("/winters/{yard.winter}/report?{query}").status() == 403
       expect admin().get("/winters/{yard.winter}/piles?{query}").status() == 200
     }
   })
 }
 
-test "any other name in the report's query is refused just as it would be in a body" (
+test "any other name in the report's query is refused, and named" (
   drawn: Text,
   is_after_through: Bool,
   has_value: Bool,
@@ -1129,15 +1131,15 @@ test "any other name in the report's query is refused just as it would be in a b
   with_server(() => {
     path = "/winters/{id_of(add_winter())}/report"
     for name in [copy drawn, "through{drawn}", "{drawn}through"] {
-      if name is "through" | "name" or (name.is_empty() and not has_value) { continue }
+      if name == "through" or (name.is_empty() and not has_value) { continue }
 
       var query = if is_after_through { "through={january(1)}&" } else { "" }
       query.add(name.percent_encode())
       if has_value { query.add("={january(2)}") }
 
-      in_body = admin().post("/departments", json.object().put(name, 1).put("name", "A").finish())
       refused = admin().get("{path}?{query}")
-      expect refused.status() == 400 and refused.body == in_body.body
+      expect refused.status() == 400 and refused.text_at("code") == "unknown_name"
+      expect name.is_empty() or refused.text_at("field") == name
     }
   })
 }

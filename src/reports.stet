@@ -1,4 +1,6 @@
 // The budget office's report. It's worked out afresh each time, from one snapshot of the books.
+import error
+import url
 import server/db
 import server/http
 import server/row_ids { Id }
@@ -25,6 +27,7 @@ fn show_report(
   winter_id: Id<Winters>,
   preview: Preview,
 ) -> Report {
+  check_query_names(request)
   loaded = db.snapshot(tx => {
     winter = winters.find(edit tx, winter_id)
     if preview.through is some(through) { winter.check_time("through", through, Clock.now()) }
@@ -32,4 +35,13 @@ fn show_report(
   })
 
   request.compute(() => reconcile.report(loaded))
+}
+
+// The library ignores a name that it doesn't know, so a misspelled one would give the whole winter.
+fn check_query_names(request: http.Request) {
+  query = request.target().cut('?').1 else return
+  if url.parse_query(query).first_where(param => param.name != "through") is some(unknown) {
+    refusal = error.bad_request("isn't a known field", code: "unknown_name")
+    fail error.with_field(refusal, unknown.name)
+  }
 }
