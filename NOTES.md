@@ -1,7 +1,7 @@
 # Notes
 
 ## Open questions
-- May a department be removed while a statement's bill to it stands? Its ticket only refuses one that has scoops, and leaves it off later statements. But if it was billed before its scoops were voided, it would then never get its credit, which breaks rules 12 and 13. So for now that removal is refused too, until a statement has credited it. The other way would be to remove it at once, and keep its line on one more statement.
+None.
 
 ## Rules that must always hold
 1. Departmental charges, unexplained loss and remaining stock add up to the salt's cost, to the cent, whatever is set aside.
