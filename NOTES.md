@@ -32,7 +32,8 @@ None.
 - A retry of the request that added a department, or that logged its scoops, gets its first reply after the removal, and brings nothing back.
 - The opening stock counts as a pile's first survey. Every stretch between two surveys counts equally in the fit, unless it's set aside. The service never sets one aside by itself.
 - A stretch that's set aside is only left out of the fit. Its scoops are charged at the reported weights, its deliveries count, and its survey still gives the pile's weight.
-- A survey at the same time as either end of a stretch that's set aside is `already_surveyed`. Voiding one again is 204, even if it's within such a stretch.
+- A new survey at the same time as one that ends or starts a stretch that's set aside is `already_surveyed`, as it is anywhere else. Voiding a survey that's already voided is 204, even within such a stretch.
+- Deliveries and scoops can still be logged and voided in a stretch that's set aside.
 - A stored mark on a voided survey covers nothing and blocks nothing, and can't be changed or removed.
 - A pile's loss and surplus are netted over the winter, since counting survey by survey would turn measuring error into loss. So a later surplus, or overdrawing the pile, cancels its earlier loss. One pile's surplus doesn't hide another's loss.
 - Nobody is billed for more than the city paid. A pile with a surplus has no loss, and its cost is spread over more tons.

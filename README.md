@@ -103,7 +103,7 @@ A build from before removals won't start on a database that this one has opened.
 
 **A mix of other loaders doesn't put one in doubt if it worked alone.** That means that in some stretch that isn't set aside, it took at least 50 scoops, and at least 95% of those by loaders that aren't `fixed`. The others' scoops there can still move its weight a little. It's `indistinguishable` all the same if another loader's counts are like its own to within 5%, or if it's the nearest to a loader in doubt that has nobody else to name.
 
-A winter that was closed before those two rules keeps its report and its previews until it's reopened. Its next statement then trues up the difference. A build from before them won't start on a database that this one has opened.
+A winter that was closed before those two rules keeps its report and its previews until it's reopened. Its next statement then trues up the difference. A build from before them won't start on a database that this one has opened. Stop any that's still running, since it also accepts a stored token for account 1.
 
 On four cores, a report on a million scoop entries and 200 loaders takes about 8 seconds and 250 MB.
 
@@ -138,7 +138,7 @@ Both routes are for the budget office, and answer 204. An unknown survey is 404,
 
 - **A steady leak, or a theft that nobody sets aside, still reads as heavier scoops,** as far as the loaders' bounds allow.
 - **A wrong survey is voided, not set aside.** Otherwise it would still give the pile's weight, and spoil the next stretch too.
-- **A stretch can't change while it's set aside.** Voiding the survey at either end, or logging one within it, is 409 `stretch_set_aside`, even for an admin. The budget office puts it back first, and sets it aside again once the surveys are right.
+- **A stretch keeps its surveys while it's set aside.** Voiding the survey at either end, or logging one within it, is 409 `stretch_set_aside`, even for an admin. The budget office puts it back first, and sets it aside again once the surveys are right.
 
 ## Billing, and closing a winter
 The report keeps moving, so the budget office bills by statements, which never change. Each asks a department for what the preview charges it, less what it has been billed already.

@@ -140,7 +140,7 @@ fn join_mixes(edit joined: UnionFind, system: System, is_lone: [Bool]) {
   duals = system.triangle.inverse()
   is_paired = has_company(joined, duals.size)
   is_in_doubt =
-    List.filled_by(duals.size, i => { is_matched(duals[i]) and (is_paired[i] or not is_lone[i]) })
+    List.filled_by(duals.size, i => is_matched(duals[i]) and (is_paired[i] or not is_lone[i]))
 
   // Those that are in doubt anyway go last, so a sound loader only joins a group that needs it.
   order = List.filled_by(duals.size, i => i).sorted_by(i => is_in_doubt[i])
