@@ -1,15 +1,14 @@
 // These tests run the real server beside an empty database, on a simulated network and clock.
 import json
-import keys { FakeKeys }
 import random
 import sql
 import tasks
 import time
 import server/access_test { Customer }
-import server/db { Schema }
+import server/db
 import server/request_search
 import server/scenarios {
-  Reply, TestClient, anonymous, as_user, fill_in_path, kill, move_clock, served_routes, start, wait,
+  Reply, TestClient, anonymous, fill_in_path, kill, move_clock, served_routes, start, wait,
 }
 import server/test_db
 import server/two_worlds
@@ -17,33 +16,12 @@ import ./plain_log {
   Day, Finding, Kind, Logged, Machine, PlainDepartment, PlainMark, PlainPile, PlainSurvey,
 }
 import ./units { Tons, Usd }
+import ./scenes/helpers/replies { id_of }
+import ./scenes/helpers/server {
+  admin, held_open, hire, whole_winter, with_rows, with_server, with_token,
+}
 
 with scenarios
-
-const admin_token: Str = "the admin's token for tests"
-
-// The test database accepts any client, so its password is empty.
-with Keys, KeyChecks =
-  FakeKeys.with_keys([("DATABASE_URL", "".bytes), ("ADMIN_TOKEN", admin_token.bytes)])
-
-fn with_server(scene: fn()) { test_db.run(main, database.Migrations.steps, scene) }
-
-fn with_token(name: Str, token: Str) -> TestClient {
-  as_user(name).with_header("authorization", "Bearer {token}")
-}
-
-fn admin() -> TestClient { with_token("admin", admin_token) }
-
-fn id_of(reply: Reply) -> Int {
-  expect reply.status() == 201
-  reply.int_at("id")
-}
-
-fn hire(role: Role) -> TestClient {
-  body = json.object().put("name", role.name).put("role", role.name).finish()
-  id = id_of(admin().post("/accounts", body))
-  with_token(role.name, admin().post("/accounts/{id}/token", "").text_at("token"))
-}
 
 // ## Accounts and departments
 
@@ -65,20 +43,6 @@ test "someone who has left can't sign in, but their account is still listed" {
     expect admin().get("/accounts").json_at("items.1")
       == `{"id":2,"name":"surveyor","role":"surveyor"}`
   })
-}
-
-// The headers arrive at once, and the body takes two seconds, with `meanwhile` halfway. After
-// three, the library would sign the caller in again by itself.
-fn held_open(by: TestClient, method: Str, path: Str, meanwhile: fn()) -> Reply {
-  (reply, _) = tasks.all(
-    () => by.with_slow_body(2s).call(method, path, "\{        }"),
-    () => {
-      wait(1s)
-      meanwhile()
-    },
-  )
-
-  reply
 }
 
 test "an admin who is dismissed during a request can't use it to get a new token" {
@@ -106,20 +70,17 @@ test "nobody can make a token for the settings' account" {
 
 test "a stored token for the settings' account no longer signs in, and another's still does" {
   (backdoor, surveyors) = ("a".repeat(43), "b".repeat(43))
-  test_db.run(
-    main,
-    database.Migrations.steps[..23],
-    inserts: [
-      "update account set token_hash = sha256(repeat('a', 43)::bytea)",
-      "insert into account (name, role, token_hash) values ('Sue', 'surveyor', sha256(repeat('b', 43)::bytea))",
-    ],
-    () => {
-      expect with_token("surveyor", surveyors).get("/winters").status() == 200
-      expect admin().get("/accounts").status() == 200
-      expect with_token("dismissed", backdoor).get("/winters").status() == 401
-      expect with_token("dismissed", backdoor).post("/accounts/2/token", "").status() == 401
-    },
-  )
+  rows: [Sql] = [
+    "update account set token_hash = sha256(repeat('a', 43)::bytea)",
+    "insert into account (name, role, token_hash) values ('Sue', 'surveyor', sha256(repeat('b', 43)::bytea))",
+  ]
+
+  with_rows(rows, :before_revised_fit, () => {
+    expect with_token("surveyor", surveyors).get("/winters").status() == 200
+    expect admin().get("/accounts").status() == 200
+    expect with_token("dismissed", backdoor).get("/winters").status() == 401
+    expect with_token("dismissed", backdoor).post("/accounts/2/token", "").status() == 401
+  })
 }
 
 test "a department needs a name of its own" {
@@ -156,17 +117,14 @@ test "of matching departments that are added at once, only one is kept" {
 }
 
 test "departments that already matched are both still reported" {
-  test_db.run(
-    main,
-    database.Migrations.steps[..15],
-    inserts: ["insert into department (name) values ('Parks'), ('parks')"],
-    () => {
-      report = admin().get("/winters/{id_of(add_winter())}/report")
-      expect report.text_at("total.charges.0.name") == "Parks"
-      expect report.text_at("total.charges.1.name") == "parks"
-      expect add_department("PARKS").text_at("code") == "name_taken"
-    },
-  )
+  rows: [Sql] = ["insert into department (name) values ('Parks'), ('parks')"]
+
+  with_rows(rows, :before_set_asides, () => {
+    report = admin().get("/winters/{id_of(add_winter())}/report")
+    expect report.text_at("total.charges.0.name") == "Parks"
+    expect report.text_at("total.charges.1.name") == "parks"
+    expect add_department("PARKS").text_at("code") == "name_taken"
+  })
 }
 
 // ## Winters and piles
@@ -246,18 +204,15 @@ test "a loader's nominal weight has to be within its bounds" {
 }
 
 test "when two loaders are added at once, only one gets the last place" {
-  test_db.run(
-    main,
-    database.Migrations.steps,
-    inserts: [
-      "insert into winter values (1, 'Full', '2026-11-01Z', '2027-05-01Z', 100)",
-      "insert into loader (winter_id, name, nominal_tons, min_tons, max_tons) select 1, n::text, 2, 1, 3 from generate_series(1, 199) n",
-    ],
-    () => {
-      replies = tasks.map_index(2, i => add_loader(1, "Extra {i}"))
-      expect replies.map(reply => reply.status()).sorted() == [201, 409]
-    },
-  )
+  rows: [Sql] = [
+    "insert into winter values (1, 'Full', '2026-11-01Z', '2027-05-01Z', 100)",
+    "insert into loader (winter_id, name, nominal_tons, min_tons, max_tons) select 1, n::text, 2, 1, 3 from generate_series(1, 199) n",
+  ]
+
+  with_rows(rows, :current, () => {
+    replies = tasks.map_index(2, i => add_loader(1, "Extra {i}"))
+    expect replies.map(reply => reply.status()).sorted() == [201, 409]
+  })
 }
 
 // ## Deliveries
@@ -839,22 +794,19 @@ test "a survey is corrected once its stretch has been put back" {
 }
 
 test "a stored mark on a voided survey covers nothing, and blocks nothing" {
-  test_db.run(
-    main,
-    database.Migrations.steps[..23],
-    inserts: [
-      "insert into winter values (9, 'Stored', '2026-11-01Z', '2027-05-01Z', 100)",
-      "insert into pile values (9, 9, 'North', 80, 1000, 80000)",
-      "insert into survey values (9, 9, '2027-01-04Z', jsonb_build_object('shapes', jsonb_build_array(jsonb_build_object('type', 'empty'))), 0, 1, now(), 1, now())",
-      "insert into set_aside values (9, 'Gate found open', 1, now())",
-    ],
-    () => {
-      yard = Yard { ..open_yard(), winter: 9, pile: 9 }
-      ids = [3, 5, 4].map(day => id_of(yard.survey(january(day), 900)))
-      expect marks_in(yard.report()) == [false, false, false]
-      for id in [9, ids[2], ids[0], ids[1]] { expect void_survey(admin(), id).status() == 204 }
-    },
-  )
+  rows: [Sql] = [
+    "insert into winter values (9, 'Stored', '2026-11-01Z', '2027-05-01Z', 100)",
+    "insert into pile values (9, 9, 'North', 80, 1000, 80000)",
+    "insert into survey values (9, 9, '2027-01-04Z', jsonb_build_object('shapes', jsonb_build_array(jsonb_build_object('type', 'empty'))), 0, 1, now(), 1, now())",
+    "insert into set_aside values (9, 'Gate found open', 1, now())",
+  ]
+
+  with_rows(rows, :before_revised_fit, () => {
+    yard = Yard { ..open_yard(), winter: 9, pile: 9 }
+    ids = [3, 5, 4].map(day => id_of(yard.survey(january(day), 900)))
+    expect marks_in(yard.report()) == [false, false, false]
+    for id in [9, ids[2], ids[0], ids[1]] { expect void_survey(admin(), id).status() == 204 }
+  })
 }
 
 test "a stretch that's set aside may hold a surplus" {
@@ -1386,21 +1338,18 @@ test "a retry issues nothing more, if it races its first try or a reply is lost"
 }
 
 test "a retry gets its first reply, even if that's over a megabyte" {
-  test_db.run(
-    main,
-    database.Migrations.steps,
-    inserts: [
-      "insert into department (name) select repeat('x', 96) || n from generate_series(1, 5000) n",
-    ],
-    () => {
-      (yard, keyed) = (past_yard(), admin().with_header("idempotency-key", "November"))
-      first = yard.issue(on(11, 30), keyed)
-      expect first.status() == 201 and first.body.size > 1 << 20
+  rows: [Sql] = [
+    "insert into department (name) select repeat('x', 96) || n from generate_series(1, 5000) n",
+  ]
 
-      retried = yard.issue(on(11, 30), keyed)
-      expect retried.status() == 201 and retried.body == first.body
-    },
-  )
+  with_rows(rows, :current, () => {
+    (yard, keyed) = (past_yard(), admin().with_header("idempotency-key", "November"))
+    first = yard.issue(on(11, 30), keyed)
+    expect first.status() == 201 and first.body.size > 1 << 20
+
+    retried = yard.issue(on(11, 30), keyed)
+    expect retried.status() == 201 and retried.body == first.body
+  })
 }
 
 fn Yard.move(self, field: Str, to: Str) -> Reply {
@@ -1517,15 +1466,12 @@ test "only a final statement closes a winter, and only once that has ended" {
 }
 
 test "a winter that was stored before there were statements is open, and has none" {
-  test_db.run(
-    main,
-    database.Migrations.steps[..16],
-    inserts: ["insert into winter values (1, 'Stored', '2025-11-01Z', '2026-05-01Z', 100)"],
-    () => {
-      expect closed_winters() == [false]
-      expect admin().get("/winters/1/statements").json_at("items") == "[]"
-    },
-  )
+  rows: [Sql] = ["insert into winter values (1, 'Stored', '2025-11-01Z', '2026-05-01Z', 100)"]
+
+  with_rows(rows, :before_statements, () => {
+    expect closed_winters() == [false]
+    expect admin().get("/winters/1/statements").json_at("items") == "[]"
+  })
 }
 
 // Starts with a winter that a build with the original rules closed, which has a pile of 2,000 tons
@@ -1538,7 +1484,7 @@ fn with_winter_closed_before(entries: [Sql], scene: fn(Yard)) {
     "insert into loader values (9, 9, 'A', 2, 1.6, 2.5)",
   ]
 
-  test_db.run(main, database.Migrations.steps[..23], inserts: stored + entries, () => {
+  with_rows(stored + entries, :before_revised_fit, () => {
     scene(Yard {
       staff: admin(),
       surveyor: admin(),
@@ -1666,17 +1612,6 @@ const writes_to_a_winter: List<Write> = [
     body: `{"through":"2026-05-01T00:00:00Z"}`,
   },
 ]
-
-// All that can be read of the first winter.
-fn whole_winter() -> List<Text> {
-  served_routes()
-    .filter(((method, route)) => method == "GET" and route != "/statements/:id")
-    .map(((_, route)) => {
-      reply = admin().get(fill_in_path(route, ["1"])[0])
-      expect reply.status() == 200
-      copy reply.body
-    })
-}
 
 // This finds each route by itself, so one that's added later has to be listed above or here.
 test "a closed winter refuses every write to it, until it's reopened" {
@@ -2053,16 +1988,13 @@ test "of removals that are sent at once, one succeeds, and so do its own retries
 }
 
 test "stored departments start as they are, and one of two that match can be removed" {
-  test_db.run(
-    main,
-    database.Migrations.steps[..20],
-    inserts: ["insert into department (name) values ('Parks'), ('parks')"],
-    () => {
-      expect department_names() == ["Parks", "parks"]
-      expect remove_department(2).status() == 204 and department_names() == ["Parks"]
-      expect add_department("parks").text_at("code") == "name_taken"
-    },
-  )
+  rows: [Sql] = ["insert into department (name) values ('Parks'), ('parks')"]
+
+  with_rows(rows, :before_removals, () => {
+    expect department_names() == ["Parks", "parks"]
+    expect remove_department(2).status() == 204 and department_names() == ["Parks"]
+    expect add_department("parks").text_at("code") == "name_taken"
+  })
 }
 
 // ## Retries
