@@ -15,10 +15,18 @@ import server/two_worlds
 import ./plain_log {
   Day, Finding, Kind, Logged, Machine, PlainDepartment, PlainMark, PlainPile, PlainSurvey,
 }
-import ./units { Tons, Usd }
-import ./scenes/helpers/replies { id_of }
+import ./units { Tons }
+import ./scenes/helpers/replies {
+  cost_at, costs_in, id_of, is_closed_out, is_fitted_within, is_held_by_mark, is_in_use, line_in,
+  marks_in, names_in, scoop_in, tons_in, totals_in, usd_at,
+}
 import ./scenes/helpers/server {
   admin, held_open, hire, whole_winter, with_rows, with_server, with_token,
+}
+import ./scenes/helpers/yards {
+  Yard, add_department, add_loader, add_pile, add_winter, january, large_opening, large_yard,
+  november_yard, on, open_yard, past_yard, put_back, remove_department, robbed_yard, set_aside,
+  void_survey,
 }
 
 with scenarios
@@ -129,26 +137,6 @@ test "departments that already matched are both still reported" {
 
 // ## Winters and piles
 
-// A scene's clock starts on 2027-03-01, so this winter is under way.
-fn add_winter(name: Str = "2026-27") -> Reply {
-  body = json.object()
-    .put("name", name)
-    .put("planned_tons_per_storm", 100)
-    .put("starts_at", "2026-11-01T00:00:00Z")
-    .put("ends_at", "2027-05-01T00:00:00Z")
-  admin().post("/winters", body.finish())
-}
-
-// It opens with 1,000 tons at $80, and 25 cubic feet of it weigh a ton.
-fn add_pile(winter: Int, name: Str = "North") -> Reply {
-  body = json.object()
-    .put("name", name)
-    .put("lb_per_cubic_ft", 80)
-    .put("opening_tons", 1_000)
-    .put("opening_cost", 80_000)
-  admin().post("/winters/{winter}/piles", body.finish())
-}
-
 test "a winter needs a name of its own, and has to end after it starts" {
   with_server(() => {
     expect add_winter().status() == 201 and add_winter().status() == 409
@@ -183,12 +171,6 @@ test "a pile can be corrected, but not so that it's impossible" {
 
 // ## Loaders
 
-// It's said to take 2 tons, and may take from 1.5 to 2.5.
-fn add_loader(winter: Int, name: Str) -> Reply {
-  body = `{"name":"NAME","nominal_tons":2,"min_tons":1.5,"max_tons":2.5}`.replace("NAME", name)
-  admin().post("/winters/{winter}/loaders", body)
-}
-
 test "a loader's nominal weight has to be within its bounds" {
   with_server(() => {
     winter = id_of(add_winter())
@@ -216,45 +198,6 @@ test "when two loaders are added at once, only one gets the last place" {
 }
 
 // ## Deliveries
-
-// A winter with one pile, two loaders and two departments, and people to log its entries.
-data Yard {
-  staff: TestClient,
-  surveyor: TestClient,
-  winter: Int,
-  pile: Int,
-  cat: Int,
-  deere: Int,
-  streets: Int,
-  parks: Int,
-}
-
-fn add_department(name: Str) -> Reply {
-  admin().post("/departments", json.object().put("name", name).finish())
-}
-
-fn open_yard(prefix: Str = "") -> Yard {
-  winter = id_of(add_winter("{prefix}2026-27"))
-  Yard {
-    staff: hire(:yard),
-    surveyor: hire(:surveyor),
-    winter,
-    pile: id_of(add_pile(winter)),
-    cat: id_of(add_loader(winter, "Cat")),
-    deere: id_of(add_loader(winter, "Deere")),
-    streets: id_of(add_department("{prefix}Streets")),
-    parks: id_of(add_department("{prefix}Parks")),
-  }
-}
-
-fn january(day: Int) -> Text { "2027-01-{day.zero_pad(2)}T00:00:00.000Z" }
-
-fn Yard.deliver(self, at: Str, tons: Int, cost: Usd) -> Reply {
-  body = json.object().put("at", at).put("tons", tons).put("cost", cost)
-  @staff.post("/piles/{@pile}/deliveries", body.finish())
-}
-
-fn Yard.list(self, entries: Str) -> Reply { @staff.get("/piles/{@pile}/{entries}") }
 
 test "deliveries are listed in the order that they came, with who logged them" {
   with_server(() => {
@@ -294,15 +237,6 @@ test "a voided entry is kept, with who first voided it" {
 
 // ## Scoops
 
-fn Yard.scoop(self, at: Str, loader: Int, department: Int, count: Int) -> Reply {
-  body = json.object()
-    .put("at", at)
-    .put("loader_id", loader)
-    .put("department_id", department)
-    .put("count", count)
-  @staff.post("/piles/{@pile}/scoops", body.finish())
-}
-
 test "scoops are logged by loader and department, and can be voided" {
   with_server(() => {
     yard = open_yard()
@@ -329,16 +263,6 @@ test "scoops need a count, a department, and a loader of the same winter" {
 }
 
 // ## Surveys
-
-fn Yard.measure(self, at: Str, shapes: Str) -> Reply {
-  @surveyor.post("/piles/{@pile}/surveys", `{"at":"` + at + `","shapes":` + shapes + "}")
-}
-
-// Measures a full bay in which each foot of length holds 10 tons.
-fn Yard.survey(self, at: Str, tons: Int) -> Reply {
-  bay = `[{"type":"bay","length_ft":FEET,"top_length_ft":FEET,"width_ft":25,"height_ft":10}]`
-  @measure(at, bay.replace("FEET", "{tons / 10}.{tons % 10}"))
-}
 
 test "a survey is weighed at its pile's density, even if that's corrected later" {
   with_server(() => {
@@ -383,8 +307,6 @@ test "of two surveys for the same time, one is refused until the other is voided
 }
 
 // ## The report
-
-fn Yard.report(self) -> Reply { admin().get("/winters/{@winter}/report") }
 
 test "a winter's report fits the scoops, and divides the cost" {
   with_server(() => {
@@ -507,21 +429,7 @@ test "entries that are logged at once all count, and a report among them is cons
   })
 }
 
-fn cost_at(report: Reply, part: Str) -> Usd {
-  Usd.read(report.json_at("total.{part}.cost")) else panic("a cost has two places")
-}
-
 // ## Too few scoops
-
-// Its pile opens with 2,000 tons at $80, and its loaders may take from 1.6 to 2.5.
-fn large_yard() -> Yard {
-  yard = past_yard()
-  expect admin().patch("/piles/{yard.pile}", large_opening).status() == 200
-  expect admin().patch("/loaders/{yard.deere}", `{"min_tons":1.6}`).status() == 200
-  yard
-}
-
-const large_opening: Str = `{"opening_tons":2000,"opening_cost":160000}`
 
 test "one surveyed scoop doesn't price a whole winter" {
   with_server(() => {
@@ -587,11 +495,6 @@ fn report_with_strays(own: Int, stray: Int, found: Int) -> Reply {
   north.report()
 }
 
-fn is_fitted_within(report: Reply, loader: Int, low: Tons, high: Tons) -> Bool {
-  tons = Tons.read(report.json_at("loaders.{loader}.scoop_tons")) else panic("it has four places")
-  report.text_at("loaders.{loader}.basis") == "fitted" and low <= tons <= high
-}
-
 test "one stray scoop by one of a pair doesn't cost a third loader its fit" {
   with_server(() => {
     report = report_with_strays(own: 400, stray: 1, found: 1_038)
@@ -632,35 +535,6 @@ test "a loader that worked almost alone is still indistinguishable from one that
 
 // ## Stretches
 
-// Streets takes 100 scoops of 2 tons before each of three surveys, whose ids are 1 to 3. Unless the
-// last one finds something else, 120 tons were stolen before it.
-fn robbed_yard(last_found: Int = 280) -> Yard {
-  yard = open_yard()
-  expect admin().patch("/loaders/{yard.cat}", `{"min_tons":1.6}`).status() == 200
-  for at, tons in [800, 600, last_found] {
-    _ = id_of(yard.scoop(january(2 * at + 1), yard.cat, yard.streets, 100))
-    _ = id_of(yard.survey(january(2 * at + 2), tons))
-  }
-
-  yard
-}
-
-// One figure from each of the first pile's stretches.
-fn tons_in(report: Reply, field: Str) -> List<Tons> {
-  List.filled_by(report.int_at("piles.0.stretches.size"), at => {
-    Tons.read(report.json_at("piles.0.stretches.{at}.{field}")) else panic("it has four places")
-  })
-}
-
-fn scoop_in(report: Reply, loader: Int = 0) -> Text {
-  report.json_at("loaders.{loader}.scoop_tons") + " " + report.text_at("loaders.{loader}.basis")
-}
-
-// What Streets pays, what Parks pays, what's lost and what remains.
-fn costs_in(report: Reply) -> List<Usd> {
-  ["charges.0", "charges.1", "unexplained_loss", "remaining"].map(part => cost_at(report, part))
-}
-
 test "a theft reads as heavier scoops, but the stretches show where salt went missing" {
   with_server(() => {
     report = robbed_yard().report()
@@ -685,19 +559,6 @@ test "a pile has no stretches until it's surveyed, and may then have gained salt
 }
 
 // ## Setting a stretch aside
-
-fn set_aside(by: TestClient, survey: Int, reason: Str = "Gate found open") -> Reply {
-  by.post("/surveys/{survey}/set-aside", json.object().put("reason", reason).finish())
-}
-
-fn put_back(by: TestClient, survey: Int) -> Reply { by.delete("/surveys/{survey}/set-aside") }
-
-// Whether each of the first pile's stretches is set aside.
-fn marks_in(report: Reply) -> List<Bool> {
-  List.filled_by(report.int_at("piles.0.stretches.size"), at => {
-    report.json_at("piles.0.stretches.{at}").contains(`"set_aside"`)
-  })
-}
 
 test "the report says who last set a stretch aside, when and why, until it's put back" {
   with_server(() => {
@@ -752,12 +613,6 @@ test "a loader whose stretches are all set aside is unsurveyed, unless it's fixe
     expect admin().patch("/loaders/{yard.cat}", `{"min_tons":2,"max_tons":2}`).status() == 200
     expect scoop_in(yard.report()) == "2.0000 fixed"
   })
-}
-
-fn void_survey(by: TestClient, survey: Int) -> Reply { by.post("/surveys/{survey}/void", "") }
-
-fn is_held_by_mark(reply: Reply) -> Bool {
-  reply.status() == 409 and reply.text_at("code") == "stretch_set_aside"
 }
 
 test "nobody can void either end of a stretch that's set aside, or log a survey within it" {
@@ -920,11 +775,6 @@ test "of a mark and a void of its survey that are sent at once, just one succeed
 
 // ## Storms
 
-fn Yard.storm(self, starts_at: Str, ends_at: Str) -> Reply {
-  body = json.object().put("starts_at", starts_at).put("ends_at", ends_at)
-  @staff.post("/winters/{@winter}/storms", body.finish())
-}
-
 test "a storm has to be over, and within its winter" {
   with_server(() => {
     yard = open_yard()
@@ -991,10 +841,6 @@ test "a storm counts only its own winter's scoops, and only in that winter's rep
 }
 
 // ## Previews
-
-fn Yard.preview(self, through: Str) -> Reply {
-  admin().get("/winters/{@winter}/report?through={through}")
-}
 
 test "a preview is the report as it was before the later entries were logged" {
   with_server(() => {
@@ -1150,68 +996,6 @@ test "a winter can't be cut short just as a later entry is logged" {
 
 // ## Statements
 
-// A day of the winter that runs from 1 November 2025 to 1 May 2026, and so is over.
-fn on(month: Int, day: Int) -> Text {
-  "{if month >= 10 { 2025 } else { 2026 }}-{month.zero_pad(2)}-{day.zero_pad(2)}T00:00:00.000Z"
-}
-
-fn past_yard() -> Yard {
-  yard = open_yard()
-  dates = json.object().put("starts_at", on(11, 1)).put("ends_at", on(5, 1))
-  expect admin().patch("/winters/{yard.winter}", dates.finish()).status() == 200
-  expect admin().patch("/loaders/{yard.cat}", `{"min_tons":1.6}`).status() == 200
-  yard
-}
-
-// Streets has taken 200 scoops, and Parks 100. Those entries' ids are 1 and 2.
-fn november_yard() -> Yard {
-  yard = past_yard()
-  _ = id_of(yard.scoop(on(11, 10), yard.cat, yard.streets, 200))
-  _ = id_of(yard.scoop(on(11, 10), yard.cat, yard.parks, 100))
-  yard
-}
-
-fn Yard.issue(self, through: Str, by: TestClient = admin()) -> Reply {
-  by.post("/winters/{@winter}/statements", json.object().put("through", through).finish())
-}
-
-fn Yard.statements(self, query: Str = "") -> Reply {
-  admin().get("/winters/{@winter}/statements{query}")
-}
-
-type Figure = Decimal(4)  // Tons or dollars.
-
-// A line's tons, cost, billed_before, amount_due, new_tons, new_cost and true_up.
-fn line_in(statement: Reply, at: Int) -> List<Figure> {
-  ["tons", "cost", "billed_before", "amount_due", "new_tons", "new_cost", "true_up"].map(field => {
-    Figure.read(statement.json_at("lines.{at}.{field}")) else panic("it's a number")
-  })
-}
-
-fn usd_at(reply: Reply, path: Str) -> Usd {
-  Usd.read(reply.json_at(path)) else panic("it has two places")
-}
-
-// What was supplied, what's lost and what remains.
-fn totals_in(statement: Reply) -> List<Usd> {
-  ["supplied", "unexplained_loss", "remaining"].map(part => usd_at(statement, "{part}.cost"))
-}
-
-// Returns three statements: one for November, one after a dearer delivery in December, and one
-// after Parks' scoops are corrected.
-fn Yard.bill_to_new_year(self) -> List<Reply> {
-  first = @issue(on(11, 30))
-
-  _ = id_of(@deliver(on(12, 5), 1_000, 110_000))
-  _ = id_of(@scoop(on(12, 10), @cat, @streets, 100))
-  expect costs_in(@preview(on(11, 30))) == [32_000, 16_000, 0, 32_000]
-  second = @issue(on(12, 31))
-
-  expect @staff.post("/scoops/2/void", "").status() == 204
-  _ = id_of(@scoop(on(11, 10), @cat, @parks, 50))
-  [first, second, @issue(on(12, 31))]
-}
-
 test "a statement says who issued it, and when" {
   with_server(() => {
     (yard, budget) = (november_yard(), hire(:budget))
@@ -1352,10 +1136,6 @@ test "a retry gets its first reply, even if that's over a megabyte" {
   })
 }
 
-fn Yard.move(self, field: Str, to: Str) -> Reply {
-  admin().patch("/winters/{@winter}", json.object().put(field, to).finish())
-}
-
 test "a winter's dates can't leave out one of its statements" {
   with_server(() => {
     (yard, other) = (past_yard(), open_yard("Another"))
@@ -1386,13 +1166,6 @@ test "a winter can't be cut short just as a later statement is issued" {
 
 // ## Closing a winter
 
-fn Yard.close(self, through: Str = on(5, 1), by: TestClient = admin()) -> Reply {
-  body = json.object().put("through", through).put("final", true)
-  by.post("/winters/{@winter}/statements", body.finish())
-}
-
-fn Yard.reopen(self, by: TestClient = admin()) -> Reply { by.post("/winters/{@winter}/reopen", "") }
-
 // Whether each winter is closed.
 fn closed_winters() -> List<Bool> {
   listed = admin().get("/winters")
@@ -1400,10 +1173,6 @@ fn closed_winters() -> List<Bool> {
     listed.int_at("items.size"),
     at => listed.json_at("items.{at}.is_closed") == "true",
   )
-}
-
-fn is_closed_out(reply: Reply) -> Bool {
-  reply.status() == 409 and reply.text_at("code") == "winter_closed"
 }
 
 test "a winter is closed by its final statement, and can be reopened and closed again" {
@@ -1681,27 +1450,6 @@ test "a write to a closed winter that's wrong anyway is refused for that" {
   })
 }
 
-// Checks that each of the winter's statements adds up. Returns what each department has been billed
-// in all, in the order of their ids.
-fn Yard.checked_bills(self, departments: Size = 2) -> List<Usd> {
-  listed = @statements()
-  var billed = List.filled(departments, Usd(0))
-  for at in 0..listed.int_at("items.size") {
-    for line in 0..listed.int_at("items.{at}.lines.size") {
-      path = "items.{at}.lines.{line}"
-      billed[listed.int_at("{path}.department_id") - 1] += usd_at(listed, "{path}.amount_due")
-    }
-
-    expect listed.int_at("items.{at}.number") == at + 1
-    expect billed.sum()
-        + usd_at(listed, "items.{at}.unexplained_loss.cost")
-        + usd_at(listed, "items.{at}.remaining.cost")
-      == usd_at(listed, "items.{at}.supplied.cost")
-  }
-
-  billed
-}
-
 test "a write that races the final statement is either counted in it or refused" {
   write = writes_to_a_winter[each(0..writes_to_a_winter.size)]
   is_write_first = each(true, false)
@@ -1742,19 +1490,8 @@ test "the bills add up when entries, statements and a closing race, even if a re
 
 // ## Removing a department
 
-fn remove_department(id: Int, by: TestClient = admin()) -> Reply { by.delete("/departments/{id}") }
-
-fn is_in_use(reply: Reply) -> Bool {
-  reply.status() == 409 and reply.text_at("code") == "department_in_use"
-}
-
 fn is_no_department(reply: Reply) -> Bool {
   reply.status() == 400 and reply.text_at("field") == "department_id"
-}
-
-// The name of each item in the list at this path.
-fn names_in(reply: Reply, path: Str) -> List<Text> {
-  List.filled_by(reply.int_at("{path}.size"), at => reply.text_at("{path}.{at}.name"))
 }
 
 fn department_names() -> List<Text> { names_in(admin().get("/departments"), "items") }
@@ -1785,8 +1522,6 @@ fn past_winter(name: Str) -> Yard {
     parks: 3,
   }
 }
-
-fn Yard.void_scoops(self, id: Int) { expect @staff.post("/scoops/{id}/void", "").status() == 204 }
 
 test "a mistaken department is removed once its scoops are voided, and its name is free again" {
   with_server(() => {
@@ -1998,27 +1733,6 @@ test "stored departments start as they are, and one of two that match can be rem
 }
 
 // ## Retries
-
-fn Yard.log_one(self, kind: Kind, day: Int = 1) -> Reply {
-  match kind {
-    :deliveries => @deliver(january(day), 20, 1_600)
-    :scoops => @scoop(january(day), @cat, @streets, 10)
-    :surveys => @survey(january(day), 900)
-    :storms => @storm(january(day), january(day + 1))
-  }
-}
-
-fn Yard.entries(self, kind: Kind) -> Reply {
-  if kind == :storms { @staff.get("/winters/{@winter}/storms") } else { @list(kind.name) }
-}
-
-fn Yard.under_key(self, key: Str) -> Yard {
-  Yard {
-    ..copy self,
-    staff: @staff.with_header("idempotency-key", key),
-    surveyor: @surveyor.with_header("idempotency-key", key),
-  }
-}
 
 // This runs many times, with different faults inside `simulate`.
 test "a retry doesn't log an entry twice, even if a reply is lost" {
