@@ -17,8 +17,8 @@ import ./plain_log {
 }
 import ./units { Tons }
 import ./scenes/helpers/replies {
-  cost_at, costs_in, id_of, is_closed_out, is_fitted_within, is_held_by_mark, is_in_use, line_in,
-  marks_in, names_in, scoop_in, tons_in, totals_in, usd_at,
+  costs_in, id_of, is_conflict, is_fitted_within, line_in, marks_in, names_in, scoop_in, tons_at,
+  tons_in, totals_in, usd_at,
 }
 import ./scenes/helpers/server {
   admin, held_open, hire, whole_winter, with_rows, with_server, with_token,
@@ -26,7 +26,7 @@ import ./scenes/helpers/server {
 import ./scenes/helpers/yards {
   Yard, add_department, add_loader, add_pile, add_winter, january, large_opening, large_yard,
   november_yard, on, open_yard, past_yard, put_back, remove_department, robbed_yard, set_aside,
-  void_survey,
+  void,
 }
 
 with scenarios
@@ -67,7 +67,7 @@ test "nobody can make a token for the settings' account" {
   with_server(() => {
     for person in [admin(), hire(:admin)] {
       refused = person.post("/accounts/1/token", "")
-      expect refused.status() == 409 and refused.text_at("code") == "settings_account"
+      expect is_conflict(refused, "settings_account")
     }
 
     expect hire(:yard).post("/accounts/1/token", "").status() == 403
@@ -105,7 +105,7 @@ test "a department's name is taken whatever its outer spaces, and the case of A 
     for name in ["Parks", " Écoles "] { expect add_department(name).text_at("name") == name }
     for name in ["parks", " PARKS ", "Parks  ", "ÉCOLES"] {
       refused = add_department(name)
-      expect refused.status() == 409 and refused.text_at("code") == "name_taken"
+      expect is_conflict(refused, "name_taken")
     }
 
     for name in ["Parks East", "Parks  East", "ParksEast", "Park", "P_rks", "écoles"] {
@@ -204,7 +204,7 @@ test "deliveries are listed in the order that they came, with who logged them" {
     yard = open_yard()
     (later, earlier) =
       (id_of(yard.deliver(january(9), 20, 1_600)), id_of(yard.deliver(january(2), 25, 0)))
-    listed = yard.list("deliveries")
+    listed = yard.list(:deliveries)
     expect listed.int_at("items.0.id") == earlier and listed.int_at("items.1.id") == later
     expect listed.json_at("items.1.cost") == "1600.00"
     expect listed.int_at("items.1.trail.logged_by") == 2
@@ -228,10 +228,10 @@ test "a voided entry is kept, with who first voided it" {
   with_server(() => {
     yard = open_yard()
     id = id_of(yard.deliver(january(1), 20, 1_600))
-    expect yard.staff.post("/deliveries/{id}/void", "").status() == 204
-    expect admin().post("/deliveries/{id}/void", "").status() == 204
-    expect yard.list("deliveries").int_at("items.0.trail.voided_by") == 2
-    expect yard.staff.post("/deliveries/99/void", "").status() == 404
+    expect void(yard.staff, :deliveries, id).status() == 204
+    expect void(admin(), :deliveries, id).status() == 204
+    expect yard.list(:deliveries).int_at("items.0.trail.voided_by") == 2
+    expect void(yard.staff, :deliveries, 99).status() == 404
   })
 }
 
@@ -241,9 +241,9 @@ test "scoops are logged by loader and department, and can be voided" {
   with_server(() => {
     yard = open_yard()
     id = id_of(yard.scoop(january(3), yard.deere, yard.streets, 12))
-    expect yard.staff.post("/scoops/{id}/void", "").status() == 204
+    expect void(yard.staff, :scoops, id).status() == 204
 
-    listed = yard.list("scoops")
+    listed = yard.list(:scoops)
     expect listed.int_at("items.0.loader_id") == yard.deere and listed.int_at("items.0.count") == 12
     expect listed.int_at("items.0.department_id") == yard.streets
     expect listed.int_at("items.0.trail.voided_by") == 2
@@ -258,7 +258,7 @@ test "scoops need a count, a department, and a loader of the same winter" {
     expect yard.scoop(january(3), yard.cat, 99, 1).text_at("field") == "department_id"
     expect yard.scoop(january(3), yard.cat, yard.parks, 0).text_at("field") == "count"
     expect yard.scoop("2027-04-01T00:00:00Z", yard.cat, yard.parks, 1).text_at("field") == "at"
-    expect yard.list("scoops").int_at("items.size") == 0
+    expect yard.list(:scoops).int_at("items.size") == 0
   })
 }
 
@@ -271,7 +271,7 @@ test "a survey is weighed at its pile's density, even if that's corrected later"
     expect logged.json_at("cubic_ft") == "5026.55" and logged.json_at("tons") == "201.0620"
 
     expect admin().patch("/piles/{yard.pile}", `{"lb_per_cubic_ft":72.5}`).status() == 200
-    listed = yard.list("surveys")
+    listed = yard.list(:surveys)
     expect listed.json_at("items.0.tons") == "182.2124"
     expect listed.json_at("items.0.shapes") == logged.json_at("shapes")
   })
@@ -300,8 +300,8 @@ test "of two surveys for the same time, one is refused until the other is voided
     replies = tasks.map_index(2, i => yard.survey(january(5), 900 + i))
     expect replies.map(reply => reply.status()).sorted() == [201, 409]
 
-    id = yard.list("surveys").int_at("items.0.id")
-    expect yard.surveyor.post("/surveys/{id}/void", "").status() == 204
+    id = yard.list(:surveys).int_at("items.0.id")
+    expect void(yard.surveyor, :surveys, id).status() == 204
     expect yard.survey(january(5), 905).json_at("tons") == "905.0000"
   })
 }
@@ -381,12 +381,12 @@ test "neither voided entries nor another winter's change the report" {
     _ = yard.survey(january(4), 780)
     before = yard.report().body
 
-    wrong = [
-      ("deliveries", id_of(yard.deliver(january(2), 100, 8_000))),
-      ("scoops", id_of(yard.scoop(january(2), yard.deere, yard.parks, 9))),
-      ("surveys", id_of(yard.survey(january(3), 5))),
+    wrong: [(Kind, Int)] = [
+      (:deliveries, id_of(yard.deliver(january(2), 100, 8_000))),
+      (:scoops, id_of(yard.scoop(january(2), yard.deere, yard.parks, 9))),
+      (:surveys, id_of(yard.survey(january(3), 5))),
     ]
-    for (kind, id) in wrong { expect admin().post("/{kind}/{id}/void", "").status() == 204 }
+    for (kind, id) in wrong { expect void(admin(), kind, id).status() == 204 }
 
     winter = id_of(add_winter("Another"))
     other = Yard { ..copy yard, winter, pile: id_of(add_pile(winter)) }
@@ -424,7 +424,7 @@ test "entries that are logged at once all count, and a report among them is cons
     })
 
     expect replies.map(reply => reply.status()) == [201, 201, 201, 200, 201, 201, 201]
-    expect costs_in(replies[3]).sum() == cost_at(replies[3], "supplied")
+    expect costs_in(replies[3]).sum() == usd_at(replies[3], "total.supplied.cost")
     expect costs_in(yard.report()) == [4_800, 0, 0, 91_200]
   })
 }
@@ -499,7 +499,7 @@ test "one stray scoop by one of a pair doesn't cost a third loader its fit" {
   with_server(() => {
     report = report_with_strays(own: 400, stray: 1, found: 1_038)
     expect is_fitted_within(report, 2, 2.399, 2.401)
-    expect 76_765 <= cost_at(report, "charges.1") <= 76_835
+    expect 76_765 <= usd_at(report, "total.charges.1.cost") <= 76_835
     for at, other in [2, 1] {
       expect scoop_in(report, at) == "2.0000 indistinguishable"
       expect report.json_at("loaders.{at}.indistinguishable_from") == "[{other}]"
@@ -517,7 +517,7 @@ test "one that took a scoop less is in doubt" {
   with_server(() => {
     report = report_with_strays(own: 379, stray: 21, found: 1_048)
     for at in 0..3 { expect scoop_in(report, at) == "2.0000 indistinguishable" }
-    expect cost_at(report, "charges.1") == 60_640
+    expect usd_at(report, "total.charges.1.cost") == 60_640
   })
 }
 
@@ -563,7 +563,7 @@ test "a pile has no stretches until it's surveyed, and may then have gained salt
 test "the report says who last set a stretch aside, when and why, until it's put back" {
   with_server(() => {
     (yard, budget) = (robbed_yard(), hire(:budget))
-    (before, surveys) = (yard.report().body, yard.list("surveys").body)
+    (before, surveys) = (yard.report().body, yard.list(:surveys).body)
     mark = "piles.0.stretches.2.set_aside"
     for (person, id, reason) in [(budget, 4, "Gate found open"), (admin(), 1, "Lock was cut")] {
       move_clock(1h)
@@ -575,7 +575,7 @@ test "the report says who last set a stretch aside, when and why, until it's put
       expect report.text_at("{mark}.reason") == reason and report.int_at("{mark}.by") == id
       at = time.parse(report.text_at("{mark}.at")) else panic("it's a time")
       expect sent_at - 1ms <= at <= Clock.now()
-      expect yard.list("surveys").body == surveys
+      expect yard.list(:surveys).body == surveys
     }
 
     for _ in 0..2 {
@@ -619,19 +619,19 @@ test "nobody can void either end of a stretch that's set aside, or log a survey 
   with_server(() => {
     yard = robbed_yard()
     expect set_aside(hire(:budget), 3).status() == 204
-    (before, surveys) = (yard.report().body, yard.list("surveys").body)
+    (before, surveys) = (yard.report().body, yard.list(:surveys).body)
 
     for person in [yard.surveyor, admin()] {
       within = Yard { ..copy yard, surveyor: person }.survey(january(5), 400)
-      for refused in [void_survey(person, 3), void_survey(person, 2), within] {
-        expect is_held_by_mark(refused) and not refused.contains("Gate")
+      for refused in [void(person, :surveys, 3), void(person, :surveys, 2), within] {
+        expect is_conflict(refused, "stretch_set_aside") and not refused.contains("Gate")
       }
     }
 
-    expect yard.report().body == before and yard.list("surveys").body == surveys
+    expect yard.report().body == before and yard.list(:surveys).body == surveys
     expect costs_in(yard.report()) == [48_000, 0, 9_600, 22_400]
 
-    expect void_survey(yard.surveyor, 1).status() == 204
+    expect void(yard.surveyor, :surveys, 1).status() == 204
     expect costs_in(yard.report()) == [48_000, 0, 9_600, 22_400]
     expect yard.survey(january(7), 280).status() == 201
     expect costs_in(yard.report()) == [48_000, 0, 9_600, 22_400]
@@ -642,7 +642,7 @@ test "a survey is corrected once its stretch has been put back" {
   with_server(() => {
     (yard, budget) = (robbed_yard(), hire(:budget))
     expect set_aside(budget, 3).status() == 204 and put_back(budget, 3).status() == 204
-    expect void_survey(yard.surveyor, 3).status() == 204
+    expect void(yard.surveyor, :surveys, 3).status() == 204
     expect set_aside(budget, id_of(yard.survey(january(6), 281))).status() == 204
     expect costs_in(yard.report()) == [48_000, 0, 9_520, 22_480]
   })
@@ -660,7 +660,7 @@ test "a stored mark on a voided survey covers nothing, and blocks nothing" {
     yard = Yard { ..open_yard(), winter: 9, pile: 9 }
     ids = [3, 5, 4].map(day => id_of(yard.survey(january(day), 900)))
     expect marks_in(yard.report()) == [false, false, false]
-    for id in [9, ids[2], ids[0], ids[1]] { expect void_survey(admin(), id).status() == 204 }
+    for id in [9, ids[2], ids[0], ids[1]] { expect void(admin(), :surveys, id).status() == 204 }
   })
 }
 
@@ -711,7 +711,7 @@ test "setting aside takes the budget office, a reason, and a survey that counts"
   with_server(() => {
     (yard, budget) = (robbed_yard(), hire(:budget))
     voided = id_of(yard.survey(january(9), 5))
-    expect yard.surveyor.post("/surveys/{voided}/void", "").status() == 204
+    expect void(yard.surveyor, :surveys, voided).status() == 204
     before = yard.report().body
 
     for (person, survey, status) in [
@@ -756,7 +756,7 @@ test "of a mark and a void of its survey that are sent at once, just one succeed
     (voided, marked) = simulate(
       only: [],
       () => tasks.all(
-        () => void_survey(yard.surveyor, 2),
+        () => void(yard.surveyor, :surveys, 2),
         () => {
           wait(head_start)
           set_aside(admin(), 2)
@@ -765,7 +765,8 @@ test "of a mark and a void of its survey that are sent at once, just one succeed
     )
 
     if marked.status() == 204 {
-      expect is_held_by_mark(voided) and marks_in(yard.report()) == [false, true, false]
+      expect is_conflict(voided, "stretch_set_aside")
+        and marks_in(yard.report()) == [false, true, false]
     } else {
       expect voided.status() == 204 and marked.text_at("code") == "survey_voided"
       expect marks_in(yard.report()) == [false, false]
@@ -792,7 +793,7 @@ test "storms can't overlap, even if they're logged at once" {
     expect yard.storm(january(4), january(5)).status() == 201
 
     first = yard.staff.get("/winters/{yard.winter}/storms").int_at("items.0.id")
-    expect yard.staff.post("/storms/{first}/void", "").status() == 204
+    expect void(yard.staff, :storms, first).status() == 204
     expect yard.storm(january(1), january(3)).status() == 201
     expect Yard { ..yard, winter: id_of(add_winter("Another")) }.storm(january(1), january(3))
         .status()
@@ -872,7 +873,7 @@ test "a preview goes by today's voids, marks, piles and loaders" {
   with_server(() => {
     yard = robbed_yard()
     expect set_aside(admin(), 1).status() == 204
-    expect yard.staff.post("/scoops/2/void", "").status() == 204
+    expect void(yard.staff, :scoops, 2).status() == 204
     expect admin().patch("/loaders/{yard.cat}", `{"nominal_tons":1.8}`).status() == 200
     _ = id_of(add_pile(yard.winter, "South"))
 
@@ -903,8 +904,8 @@ test "a misspelled through is refused, and doesn't give the whole winter" {
     yard = large_yard()
     _ = id_of(yard.scoop(on(11, 10), yard.cat, yard.streets, 1))
     _ = id_of(yard.scoop(on(1, 10), yard.cat, yard.streets, 400))
-    expect cost_at(yard.preview("2025-11-30T00:00:00Z"), "charges.0") == 160
-    expect cost_at(yard.report(), "charges.0") == 64_160
+    expect usd_at(yard.preview("2025-11-30T00:00:00Z"), "total.charges.0.cost") == 160
+    expect usd_at(yard.report(), "total.charges.0.cost") == 64_160
 
     for (query, name) in [
       ("thru=2025-11-30T00:00:00Z", "thru"),
@@ -961,19 +962,13 @@ test "a winter's plan can be corrected, and its dates unless they'd leave out an
     expect admin().patch(path, `{"planned_tons_per_storm":250}`).status() == 200
     expect yard.report().json_at("supply.storms_left") == "4.0"
 
-    for kind in ["deliveries", "scoops", "surveys", "storms"] {
-      id = id_of(match kind {
-        "deliveries" => yard.deliver(january(9), 1, 80)
-        "scoops" => yard.scoop(january(9), yard.cat, yard.parks, 1)
-        "surveys" => yard.survey(january(9), 900)
-        else => yard.storm(january(9), january(10))
-      })
-
+    for kind in Kind.all {
+      id = id_of(yard.log_one(kind, day: 9))
       for dates in [`{"starts_at":"2027-01-09T00:00:01Z"}`, `{"ends_at":"2027-01-08T00:00:00Z"}`] {
         expect admin().patch(path, dates).text_at("code") == "entries_outside"
       }
 
-      expect admin().post("/{kind}/{id}/void", "").status() == 204
+      expect void(admin(), kind, id).status() == 204
     }
 
     expect admin().patch(path, `{"ends_at":"2026-01-08T00:00:00Z"}`).status() == 400
@@ -1023,7 +1018,7 @@ test "each statement trues up the earlier ones, which stay as they were, even af
 
     expect line_in(issued[2], 0) == [600, 57_000, 57_000, 0, 0, 0, 0]
     expect line_in(issued[2], 1) == [100, 9_500, 19_000, -9_500, 0, 0, -9_500]
-    expect cost_at(yard.preview(on(11, 30)), "charges.1") == 8_000
+    expect usd_at(yard.preview(on(11, 30)), "total.charges.1.cost") == 8_000
 
     for _ in 0..2 {
       for at, statement in issued {
@@ -1066,7 +1061,7 @@ test "a statement that's out of order, or not of its winter, issues nothing" {
     _ = yard.bill_to_new_year()
 
     refused = yard.issue(on(12, 30))
-    expect refused.status() == 409 and refused.text_at("code") == "out_of_order"
+    expect is_conflict(refused, "out_of_order")
     for through in [on(5, 2), on(10, 31), ""] { expect yard.issue(through).status() == 400 }
     expect yard.preview(on(5, 2)).status() == 400
     expect yard.move("ends_at", on(12, 20)).status() == 409
@@ -1144,7 +1139,7 @@ test "a winter's dates can't leave out one of its statements" {
 
     for (field, to) in [("ends_at", on(12, 20)), ("starts_at", on(12, 1))] {
       refused = yard.move(field, to)
-      expect refused.status() == 409 and refused.text_at("code") == "statements_outside"
+      expect is_conflict(refused, "statements_outside")
     }
 
     expect yard.move("ends_at", on(12, 31)).status() == 200
@@ -1191,11 +1186,14 @@ test "a winter is closed by its final statement, and can be reopened and closed 
     expect line_in(fourth, 1) == [110, 10_450, 9_500, 950, 0, 0, 950]
     expect totals_in(fourth) == [190_000, 0, 116_850] and closed_winters() == [true]
 
-    expect is_closed_out(yard.scoop(on(2, 1), yard.cat, yard.streets, 1))
-    expect is_closed_out(yard.staff.post("/deliveries/1/void", ""))
-    expect is_closed_out(set_aside(admin(), id_of(surveyed)))
-    expect is_closed_out(admin().patch("/piles/{yard.pile}", `{"lb_per_cubic_ft":75}`))
-    expect is_closed_out(yard.close())
+    expect is_conflict(yard.scoop(on(2, 1), yard.cat, yard.streets, 1), "winter_closed")
+    expect is_conflict(void(yard.staff, :deliveries, 1), "winter_closed")
+    expect is_conflict(set_aside(admin(), id_of(surveyed)), "winter_closed")
+    expect is_conflict(
+      admin().patch("/piles/{yard.pile}", `{"lb_per_cubic_ft":75}`),
+      "winter_closed",
+    )
+    expect is_conflict(yard.close(), "winter_closed")
     retried = yard.under_key("January").survey(on(1, 15), 1_230)
     expect retried.status() == 201 and retried.body == surveyed.body
 
@@ -1404,7 +1402,7 @@ test "a closed winter refuses every write to it, until it's reopened" {
     kill()
     start([])
     before = whole_winter()
-    for write in writes_to_a_winter { expect is_closed_out(write.send()) }
+    for write in writes_to_a_winter { expect is_conflict(write.send(), "winter_closed") }
     expect whole_winter() == before
 
     expect yard.reopen(by: hire(:budget)).status() == 204
@@ -1442,11 +1440,12 @@ test "a write to a closed winter that's wrong anyway is refused for that" {
     expect yard.deliver(on(5, 2), 1, 80).text_at("code") == "outside_winter"
     expect yard.scoop(on(2, 1), 99, yard.parks, 1).text_at("field") == "loader_id"
     expect yard.survey(on(11, 20), 5).text_at("code") == "already_surveyed"
-    expect is_held_by_mark(yard.survey(on(12, 1), 5)) and is_held_by_mark(void_survey(admin(), 3))
+    expect is_conflict(yard.survey(on(12, 1), 5), "stretch_set_aside")
+    expect is_conflict(void(admin(), :surveys, 3), "stretch_set_aside")
     expect yard.issue(on(1, 31)).text_at("code") == "out_of_order"
     expect add_pile(yard.winter).text_at("code") == "name_taken"
     expect admin().patch("/loaders/{yard.cat}", `{"max_tons":1}`).status() == 400
-    expect yard.surveyor.post("/scoops/1/void", "").status() == 403
+    expect void(yard.surveyor, :scoops, 1).status() == 403
   })
 }
 
@@ -1463,7 +1462,7 @@ test "a write that races the final statement is either counted in it or refused"
     (written, final) = if is_write_first { (0, 1) } else { (1, 0) }
     expect replies[final].status() == 201 and closed_winters() == [true]
     expect replies[written].status() is 200 | 201 | 204
-      or (is_closed_out(replies[written]) and yard.report().body == before)
+      or (is_conflict(replies[written], "winter_closed") and yard.report().body == before)
     expect yard.checked_bills() == costs_in(yard.report())[..2]
   })
 }
@@ -1484,7 +1483,8 @@ test "the bills add up when entries, statements and a closing race, even if a re
     expect billed == costs_in(yard.report())[..2]
 
     _ = id_of(add_department("Schools"))
-    expect billed == costs_in(yard.report())[..2] and cost_at(yard.report(), "charges.2") == 0
+    expect billed == costs_in(yard.report())[..2]
+      and usd_at(yard.report(), "total.charges.2.cost") == 0
   })
 }
 
@@ -1529,11 +1529,11 @@ test "a mistaken department is removed once its scoops are voided, and its name 
     _ = id_of(yard.scoop(on(11, 10), yard.cat, yard.streets, 200))
     mistake = id_of(yard.scoop(on(11, 10), yard.cat, prks, 100))
     keyed = admin().with_header("idempotency-key", "typo")
-    expect is_in_use(remove_department(prks, keyed))
+    expect is_conflict(remove_department(prks, keyed), "department_in_use")
     expect yard.report().json_at("total.charges.1")
       == `{"department_id":2,"name":"Prks","tons":200.0000,"cost":16000.00}`
 
-    yard.void_scoops(mistake)
+    expect void(yard.staff, :scoops, mistake).status() == 204
     _ = id_of(yard.scoop(on(11, 10), yard.cat, yard.parks, 100))
     for person in [yard.staff, yard.surveyor, hire(:budget)] {
       expect remove_department(prks, person).status() == 403
@@ -1550,8 +1550,8 @@ test "a mistaken department is removed once its scoops are voided, and its name 
       expect costs_in(report) == [32_000, 16_000, 0, 32_000]
     }
 
-    expect yard.list("scoops").int_at("items.1.department_id") == prks
-    expect yard.list("scoops").int_at("items.1.trail.voided_by") == 2
+    expect yard.list(:scoops).int_at("items.1.department_id") == prks
+    expect yard.list(:scoops).int_at("items.1.trail.voided_by") == 2
 
     kill()
     start([])
@@ -1577,9 +1577,9 @@ test "scoops in any winter keep a department from being removed" {
   with_server(() => {
     (yard, other) = (mistaken_yard(), past_winter("Another"))
     mistake = id_of(other.scoop(on(11, 10), other.cat, prks, 1))
-    expect is_in_use(remove_department(prks))
+    expect is_conflict(remove_department(prks), "department_in_use")
 
-    other.void_scoops(mistake)
+    expect void(other.staff, :scoops, mistake).status() == 204
     expect remove_department(prks).status() == 204
     for report in [yard.report(), other.report()] {
       expect names_in(report, "total.charges") == ["Streets", "Parks"]
@@ -1593,12 +1593,12 @@ test "a department that was billed isn't removed until each winter has credited 
     for yard in yards {
       mistake = id_of(yard.scoop(on(11, 10), yard.cat, prks, 100))
       expect usd_at(yard.issue(on(11, 30)), "lines.1.amount_due") == 16_000
-      yard.void_scoops(mistake)
+      expect void(yard.staff, :scoops, mistake).status() == 204
       _ = id_of(yard.scoop(on(11, 10), yard.cat, yard.parks, 100))
     }
 
     for yard in yards {
-      expect is_in_use(remove_department(prks))
+      expect is_conflict(remove_department(prks), "department_in_use")
       expect line_in(yard.issue(on(11, 30)), 1) == [0, 0, 16_000, -16_000, 0, 0, -16_000]
     }
 
@@ -1619,7 +1619,7 @@ test "a department that was billed nothing for its salt needs no credit" {
     mistake = id_of(yard.scoop(on(11, 10), yard.cat, prks, 100))
     expect line_in(yard.issue(on(11, 30)), 1) == [200, 0, 0, 0, 200, 0, 0]
 
-    yard.void_scoops(mistake)
+    expect void(yard.staff, :scoops, mistake).status() == 204
     expect remove_department(prks).status() == 204
     expect names_in(yard.close(), "lines") == ["Streets", "Parks"]
   })
@@ -1630,7 +1630,8 @@ test "a removed department leaves a closed winter's report, and stays on its iss
     yard = mistaken_yard()
     _ = id_of(yard.scoop(on(11, 10), yard.cat, yard.parks, 100))
     final = yard.close()
-    expect is_in_use(remove_department(yard.parks)) and remove_department(prks).status() == 204
+    expect is_conflict(remove_department(yard.parks), "department_in_use")
+    expect remove_department(prks).status() == 204
     expect costs_in(yard.report()) == [0, 16_000, 0, 64_000]
     expect names_in(final, "lines") == ["Streets", "Prks", "Parks"]
     expect admin().get("/statements/{id_of(final)}").body == final.body
@@ -1647,7 +1648,7 @@ test "a retry doesn't bring back a removed department, or its scoops" {
     (yard, keyed) = (past_yard(), admin().with_header("idempotency-key", "typo"))
     added = keyed.post("/departments", `{"name":"Prks"}`)
     logged = yard.under_key("ticket 7").scoop(on(11, 10), yard.cat, id_of(added), 10)
-    yard.void_scoops(id_of(logged))
+    expect void(yard.staff, :scoops, id_of(logged)).status() == 204
     expect remove_department(id_of(added)).status() == 204
     before = whole_winter()
 
@@ -1674,10 +1675,11 @@ test "scoops that race their department's removal either stop it or are refused"
     )
 
     if logged.status() == 201 {
-      expect is_in_use(removed) and cost_at(yard.report(), "charges.1") == 1_600
+      expect is_conflict(removed, "department_in_use")
+        and usd_at(yard.report(), "total.charges.1.cost") == 1_600
     } else {
       expect removed.status() == 204 and is_no_department(logged)
-      expect yard.list("scoops").int_at("items.size") == 0
+      expect yard.list(:scoops).int_at("items.size") == 0
     }
   })
 }
@@ -1693,7 +1695,7 @@ test "a statement that races a void and a removal never bills a removed departme
         () => yard.issue(on(11, 30)),
         () => {
           wait(head_start)
-          yard.void_scoops(mistake)
+          expect void(yard.staff, :scoops, mistake).status() == 204
           remove_department(prks)
         },
       ),
@@ -1703,7 +1705,7 @@ test "a statement that races a void and a removal never bills a removed departme
     if yard.checked_bills(departments: 3)[1] == 0 {
       expect removed.status() == 204
     } else {
-      expect is_in_use(removed)
+      expect is_conflict(removed, "department_in_use")
     }
 
     _ = id_of(yard.close())
@@ -1741,8 +1743,8 @@ test "a retry doesn't log an entry twice, even if a reply is lost" {
     yard = open_yard()
     _ = simulate(only: [:lost_reply], () => yard.under_key("ticket 7").log_one(kind))
     id = id_of(yard.under_key("ticket 7").log_one(kind))
-    expect yard.entries(kind).int_at("items.size") == 1
-    expect yard.entries(kind).int_at("items.0.id") == id
+    expect yard.list(kind).int_at("items.size") == 1
+    expect yard.list(kind).int_at("items.0.id") == id
   })
 }
 
@@ -1751,7 +1753,7 @@ test "a retry that races its first try gets the same entry" {
   with_server(() => {
     yard = open_yard()
     ids = tasks.map_index(3, _ => id_of(yard.under_key("ticket 7").log_one(kind)))
-    expect ids == [1, 1, 1] and yard.entries(kind).int_at("items.size") == 1
+    expect ids == [1, 1, 1] and yard.list(kind).int_at("items.size") == 1
   })
 }
 
@@ -1761,13 +1763,13 @@ test "a retry after a restart, or nearly a day later, changes nothing" {
     yard = open_yard()
     first = yard.under_key("ticket 7").log_one(kind)
     expect first.status() == 201
-    (listed, report) = (yard.entries(kind).body, yard.report().body)
+    (listed, report) = (yard.list(kind).body, yard.report().body)
 
     kill()
     move_clock(23h + 55m)
     start([])
     expect yard.under_key("ticket 7").log_one(kind).body == first.body
-    expect yard.entries(kind).body == listed and yard.report().body == report
+    expect yard.list(kind).body == listed and yard.report().body == report
   })
 }
 
@@ -1789,7 +1791,7 @@ test "a retry doesn't bring back an entry that was voided" {
 
     id = id_of(yard.under_key("ticket 7").log_one(kind))
     expect yard.report().body != before
-    expect admin().post("/{kind.name}/{id}/void", "").status() == 204
+    expect void(admin(), kind, id).status() == 204
     expect id_of(yard.under_key("ticket 7").log_one(kind)) == id
     expect yard.report().body == before
   })
@@ -1802,7 +1804,7 @@ test "another entry is refused under a used key, and counts under its own" {
     _ = id_of(yard.under_key("ticket 7").log_one(kind))
     expect yard.under_key("ticket 7").log_one(kind, day: 2).text_at("code") == "key_reused"
     _ = id_of(yard.under_key("ticket 8").log_one(kind, day: 2))
-    expect yard.entries(kind).int_at("items.size") == 2
+    expect yard.list(kind).int_at("items.size") == 2
   })
 }
 
@@ -1927,7 +1929,7 @@ fn check_against_plain_log(logbook: [Logged]) {
       }
 
       if entry.is_voided {
-        expect admin().post("/{entry.kind.name}/{id_of(reply)}/void", "").status() == 204
+        expect void(admin(), entry.kind, id_of(reply)).status() == 204
       } else {
         expect reply.status() == 201
         counted.push(entry)
@@ -1946,7 +1948,7 @@ fn check_against_plain_log(logbook: [Logged]) {
 fn checked_weights(report: Reply, log: [Logged], loader_ids: [Int]) -> List<Tons> {
   var reported = List<Tons>()
   for at, plain in plain_log.weights(log) {
-    tons = Tons.read(report.json_at("loaders.{at}.scoop_tons")) else panic("it has four places")
+    tons = tons_at(report, "loaders.{at}.scoop_tons")
     expect (F64(tons) - plain.tons).abs() < 0.000_050_1
 
     loader = Machine.all[at]
@@ -2056,9 +2058,7 @@ test "previews and statements agree with a plain log that keeps being corrected"
       }
 
       for (id, entry) in counted {
-        if entry.is_voided {
-          expect admin().post("/{entry.kind.name}/{id}/void", "").status() == 204
-        }
+        if entry.is_voided { expect void(admin(), entry.kind, id).status() == 204 }
       }
 
       counted.retain(((_, entry)) => not entry.is_voided)
@@ -2116,14 +2116,14 @@ test "a stretch stays as it was set aside until it's put back, and holds up noth
         if surveys.any(other => other.pile == pile and other.day == day and not other.is_voided) {
           expect reply.text_at("code") == "already_surveyed"
         } else if marks.any(mark => mark.covers(pile, day)) {
-          expect is_held_by_mark(reply)
+          expect is_conflict(reply, "stretch_set_aside")
         } else {
           surveys.push(PlainSurvey { id: id_of(reply), pile, day })
         }
       } else {
         edit chosen = surveys[rng.below(surveys.size)]
         reply = match step {
-          :void => void_survey(north.surveyor, chosen.id)
+          :void => void(north.surveyor, :surveys, chosen.id)
           :set_aside => set_aside(admin(), chosen.id)
           else => put_back(admin(), chosen.id)
         }
@@ -2131,7 +2131,7 @@ test "a stretch stays as it was set aside until it's put back, and holds up noth
         if chosen.is_voided {
           expect reply.status() == if step == :void { 204 } else { 409 }
         } else if step == :void and marks.any(mark => mark.covers(chosen.pile, chosen.day)) {
-          expect is_held_by_mark(reply)
+          expect is_conflict(reply, "stretch_set_aside")
         } else {
           expect reply.status() == 204
           chosen.is_voided = step == :void
@@ -2181,7 +2181,9 @@ test "departments agree with a plain list as they're added, billed and removed" 
         } else {
           model[at].entries.push((id_of(yard.scoop(on(11, 10), yard.cat, chosen.id, 1)), winter))
         }
-        :void => while model[at].entries.pop() is some((id, _)) { yard.void_scoops(id) }
+        :void => while model[at].entries.pop() is some((id, _)) {
+          expect void(yard.staff, :scoops, id).status() == 204
+        }
         :issue => {
           check_listed(yard.issue(on(11, 30)), "lines", model, winter)
           for edit department in model { department.billed[winter] = department.charge(winter) }
@@ -2214,8 +2216,7 @@ test "each job is open to its own role and to an admin, and to nobody else" {
         expect yard.log_one(kind, day: 1 + at).status() == if is_allowed { 201 } else { 403 }
 
         id = id_of(opened.log_one(kind, day: 11 + at))
-        expect person.post("/{kind.name}/{id}/void", "").status()
-          == if is_allowed { 204 } else { 403 }
+        expect void(person, kind, id).status() == if is_allowed { 204 } else { 403 }
       }
 
       is_office = role is :budget | :admin
@@ -2297,7 +2298,7 @@ fn set_up_winter(name: Str) -> Customer {
     _ = id_of(yard.storm(january(day), january(day + 1)))
   }
 
-  survey = yard.list("surveys").int_at("items.0.id")
+  survey = yard.list(:surveys).int_at("items.0.id")
   expect set_aside(budget, survey).status() == 204
   _ = yard.report()
   _ = id_of(yard.issue(january(1), by: budget))

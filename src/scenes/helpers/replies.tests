@@ -7,20 +7,16 @@ pub fn id_of(reply: Reply) -> Int {
   reply.int_at("id")
 }
 
-pub fn is_held_by_mark(reply: Reply) -> Bool {
-  reply.status() == 409 and reply.text_at("code") == "stretch_set_aside"
-}
-
-pub fn is_closed_out(reply: Reply) -> Bool {
-  reply.status() == 409 and reply.text_at("code") == "winter_closed"
-}
-
-pub fn is_in_use(reply: Reply) -> Bool {
-  reply.status() == 409 and reply.text_at("code") == "department_in_use"
+pub fn is_conflict(reply: Reply, code: Str) -> Bool {
+  reply.status() == 409 and reply.text_at("code") == code
 }
 
 pub fn usd_at(reply: Reply, path: Str) -> Usd {
   Usd.read(reply.json_at(path)) else panic("it has two places")
+}
+
+pub fn tons_at(reply: Reply, path: Str) -> Tons {
+  Tons.read(reply.json_at(path)) else panic("it has four places")
 }
 
 // The name of each item in the list at this path.
@@ -30,13 +26,11 @@ pub fn names_in(reply: Reply, path: Str) -> List<Text> {
 
 // ## Reports
 
-pub fn cost_at(report: Reply, part: Str) -> Usd {
-  Usd.read(report.json_at("total.{part}.cost")) else panic("a cost has two places")
-}
-
 // What Streets pays, what Parks pays, what's lost and what remains.
 pub fn costs_in(report: Reply) -> List<Usd> {
-  ["charges.0", "charges.1", "unexplained_loss", "remaining"].map(part => cost_at(report, part))
+  ["charges.0", "charges.1", "unexplained_loss", "remaining"].map(
+    part => usd_at(report, "total.{part}.cost")
+  )
 }
 
 pub fn scoop_in(report: Reply, loader: Int = 0) -> Text {
@@ -44,14 +38,14 @@ pub fn scoop_in(report: Reply, loader: Int = 0) -> Text {
 }
 
 pub fn is_fitted_within(report: Reply, loader: Int, low: Tons, high: Tons) -> Bool {
-  tons = Tons.read(report.json_at("loaders.{loader}.scoop_tons")) else panic("it has four places")
+  tons = tons_at(report, "loaders.{loader}.scoop_tons")
   report.text_at("loaders.{loader}.basis") == "fitted" and low <= tons <= high
 }
 
 // One figure from each of the first pile's stretches.
 pub fn tons_in(report: Reply, field: Str) -> List<Tons> {
   List.filled_by(report.int_at("piles.0.stretches.size"), at => {
-    Tons.read(report.json_at("piles.0.stretches.{at}.{field}")) else panic("it has four places")
+    tons_at(report, "piles.0.stretches.{at}.{field}")
   })
 }
 

@@ -147,17 +147,12 @@ pub fn Yard.log_one(self, kind: Kind, day: Int = 1) -> Reply {
   }
 }
 
-pub fn Yard.list(self, entries: Str) -> Reply { @staff.get("/piles/{@pile}/{entries}") }
-
-pub fn Yard.entries(self, kind: Kind) -> Reply {
-  if kind == :storms { @staff.get("/winters/{@winter}/storms") } else { @list(kind.name) }
+pub fn Yard.list(self, kind: Kind) -> Reply {
+  owner = if kind == :storms { "winters/{@winter}" } else { "piles/{@pile}" }
+  @staff.get("/{owner}/{kind.name}")
 }
 
-pub fn void_survey(by: TestClient, survey: Int) -> Reply { by.post("/surveys/{survey}/void", "") }
-
-pub fn Yard.void_scoops(self, id: Int) {
-  expect @staff.post("/scoops/{id}/void", "").status() == 204
-}
+pub fn void(by: TestClient, kind: Kind, id: Int) -> Reply { by.post("/{kind.name}/{id}/void", "") }
 
 // ## The budget office's work
 
@@ -244,7 +239,7 @@ pub fn Yard.bill_to_new_year(self) -> List<Reply> {
   expect costs_in(@preview(on(11, 30))) == [32_000, 16_000, 0, 32_000]
   second = @issue(on(12, 31))
 
-  expect @staff.post("/scoops/2/void", "").status() == 204
+  expect void(@staff, :scoops, 2).status() == 204
   _ = id_of(@scoop(on(11, 10), @cat, @parks, 50))
   [first, second, @issue(on(12, 31))]
 }
