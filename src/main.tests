@@ -24,9 +24,8 @@ import ./scenes/helpers/server {
   admin, held_open, hire, whole_winter, with_rows, with_server, with_token,
 }
 import ./scenes/helpers/yards {
-  Yard, add_department, add_loader, add_pile, add_winter, january, large_opening, large_yard,
-  november_yard, on, open_yard, past_yard, put_back, remove_department, robbed_yard, set_aside,
-  void,
+  Yard, add_department, add_loader, add_pile, add_winter, january, november_yard, on, open_yard,
+  put_back, remove_department, robbed_yard, set_aside, void,
 }
 
 with scenarios
@@ -401,7 +400,7 @@ test "neither voided entries nor another winter's change the report" {
 test "each pile is reported at its own density and opening stock, as last corrected" {
   with_server(() => {
     north = open_yard()
-    south = Yard { ..copy north, pile: id_of(add_pile(north.winter, "South")) }
+    south = north.open_south()
     for yard in [north, south] { _ = id_of(yard.survey(january(2), 800)) }
     corrected = `{"lb_per_cubic_ft":60,"opening_tons":700,"opening_cost":70000}`
     expect admin().patch("/piles/{south.pile}", corrected).status() == 200
@@ -433,7 +432,7 @@ test "entries that are logged at once all count, and a report among them is cons
 
 test "one surveyed scoop doesn't price a whole winter" {
   with_server(() => {
-    yard = large_yard()
+    yard = open_yard(:past, opening_tons: 2_000)
     _ = id_of(yard.scoop(on(11, 10), yard.cat, yard.streets, 1))
     _ = id_of(yard.survey(on(11, 20), 1_990))
     _ = id_of(yard.scoop(on(1, 10), yard.cat, yard.streets, 400))
@@ -446,7 +445,7 @@ test "one surveyed scoop doesn't price a whole winter" {
 
 test "a loader is fitted from its fiftieth surveyed scoop" {
   with_server(() => {
-    yard = large_yard()
+    yard = open_yard(:past, opening_tons: 2_000)
     _ = id_of(yard.scoop(on(11, 10), yard.cat, yard.streets, 49))
     _ = id_of(yard.survey(on(11, 20), 1_890))
     expect scoop_in(yard.report()) == "2.0000 too_few_scoops"
@@ -460,7 +459,7 @@ test "a loader is fitted from its fiftieth surveyed scoop" {
 
 test "a loader with too few scoops doesn't push its error onto another" {
   with_server(() => {
-    yard = large_yard()
+    yard = open_yard(:past, opening_tons: 2_000)
     _ = id_of(yard.scoop(on(11, 10), yard.cat, yard.streets, 100))
     _ = id_of(yard.survey(on(11, 20), 1_780))
     _ = id_of(yard.scoop(on(12, 10), yard.cat, yard.streets, 100))
@@ -478,11 +477,9 @@ test "a loader with too few scoops doesn't push its error onto another" {
 // The first two loaders work together at North. At South, a third takes `own` scoops for Parks, and
 // the first takes `stray` for Streets.
 fn report_with_strays(own: Int, stray: Int, found: Int) -> Reply {
-  north = large_yard()
-  south = Yard { ..copy north, pile: id_of(add_pile(north.winter, "South")) }
+  north = open_yard(:past, opening_tons: 2_000)
+  south = north.open_south(opening_tons: 2_000)
   third = id_of(add_loader(north.winter, "Volvo"))
-  expect admin().patch("/piles/{south.pile}", large_opening).status() == 200
-  expect admin().patch("/loaders/{third}", `{"min_tons":1.6}`).status() == 200
 
   for loader in [north.cat, north.deere] {
     _ = id_of(north.scoop(on(11, 10), loader, north.streets, 400))
@@ -523,7 +520,7 @@ test "one that took a scoop less is in doubt" {
 
 test "a loader that worked almost alone is still indistinguishable from one that's like it" {
   with_server(() => {
-    yard = large_yard()
+    yard = open_yard(:past, opening_tons: 2_000)
     _ = id_of(yard.scoop(on(11, 10), yard.cat, yard.streets, 400))
     _ = id_of(yard.scoop(on(11, 10), yard.deere, yard.parks, 1))
     _ = id_of(yard.survey(on(11, 20), 1_038))
@@ -679,10 +676,6 @@ test "a stretch that's set aside may hold a surplus" {
 test "a stretch that's set aside doesn't tell two loaders apart" {
   with_server(() => {
     yard = open_yard()
-    for loader in [yard.cat, yard.deere] {
-      expect admin().patch("/loaders/{loader}", `{"min_tons":1.6}`).status() == 200
-    }
-
     _ = id_of(yard.scoop(january(1), yard.cat, yard.streets, 100))
     _ = id_of(yard.scoop(january(1), yard.deere, yard.parks, 50))
     _ = id_of(yard.survey(january(2), 690))
@@ -829,7 +822,7 @@ test "the supply goes by the plan, and then by the fitted scoops of real storms"
 
 test "a storm counts only its own winter's scoops, and only in that winter's report" {
   with_server(() => {
-    for count, yard in [open_yard("A"), open_yard("B")] {
+    for count, yard in [open_yard(prefix: "A"), open_yard(prefix: "B")] {
       _ = id_of(yard.scoop(january(1), yard.cat, yard.streets, 10 + count))
       _ = id_of(yard.storm(january(1), january(2)))
     }
@@ -901,7 +894,7 @@ test "a preview's time is checked like an entry's" {
 
 test "a misspelled through is refused, and doesn't give the whole winter" {
   with_server(() => {
-    yard = large_yard()
+    yard = open_yard(:past, opening_tons: 2_000)
     _ = id_of(yard.scoop(on(11, 10), yard.cat, yard.streets, 1))
     _ = id_of(yard.scoop(on(1, 10), yard.cat, yard.streets, 400))
     expect usd_at(yard.preview("2025-11-30T00:00:00Z"), "total.charges.0.cost") == 160
@@ -944,6 +937,15 @@ test "any other name in the report's query is refused, and named" (
 }
 
 // ## Correcting a winter
+
+test "a winter can be moved to dates that don't overlap its old ones" {
+  with_server(() => {
+    yard = open_yard()
+    dates = json.object().put("starts_at", on(11, 1)).put("ends_at", on(5, 1))
+    expect admin().patch("/winters/{yard.winter}", dates.finish()).status() == 200
+    expect yard.deliver(on(11, 1), 1, 80).status() == 201 and yard.close().status() == 201
+  })
+}
 
 test "a winter can't be cut short in the middle of a storm" {
   with_server(() => {
@@ -1034,8 +1036,8 @@ test "each statement trues up the earlier ones, which stay as they were, even af
 
 test "a new cost is rounded at each pile" {
   with_server(() => {
-    north = past_yard()
-    for yard in [Yard { ..copy north, pile: id_of(add_pile(north.winter, "South")) }, copy north] {
+    north = open_yard(:past)
+    for yard in [north.open_south(), copy north] {
       opening = `{"opening_tons":8,"opening_cost":100.01}`
       expect admin().patch("/piles/{yard.pile}", opening).status() == 200
       for at in [on(11, 30), on(12, 10)] { _ = id_of(yard.scoop(at, yard.cat, yard.streets, 2)) }
@@ -1048,7 +1050,7 @@ test "a new cost is rounded at each pile" {
 
 test "scoops at the very start of the winter are new on the first statement alone" {
   with_server(() => {
-    yard = past_yard()
+    yard = open_yard(:past)
     _ = id_of(yard.scoop(on(11, 1), yard.cat, yard.streets, 5))
     expect line_in(yard.issue(on(11, 1)), 0) == [10, 800, 0, 800, 10, 800, 0]
     expect line_in(yard.issue(on(11, 1)), 0) == [10, 800, 800, 0, 0, 0, 0]
@@ -1079,7 +1081,7 @@ test "a statement that's out of order, or not of its winter, issues nothing" {
 
 test "each winter numbers, bills and lists its own statements, a page at a time" {
   with_server(() => {
-    (one, other) = (open_yard("A"), open_yard("B"))
+    (one, other) = (open_yard(prefix: "A"), open_yard(prefix: "B"))
     _ = id_of(one.scoop(january(1), one.cat, one.streets, 5))
     for day in 5..=7 { _ = id_of(one.issue(january(day))) }
 
@@ -1122,7 +1124,7 @@ test "a retry gets its first reply, even if that's over a megabyte" {
   ]
 
   with_rows(rows, :current, () => {
-    (yard, keyed) = (past_yard(), admin().with_header("idempotency-key", "November"))
+    (yard, keyed) = (open_yard(:past), admin().with_header("idempotency-key", "November"))
     first = yard.issue(on(11, 30), keyed)
     expect first.status() == 201 and first.body.size > 1 << 20
 
@@ -1133,7 +1135,7 @@ test "a retry gets its first reply, even if that's over a megabyte" {
 
 test "a winter's dates can't leave out one of its statements" {
   with_server(() => {
-    (yard, other) = (past_yard(), open_yard("Another"))
+    (yard, other) = (open_yard(:past), open_yard(prefix: "Another"))
     for through in [on(11, 30), on(12, 31)] { _ = id_of(yard.issue(through)) }
     _ = id_of(other.issue(january(1)))
 
@@ -1220,7 +1222,7 @@ test "a winter is closed by its final statement, and can be reopened and closed 
 
 test "only a final statement closes a winter, and only once that has ended" {
   with_server(() => {
-    (yard, under_way) = (past_yard(), open_yard("Another"))
+    (yard, under_way) = (open_yard(:past), open_yard(prefix: "Another"))
     expect yard.issue(on(5, 1)).json_at("final") == "false"
     expect under_way.close(through: "2027-05-01T00:00:00Z").text_at("code") == "in_future"
     expect closed_winters() == [false, false]
@@ -1316,7 +1318,7 @@ test "so does one that was closed with a stray scoop" {
 // It has one entry of each kind, whose id is 1, and two more surveys. The last one's stretch is set
 // aside.
 fn busy_yard() -> Yard {
-  yard = past_yard()
+  yard = open_yard(:past)
   _ = id_of(yard.deliver(on(11, 5), 100, 12_000))
   _ = id_of(yard.scoop(on(11, 10), yard.cat, yard.streets, 100))
   _ = id_of(yard.storm(on(11, 10), on(11, 11)))
@@ -1501,26 +1503,12 @@ const prks = 2
 // The departments are Streets, Prks and Parks, whose ids are 1 to 3.
 fn mistaken_yard() -> Yard {
   for name in ["Streets", "Prks", "Parks"] { _ = id_of(add_department(name)) }
-  past_winter("2025-26")
+  open_yard(:past, departments: (1, 3))
 }
 
-// Another winter of a `mistaken_yard`.
-fn past_winter(name: Str) -> Yard {
-  winter = id_of(add_winter(name))
-  cat = id_of(add_loader(winter, "Cat"))
-  dates = json.object().put("starts_at", on(11, 1)).put("ends_at", on(5, 1))
-  expect admin().patch("/winters/{winter}", dates.finish()).status() == 200
-  expect admin().patch("/loaders/{cat}", `{"min_tons":1.6}`).status() == 200
-  Yard {
-    staff: hire(:yard),
-    surveyor: hire(:surveyor),
-    winter,
-    pile: id_of(add_pile(winter)),
-    cat,
-    deere: cat,
-    streets: 1,
-    parks: 3,
-  }
+// Two winters that share those departments.
+fn mistaken_yards() -> [Yard; 2] {
+  [mistaken_yard(), open_yard(:past, prefix: "Another", departments: (1, 3))]
 }
 
 test "a mistaken department is removed once its scoops are voided, and its name is free again" {
@@ -1575,7 +1563,7 @@ test "a mistaken department is removed once its scoops are voided, and its name 
 
 test "scoops in any winter keep a department from being removed" {
   with_server(() => {
-    (yard, other) = (mistaken_yard(), past_winter("Another"))
+    [yard, other] = mistaken_yards()
     mistake = id_of(other.scoop(on(11, 10), other.cat, prks, 1))
     expect is_conflict(remove_department(prks), "department_in_use")
 
@@ -1589,7 +1577,7 @@ test "scoops in any winter keep a department from being removed" {
 
 test "a department that was billed isn't removed until each winter has credited it" {
   with_server(() => {
-    yards = [mistaken_yard(), past_winter("Another")]
+    yards = mistaken_yards()
     for yard in yards {
       mistake = id_of(yard.scoop(on(11, 10), yard.cat, prks, 100))
       expect usd_at(yard.issue(on(11, 30)), "lines.1.amount_due") == 16_000
@@ -1645,7 +1633,7 @@ test "a removed department leaves a closed winter's report, and stays on its iss
 
 test "a retry doesn't bring back a removed department, or its scoops" {
   with_server(() => {
-    (yard, keyed) = (past_yard(), admin().with_header("idempotency-key", "typo"))
+    (yard, keyed) = (open_yard(:past), admin().with_header("idempotency-key", "typo"))
     added = keyed.post("/departments", `{"name":"Prks"}`)
     logged = yard.under_key("ticket 7").scoop(on(11, 10), yard.cat, id_of(added), 10)
     expect void(yard.staff, :scoops, id_of(logged)).status() == 204
@@ -1902,7 +1890,7 @@ fn Yard.log(self, entry: Logged, loader_ids: [Int]) -> Reply {
 // Returns the north pile, the south pile and an id for each Machine.
 fn plain_yards() -> (Yard, Yard, [Int; 3]) {
   north = open_yard()
-  south = Yard { ..copy north, pile: id_of(add_pile(north.winter, "South")) }
+  south = north.open_south()
   loader_ids = [north.cat, north.deere, id_of(add_loader(north.winter, "Weighed"))]
   for at, loader in Machine.all {
     body = json.object()
@@ -2106,7 +2094,7 @@ test "a stretch stays as it was set aside until it's put back, and holds up noth
   with_server(() => {
     north = open_yard()
     expect north.move("starts_at", january(1)).status() == 200
-    yards = [copy north, Yard { ..copy north, pile: id_of(add_pile(north.winter, "South")) }]
+    yards = [copy north, north.open_south()]
     var rng = random.new(seed), surveys = List<PlainSurvey>(), marks = List<PlainMark>()
     for _ in 0..40 {
       step = if surveys.size < 3 { :log } else { SurveyStep.all[rng.below(SurveyStep.all.size)] }
@@ -2163,7 +2151,7 @@ type Step = add | scoop | void | issue | remove
 test "departments agree with a plain list as they're added, billed and removed" (seed: Int) {
   set_time_limit(2m)
   with_server(() => {
-    (yards, names) = ([mistaken_yard(), past_winter("Another")], ["Streets", "Prks", "Parks"])
+    (yards, names) = (mistaken_yards(), ["Streets", "Prks", "Parks"])
     var model = List.filled_by(3, at => PlainDepartment { id: at + 1, name: names[at] })
     var rng = random.new(seed)
     for _ in 0..60 {
@@ -2289,7 +2277,7 @@ test "nobody but an admin can tell who has an account" {
 
 // Each employee works for the same city, so a "customer" here is just another winter.
 fn set_up_winter(name: Str) -> Customer {
-  yard = open_yard(name)
+  yard = open_yard(prefix: name)
   (staff, surveyor, budget) = (yard.staff, yard.surveyor, hire(:budget))
   for day in 1..=2 {
     _ = id_of(yard.deliver(january(day), 20, 1_600))

@@ -8,9 +8,16 @@ import ./server { admin, hire }
 
 // ## Dates
 
+// A scene's clock starts on 2027-03-01. Only a winter that's past can be closed.
+pub table Season | starts_at: Str         | ends_at: Str {
+  under_way      | "2026-11-01T00:00:00Z" | "2027-05-01T00:00:00Z"
+  past           | "2025-11-01T00:00:00Z" | "2026-05-01T00:00:00Z"
+}
+
+// A day of the winter that's under way.
 pub fn january(day: Int) -> Text { "2027-01-{day.zero_pad(2)}T00:00:00.000Z" }
 
-// A day of the winter that runs from 1 November 2025 to 1 May 2026, and so is over.
+// A day of the winter that's past.
 pub fn on(month: Int, day: Int) -> Text {
   "{if month >= 10 { 2025 } else { 2026 }}-{month.zero_pad(2)}-{day.zero_pad(2)}T00:00:00.000Z"
 }
@@ -25,29 +32,28 @@ pub fn remove_department(id: Int, by: TestClient = admin()) -> Reply {
   by.delete("/departments/{id}")
 }
 
-// A scene's clock starts on 2027-03-01, so this winter is under way.
-pub fn add_winter(name: Str = "2026-27") -> Reply {
+pub fn add_winter(name: Str = "Winter", season: Season = :under_way) -> Reply {
   body = json.object()
     .put("name", name)
     .put("planned_tons_per_storm", 100)
-    .put("starts_at", "2026-11-01T00:00:00Z")
-    .put("ends_at", "2027-05-01T00:00:00Z")
+    .put("starts_at", season.starts_at)
+    .put("ends_at", season.ends_at)
   admin().post("/winters", body.finish())
 }
 
-// It opens with 1,000 tons at $80, and 25 cubic feet of it weigh a ton.
-pub fn add_pile(winter: Int, name: Str = "North") -> Reply {
+// Its opening stock costs $80 a ton, and 25 cubic feet of it weigh a ton.
+pub fn add_pile(winter: Int, name: Str = "North", opening_tons: Int = 1_000) -> Reply {
   body = json.object()
     .put("name", name)
     .put("lb_per_cubic_ft", 80)
-    .put("opening_tons", 1_000)
-    .put("opening_cost", 80_000)
+    .put("opening_tons", opening_tons)
+    .put("opening_cost", 80 * opening_tons)
   admin().post("/winters/{winter}/piles", body.finish())
 }
 
-// It's said to take 2 tons, and may take from 1.5 to 2.5.
+// It's said to take 2 tons, and may take from 1.6 to 2.5.
 pub fn add_loader(winter: Int, name: Str) -> Reply {
-  body = `{"name":"NAME","nominal_tons":2,"min_tons":1.5,"max_tons":2.5}`.replace("NAME", name)
+  body = `{"name":"NAME","nominal_tons":2,"min_tons":1.6,"max_tons":2.5}`.replace("NAME", name)
   admin().post("/winters/{winter}/loaders", body)
 }
 
@@ -63,37 +69,34 @@ pub data Yard {
   parks: Int,
 }
 
-pub fn open_yard(prefix: Str = "") -> Yard {
-  winter = id_of(add_winter("{prefix}2026-27"))
+// To open several, give each a `prefix` for its names. It adds its own Streets and Parks, unless
+// `departments` has their ids.
+pub fn open_yard(
+  season: Season = :under_way,
+  prefix: Str = "",
+  opening_tons: Int = 1_000,
+  departments: (Int, Int)? = none,
+) -> Yard {
+  winter = id_of(add_winter("{prefix}Winter", season))
+  (streets, parks) = departments
+    else (id_of(add_department("{prefix}Streets")), id_of(add_department("{prefix}Parks")))
+
   Yard {
     staff: hire(:yard),
     surveyor: hire(:surveyor),
     winter,
-    pile: id_of(add_pile(winter)),
+    pile: id_of(add_pile(winter, "North", opening_tons)),
     cat: id_of(add_loader(winter, "Cat")),
     deere: id_of(add_loader(winter, "Deere")),
-    streets: id_of(add_department("{prefix}Streets")),
-    parks: id_of(add_department("{prefix}Parks")),
+    streets,
+    parks,
   }
 }
 
-pub fn past_yard() -> Yard {
-  yard = open_yard()
-  dates = json.object().put("starts_at", on(11, 1)).put("ends_at", on(5, 1))
-  expect admin().patch("/winters/{yard.winter}", dates.finish()).status() == 200
-  expect admin().patch("/loaders/{yard.cat}", `{"min_tons":1.6}`).status() == 200
-  yard
+// Adds a second pile, and returns a yard whose entries go there.
+pub fn Yard.open_south(self, opening_tons: Int = 1_000) -> Yard {
+  Yard { ..copy self, pile: id_of(add_pile(@winter, "South", opening_tons)) }
 }
-
-// Its pile opens with 2,000 tons at $80, and its loaders may take from 1.6 to 2.5.
-pub fn large_yard() -> Yard {
-  yard = past_yard()
-  expect admin().patch("/piles/{yard.pile}", large_opening).status() == 200
-  expect admin().patch("/loaders/{yard.deere}", `{"min_tons":1.6}`).status() == 200
-  yard
-}
-
-pub const large_opening: Str = `{"opening_tons":2000,"opening_cost":160000}`
 
 pub fn Yard.under_key(self, key: Str) -> Yard {
   Yard {
@@ -212,7 +215,6 @@ pub fn Yard.checked_bills(self, departments: Size = 2) -> List<Usd> {
 // last one finds something else, 120 tons were stolen before it.
 pub fn robbed_yard(last_found: Int = 280) -> Yard {
   yard = open_yard()
-  expect admin().patch("/loaders/{yard.cat}", `{"min_tons":1.6}`).status() == 200
   for at, tons in [800, 600, last_found] {
     _ = id_of(yard.scoop(january(2 * at + 1), yard.cat, yard.streets, 100))
     _ = id_of(yard.survey(january(2 * at + 2), tons))
@@ -223,7 +225,7 @@ pub fn robbed_yard(last_found: Int = 280) -> Yard {
 
 // Streets has taken 200 scoops, and Parks 100. Those entries' ids are 1 and 2.
 pub fn november_yard() -> Yard {
-  yard = past_yard()
+  yard = open_yard(:past)
   _ = id_of(yard.scoop(on(11, 10), yard.cat, yard.streets, 200))
   _ = id_of(yard.scoop(on(11, 10), yard.cat, yard.parks, 100))
   yard
