@@ -1244,13 +1244,13 @@ test "a winter that was stored before there were statements is open, and has non
 }
 
 // Starts with a winter that a build with the original rules closed, which has a pile of 2,000 tons
-// and a loader. `entries` add the rest.
+// and two loaders. `entries` add the rest.
 fn with_winter_closed_before(entries: [Sql], scene: fn(Yard)) {
   stored: List<Sql> = [
     "insert into department values (8, 'Streets'), (9, 'Parks')",
     "insert into winter values (9, 'Stored', '2025-11-01Z', '2026-05-01Z', 100, true)",
     "insert into pile values (9, 9, 'North', 80, 2000, 160000)",
-    "insert into loader values (9, 9, 'A', 2, 1.6, 2.5)",
+    "insert into loader values (9, 9, 'Cat', 2, 1.6, 2.5), (10, 9, 'Deere', 2, 1.6, 2.5)",
   ]
 
   with_rows(stored + entries, :before_revised_fit, () => {
@@ -1260,7 +1260,7 @@ fn with_winter_closed_before(entries: [Sql], scene: fn(Yard)) {
       winter: 9,
       pile: 9,
       cat: 9,
-      deere: 9,
+      deere: 10,
       streets: 8,
       parks: 9,
     })
@@ -1295,7 +1295,7 @@ test "a winter that was closed on one surveyed scoop keeps its report until it's
 test "so does one that was closed with a stray scoop" {
   entries: [Sql] = [
     "insert into pile values (10, 9, 'South', 80, 2000, 160000)",
-    "insert into loader values (10, 9, 'B', 2, 1.6, 2.5), (11, 9, 'C', 2, 1.6, 2.5)",
+    "insert into loader values (11, 9, 'Volvo', 2, 1.6, 2.5)",
     "insert into scoop_entry values (6, 9, 9, '2025-11-10Z', 9, 8, 400, 1), (7, 9, 9, '2025-11-10Z', 10, 8, 400, 1)",
     "insert into scoop_entry values (8, 9, 10, '2025-11-10Z', 11, 9, 400, 1), (9, 9, 10, '2025-11-10Z', 9, 8, 1, 1)",
     `insert into survey values (8, 9, '2025-11-20Z', '{"shapes":[{"type":"empty"}]}', 25 * 400, 1)`,
