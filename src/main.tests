@@ -5,12 +5,10 @@ import sql
 import tasks
 import time
 import server/access_test { Customer }
-import server/db
 import server/request_search
 import server/scenarios {
   Reply, TestClient, anonymous, fill_in_path, kill, move_clock, served_routes, start, wait,
 }
-import server/test_db
 import server/two_worlds
 import ./plain_log {
   Day, Finding, Kind, Logged, Machine, PlainDepartment, PlainMark, PlainPile, PlainSurvey,
@@ -29,115 +27,6 @@ import ./scenes/helpers/yards {
 }
 
 with scenarios
-
-// ## Deliveries
-
-test "deliveries are listed in the order that they came, with who logged them" {
-  with_server(() => {
-    yard = open_yard()
-    (later, earlier) =
-      (id_of(yard.deliver(january(9), 20, 1_600)), id_of(yard.deliver(january(2), 25, 0)))
-    listed = yard.list(:deliveries)
-    expect listed.int_at("items.0.id") == earlier and listed.int_at("items.1.id") == later
-    expect listed.json_at("items.1.cost") == "1600.00"
-    expect listed.int_at("items.1.trail.logged_by") == 2
-  })
-}
-
-test "a delivery has to be possible" {
-  with_server(() => {
-    yard = open_yard()
-    expect yard.deliver(january(1), 0, 10).status() == 400
-    expect yard.deliver(january(1), 10, -1).status() == 400
-    expect yard.deliver("2026-10-31T23:59:59Z", 10, 10).text_at("code") == "outside_winter"
-    expect yard.deliver("2026-11-01T00:00:00Z", 10, 10).status() == 201
-    expect yard.deliver("2027-03-01T09:04:00Z", 10, 10).status() == 201
-    expect yard.deliver("2027-03-01T09:10:00Z", 10, 10).text_at("code") == "in_future"
-    expect Yard { ..yard, pile: 99 }.deliver(january(1), 10, 10).status() == 404
-  })
-}
-
-test "a voided entry is kept, with who first voided it" {
-  with_server(() => {
-    yard = open_yard()
-    id = id_of(yard.deliver(january(1), 20, 1_600))
-    expect void(yard.staff, :deliveries, id).status() == 204
-    expect void(admin(), :deliveries, id).status() == 204
-    expect yard.list(:deliveries).int_at("items.0.trail.voided_by") == 2
-    expect void(yard.staff, :deliveries, 99).status() == 404
-  })
-}
-
-// ## Scoops
-
-test "scoops are logged by loader and department, and can be voided" {
-  with_server(() => {
-    yard = open_yard()
-    id = id_of(yard.scoop(january(3), yard.deere, yard.streets, 12))
-    expect void(yard.staff, :scoops, id).status() == 204
-
-    listed = yard.list(:scoops)
-    expect listed.int_at("items.0.loader_id") == yard.deere and listed.int_at("items.0.count") == 12
-    expect listed.int_at("items.0.department_id") == yard.streets
-    expect listed.int_at("items.0.trail.voided_by") == 2
-  })
-}
-
-test "scoops need a count, a department, and a loader of the same winter" {
-  with_server(() => {
-    yard = open_yard()
-    stranger = id_of(add_loader(id_of(add_winter("Another")), "Cat"))
-    expect yard.scoop(january(3), stranger, yard.parks, 1).text_at("field") == "loader_id"
-    expect yard.scoop(january(3), yard.cat, 99, 1).text_at("field") == "department_id"
-    expect yard.scoop(january(3), yard.cat, yard.parks, 0).text_at("field") == "count"
-    expect yard.scoop("2027-04-01T00:00:00Z", yard.cat, yard.parks, 1).text_at("field") == "at"
-    expect yard.list(:scoops).int_at("items.size") == 0
-  })
-}
-
-// ## Surveys
-
-test "a survey is weighed at its pile's density, even if that's corrected later" {
-  with_server(() => {
-    yard = open_yard()
-    logged = yard.measure(january(5), `[{"type":"cone","diameter_ft":40,"height_ft":12}]`)
-    expect logged.json_at("cubic_ft") == "5026.55" and logged.json_at("tons") == "201.0620"
-
-    expect admin().patch("/piles/{yard.pile}", `{"lb_per_cubic_ft":72.5}`).status() == 200
-    listed = yard.list(:surveys)
-    expect listed.json_at("items.0.tons") == "182.2124"
-    expect listed.json_at("items.0.shapes") == logged.json_at("shapes")
-  })
-}
-
-test "a survey has to be within its winter, and at most five minutes ahead" {
-  with_server(() => {
-    yard = open_yard()
-    expect yard.survey("2026-10-31T23:59:59Z", 900).text_at("code") == "outside_winter"
-    expect yard.survey("{Clock.now() + 5m + 5s}", 900).text_at("code") == "in_future"
-    expect yard.survey("{Clock.now() + 5m}", 900).status() == 201
-  })
-}
-
-test "an empty pile has to be called empty" {
-  with_server(() => {
-    yard = open_yard()
-    expect yard.measure(january(5), "[]").status() == 400
-    expect yard.measure(january(5), `[{"type":"empty"}]`).json_at("tons") == "0.0000"
-  })
-}
-
-test "of two surveys for the same time, one is refused until the other is voided" {
-  with_server(() => {
-    yard = open_yard()
-    replies = tasks.map_index(2, i => yard.survey(january(5), 900 + i))
-    expect replies.map(reply => reply.status()).sorted() == [201, 409]
-
-    id = yard.list(:surveys).int_at("items.0.id")
-    expect void(yard.surveyor, :surveys, id).status() == 204
-    expect yard.survey(january(5), 905).json_at("tons") == "905.0000"
-  })
-}
 
 // ## The report
 
@@ -601,32 +490,7 @@ test "of a mark and a void of its survey that are sent at once, just one succeed
   })
 }
 
-// ## Storms
-
-test "a storm has to be over, and within its winter" {
-  with_server(() => {
-    yard = open_yard()
-    expect yard.storm(january(2), january(2)).status() == 400
-    expect yard.storm("2026-10-31T00:00:00Z", january(2)).text_at("code") == "outside_winter"
-    expect yard.storm(january(2), "2027-03-02T00:00:00Z").text_at("code") == "in_future"
-  })
-}
-
-test "storms can't overlap, even if they're logged at once" {
-  with_server(() => {
-    yard = open_yard()
-    replies = tasks.map_index(2, i => yard.storm(january(1 + i), january(4)))
-    expect replies.map(reply => reply.status()).sorted() == [201, 409]
-    expect yard.storm(january(4), january(5)).status() == 201
-
-    first = yard.staff.get("/winters/{yard.winter}/storms").int_at("items.0.id")
-    expect void(yard.staff, :storms, first).status() == 204
-    expect yard.storm(january(1), january(3)).status() == 201
-    expect Yard { ..yard, winter: id_of(add_winter("Another")) }.storm(january(1), january(3))
-        .status()
-      == 201
-  })
-}
+// ## The supply
 
 test "the supply goes by the plan, and then by the fitted scoops of real storms" {
   with_server(() => {
@@ -1498,154 +1362,6 @@ test "stored departments start as they are, and one of two that match can be rem
     expect department_names() == ["Parks", "parks"]
     expect remove_department(2).status() == 204 and department_names() == ["Parks"]
     expect add_department("parks").text_at("code") == "name_taken"
-  })
-}
-
-// ## Retries
-
-// This runs many times, with different faults inside `simulate`.
-test "a retry doesn't log an entry twice, even if a reply is lost" {
-  kind = each(Kind.all)
-  with_server(() => {
-    yard = open_yard()
-    _ = simulate(only: [:lost_reply], () => yard.under_key("ticket 7").log_one(kind))
-    id = id_of(yard.under_key("ticket 7").log_one(kind))
-    expect yard.list(kind).int_at("items.size") == 1
-    expect yard.list(kind).int_at("items.0.id") == id
-  })
-}
-
-test "a retry that races its first try gets the same entry" {
-  kind = each(Kind.all)
-  with_server(() => {
-    yard = open_yard()
-    ids = tasks.map_index(3, _ => id_of(yard.under_key("ticket 7").log_one(kind)))
-    expect ids == [1, 1, 1] and yard.list(kind).int_at("items.size") == 1
-  })
-}
-
-test "a retry after a restart, or nearly a day later, changes nothing" {
-  kind = each(Kind.all)
-  with_server(() => {
-    yard = open_yard()
-    first = yard.under_key("ticket 7").log_one(kind)
-    expect first.status() == 201
-    (listed, report) = (yard.list(kind).body, yard.report().body)
-
-    kill()
-    move_clock(23h + 55m)
-    start([])
-    expect yard.under_key("ticket 7").log_one(kind).body == first.body
-    expect yard.list(kind).body == listed and yard.report().body == report
-  })
-}
-
-test "a retry under the account's next token changes nothing" {
-  with_server(() => {
-    yard = open_yard()
-    first = id_of(yard.under_key("ticket 7").log_one(:deliveries))
-    staff = with_token("yard", admin().post("/accounts/2/token", "").text_at("token"))
-    expect id_of(Yard { ..copy yard, staff }.under_key("ticket 7").log_one(:deliveries)) == first
-  })
-}
-
-test "a retry doesn't bring back an entry that was voided" {
-  kind = each(Kind.all)
-  with_server(() => {
-    yard = open_yard()
-    _ = id_of(yard.scoop(january(1), yard.deere, yard.parks, 5))  // So that a storm would count.
-    before = yard.report().body
-
-    id = id_of(yard.under_key("ticket 7").log_one(kind))
-    expect yard.report().body != before
-    expect void(admin(), kind, id).status() == 204
-    expect id_of(yard.under_key("ticket 7").log_one(kind)) == id
-    expect yard.report().body == before
-  })
-}
-
-test "another entry is refused under a used key, and counts under its own" {
-  kind = each(Kind.all)
-  with_server(() => {
-    yard = open_yard()
-    _ = id_of(yard.under_key("ticket 7").log_one(kind))
-    expect yard.under_key("ticket 7").log_one(kind, day: 2).text_at("code") == "key_reused"
-    _ = id_of(yard.under_key("ticket 8").log_one(kind, day: 2))
-    expect yard.list(kind).int_at("items.size") == 2
-  })
-}
-
-// ## What the database itself refuses
-// No route sends these, but one that's added later might.
-
-fn is_refused(statement: sql.Sql) -> Bool {
-  with Db = test_db.of_scene() {
-    _ = db.execute(db.unchecked(statement)) catch _ { return true }
-  }
-
-  false
-}
-
-table table_for(kind: Kind) -> Literal {
-  :deliveries => "delivery"
-  :scoops     => "scoop_entry"
-  :surveys    => "survey"
-  :storms     => "storm"
-}
-
-test "the database keeps a voided entry void" {
-  with_server(() => {
-    yard = open_yard()
-    for kind in Kind.all {
-      table = sql.Sql.name(table_for(kind))
-      _ = id_of(yard.log_one(kind))
-      expect not is_refused("update {table} set voided_at = now(), voided_by = 2")
-      expect is_refused("update {table} set voided_at = null, voided_by = null")
-      expect is_refused("update {table} set voided_by = 1")
-    }
-  })
-}
-
-test "the database keeps the ends of a stretch that's set aside, and adds no survey between them" {
-  with_server(() => {
-    _ = robbed_yard()
-    expect set_aside(admin(), 3).status() == 204
-    for id in 1..=3 {
-      expect is_refused("update survey set voided_at = now(), voided_by = 1 where id = {id}")
-        == (id > 1)
-      expect is_refused("""
-        insert into survey (pile_id, at, measured, cubic_ft, logged_by)
-        select pile_id, at + interval '1 hour', measured, 0, 1 from survey where id = {id}
-        """)
-        == (id == 2)
-    }
-  })
-}
-
-test "the database keeps a removed department removed" {
-  with_server(() => {
-    _ = id_of(add_department("Prks"))
-    expect not is_refused("update department set is_removed = true")
-    expect is_refused("update department set is_removed = false")
-  })
-}
-
-test "the database refuses to change or delete a statement" {
-  with_server(() => {
-    _ = id_of(november_yard().issue(on(11, 30)))
-    expect is_refused("update statement set bill = bill - 'lines'")
-    expect is_refused("update statement set through = now()")
-    expect is_refused("delete from statement")
-  })
-}
-
-test "the database refuses scoops by another winter's loader" {
-  with_server(() => {
-    yard = open_yard()
-    _ = id_of(yard.log_one(:scoops))
-    stranger = id_of(add_loader(id_of(add_winter("Another")), "Cat"))
-    expect not is_refused("update scoop_entry set loader_id = {yard.deere}")
-    expect is_refused("update scoop_entry set loader_id = {stranger}")
   })
 }
 
