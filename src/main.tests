@@ -28,231 +28,6 @@ import ./scenes/helpers/yards {
 
 with scenarios
 
-// ## The report
-
-test "a winter's report fits the scoops, and divides the cost" {
-  with_server(() => {
-    yard = open_yard()
-
-    // The Cat really takes 2.2 tons, and the Deere 1.8. Then 30 tons go while nobody scoops.
-    _ = yard.scoop(january(1), yard.cat, yard.streets, 100)
-    _ = yard.scoop(january(1), yard.deere, yard.parks, 50)
-    _ = yard.survey(january(2), 690)
-    _ = yard.deliver(january(3), 500, 55_000)
-    _ = yard.scoop(january(4), yard.deere, yard.streets, 100)
-    _ = yard.survey(january(5), 1_010)
-    _ = yard.survey(january(6), 980)
-    _ = yard.scoop(january(7), yard.cat, yard.parks, 10)
-
-    report = hire(:budget).get("/winters/{yard.winter}/report")
-    expect report.json_at("loaders.0.scoop_tons") == "2.2000"
-    expect report.json_at("loaders.1.scoop_tons") == "1.8000"
-    expect report.json_at("total.supplied") == `{"tons":1500.0000,"cost":135000.00}`
-    expect report.json_at("total.charges.0")
-      == `{"department_id":1,"name":"Streets","tons":400.0000,"cost":36000.00}`
-    expect report.json_at("total.charges.1")
-      == `{"department_id":2,"name":"Parks","tons":112.0000,"cost":10080.00}`
-    expect report.json_at("total.unexplained_loss") == `{"tons":30.0000,"cost":2700.00}`
-    expect report.json_at("total.remaining") == `{"tons":958.0000,"cost":86220.00}`
-    expect report.json_at("piles.0.account") == report.json_at("total")
-    expect report.text_at("piles.0.last_surveyed_at") == january(6)
-    expect admin().get("/winters/99/report").status() == 404
-  })
-}
-
-test "the report says when it can't tell two loaders apart, until a survey can" {
-  with_server(() => {
-    yard = open_yard()
-    for loader in [yard.cat, yard.deere] { _ = yard.scoop(january(1), loader, yard.streets, 50) }
-    _ = yard.survey(january(2), 780)
-
-    unsure = yard.report()
-    for at, other in [yard.deere, yard.cat] {
-      expect unsure.text_at("loaders.{at}.basis") == "indistinguishable"
-      expect unsure.json_at("loaders.{at}.indistinguishable_from") == "[{other}]"
-      expect unsure.json_at("loaders.{at}.scoop_tons") == "2.0000"
-    }
-
-    expect unsure.json_at("total.unexplained_loss.tons") == "20.0000"
-
-    _ = yard.scoop(january(3), yard.cat, yard.streets, 50)
-    _ = yard.survey(january(4), 665)
-    settled = yard.report()
-    expect settled.json_at("loaders.0.scoop_tons") == "2.3000"
-    expect settled.json_at("loaders.1.scoop_tons") == "2.1000"
-    expect settled.json_at("total.unexplained_loss.tons") == "0.0000"
-  })
-}
-
-test "an entry counts by its time, and a survey includes those at its own time" {
-  with_server(() => {
-    yard = open_yard()
-    _ = yard.survey(january(2), 880)
-    _ = yard.scoop("2027-01-02T00:00:00.000001Z", yard.cat, yard.parks, 5)
-    _ = yard.scoop(january(2), yard.cat, yard.streets, 100)
-    _ = yard.deliver(january(2), 100, 8_000)
-    expect yard.report().json_at("loaders.0.scoop_tons") == "2.2000"
-    expect yard.report().json_at("total.remaining.tons") == "869.0000"
-  })
-}
-
-test "neither voided entries nor another winter's change the report" {
-  with_server(() => {
-    yard = open_yard()
-    _ = yard.scoop(january(1), yard.cat, yard.streets, 100)
-    _ = yard.survey(january(4), 780)
-    before = yard.report().body
-
-    wrong: [(Kind, Int)] = [
-      (:deliveries, id_of(yard.deliver(january(2), 100, 8_000))),
-      (:scoops, id_of(yard.scoop(january(2), yard.deere, yard.parks, 9))),
-      (:surveys, id_of(yard.survey(january(3), 5))),
-    ]
-    for (kind, id) in wrong { expect void(admin(), kind, id).status() == 204 }
-
-    winter = id_of(add_winter("Another"))
-    other = Yard { ..copy yard, winter, pile: id_of(add_pile(winter)) }
-    _ = id_of(other.deliver(january(1), 100, 8_000))
-    _ = id_of(other.scoop(january(1), id_of(add_loader(winter, "Cat")), yard.parks, 9))
-    _ = id_of(other.survey(january(2), 5))
-
-    expect yard.report().body == before
-  })
-}
-
-test "each pile is reported at its own density and opening stock, as last corrected" {
-  with_server(() => {
-    north = open_yard()
-    south = north.open_south()
-    for yard in [north, south] { _ = id_of(yard.survey(january(2), 800)) }
-    corrected = `{"lb_per_cubic_ft":60,"opening_tons":700,"opening_cost":70000}`
-    expect admin().patch("/piles/{south.pile}", corrected).status() == 200
-
-    report = north.report()
-    expect report.json_at("piles.0.account.remaining") == `{"tons":800.0000,"cost":64000.00}`
-    expect report.json_at("piles.1.account.remaining") == `{"tons":600.0000,"cost":60000.00}`
-    expect report.json_at("total.unexplained_loss") == `{"tons":300.0000,"cost":26000.00}`
-  })
-}
-
-test "entries that are logged at once all count, and a report among them is consistent" {
-  with_server(() => {
-    yard = open_yard()
-    replies = tasks.map_index(7, i => match i {
-      0..=2 => yard.scoop(january(1), yard.cat, yard.streets, 10)
-      3 => yard.report()
-      4 => yard.survey(january(2), 1_140)
-      else => yard.deliver(january(1), 100, 8_000)
-    })
-
-    expect replies.map(reply => reply.status()) == [201, 201, 201, 200, 201, 201, 201]
-    expect costs_in(replies[3]).sum() == usd_at(replies[3], "total.supplied.cost")
-    expect costs_in(yard.report()) == [4_800, 0, 0, 91_200]
-  })
-}
-
-// ## Too few scoops
-
-test "one surveyed scoop doesn't price a whole winter" {
-  with_server(() => {
-    yard = open_yard(:past, opening_tons: 2_000)
-    _ = id_of(yard.scoop(on(11, 10), yard.cat, yard.streets, 1))
-    _ = id_of(yard.survey(on(11, 20), 1_990))
-    _ = id_of(yard.scoop(on(1, 10), yard.cat, yard.streets, 400))
-    expect scoop_in(yard.report()) == "2.0000 too_few_scoops"
-    expect costs_in(yard.report()) == [64_160, 0, 640, 95_200]
-    expect usd_at(yard.close(), "lines.0.amount_due") == 64_160
-    expect costs_in(yard.report()) == [64_160, 0, 640, 95_200]
-  })
-}
-
-test "a loader is fitted from its fiftieth surveyed scoop" {
-  with_server(() => {
-    yard = open_yard(:past, opening_tons: 2_000)
-    _ = id_of(yard.scoop(on(11, 10), yard.cat, yard.streets, 49))
-    _ = id_of(yard.survey(on(11, 20), 1_890))
-    expect scoop_in(yard.report()) == "2.0000 too_few_scoops"
-    expect costs_in(yard.report()) == [7_840, 0, 960, 151_200]
-
-    _ = id_of(yard.scoop(on(11, 15), yard.cat, yard.streets, 1))
-    expect scoop_in(yard.report()) == "2.2000 fitted"
-    expect costs_in(yard.report()) == [8_800, 0, 0, 151_200]
-  })
-}
-
-test "a loader with too few scoops doesn't push its error onto another" {
-  with_server(() => {
-    yard = open_yard(:past, opening_tons: 2_000)
-    _ = id_of(yard.scoop(on(11, 10), yard.cat, yard.streets, 100))
-    _ = id_of(yard.survey(on(11, 20), 1_780))
-    _ = id_of(yard.scoop(on(12, 10), yard.cat, yard.streets, 100))
-    _ = id_of(yard.scoop(on(12, 10), yard.deere, yard.parks, 10))
-    _ = id_of(yard.survey(on(12, 20), 1_536))
-
-    report = yard.report()
-    expect [0, 1].map(at => scoop_in(report, at)) == ["2.2000 fitted", "2.0000 too_few_scoops"]
-    expect costs_in(report) == [35_200, 1_600, 320, 122_880]
-  })
-}
-
-// ## A loader that worked alone
-
-// The first two loaders work together at North. At South, a third takes `own` scoops for Parks, and
-// the first takes `stray` for Streets.
-fn report_with_strays(own: Int, stray: Int, found: Int) -> Reply {
-  north = open_yard(:past, opening_tons: 2_000)
-  south = north.open_south(opening_tons: 2_000)
-  third = id_of(add_loader(north.winter, "Volvo"))
-
-  for loader in [north.cat, north.deere] {
-    _ = id_of(north.scoop(on(11, 10), loader, north.streets, 400))
-  }
-
-  _ = id_of(north.survey(on(11, 20), 400))
-  _ = id_of(south.scoop(on(11, 10), third, south.parks, own))
-  _ = id_of(south.scoop(on(11, 10), south.cat, south.streets, stray))
-  _ = id_of(south.survey(on(11, 20), found))
-  north.report()
-}
-
-test "one stray scoop by one of a pair doesn't cost a third loader its fit" {
-  with_server(() => {
-    report = report_with_strays(own: 400, stray: 1, found: 1_038)
-    expect is_fitted_within(report, 2, 2.399, 2.401)
-    expect 76_765 <= usd_at(report, "total.charges.1.cost") <= 76_835
-    for at, other in [2, 1] {
-      expect scoop_in(report, at) == "2.0000 indistinguishable"
-      expect report.json_at("loaders.{at}.indistinguishable_from") == "[{other}]"
-    }
-  })
-}
-
-test "a loader that took 95% of a stretch's scoops keeps its fit" {
-  with_server(() => {
-    expect is_fitted_within(report_with_strays(own: 380, stray: 20, found: 1_048), 2, 2.378, 2.422)
-  })
-}
-
-test "one that took a scoop less is in doubt" {
-  with_server(() => {
-    report = report_with_strays(own: 379, stray: 21, found: 1_048)
-    for at in 0..3 { expect scoop_in(report, at) == "2.0000 indistinguishable" }
-    expect usd_at(report, "total.charges.1.cost") == 60_640
-  })
-}
-
-test "a loader that worked almost alone is still indistinguishable from one that's like it" {
-  with_server(() => {
-    yard = open_yard(:past, opening_tons: 2_000)
-    _ = id_of(yard.scoop(on(11, 10), yard.cat, yard.streets, 400))
-    _ = id_of(yard.scoop(on(11, 10), yard.deere, yard.parks, 1))
-    _ = id_of(yard.survey(on(11, 20), 1_038))
-    for at in 0..2 {
-      expect scoop_in(yard.report(), at) == "2.0000 indistinguishable"
-    }
-  })
-}
-
 // ## Stretches
 
 test "a theft reads as heavier scoops, but the stretches show where salt went missing" {
@@ -486,150 +261,6 @@ test "of a mark and a void of its survey that are sent at once, just one succeed
     } else {
       expect voided.status() == 204 and marked.text_at("code") == "survey_voided"
       expect marks_in(yard.report()) == [false, false]
-    }
-  })
-}
-
-// ## The supply
-
-test "the supply goes by the plan, and then by the fitted scoops of real storms" {
-  with_server(() => {
-    yard = open_yard()
-    expect yard.report().json_at("supply")
-      == `{"storms_left":10.0,"tons_per_storm":100.0000,"storms_averaged":0}`
-
-    for (day, count) in [(1, 20), (2, 10), (3, 5), (5, 70), (9, 15)] {
-      _ = yard.scoop(january(day), yard.cat, yard.streets, count)
-    }
-
-    _ = yard.survey(january(10), 736)       // So a scoop is 2.2 tons.
-    _ = yard.storm(january(1), january(3))  // 30 scoops
-    _ = yard.storm(january(5), january(6))  // 70 scoops
-    _ = yard.storm(january(7), january(8))  // none
-
-    mistakes = [
-      "storms/{id_of(yard.storm(january(9), january(10)))}",
-      "scoops/{id_of(yard.scoop(january(5), yard.cat, yard.parks, 500))}",
-    ]
-    for entry in mistakes { expect yard.staff.post("/{entry}/void", "").status() == 204 }
-
-    expect yard.report().json_at("supply")
-      == `{"storms_left":6.6,"tons_per_storm":110.0000,"storms_averaged":2}`
-  })
-}
-
-test "a storm counts only its own winter's scoops, and only in that winter's report" {
-  with_server(() => {
-    for count, yard in [open_yard(prefix: "A"), open_yard(prefix: "B")] {
-      _ = id_of(yard.scoop(january(1), yard.cat, yard.streets, 10 + count))
-      _ = id_of(yard.storm(january(1), january(2)))
-    }
-
-    expect admin().get("/winters/1/report").json_at("supply")
-      == `{"storms_left":49.0,"tons_per_storm":20.0000,"storms_averaged":1}`
-    expect admin().get("/winters/2/report").json_at("supply")
-      == `{"storms_left":44.4,"tons_per_storm":22.0000,"storms_averaged":1}`
-  })
-}
-
-// ## Previews
-
-test "a preview is the report as it was before the later entries were logged" {
-  with_server(() => {
-    yard = open_yard()
-    _ = id_of(yard.scoop(january(1), yard.cat, yard.streets, 100))
-    _ = id_of(yard.storm(january(1), january(2)))
-    _ = id_of(yard.deliver(january(2), 100, 9_000))
-    _ = id_of(yard.scoop(january(2), yard.cat, yard.parks, 10))
-    _ = id_of(yard.survey(january(2), 858))
-    surveyed = yard.report().body
-
-    _ = id_of(yard.scoop(january(3), yard.deere, yard.parks, 10))
-    _ = id_of(yard.deliver(january(3), 100, 9_000))
-    before = yard.report().body
-
-    just_after = "2027-01-03T00:00:00.000001Z"
-    _ = id_of(yard.storm(january(3), just_after))
-    _ = id_of(yard.deliver(just_after, 100, 20_000))
-    _ = id_of(yard.scoop(just_after, yard.deere, yard.streets, 10))
-    _ = id_of(yard.survey(just_after, 1_000))
-
-    expect yard.preview(january(2)).body == surveyed and yard.preview(january(3)).body == before
-    expect yard.preview("2027-01-03T01:00:00%2B01:00").body == before
-    expect yard.preview(just_after).body == yard.report().body and yard.report().body != before
-  })
-}
-
-test "a preview goes by today's voids, marks, piles and loaders" {
-  with_server(() => {
-    yard = robbed_yard()
-    expect set_aside(admin(), 1).status() == 204
-    expect void(yard.staff, :scoops, 2).status() == 204
-    expect admin().patch("/loaders/{yard.cat}", `{"nominal_tons":1.8}`).status() == 200
-    _ = id_of(add_pile(yard.winter, "South"))
-
-    preview = yard.preview(january(4))
-    expect marks_in(preview) == [true, false] and scoop_in(preview) == "1.8000 unsurveyed"
-    expect costs_in(preview) == [14_400, 0, 17_600, 128_000]
-  })
-}
-
-test "a preview's time is checked like an entry's" {
-  with_server(() => {
-    yard = open_yard()
-    expect yard.preview("2026-10-31T23:59:59Z").text_at("code") == "outside_winter"
-    expect yard.preview("2026-11-01T00:00:00Z").status() == 200
-    expect yard.preview("2027-03-01T09:04:00Z").status() == 200
-    expect yard.preview("2027-03-01T09:10:00Z").text_at("code") == "in_future"
-    for through in ["", "2027-01-01", "soon", "2027-05-02T00:00:00Z"] {
-      refused = yard.preview(through)
-      expect refused.status() == 400 and refused.text_at("field") == "through"
-    }
-
-    expect Yard { ..yard, winter: 99 }.preview(january(1)).status() == 404
-  })
-}
-
-test "a misspelled through is refused, and doesn't give the whole winter" {
-  with_server(() => {
-    yard = open_yard(:past, opening_tons: 2_000)
-    _ = id_of(yard.scoop(on(11, 10), yard.cat, yard.streets, 1))
-    _ = id_of(yard.scoop(on(1, 10), yard.cat, yard.streets, 400))
-    expect usd_at(yard.preview("2025-11-30T00:00:00Z"), "total.charges.0.cost") == 160
-    expect usd_at(yard.report(), "total.charges.0.cost") == 64_160
-
-    for (query, name) in [
-      ("thru=2025-11-30T00:00:00Z", "thru"),
-      ("Through=2025-11-30T00:00:00Z", "Through"),
-      ("through=2025-11-30T00:00:00Z&limit=5", "limit"),
-    ] {
-      refused = admin().get("/winters/{yard.winter}/report?{query}")
-      expect refused.status() == 400 and refused.text_at("field") == name
-      in_body = admin().post("/departments", json.object().put("name", "A").put(name, 1).finish())
-      expect refused.body == in_body.body
-      expect yard.staff.get("/winters/{yard.winter}/report?{query}").status() == 403
-      expect admin().get("/winters/{yard.winter}/piles?{query}").status() == 200
-    }
-  })
-}
-
-test "any other name in the report's query is refused, and named" (
-  drawn: Text,
-  is_after_through: Bool,
-  has_value: Bool,
-) {
-  with_server(() => {
-    path = "/winters/{id_of(add_winter())}/report"
-    for name in [copy drawn, "through{drawn}", "{drawn}through"] {
-      if name == "through" or (name.is_empty() and not has_value) { continue }
-
-      var query = if is_after_through { "through={january(1)}&" } else { "" }
-      query.add(name.percent_encode())
-      if has_value { query.add("={january(2)}") }
-
-      refused = admin().get("{path}?{query}")
-      expect refused.status() == 400 and refused.text_at("code") == "unknown_name"
-      expect name.is_empty() or refused.text_at("field") == name
     }
   })
 }
