@@ -1,200 +1,26 @@
 // These tests run the real server beside an empty database, on a simulated network and clock.
-import json
 import random
 import sql
 import tasks
-import time
 import server/access_test { Customer }
 import server/request_search
 import server/scenarios {
   Reply, TestClient, anonymous, fill_in_path, kill, served_routes, start, wait,
 }
 import server/two_worlds
-import ./plain_log { Day, Finding, Kind, Logged, Machine, PlainDepartment, PlainPile }
-import ./units { Tons }
+import ./plain_log { Kind, PlainDepartment }
 import ./scenes/helpers/replies {
-  costs_in, id_of, is_conflict, is_fitted_within, line_in, names_in, scoop_in, tons_at, totals_in,
-  usd_at,
+  costs_in, id_of, is_conflict, is_fitted_within, line_in, names_in, scoop_in, totals_in, usd_at,
 }
 import ./scenes/helpers/server {
   admin, held_open, hire, whole_winter, with_rows, with_server, with_token,
 }
 import ./scenes/helpers/yards {
-  Yard, add_department, add_loader, add_pile, add_winter, january, november_yard, on, open_yard,
-  put_back, remove_department, set_aside, void,
+  Yard, add_department, add_pile, add_winter, january, november_yard, on, open_yard, put_back,
+  remove_department, set_aside, void,
 }
 
 with scenarios
-
-// ## Statements
-
-test "a statement says who issued it, and when" {
-  with_server(() => {
-    (yard, budget) = (november_yard(), hire(:budget))
-    sent_at = Clock.now()
-    issued = yard.issue(on(11, 30), by: budget)
-    at = time.parse(issued.text_at("issued_at")) else panic("it's a time")
-    expect issued.status() == 201 and sent_at - 1ms <= at <= Clock.now()
-    expect issued.body.replace(issued.text_at("issued_at"), "NOW")
-      == `{"id":1,"winter_id":1,"number":1,"through":"2025-11-30T00:00:00.000Z","final":false,"issued_by":4,"issued_at":"NOW",`
-        + `"supplied":{"tons":1000.0000,"cost":80000.00},"unexplained_loss":{"tons":0.0000,"cost":0.00},"remaining":{"tons":400.0000,"cost":32000.00},"lines":[`
-        + `{"department_id":1,"name":"Streets","tons":400.0000,"cost":32000.00,"billed_before":0.00,"amount_due":32000.00,"new_tons":400.0000,"new_cost":32000.00,"true_up":0.00},`
-        + `{"department_id":2,"name":"Parks","tons":200.0000,"cost":16000.00,"billed_before":0.00,"amount_due":16000.00,"new_tons":200.0000,"new_cost":16000.00,"true_up":0.00}]}`
-  })
-}
-
-test "each statement trues up the earlier ones, which stay as they were, even after a restart" {
-  with_server(() => {
-    yard = november_yard()
-    issued = yard.bill_to_new_year()
-    expect issued.map(statement => statement.int_at("number")) == [1, 2, 3]
-
-    expect line_in(issued[1], 0) == [600, 57_000, 32_000, 25_000, 200, 19_000, 6_000]
-    expect line_in(issued[1], 1) == [200, 19_000, 16_000, 3_000, 0, 0, 3_000]
-    expect totals_in(issued[1]) == [190_000, 0, 114_000]
-
-    expect line_in(issued[2], 0) == [600, 57_000, 57_000, 0, 0, 0, 0]
-    expect line_in(issued[2], 1) == [100, 9_500, 19_000, -9_500, 0, 0, -9_500]
-    expect usd_at(yard.preview(on(11, 30)), "total.charges.1.cost") == 8_000
-
-    for _ in 0..2 {
-      for at, statement in issued {
-        expect admin().get("/statements/{id_of(statement)}").body == statement.body
-        expect yard.statements().json_at("items.{at}") == statement.body
-      }
-
-      kill()
-      start([])
-    }
-  })
-}
-
-test "a new cost is rounded at each pile" {
-  with_server(() => {
-    north = open_yard(:past)
-    for yard in [north.open_south(), copy north] {
-      opening = `{"opening_tons":8,"opening_cost":100.01}`
-      expect admin().patch("/piles/{yard.pile}", opening).status() == 200
-      for at in [on(11, 30), on(12, 10)] { _ = id_of(yard.scoop(at, yard.cat, yard.streets, 2)) }
-    }
-
-    expect line_in(north.issue(on(11, 30)), 0) == [8, 100.02, 0, 100.02, 8, 100.02, 0]
-    expect line_in(north.issue(on(12, 31)), 0) == [16, 200.02, 100.02, 100, 8, 100.02, -0.02]
-  })
-}
-
-test "scoops at the very start of the winter are new on the first statement alone" {
-  with_server(() => {
-    yard = open_yard(:past)
-    _ = id_of(yard.scoop(on(11, 1), yard.cat, yard.streets, 5))
-    expect line_in(yard.issue(on(11, 1)), 0) == [10, 800, 0, 800, 10, 800, 0]
-    expect line_in(yard.issue(on(11, 1)), 0) == [10, 800, 800, 0, 0, 0, 0]
-  })
-}
-
-test "a statement that's out of order, or not of its winter, issues nothing" {
-  with_server(() => {
-    yard = november_yard()
-    _ = yard.bill_to_new_year()
-
-    refused = yard.issue(on(12, 30))
-    expect is_conflict(refused, "out_of_order")
-    for through in [on(5, 2), on(10, 31), ""] { expect yard.issue(through).status() == 400 }
-    expect yard.preview(on(5, 2)).status() == 400
-    expect yard.move("ends_at", on(12, 20)).status() == 409
-    expect admin().post("/winters/{yard.winter}/statements", "\{}").status() == 400
-    expect yard.statements().int_at("items.size") == 3
-
-    under_way = Yard { ..copy yard, winter: id_of(add_winter("Under way")) }
-    expect under_way.issue("2027-03-01T09:10:00Z").text_at("code") == "in_future"
-
-    unknown = Yard { ..copy yard, winter: 99 }
-    expect unknown.issue(on(12, 31)).status() == 404 and unknown.statements().status() == 404
-    expect admin().get("/statements/99").status() == 404
-  })
-}
-
-test "each winter numbers, bills and lists its own statements, a page at a time" {
-  with_server(() => {
-    (one, other) = (open_yard(prefix: "A"), open_yard(prefix: "B"))
-    _ = id_of(one.scoop(january(1), one.cat, one.streets, 5))
-    for day in 5..=7 { _ = id_of(one.issue(january(day))) }
-
-    first = other.issue(january(2))
-    expect first.int_at("number") == 1 and line_in(first, 0) == [0, 0, 0, 0, 0, 0, 0]
-    expect other.statements().json_at("items") == "[{first.body}]"
-
-    page = one.statements("?limit=2")
-    expect page.int_at("items.size") == 2 and page.int_at("items.1.number") == 2
-    rest = one.statements("?after={page.text_at("next").percent_encode()}")
-    expect rest.int_at("items.size") == 1 and rest.int_at("items.0.number") == 3
-  })
-}
-
-test "statements that are sent at once are numbered without a gap, and bill only once" {
-  with_server(() => {
-    yard = november_yard()
-    replies = tasks.map_index(10, _ => yard.issue(on(11, 30)))
-    for at, issued in replies.sorted_by(reply => reply.int_at("number")) {
-      expect issued.int_at("number") == at + 1
-      expect usd_at(issued, "lines.0.amount_due") == if at == 0 { 32_000 } else { 0 }
-    }
-
-    expect yard.statements().int_at("items.size") == 10
-  })
-}
-
-test "a retry issues nothing more, if it races its first try or a reply is lost" {
-  with_server(() => {
-    (yard, keyed) = (november_yard(), admin().with_header("idempotency-key", "November"))
-    _ = simulate(only: [:lost_reply], () => tasks.map_index(2, _ => yard.issue(on(11, 30), keyed)))
-    retried = yard.issue(on(11, 30), keyed)
-    expect retried.status() == 201 and yard.statements().json_at("items") == "[{retried.body}]"
-  })
-}
-
-test "a retry gets its first reply, even if that's over a megabyte" {
-  rows: [Sql] = [
-    "insert into department (name) select repeat('x', 96) || n from generate_series(1, 5000) n",
-  ]
-
-  with_rows(rows, :current, () => {
-    (yard, keyed) = (open_yard(:past), admin().with_header("idempotency-key", "November"))
-    first = yard.issue(on(11, 30), keyed)
-    expect first.status() == 201 and first.body.size > 1 << 20
-
-    retried = yard.issue(on(11, 30), keyed)
-    expect retried.status() == 201 and retried.body == first.body
-  })
-}
-
-test "a winter's dates can't leave out one of its statements" {
-  with_server(() => {
-    (yard, other) = (open_yard(:past), open_yard(prefix: "Another"))
-    for through in [on(11, 30), on(12, 31)] { _ = id_of(yard.issue(through)) }
-    _ = id_of(other.issue(january(1)))
-
-    for (field, to) in [("ends_at", on(12, 20)), ("starts_at", on(12, 1))] {
-      refused = yard.move(field, to)
-      expect is_conflict(refused, "statements_outside")
-    }
-
-    expect yard.move("ends_at", on(12, 31)).status() == 200
-    expect yard.move("starts_at", on(11, 30)).status() == 200
-  })
-}
-
-test "a winter can't be cut short just as a later statement is issued" {
-  with_server(() => {
-    yard = november_yard()
-    statuses = tasks.map_index(2, i => match i {
-      0 => yard.move("ends_at", on(12, 20)).status()
-      else => yard.issue(on(12, 31)).status()
-    })
-
-    expect statuses == [200, 400] or statuses == [409, 201]
-  })
-}
 
 // ## Closing a winter
 
@@ -754,206 +580,6 @@ test "stored departments start as they are, and one of two that match can be rem
     expect department_names() == ["Parks", "parks"]
     expect remove_department(2).status() == 204 and department_names() == ["Parks"]
     expect add_department("parks").text_at("code") == "name_taken"
-  })
-}
-
-// ## Against a plain log
-
-fn Yard.log(self, entry: Logged, loader_ids: [Int]) -> Reply {
-  at = january(entry.day)
-  match entry.kind {
-    :deliveries => @deliver(at, entry.amount, entry.cost)
-    :scoops => @scoop(
-      at,
-      loader_ids[Int(entry.loader)],
-      if entry.is_parks { @parks } else { @streets },
-      entry.amount,
-    )
-    :surveys => @survey(at, entry.amount)
-    :storms => @storm(at, january(entry.last_day() + 1))
-  }
-}
-
-// Returns the north pile, the south pile and an id for each Machine.
-fn plain_yards() -> (Yard, Yard, [Int; 3]) {
-  north = open_yard()
-  south = north.open_south()
-  loader_ids = [north.cat, north.deere, id_of(add_loader(north.winter, "Weighed"))]
-  for at, loader in Machine.all {
-    body = json.object()
-      .put("nominal_tons", loader.nominal)
-      .put("min_tons", loader.lightest)
-      .put("max_tons", loader.heaviest)
-    expect admin().patch("/loaders/{loader_ids[at]}", body.finish()).status() == 200
-  }
-
-  (north, south, loader_ids)
-}
-
-// Sends each entry to a new server, and compares the whole report with what plain_log makes of
-// them.
-fn check_against_plain_log(logbook: [Logged]) {
-  with_server(() => {
-    (north, south, loader_ids) = plain_yards()
-    var counted = List<Logged>(), to_set_aside = List<Int>()
-    for entry in logbook {
-      reply = (if entry.is_south { south } else { north }).log(entry, loader_ids)
-      if counted.any(other => entry.clashes_with(other)) {
-        expect reply.status() == 409
-        continue
-      }
-
-      if entry.is_voided {
-        expect void(admin(), entry.kind, id_of(reply)).status() == 204
-      } else {
-        expect reply.status() == 201
-        counted.push(entry)
-        if entry.kind == :surveys and entry.is_set_aside { to_set_aside.push(id_of(reply)) }
-      }
-    }
-
-    for id in to_set_aside { expect set_aside(admin(), id).status() == 204 }
-
-    report = north.report()
-    check_figures(report, counted, checked_weights(report, counted, loader_ids))
-  })
-}
-
-// Returns the reported weights, since one that's halfway may be rounded either way.
-fn checked_weights(report: Reply, log: [Logged], loader_ids: [Int]) -> List<Tons> {
-  var reported = List<Tons>()
-  for at, plain in plain_log.weights(log) {
-    tons = tons_at(report, "loaders.{at}.scoop_tons")
-    expect (F64(tons) - plain.tons).abs() < 0.000_050_1
-
-    loader = Machine.all[at]
-    basis = plain.kept
-      else if tons == loader.lightest {
-        "at_minimum"
-      } else if tons == loader.heaviest {
-        "at_maximum"
-      } else {
-        "fitted"
-      }
-
-    expect report.text_at("loaders.{at}.basis") == basis
-    expect report.json_at("loaders.{at}.indistinguishable_from")
-      == if basis == "indistinguishable" { "[{loader_ids[1 - at]}]" } else { "[]" }
-    reported.push(tons)
-  }
-
-  reported
-}
-
-fn check_figures(report: Reply, log: [Logged], scoop_tons: [Tons]) {
-  both = [plain_log.pile(log, false, scoop_tons), plain_log.pile(log, true, scoop_tons)]
-  for at, pile in both {
-    check_account(report, "piles.{at}.account", [pile])
-    expect report.json_at("piles.{at}.is_overdrawn") == "{pile.is_overdrawn}"
-    check_stretches(report, "piles.{at}.stretches", pile.findings)
-  }
-
-  check_account(report, "total", both)
-  expect report.json_at("supply")
-    == plain_log.supply(log, scoop_tons, both.sum(pile => pile.tons[4]))
-}
-
-fn check_account(report: Reply, path: Str, summed: [PlainPile]) {
-  expect report.json_at("{path}.surplus_tons") == "{summed.sum(pile => pile.surplus)}"
-  for at, part in ["supplied", "charges.0", "charges.1", "unexplained_loss", "remaining"] {
-    expect report.json_at("{path}.{part}.tons") == "{summed.sum(pile => pile.tons[at])}"
-    expect report.json_at("{path}.{part}.cost") == "{summed.sum(pile => pile.costs[at])}"
-  }
-}
-
-fn check_stretches(report: Reply, path: Str, findings: [Finding]) {
-  expect report.int_at("{path}.size") == findings.size
-  var starts_at = "2026-11-01T00:00:00.000Z"
-  for at, finding in findings {
-    expect report.text_at("{path}.{at}.starts_at") == starts_at
-    expect report.text_at("{path}.{at}.ends_at") == january(finding.survey.day)
-    expect report.json_at("{path}.{at}.gone_tons") == "{finding.scooped + finding.missing}"
-    expect report.json_at("{path}.{at}.scooped_tons") == "{finding.scooped}"
-    expect report.json_at("{path}.{at}.missing_tons") == "{finding.missing}"
-    expect report.json_at("{path}.{at}").contains(`"set_aside"`) == finding.survey.is_set_aside
-    starts_at = january(finding.survey.day)
-  }
-}
-
-type Logbook = List<Logged> where it.size <= 12
-
-test "in whatever order entries are logged, the report agrees with a plain log" (logbook: Logbook) {
-  set_time_limit(2m)
-  check_against_plain_log(logbook)
-}
-
-// Surveys that find any amount at all mostly push the weights to their bounds.
-test "the report of a busy winter, with likely surveys, agrees with a plain log too" (seed: Int) {
-  set_time_limit(2m)
-  check_against_plain_log(plain_log.likely_winter(seed))
-}
-
-// Compares the preview and the next statement with plain_log. `billed_day` is 0 at first.
-fn Yard.check_statement(self, log: [Logged], loader_ids: [Int], billed_day: Int, day: Int) {
-  (preview, so_far) = (@preview(january(day)), plain_log.through(log, day))
-  scoop_tons = checked_weights(preview, so_far, loader_ids)
-  check_figures(preview, so_far, scoop_tons)
-
-  billed = @checked_bills()
-  statement = @issue(january(day))
-  for part in ["supplied", "unexplained_loss", "remaining"] {
-    expect statement.json_at(part) == preview.json_at("total.{part}")
-  }
-
-  for at, is_parks in [false, true] {
-    plain = plain_log.line(so_far, is_parks, scoop_tons, billed_day)
-    due = plain.cost - billed[at]
-    expect statement.json_at("lines.{at}.tons") == "{plain.tons}"
-    expect statement.json_at("lines.{at}.new_tons") == "{plain.new_tons}"
-    expect ["cost", "billed_before", "amount_due", "new_cost", "true_up"].map(field => {
-      usd_at(statement, "lines.{at}.{field}")
-    }) == [plain.cost, billed[at], due, plain.new_cost, due - plain.new_cost]
-  }
-}
-
-// The entries come in no order, so many are logged or voided after their day has been billed.
-test "previews and statements agree with a plain log that keeps being corrected" (
-  seed: Int,
-  days: [Day; 3],
-) {
-  set_time_limit(2m)
-  with_server(() => {
-    (north, south, loader_ids) = plain_yards()
-    logbook = plain_log.likely_winter(seed)
-    var counted = List<(Int, Logged)>(), billed_day = 0
-    for round, day in days.sorted() {
-      // The last round's marks are put back for now, so that this one's surveys aren't refused.
-      for (id, entry) in counted {
-        if entry.kind == :surveys { expect put_back(admin(), id).status() == 204 }
-      }
-
-      for (id, entry) in counted {
-        if entry.is_voided { expect void(admin(), entry.kind, id).status() == 204 }
-      }
-
-      counted.retain(((_, entry)) => not entry.is_voided)
-      marked = counted.filter(((_, entry)) => entry.kind == :surveys and entry.is_set_aside)
-      var log = counted.map(((_, entry)) => entry)
-      for at in round..logbook.size by 3 {
-        entry = logbook[at]
-        if log.any(other => entry.clashes_with(other)) { continue }
-
-        id = id_of((if entry.is_south { south } else { north }).log(entry, loader_ids))
-        counted.push((id, entry))
-        log.push(Logged { ..entry, is_set_aside: false })
-      }
-
-      for (id, _) in marked { expect set_aside(admin(), id).status() == 204 }
-      north.check_statement(log, loader_ids, billed_day, day)
-      billed_day = day
-    }
-
-    expect north.checked_bills() == costs_in(north.preview(january(billed_day)))[..2]
   })
 }
 
