@@ -1,4 +1,4 @@
-// A slow and obvious version of the report and the statements, for main.tests to compare the server
+// A slow and obvious version of the report and the statements, for the scenes to compare the server
 // with. It works from the log as NOTES.md describes it, and calls none of the real code.
 import random
 import ./units { Tons, Usd }
