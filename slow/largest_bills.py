@@ -9,9 +9,7 @@ from pathlib import Path
 
 sys.path.insert(0, str(Path(__file__).resolve().parent.parent / "test"))
 from bulk import add_winter, sql
-from service import call, check_bills, running, send
-
-END = "2026-05-01T00:00:00Z"
+from service import END, call, check_bills, running, send
 
 
 def issue(winter, **fields):

@@ -3,9 +3,7 @@
 import threading
 from concurrent.futures import ThreadPoolExecutor
 
-from service import add, call, check_bills, running, send
-
-END = "2026-05-01T00:00:00Z"
+from service import END, add, call, check_bills, open_yard, running, send
 
 
 def log_until_closed(kind, entry, busy):
@@ -21,9 +19,7 @@ def log_until_closed(kind, entry, busy):
 
 
 with ThreadPoolExecutor(16) as pool, running():
-    add("/winters", name="W", starts_at="2025-11-01T00:00:00Z", ends_at=END, planned_tons_per_storm=500)
-    add("/winters/1/piles", name="North", lb_per_cubic_ft=80, opening_tons=1_000_000, opening_cost=80_000_000)
-    add("/winters/1/loaders", name="Cat", nominal_tons=2, min_tons=1.6, max_tons=2.5)
+    open_yard(opening_tons=1_000_000)
     at = "2025-11-10T00:00:00Z"
     entries = [("deliveries", dict(at=at, tons=1, cost=123.45))] + [
         ("scoops", dict(at=at, loader_id=1, department_id=add("/departments", name=name), count=1))

@@ -4,9 +4,7 @@ import time
 from collections import Counter
 from concurrent.futures import ThreadPoolExecutor
 
-from service import add, call, check_bills, running, send
-
-END = "2026-05-01T00:00:00Z"
+from service import END, add, call, check_bills, open_yard, running, send
 
 
 def log_scoops(department):
@@ -18,9 +16,7 @@ def remove(department):
 
 
 with ThreadPoolExecutor(1) as pool, running():
-    add("/winters", name="W", starts_at="2025-11-01T00:00:00Z", ends_at=END, planned_tons_per_storm=500)
-    add("/winters/1/piles", name="North", lb_per_cubic_ft=80, opening_tons=1_000, opening_cost=80_000)
-    add("/winters/1/loaders", name="Cat", nominal_tons=2, min_tons=1.6, max_tons=2.5)
+    open_yard()
 
     outcomes = Counter()
     for turn in range(100):

@@ -7,7 +7,7 @@ import subprocess
 from concurrent.futures import ThreadPoolExecutor
 
 from bulk import sql
-from service import add, call, running, send
+from service import add, call, open_yard, running, send
 
 
 @contextlib.contextmanager
@@ -34,9 +34,7 @@ def survey(day):
 
 
 with ThreadPoolExecutor(1) as pool, running():
-    add("/winters", name="W", starts_at="2025-11-01T00:00:00Z", ends_at="2026-05-01T00:00:00Z",
-        planned_tons_per_storm=500)
-    add("/winters/1/piles", name="North", lb_per_cubic_ft=80, opening_tons=1_000, opening_cost=80_000)
+    open_yard()
     first, last = [add("/piles/1/surveys", **survey(day)) for day in [2, 4]]
 
     # Postgres would read a small table whole, and so see a conflict between any two requests.

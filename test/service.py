@@ -11,6 +11,7 @@ from collections import Counter
 from decimal import Decimal
 
 TOKEN = secrets.token_hex(16)
+END = "2026-05-01T00:00:00Z"  # Of the winters that `open_yard` and bulk.py add.
 
 
 def send(path, body=None, method=None):
@@ -37,6 +38,14 @@ def call(path, body=None):
 
 def add(path, **fields):
     return call(path, fields)["id"]
+
+
+def open_yard(opening_tons=1_000):
+    """Adds a winter that's over, a pile at $80 a ton and a loader. In a new database, each id is 1."""
+    add("/winters", name="W", starts_at="2025-11-01T00:00:00Z", ends_at=END, planned_tons_per_storm=500)
+    add("/winters/1/piles", name="North", lb_per_cubic_ft=80, opening_tons=opening_tons,
+        opening_cost=80 * opening_tons)
+    add("/winters/1/loaders", name="Cat", nominal_tons=2, min_tons=1.6, max_tons=2.5)
 
 
 @contextlib.contextmanager
