@@ -2,12 +2,14 @@
 import sql
 import tasks
 import server/scenarios { Reply, TestClient, fill_in_path, kill, served_routes, start }
+import ../plain_log { Kind }
 import ./helpers/replies {
   costs_in, id_of, is_conflict, is_fitted_within, line_in, scoop_in, totals_in, usd_at,
 }
 import ./helpers/server { admin, hire, whole_winter, with_rows, with_server }
 import ./helpers/yards {
-  Yard, add_department, add_pile, add_winter, november_yard, on, open_yard, set_aside, void,
+  Yard, add_department, add_loader, add_pile, add_winter, november_yard, on, open_yard, set_aside,
+  void,
 }
 
 with scenarios
@@ -297,6 +299,26 @@ test "a write to a closed winter that's wrong anyway is refused for that" {
     expect add_pile(yard.winter).text_at("code") == "name_taken"
     expect admin().patch("/loaders/{yard.cat}", `{"max_tons":1}`).status() == 400
     expect void(yard.surveyor, :scoops, 1).status() == 403
+  })
+}
+
+test "a closed winter refuses a second void, but an unknown id or a clash is refused for that" {
+  with_server(() => {
+    yard = busy_yard()
+    for kind in Kind.all { expect void(admin(), kind, 1).status() == 204 }
+    _ = id_of(yard.storm(on(1, 10), on(1, 12)))
+    _ = id_of(yard.close())
+
+    for kind in Kind.all {
+      expect is_conflict(void(admin(), kind, 1), "winter_closed")
+      expect void(admin(), kind, 99).status() == 404
+    }
+
+    expect is_conflict(yard.storm(on(1, 11), on(1, 13)), "storms_overlap")
+    expect is_conflict(add_loader(yard.winter, "Cat"), "name_taken")
+
+    expect yard.reopen().status() == 204
+    for kind in Kind.all { expect void(admin(), kind, 1).status() == 204 }
   })
 }
 

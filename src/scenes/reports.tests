@@ -3,7 +3,7 @@ import json
 import tasks
 import server/scenarios
 import ../plain_log { Kind }
-import ./helpers/replies { costs_in, id_of, marks_in, scoop_in, usd_at }
+import ./helpers/replies { costs_in, id_of, marks_in, scoop_in, tons_at, usd_at }
 import ./helpers/server { admin, hire, with_server }
 import ./helpers/yards {
   Yard, add_loader, add_pile, add_winter, january, on, open_yard, robbed_yard, set_aside, void,
@@ -76,6 +76,43 @@ test "an entry counts by its time, and a survey includes those at its own time" 
     _ = yard.deliver(january(2), 100, 8_000)
     expect yard.report().json_at("loaders.0.scoop_tons") == "2.2000"
     expect yard.report().json_at("total.remaining.tons") == "869.0000"
+  })
+}
+
+test "a tally that's dated after the survey that saw it takes its salt twice, until it's redated" {
+  with_server(() => {
+    yard = open_yard()
+    _ = id_of(yard.scoop(january(1), yard.cat, yard.streets, 100))
+    _ = id_of(yard.survey(january(2), 600))
+    late = id_of(yard.scoop(january(3), yard.cat, yard.streets, 100))
+    expect scoop_in(yard.report()) == "2.5000 at_maximum"
+    expect costs_in(yard.report()) == [40_000, 0, 12_000, 28_000]
+
+    expect void(yard.staff, :scoops, late).status() == 204
+    _ = id_of(yard.scoop(january(2), yard.cat, yard.streets, 100))
+    expect scoop_in(yard.report()) == "2.0000 fitted"
+    expect costs_in(yard.report()) == [32_000, 0, 0, 48_000]
+  })
+}
+
+test "a missing delivery at one pile changes the bills at another, until it's logged" {
+  with_server(() => {
+    north = open_yard()
+    south = north.open_south()
+    for (yard, department, found) in [(north, north.streets, 40), (south, north.parks, 1_040)] {
+      _ = id_of(yard.scoop(january(2), yard.cat, department, 400))
+      _ = id_of(yard.survey(january(3), found))
+    }
+
+    short = north.report()
+    expect scoop_in(short) == "1.6000 at_minimum"
+    expect usd_at(short, "total.charges.0.cost") == 51_200
+    expect usd_at(short, "total.unexplained_loss.cost") == 25_600
+    expect tons_at(short, "piles.1.account.surplus_tons") == 680
+
+    _ = id_of(south.deliver(january(1), 1_000, 80_000))
+    expect scoop_in(north.report()) == "2.4000 fitted"
+    expect costs_in(north.report()) == [76_800, 76_800, 0, 86_400]
   })
 }
 

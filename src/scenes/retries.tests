@@ -3,7 +3,7 @@ import tasks
 import server/scenarios { kill, move_clock, start }
 import ../plain_log { Kind }
 import ./helpers/replies { id_of }
-import ./helpers/server { admin, with_server, with_token }
+import ./helpers/server { admin, hire, with_server, with_token }
 import ./helpers/yards { Yard, january, open_yard, void }
 
 with scenarios
@@ -77,5 +77,25 @@ test "another entry is refused under a used key, and counts under its own" {
     expect yard.under_key("ticket 7").log_one(kind, day: 2).text_at("code") == "key_reused"
     _ = id_of(yard.under_key("ticket 8").log_one(kind, day: 2))
     expect yard.list(kind).int_at("items.size") == 2
+  })
+}
+
+test "a key belongs to the account that sent it" {
+  with_server(() => {
+    yard = open_yard()
+    for staff in [yard.staff, hire(:yard)] {
+      _ = id_of(Yard { ..copy yard, staff }.under_key("ticket 7").deliver(january(1), 10, 800))
+    }
+
+    expect yard.report().json_at("total.supplied") == `{"tons":1020.0000,"cost":81600.00}`
+  })
+}
+
+test "a retried request for a token makes another, and ends the first" {
+  with_server(() => {
+    _ = hire(:yard)
+    keyed = admin().with_header("idempotency-key", "token")
+    tokens = List.filled_by(2, _ => keyed.post("/accounts/2/token", "").text_at("token"))
+    expect tokens.map(token => with_token("yard", token).get("/winters").status()) == [401, 200]
   })
 }

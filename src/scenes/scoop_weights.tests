@@ -1,8 +1,8 @@
 // The two rules that the revised fit adds.
 import server/scenarios { Reply }
 import ./helpers/replies { costs_in, id_of, is_fitted_within, scoop_in, usd_at }
-import ./helpers/server { with_server }
-import ./helpers/yards { add_loader, on, open_yard }
+import ./helpers/server { admin, with_server }
+import ./helpers/yards { add_loader, january, on, open_yard, set_aside }
 
 with scenarios
 
@@ -32,6 +32,25 @@ test "a loader is fitted from its fiftieth surveyed scoop" {
     _ = id_of(yard.scoop(on(11, 15), yard.cat, yard.streets, 1))
     expect scoop_in(yard.report()) == "2.2000 fitted"
     expect costs_in(yard.report()) == [8_800, 0, 0, 151_200]
+  })
+}
+
+test "only the scoops in a preview's own stretches count, and none in one that's set aside" {
+  with_server(() => {
+    yard = open_yard()
+    for (day, found) in [(1, 934), (3, 868)] {
+      _ = id_of(yard.scoop(january(day), yard.cat, yard.streets, 30))
+      _ = id_of(yard.survey(january(day + 1), found))
+    }
+
+    expect scoop_in(yard.report()) == "2.2000 fitted"
+    expect costs_in(yard.report()) == [10_560, 0, 0, 69_440]
+    expect scoop_in(yard.preview(january(2))) == "2.0000 too_few_scoops"
+    expect costs_in(yard.preview(january(2))) == [4_800, 0, 480, 74_720]
+
+    expect set_aside(admin(), 2).status() == 204
+    expect scoop_in(yard.report()) == "2.0000 too_few_scoops"
+    expect costs_in(yard.report()) == [9_600, 0, 960, 69_440]
   })
 }
 

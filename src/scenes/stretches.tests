@@ -116,6 +116,22 @@ test "nobody can void either end of a stretch that's set aside, or log a survey 
   })
 }
 
+test "scoops and deliveries are still logged and voided in a stretch that's set aside" {
+  with_server(() => {
+    yard = robbed_yard()
+    expect set_aside(admin(), 3).status() == 204
+
+    late = id_of(yard.scoop(january(5), yard.cat, yard.parks, 10))
+    expect costs_in(yard.report()) == [48_000, 1_600, 8_000, 22_400]
+    expect scoop_in(yard.report()) == "2.0000 fitted"
+
+    expect void(yard.staff, :scoops, late).status() == 204
+    _ = id_of(yard.deliver(january(5), 50, 4_000))
+    expect costs_in(yard.report()) == [48_000, 0, 13_600, 22_400]
+    expect scoop_in(yard.report()) == "2.0000 fitted"
+  })
+}
+
 test "a survey is corrected once its stretch has been put back" {
   with_server(() => {
     (yard, budget) = (robbed_yard(), hire(:budget))
