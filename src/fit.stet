@@ -17,10 +17,15 @@ pub data Loader is Json, Row {
 // deliveries, less the second. `scoops` has a count above zero for each loader's id that it lists.
 pub data Interval { tons_gone: Tons, scoops: Map<Int, Int> }
 
-// The `original` rules fit a loader from any number of scoops, and let a mix of others put any
-// loader in doubt. They're kept only for the winters
-// that were closed under them, whose reports have to stay as they were billed.
-pub type Rules = original | revised
+// The `original` rules are kept only for the winters that were closed under them, whose reports
+// have to stay as they were billed. Each statement stores its rules by these names.
+// - `needs_enough_scoops`: a loader with fewer than `fewest_scoops` keeps its nominal weight.
+// - `spares_lone_workers`: a mix of other loaders doesn't put one in doubt if it worked alone.
+pub table Rules | needs_enough_scoops: Bool | spares_lone_workers: Bool {
+  original      | false                     | false
+  revised       | true                      | true
+}
+
 pub Rules is Row
 
 // With fewer, a weight says more about the surveys' errors than about the loader.
@@ -176,7 +181,7 @@ fn settle(loader: Loader, estimate: read Estimate?, rules: Rules) -> ScoopWeight
       basis: :indistinguishable,
       indistinguishable_from: found.lookalike_ids,
     }
-  } else if rules is :revised and found.scoops < fewest_scoops {
+  } else if rules.needs_enough_scoops and found.scoops < fewest_scoops {
     ScoopWeight { loader, scoop_tons: loader.nominal_tons, basis: :too_few_scoops }
   } else if found.tons <= loader.min_tons {
     ScoopWeight { loader, scoop_tons: loader.min_tons, basis: :at_minimum }
@@ -257,9 +262,10 @@ fn estimate(loaders: [Loader], intervals: [Interval], rules: Rules) -> Map<Int, 
 }
 
 fn groups_of(columns: [List<Int>], system: System, rules: Rules) -> List<List<Int>> {
-  is_lone = match rules {
-    :original => columns.map(_ => false)
-    :revised => lookalikes.lone_workers(columns, fewest_scoops)
+  is_lone = if rules.spares_lone_workers {
+    lookalikes.lone_workers(columns)
+  } else {
+    columns.map(_ => false)
   }
 
   lookalikes.find(columns, system, is_lone)

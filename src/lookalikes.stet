@@ -10,6 +10,11 @@ import ./matrix { Matrix, dot }
 // A column is matched if less than one part in this many of its length is left over.
 const parts = 20
 
+// A loader worked alone if, in some one stretch, it took at least this many scoops, and at least
+// this share of all the columns'. That stretch then weighs it, whatever mix matches it elsewhere.
+const lone_scoops = 50
+const lone_percent = 95
+
 // Returns groups of two or more columns. Every column that's in doubt is in one. A column is in
 // doubt if it's matched, except that a lone worker has to be matched by one other column, and not
 // by a mix. The rest are sound, and are left out, except that a match made only of sound columns
@@ -33,13 +38,12 @@ pub fn find(columns: [List<Int>], system: System, is_lone: [Bool]) -> List<List<
   groups_in(joined, columns.size)
 }
 
-// Says of each column whether, between some two surveys, it has at least `fewest` scoops and at
-// least 95% of all the columns'.
-pub fn lone_workers(columns: [List<Int>], fewest: Int) -> List<Bool> {
+// Says of each column whether its loader worked alone.
+pub fn lone_workers(columns: [List<Int>]) -> List<Bool> {
   totals = List.filled_by(columns.first()?.size else 0, at => columns.sum(column => column[at]))
   columns.map(column => {
     for at, count in column {
-      if count >= fewest and 100 * count >= 95 * totals[at] { return true }
+      if count >= lone_scoops and 100 * count >= lone_percent * totals[at] { return true }
     }
 
     false

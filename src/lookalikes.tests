@@ -8,7 +8,7 @@ fn groups_of(columns: [List<Int>]) -> List<List<Int>> {
     total: 0.0,
   })
 
-  find(columns, System(columns.size, equations), lone_workers(columns, 50))
+  find(columns, System(columns.size, equations), lone_workers(columns))
 }
 
 test "loaders that work different amounts at different times are told apart" {
