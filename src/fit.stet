@@ -1,7 +1,8 @@
 // Fits one scoop weight for each loader to all of a winter's surveys.
 import json { Json }
 import sql { Row }
-import ./least_squares { Equation, Range, System, Term }
+import ./counts { Counts }
+import ./least_squares { Range }
 import ./lookalikes
 import ./units { ScoopTons, Tons }
 
@@ -79,8 +80,7 @@ pub fn scoop_weights(loaders: [Loader], intervals: [Interval], rules: Rules) -> 
 
   // A loader names those that the search grouped with it, and no others.
   spec unknowns = unknowns_among(loaders, intervals)
-  spec groups =
-    groups_of(columns_for(unknowns, intervals), system_for(unknowns, loaders, intervals), rules)
+  spec groups = lookalikes.find(counts_for(unknowns, loaders, intervals), rules.spares_lone_workers)
   claim every weight in result {
     every at, unknown in unknowns {
       if weight.loader == unknown {
@@ -208,8 +208,7 @@ fn estimate(loaders: [Loader], intervals: [Interval], rules: Rules) -> Map<Int, 
   }
 
   spec fitted = unknowns_among(loaders, intervals)
-  spec found =
-    groups_of(columns_for(fitted, intervals), system_for(fitted, loaders, intervals), rules)
+  spec found = lookalikes.find(counts_for(fitted, loaders, intervals), rules.spares_lone_workers)
   claim every at, unknown in fitted {
     result.get(unknown.id) is some(entry) and names_group(entry.lookalike_ids, at, fitted, found)
   }
@@ -223,14 +222,13 @@ fn estimate(loaders: [Loader], intervals: [Interval], rules: Rules) -> Map<Int, 
   }
 
   unknowns = unknowns_among(loaders, intervals)
-  system = system_for(unknowns, loaders, intervals)
-  corrections = system.solve_within(unknowns.map(loader => Range {
+  counts = counts_for(unknowns, loaders, intervals)
+  corrections = counts.system.solve_within(unknowns.map(loader => Range {
     low: F64(loader.min_tons - loader.nominal_tons),
     high: F64(loader.max_tons - loader.nominal_tons),
   }))
 
-  columns = columns_for(unknowns, intervals)
-  groups = groups_of(columns, system, rules)
+  groups = lookalikes.find(counts, rules.spares_lone_workers)
 
   prove every i, one in unknowns {
     every j, other in unknowns {
@@ -242,7 +240,7 @@ fn estimate(loaders: [Loader], intervals: [Interval], rules: Rules) -> Map<Int, 
   for at, loader in unknowns {
     invariant every i in 0..at {
       estimates.get(unknowns[i].id) is some(entry)
-        and entry.scoops == columns[i].sum()
+        and entry.scoops == counts.columns[i].sum()
         and names_group(entry.lookalike_ids, i, unknowns, groups)
     }
 
@@ -253,22 +251,12 @@ fn estimate(loaders: [Loader], intervals: [Interval], rules: Rules) -> Map<Int, 
     correction = Tons.from_float(corrections[at], :half_even) else panic("it's within its range")
     estimates[loader.id] = Estimate {
       tons: loader.nominal_tons + correction,
-      scoops: columns[at].sum(),
+      scoops: counts.columns[at].sum(),
       lookalike_ids: lookalike_ids(at, unknowns, groups),
     }
   }
 
   estimates
-}
-
-fn groups_of(columns: [List<Int>], system: System, rules: Rules) -> List<List<Int>> {
-  is_lone = if rules.spares_lone_workers {
-    lookalikes.lone_workers(columns)
-  } else {
-    columns.map(_ => false)
-  }
-
-  lookalikes.find(columns, system, is_lone)
 }
 
 fn lookalike_ids(at: Int, unknowns: [Loader], groups: [List<Int>]) -> List<Int> {
@@ -295,31 +283,24 @@ fn unknowns_among(loaders: [Loader], intervals: [Interval]) -> List<Loader> {
   })
 }
 
-fn columns_for(unknowns: [Loader], intervals: [Interval]) -> List<List<Int>> {
-  claim result.size == unknowns.size
-  claim every at, loader in unknowns { result[at] == counts_of(loader, intervals) }
-
-  unknowns.map(loader => intervals.map(interval => interval.scoops.get(loader.id) else 0))
-}
-
-fn system_for(unknowns: [Loader], loaders: [Loader], intervals: [Interval]) -> System {
-  System(unknowns.size, equations_for(unknowns, loaders, intervals))
-}
-
 // Each unknown is how much a loader's scoop is over its nominal weight. In each interval, those
 // should account for the tons that nominal scoops don't.
-fn equations_for(unknowns: [Loader], loaders: [Loader], intervals: [Interval]) -> List<Equation> {
-  nominal_tons = Map.of(loaders, loader => (loader.id, loader.nominal_tons))
-  var positions = Map<Int, Size>()
-  for at, loader in unknowns { positions[loader.id] = at }
+fn counts_for(unknowns: [Loader], loaders: [Loader], intervals: [Interval]) -> Counts {
+  claim result.columns.size == unknowns.size
+  claim every at, loader in unknowns { result.columns[at] == counts_of(loader, intervals) }
 
+  columns = unknowns.map(loader => intervals.map(interval => interval.scoops.get(loader.id) else 0))
+  Counts(columns, tons_beyond_nominal(loaders, intervals))
+}
+
+fn tons_beyond_nominal(loaders: [Loader], intervals: [Interval]) -> List<F64> {
+  nominal_tons = Map.of(loaders, loader => (loader.id, loader.nominal_tons))
   intervals.map(interval => {
-    var terms = List<Term>(), unaccounted = interval.tons_gone
+    var unaccounted = interval.tons_gone
     for id, count in interval.scoops {
       unaccounted -= (nominal_tons.get(id) else panic("scoops name a known loader")) * count
-      if positions.get(id) is some(unknown) { terms.push(Term { unknown, factor: F64(count) }) }
     }
 
-    Equation { terms, total: F64(unaccounted) }
+    F64(unaccounted)
   })
 }

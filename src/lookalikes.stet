@@ -4,6 +4,7 @@
 // nearly matches it, weight can be moved between those loaders and hardly change any survey.
 import big { Integer }
 import graph { UnionFind }
+import ./counts { Counts }
 import ./least_squares { System }
 import ./matrix { Matrix, dot }
 
@@ -18,28 +19,31 @@ const lone_percent = 95
 // Returns groups of two or more columns. Every column that's in doubt is in one. A column is in
 // doubt if it's matched, except that a lone worker has to be matched by one other column, and not
 // by a mix. The rest are sound, and are left out, except that a match made only of sound columns
-// brings in the nearest. `system` and `is_lone` have to be made from the same columns.
-pub fn find(columns: [List<Int>], system: System, is_lone: [Bool]) -> List<List<Int>> {
+// brings in the nearest. Without `spares_lone_workers`, nobody counts as one.
+pub fn find(counts: Counts, spares_lone_workers: Bool) -> List<List<Int>> {
   claim every group in result {
-    every column in group { 0 <= column < columns.size }
+    every column in group { 0 <= column < counts.columns.size }
   }
 
-  claim every one in 0..columns.size {
-    every other in 0..columns.size {
-      if one != other and are_alike(columns[one], columns[other]) {
+  claim every one in 0..counts.columns.size {
+    every other in 0..counts.columns.size {
+      if one != other and are_alike(counts.columns[one], counts.columns[other]) {
         are_grouped(one, other, result)
       }
     }
   }
 
+  columns = counts.columns
+  is_lone = if spares_lone_workers { lone_workers(columns) } else { columns.map(_ => false) }
+
   var joined = UnionFind()
   join_pairs(edit joined, columns)
-  join_mixes(edit joined, system, is_lone)
+  join_mixes(edit joined, counts.system, is_lone)
   groups_in(joined, columns.size)
 }
 
 // Says of each column whether its loader worked alone.
-pub fn lone_workers(columns: [List<Int>]) -> List<Bool> {
+fn lone_workers(columns: [List<Int>]) -> List<Bool> {
   totals = List.filled_by(columns.first()?.size else 0, at => columns.sum(column => column[at]))
   columns.map(column => {
     for at, count in column {

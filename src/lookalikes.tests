@@ -1,14 +1,8 @@
 import random
-import ./least_squares { Equation, Term }
 
 // Takes a column of scoop counts for each loader.
 fn groups_of(columns: [List<Int>]) -> List<List<Int>> {
-  equations = List.filled_by(columns[0].size, at => Equation {
-    terms: List.filled_by(columns.size, i => Term { unknown: i, factor: F64(columns[i][at]) }),
-    total: 0.0,
-  })
-
-  find(columns, System(columns.size, equations), lone_workers(columns))
+  find(Counts(copy columns, totals: columns[0].map(_ => 0.0)), spares_lone_workers: true)
 }
 
 test "loaders that work different amounts at different times are told apart" {
