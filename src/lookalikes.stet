@@ -5,21 +5,13 @@
 import big { Integer }
 import graph { UnionFind }
 import ./counts { Counts }
-import ./least_squares { System }
 import ./matrix { Matrix, dot }
 
 // A column is matched if less than one part in this many of its length is left over.
 const parts = 20
 
-// A loader worked alone if, in some one stretch, it took at least this many scoops, and at least
-// this share of all the columns'. That stretch then weighs it, whatever mix matches it elsewhere.
-const lone_scoops = 50
-const lone_percent = 95
-
-// Returns groups of two or more columns. Every column that's in doubt is in one. A column is in
-// doubt if it's matched, except that a lone worker has to be matched by one other column, and not
-// by a mix. The rest are sound, and are left out, except that a match made only of sound columns
-// brings in the nearest. Without `spares_lone_workers`, nobody counts as one.
+// Returns groups of two or more columns. Two that are alike are in the same group, and so are a
+// column that's in doubt and those that it names. The rest are left out.
 pub fn find(counts: Counts, spares_lone_workers: Bool) -> List<List<Int>> {
   claim every group in result {
     every column in group { 0 <= column < counts.columns.size }
@@ -38,41 +30,14 @@ pub fn find(counts: Counts, spares_lone_workers: Bool) -> List<List<Int>> {
 
   var joined = UnionFind()
   join_pairs(edit joined, columns)
-  join_mixes(edit joined, counts.system, is_lone)
+
+  duals = counts.system.triangle.inverse()
+  is_paired = has_company(joined, columns.size)
+  join_links(edit joined, links_from_mixes(duals, is_paired, is_lone))
   groups_in(joined, columns.size)
 }
 
-// Says of each column whether its loader worked alone.
-fn lone_workers(columns: [List<Int>]) -> List<Bool> {
-  totals = List.filled_by(columns.first()?.size else 0, at => columns.sum(column => column[at]))
-  columns.map(column => {
-    for at, count in column {
-      if count >= lone_scoops and 100 * count >= lone_percent * totals[at] { return true }
-    }
-
-    false
-  })
-}
-
-// The nearest multiple of either column misses the other by less than 5% of its length. That share
-// is the sine of the angle between them.
-pub spec fn are_alike(one: [Int], other: [Int]) -> Bool {
-  whole = inner_product(one, one) * inner_product(other, other)
-  400 * (whole - inner_product(one, other) * inner_product(one, other)) < whole
-}
-
-spec fn inner_product(one: [Int], other: [Int]) -> Int {
-  range_list(0, min(one.size, other.size)).sum(i => (one.get(i) else 0) * (other.get(i) else 0))
-}
-
-pub spec fn are_grouped(one: Int, other: Int, groups: [List<Int>]) -> Bool {
-  any group in groups { group.has(one) and group.has(other) }
-}
-
-spec fn is_joined_if_alike(joined: UnionFind, columns: [List<Int>], one: Int, other: Int) -> Bool {
-  not (0 <= other < one < columns.size and are_alike(columns[one], columns[other]))
-    or joined.smallest_in_set(one) == joined.smallest_in_set(other)
-}
+// ## Two that are alike
 
 fn join_pairs(edit joined: UnionFind, columns: [List<Int>]) {
   claim every one in 0..columns.size {
@@ -113,78 +78,77 @@ fn is_close(one: i128, other: i128, shared: i128) -> Bool {
   left_over.mul_int(parts * parts).compare(whole) < 0
 }
 
-fn groups_in(joined: UnionFind, size: Size) -> List<List<Int>> {
-  claim every group in result {
-    every column in group { 0 <= column < size }
-  }
+// ## Working alone
 
-  claim every one in 0..size {
-    every other in 0..one {
-      if joined.smallest_in_set(one) == joined.smallest_in_set(other) {
-        are_grouped(one, other, result)
-      }
+// A loader worked alone if, in some one stretch, it took at least this many scoops, and at least
+// this share of all the columns'. That stretch then weighs it, whatever mix matches it elsewhere.
+const lone_scoops = 50
+const lone_percent = 95
+
+// Says of each column whether its loader worked alone.
+fn lone_workers(columns: [List<Int>]) -> List<Bool> {
+  totals = List.filled_by(columns.first()?.size else 0, at => columns.sum(column => column[at]))
+  columns.map(column => {
+    for at, count in column {
+      if count >= lone_scoops and 100 * count >= lone_percent * totals[at] { return true }
     }
-  }
 
-  labels = joined.labels(size)
-  columns = List.filled_by(size, i => i)
-  sets = columns.map(label => columns.filter(i => labels[i] == label))
-  prove every i in 0..size { columns[i] == i and sets[labels[i]].has(i) }
-  sets.filter(set => set.size > 1)
+    false
+  })
 }
 
-// `joined` starts with the pairs that are alike. This takes just one match for each column.
-fn join_mixes(edit joined: UnionFind, system: System, is_lone: [Bool]) {
-  claim every one: Int {
-    every other: Int {
-      if (old joined).smallest_in_set(one) == (old joined).smallest_in_set(other) {
-        joined.smallest_in_set(one) == joined.smallest_in_set(other)
-      }
-    }
-  }
-
-  // A column's dual is at right angles to all of the other columns, and its length is one over the
-  // share of the column that they leave over.
-  duals = system.triangle.inverse()
-  is_paired = has_company(joined, duals.size)
-  is_in_doubt =
-    List.filled_by(duals.size, i => is_matched(duals[i]) and (is_paired[i] or not is_lone[i]))
-
-  // Those that are in doubt anyway go last, so a sound loader only joins a group that needs it.
-  order = List.filled_by(duals.size, i => i).sorted_by(i => is_in_doubt[i])
-
-  var last_resorts = List<(Int, Int)>()
-  for column in order.filter(i => is_in_doubt[i]) {
-    others = order.filter(i => i != column).map(i => Part { column: i, dual: duals[i] })
-    needed = needed_to_match(duals[column], others)
-
-    // A sound loader may have only a sliver of the match, and joining costs it its fitted weight.
-    // So one joins only if the column would have nobody else to name.
-    doubtful = needed.filter(part => is_in_doubt[part.column])
-    for part in doubtful { _ = joined.union(column, part.column) }
-    if doubtful.is_empty() and nearest_of(needed, duals) is some(nearest) {
-      if is_lone[nearest] {
-        last_resorts.push((column, nearest))
-      } else {
-        _ = joined.union(column, nearest)
-      }
-    }
-  }
-
-  // A lone worker is spared if another loader's match has given the column somebody to name.
-  is_named = has_company(joined, duals.size)
-  for (column, nearest) in last_resorts {
-    if not is_named[column] { _ = joined.union(column, nearest) }
-  }
-}
-
-// Says of each column whether it's joined to another.
-fn has_company(joined: UnionFind, size: Size) -> List<Bool> {
-  labels = joined.labels(size)
-  labels.map(label => labels.count(other => other == label) > 1)
-}
+// ## Mixes
+// A column's dual is at right angles to all of the other columns, and its length is one over the
+// share of the column that they leave over.
 
 fn is_matched(dual: [F64]) -> Bool { dot(dual, dual).sqrt() > F64(parts) }
+
+// A column that isn't in doubt is sound. It's only in a group if one that's in doubt names it.
+type Standing = in_doubt | sound | sound_and_lone
+
+// A lone worker is in doubt only if one other column is like it, and not if a mix is.
+table standing_of(has_match: Bool, is_paired: Bool, is_lone: Bool) -> Standing {
+  true | _    | false => :in_doubt
+  true | true | true  => :in_doubt
+  _    | _    | true  => :sound_and_lone
+  _    | _    | false => :sound
+}
+
+// A column that's in doubt, and one that it names.
+data Link { column: Int, named: Int }
+
+fn links_from_mixes(duals: Matrix, is_paired: [Bool], is_lone: [Bool]) -> List<Link> {
+  standings =
+    List.filled_by(duals.size, i => standing_of(is_matched(duals[i]), is_paired[i], is_lone[i]))
+
+  var links = List<Link>()
+  for column, standing in standings {
+    if standing != :in_doubt { continue }
+    for named in named_by(column, duals, standings) { links.push(Link { column, named }) }
+  }
+
+  // A lone worker is spared if the column has somebody else to name.
+  links.filter(link => {
+    standings[link.named] != :sound_and_lone
+      or not (is_paired[link.column] or links.any(other => other.named == link.column))
+  })
+}
+
+// Finds just one match for the column, and returns those in it that the column names.
+fn named_by(column: Int, duals: Matrix, standings: [Standing]) -> List<Int> {
+  // Those that are in doubt anyway go last, so a sound loader is only in a match that needs it.
+  others = List
+    .filled_by(duals.size, i => i)
+    .filter(i => i != column)
+    .sorted_by(i => standings[i] == :in_doubt)
+  needed = needed_to_match(duals[column], others.map(i => Part { column: i, dual: duals[i] }))
+
+  // A sound loader may have only a sliver of the match, and being named costs it its fitted weight.
+  // So one is named only if the match has nobody who's in doubt.
+  doubtful = needed.map(part => part.column).filter(i => standings[i] == :in_doubt)
+  if doubtful.is_empty() and nearest_of(needed, duals) is some(nearest) { return [nearest] }
+  doubtful
+}
 
 // A column in a match, and its dual among the columns that haven't been dropped.
 data Part { column: Int, dual: List<F64> }
@@ -216,6 +180,68 @@ fn nearest_of(needed: [Part], duals: Matrix) -> Int? {
     dual = if is_matched(duals[part.column]) { part.dual } else { duals[part.column] }
     dot(dual, dual)
   })?.column
+}
+
+// ## Groups
+
+fn join_links(edit joined: UnionFind, links: [Link]) {
+  claim every one: Int {
+    every other: Int {
+      if (old joined).smallest_in_set(one) == (old joined).smallest_in_set(other) {
+        joined.smallest_in_set(one) == joined.smallest_in_set(other)
+      }
+    }
+  }
+
+  for link in links { _ = joined.union(link.column, link.named) }
+}
+
+// Says of each column whether it's joined to another.
+fn has_company(joined: UnionFind, size: Size) -> List<Bool> {
+  labels = joined.labels(size)
+  labels.map(label => labels.count(other => other == label) > 1)
+}
+
+fn groups_in(joined: UnionFind, size: Size) -> List<List<Int>> {
+  claim every group in result {
+    every column in group { 0 <= column < size }
+  }
+
+  claim every one in 0..size {
+    every other in 0..one {
+      if joined.smallest_in_set(one) == joined.smallest_in_set(other) {
+        are_grouped(one, other, result)
+      }
+    }
+  }
+
+  labels = joined.labels(size)
+  columns = List.filled_by(size, i => i)
+  sets = columns.map(label => columns.filter(i => labels[i] == label))
+  prove every i in 0..size { columns[i] == i and sets[labels[i]].has(i) }
+  sets.filter(set => set.size > 1)
+}
+
+// ## What the claims mean
+
+// The nearest multiple of either column misses the other by less than 5% of its length. That share
+// is the sine of the angle between them.
+pub spec fn are_alike(one: [Int], other: [Int]) -> Bool {
+  whole = inner_product(one, one) * inner_product(other, other)
+  400 * (whole - inner_product(one, other) * inner_product(one, other)) < whole
+}
+
+spec fn inner_product(one: [Int], other: [Int]) -> Int {
+  range_list(0, min(one.size, other.size)).sum(i => (one.get(i) else 0) * (other.get(i) else 0))
+}
+
+pub spec fn are_grouped(one: Int, other: Int, groups: [List<Int>]) -> Bool {
+  any group in groups { group.has(one) and group.has(other) }
+}
+
+spec fn is_joined_if_alike(joined: UnionFind, columns: [List<Int>], one: Int, other: Int) -> Bool {
+  not (0 <= other < one < columns.size and are_alike(columns[one], columns[other]))
+    or joined.smallest_in_set(one) == joined.smallest_in_set(other)
 }
 
 proof fn alike_both_ways(one: [Int], other: [Int]) {
