@@ -49,8 +49,9 @@ data PileRow is Row {
 
 data SurveyRow is Row { id: Int, pile_id: Int, at: Moment, cubic_ft: CubicFeet }
 
-// The time that leads up to a survey. With no survey, it's the time since the pile's last one.
-data Period is Row { pile_id: Int, survey_id: Int? }
+// The survey that ends an entry's stretch. An entry since its pile's last survey has no
+// `survey_id`.
+data NextSurvey is Row { pile_id: Int, survey_id: Int? }
 
 fn load_piles(edit tx: Tx, office: BudgetOffice, winter: Winter, through: Moment) -> List<Pile> {
   piles =
@@ -72,7 +73,7 @@ fn load_piles(edit tx: Tx, office: BudgetOffice, winter: Winter, through: Moment
         id: survey.id,
         at: survey.at,
         tons: shapes.weight(survey.cubic_ft, pile.lb_per_cubic_ft),
-        before: activities.swap_remove(Period { pile_id: pile.id, survey_id: survey.id })
+        before: activities.swap_remove(NextSurvey { pile_id: pile.id, survey_id: survey.id })
           else Activity {},
         set_aside: marks.get(survey.id),
       })
@@ -83,7 +84,7 @@ fn load_piles(edit tx: Tx, office: BudgetOffice, winter: Winter, through: Moment
       name: pile.name,
       opening: Lot { tons: pile.opening_tons, cost: pile.opening_cost },
       surveys: weighed,
-      since_survey: activities.swap_remove(Period { pile_id: pile.id, survey_id: none })
+      since_survey: activities.swap_remove(NextSurvey { pile_id: pile.id, survey_id: none })
         else Activity {},
     })
   }
@@ -108,11 +109,11 @@ fn load_marks(edit tx: Tx, office: BudgetOffice, pile_ids: [Int]) -> Map<Int, Se
   Map.of(rows, row => (row.survey_id, row.mark))
 }
 
-data Delivered is Row { period: Period, lot: Lot }
-data Scooped is Row { period: Period, tally: Tally }
+data Delivered is Row { next_survey: NextSurvey, lot: Lot }
+data Scooped is Row { next_survey: NextSurvey, tally: Tally }
 
-// Leaves out the periods in which nothing happened.
-fn load_activities(edit tx: Tx, pile_ids: [Int], through: Moment) -> Map<Period, Activity> {
+// Has nothing for a survey that no delivery or scoops lead up to.
+fn load_activities(edit tx: Tx, pile_ids: [Int], through: Moment) -> Map<NextSurvey, Activity> {
   deliveries = tx.all<Delivered>("""
     select entry.pile_id, next.id as survey_id, sum(entry.tons) as tons, sum(entry.cost) as cost
     from {access.deliveries()} entry
@@ -138,13 +139,13 @@ fn load_activities(edit tx: Tx, pile_ids: [Int], through: Moment) -> Map<Period,
     group by 1, 2, 3, 4
     """)
 
-  var activities = Map<Period, Activity>()
+  var activities = Map<NextSurvey, Activity>()
   for row in deliveries {
-    activities.get_or_insert(row.period, Activity {}).delivered = row.lot
+    activities.get_or_insert(row.next_survey, Activity {}).delivered = row.lot
   }
 
   for row in scoops {
-    activities.get_or_insert(row.period, Activity {}).tallies.push(row.tally)
+    activities.get_or_insert(row.next_survey, Activity {}).tallies.push(row.tally)
   }
 
   activities

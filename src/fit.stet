@@ -14,9 +14,10 @@ pub data Loader is Json, Row {
   max_tons: ScoopTons,
 } where min_tons <= nominal_tons <= max_tons
 
-// What happened to a pile from one known weight to the next. `tons_gone` is the first weight, plus
-// deliveries, less the second. `scoops` has a count above zero for each loader's id that it lists.
-pub data Interval { tons_gone: Tons, scoops: Map<Int, Int> }
+// A stretch that isn't set aside, as the fit sees it. `tons_gone` is the pile's weight at its
+// start, plus deliveries, less the weight at its end. `scoops` has a count above zero for each
+// loader's id that it lists.
+pub data TrustedStretch { tons_gone: Tons, scoops: Map<Int, Int> }
 
 // The `original` rules are kept only for the winters that were closed under them, whose reports
 // have to stay as they were billed. Each statement stores its rules by these names.
@@ -60,27 +61,31 @@ pub type ScoopWeight {
 
 pub ScoopWeight is Json
 
-pub fn scoop_weights(loaders: [Loader], intervals: [Interval], rules: Rules) -> List<ScoopWeight> {
+pub fn scoop_weights(
+  loaders: [Loader],
+  stretches: [TrustedStretch],
+  rules: Rules,
+) -> List<ScoopWeight> {
   proved require loaders.all_distinct(loader => loader.id)
 
   claim result.size == loaders.size
   claim every i in 0..loaders.size { result[i].loader == loaders[i] }
   claim every weight in result {
     (weight.basis is :unsurveyed)
-      == (weight.basis is not :fixed and not is_surveyed(weight.loader, intervals))
+      == (weight.basis is not :fixed and not is_surveyed(weight.loader, stretches))
   }
 
-  claim names_alike_pairs(result, intervals)
-  claim if rules is :revised { rest_on_enough_scoops(result, intervals) }
+  claim names_alike_pairs(result, stretches)
+  claim if rules is :revised { rest_on_enough_scoops(result, stretches) }
   claim every weight in result {
     if weight.basis is :too_few_scoops {
-      rules is :revised and counts_of(weight.loader, intervals).sum() < 50
+      rules is :revised and counts_of(weight.loader, stretches).sum() < 50
     }
   }
 
   // A loader names those that the search grouped with it, and no others.
-  spec unknowns = unknowns_among(loaders, intervals)
-  spec groups = lookalikes.find(counts_for(unknowns, loaders, intervals), rules.spares_lone_workers)
+  spec unknowns = unknowns_among(loaders, stretches)
+  spec groups = lookalikes.find(counts_for(unknowns, loaders, stretches), rules.spares_lone_workers)
   claim every weight in result {
     every at, unknown in unknowns {
       if weight.loader == unknown {
@@ -89,7 +94,7 @@ pub fn scoop_weights(loaders: [Loader], intervals: [Interval], rules: Rules) -> 
     }
   }
 
-  estimates = estimate(loaders, intervals, rules)
+  estimates = estimate(loaders, stretches, rules)
   weights = loaders.map(loader => settle(loader, estimates.get(loader.id), rules))
   prove every i, weight in weights {
     weight.loader == loaders[i]
@@ -101,19 +106,19 @@ pub fn scoop_weights(loaders: [Loader], intervals: [Interval], rules: Rules) -> 
   weights
 }
 
-spec fn is_surveyed(loader: Loader, intervals: [Interval]) -> Bool {
-  any interval in intervals { interval.scoops.has(loader.id) }
+spec fn is_surveyed(loader: Loader, stretches: [TrustedStretch]) -> Bool {
+  any stretch in stretches { stretch.scoops.has(loader.id) }
 }
 
-spec fn is_unknown(loader: Loader, intervals: [Interval]) -> Bool {
-  loader.min_tons < loader.max_tons and is_surveyed(loader, intervals)
+spec fn is_unknown(loader: Loader, stretches: [TrustedStretch]) -> Bool {
+  loader.min_tons < loader.max_tons and is_surveyed(loader, stretches)
 }
 
-// A loader with fewer than 50 scoops in the intervals gets no weight from the surveys.
-pub spec fn rest_on_enough_scoops(weights: [ScoopWeight], intervals: [Interval]) -> Bool {
+// A loader with fewer than 50 scoops in the stretches gets no weight from the surveys.
+pub spec fn rest_on_enough_scoops(weights: [ScoopWeight], stretches: [TrustedStretch]) -> Bool {
   every weight in weights {
     if weight.scoop_tons != weight.loader.nominal_tons or is_from_surveys(weight.basis) {
-      counts_of(weight.loader, intervals).sum() >= 50
+      counts_of(weight.loader, stretches).sum() >= 50
     }
   }
 }
@@ -121,25 +126,25 @@ pub spec fn rest_on_enough_scoops(weights: [ScoopWeight], intervals: [Interval])
 spec fn is_from_surveys(basis: Basis) -> Bool { basis is :fitted | :at_minimum | :at_maximum }
 
 // Any two loaders whose scoop counts are alike name each other, unless one of them needs no fit.
-pub spec fn names_alike_pairs(weights: [ScoopWeight], intervals: [Interval]) -> Bool {
+pub spec fn names_alike_pairs(weights: [ScoopWeight], stretches: [TrustedStretch]) -> Bool {
   every one in weights {
     every other in weights {
-      if is_alike_pair(one.loader, other.loader, intervals) {
+      if is_alike_pair(one.loader, other.loader, stretches) {
         one.indistinguishable_from.has(other.loader.id)
       }
     }
   }
 }
 
-spec fn is_alike_pair(one: Loader, other: Loader, intervals: [Interval]) -> Bool {
+spec fn is_alike_pair(one: Loader, other: Loader, stretches: [TrustedStretch]) -> Bool {
   one.id != other.id
-    and is_unknown(one, intervals)
-    and is_unknown(other, intervals)
-    and lookalikes.are_alike(counts_of(one, intervals), counts_of(other, intervals))
+    and is_unknown(one, stretches)
+    and is_unknown(other, stretches)
+    and lookalikes.are_alike(counts_of(one, stretches), counts_of(other, stretches))
 }
 
-spec fn counts_of(loader: Loader, intervals: [Interval]) -> [Int] {
-  intervals.map(interval => interval.scoops.get(loader.id) else 0)
+spec fn counts_of(loader: Loader, stretches: [TrustedStretch]) -> [Int] {
+  stretches.map(stretch => stretch.scoops.get(loader.id) else 0)
 }
 
 // `ids` are those of the other unknowns that share a group with the one at this position.
@@ -199,30 +204,30 @@ fn Loader.is_fixed(self) -> Bool { @min_tons == @max_tons }
 // Lookalikes, and loaders with too few scoops, take part in the fit, although their estimates are
 // then thrown away. If they were held at their nominal weights, their error would be pushed onto
 // the loaders that worked beside them.
-fn estimate(loaders: [Loader], intervals: [Interval], rules: Rules) -> Map<Int, Estimate> {
+fn estimate(loaders: [Loader], stretches: [TrustedStretch], rules: Rules) -> Map<Int, Estimate> {
   proved require loaders.all_distinct(loader => loader.id)
 
-  claim every loader in loaders { result.has(loader.id) == is_unknown(loader, intervals) }
+  claim every loader in loaders { result.has(loader.id) == is_unknown(loader, stretches) }
   claim every loader in loaders {
-    if result.get(loader.id) is some(entry) { entry.scoops == counts_of(loader, intervals).sum() }
+    if result.get(loader.id) is some(entry) { entry.scoops == counts_of(loader, stretches).sum() }
   }
 
-  spec fitted = unknowns_among(loaders, intervals)
-  spec found = lookalikes.find(counts_for(fitted, loaders, intervals), rules.spares_lone_workers)
+  spec fitted = unknowns_among(loaders, stretches)
+  spec found = lookalikes.find(counts_for(fitted, loaders, stretches), rules.spares_lone_workers)
   claim every at, unknown in fitted {
     result.get(unknown.id) is some(entry) and names_group(entry.lookalike_ids, at, fitted, found)
   }
 
   claim every one in loaders {
     every other in loaders {
-      if is_alike_pair(one, other, intervals) {
+      if is_alike_pair(one, other, stretches) {
         result.get(one.id) is some(entry) and entry.lookalike_ids.has(other.id)
       }
     }
   }
 
-  unknowns = unknowns_among(loaders, intervals)
-  counts = counts_for(unknowns, loaders, intervals)
+  unknowns = unknowns_among(loaders, stretches)
+  counts = counts_for(unknowns, loaders, stretches)
   corrections = counts.system.solve_within(unknowns.map(loader => Range {
     low: F64(loader.min_tons - loader.nominal_tons),
     high: F64(loader.max_tons - loader.nominal_tons),
@@ -232,7 +237,7 @@ fn estimate(loaders: [Loader], intervals: [Interval], rules: Rules) -> Map<Int, 
 
   prove every i, one in unknowns {
     every j, other in unknowns {
-      if is_alike_pair(one, other, intervals) { lookalikes.are_grouped(i, j, groups) }
+      if is_alike_pair(one, other, stretches) { lookalikes.are_grouped(i, j, groups) }
     }
   }
 
@@ -273,31 +278,31 @@ fn lookalike_ids(at: Int, unknowns: [Loader], groups: [List<Int>]) -> List<Int> 
 }
 
 // The loaders whose weights are to be fitted.
-fn unknowns_among(loaders: [Loader], intervals: [Interval]) -> List<Loader> {
+fn unknowns_among(loaders: [Loader], stretches: [TrustedStretch]) -> List<Loader> {
   claim if loaders.all_distinct(loader => loader.id) { result.all_distinct(loader => loader.id) }
-  claim every loader in result { loaders.has(loader) and is_unknown(loader, intervals) }
-  claim every loader in loaders { result.has(loader) or not is_unknown(loader, intervals) }
+  claim every loader in result { loaders.has(loader) and is_unknown(loader, stretches) }
+  claim every loader in loaders { result.has(loader) or not is_unknown(loader, stretches) }
 
   loaders.filter(loader => {
-    not loader.is_fixed() and intervals.any(interval => interval.scoops.has(loader.id))
+    not loader.is_fixed() and stretches.any(stretch => stretch.scoops.has(loader.id))
   })
 }
 
-// Each unknown is how much a loader's scoop is over its nominal weight. In each interval, those
+// Each unknown is how much a loader's scoop is over its nominal weight. In each stretch, those
 // should account for the tons that nominal scoops don't.
-fn counts_for(unknowns: [Loader], loaders: [Loader], intervals: [Interval]) -> Counts {
+fn counts_for(unknowns: [Loader], loaders: [Loader], stretches: [TrustedStretch]) -> Counts {
   claim result.columns.size == unknowns.size
-  claim every at, loader in unknowns { result.columns[at] == counts_of(loader, intervals) }
+  claim every at, loader in unknowns { result.columns[at] == counts_of(loader, stretches) }
 
-  columns = unknowns.map(loader => intervals.map(interval => interval.scoops.get(loader.id) else 0))
-  Counts(columns, tons_beyond_nominal(loaders, intervals))
+  columns = unknowns.map(loader => stretches.map(stretch => stretch.scoops.get(loader.id) else 0))
+  Counts(columns, tons_beyond_nominal(loaders, stretches))
 }
 
-fn tons_beyond_nominal(loaders: [Loader], intervals: [Interval]) -> List<F64> {
+fn tons_beyond_nominal(loaders: [Loader], stretches: [TrustedStretch]) -> List<F64> {
   nominal_tons = Map.of(loaders, loader => (loader.id, loader.nominal_tons))
-  intervals.map(interval => {
-    var unaccounted = interval.tons_gone
-    for id, count in interval.scoops {
+  stretches.map(stretch => {
+    var unaccounted = stretch.tons_gone
+    for id, count in stretch.scoops {
       unaccounted -= (nominal_tons.get(id) else panic("scoops name a known loader")) * count
     }
 

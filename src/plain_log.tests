@@ -85,12 +85,12 @@ pub fn likely_winter(seed: Int) -> List<Logged> {
 // ## Scoop weights
 
 // From one survey to the next: two loaders' scoops, and the tons that they have to account for.
-data Stretch { cat: Int = 0, deere: Int = 0, tons: F64 }
+data PlainStretch { cat: Int = 0, deere: Int = 0, tons: F64 }
 
-fn stretches(log: [Logged]) -> List<Stretch> {
-  var ended = List<Stretch>()
+fn stretches(log: [Logged]) -> List<PlainStretch> {
+  var ended = List<PlainStretch>()
   for is_south in [false, true] {
-    var open = Stretch { tons: 1_000.0 }
+    var open = PlainStretch { tons: 1_000.0 }
     for entry in history(log, is_south) {
       match (entry.kind, entry.loader) {
         (:deliveries, _) => open.tons += F64(entry.amount)
@@ -99,10 +99,10 @@ fn stretches(log: [Logged]) -> List<Stretch> {
         (:scoops, :weighed) => open.tons -= F64(Machine.weighed.nominal * entry.amount)
         (:surveys, _) => {
           if not entry.is_set_aside {
-            ended.push(Stretch { ..open, tons: open.tons - F64(entry.amount) })
+            ended.push(PlainStretch { ..open, tons: open.tons - F64(entry.amount) })
           }
 
-          open = Stretch { tons: F64(entry.amount) }
+          open = PlainStretch { tons: F64(entry.amount) }
         }
         (:storms, _) => {}
       }

@@ -2,7 +2,7 @@
 import json { Json }
 import sql { Row }
 import ./costs { Account, Lot, Usage }
-import ./fit { Interval, Loader, Rules, ScoopWeight }
+import ./fit { TrustedStretch, Loader, Rules, ScoopWeight }
 import ./supply { Supply }
 import ./units { SomeTons, Tons, Usd }
 
@@ -59,11 +59,11 @@ pub data PileReport {
   last_surveyed_at: Moment?,
   is_overdrawn: Bool,  // More has been scooped since the last survey than the books had left.
   account: Account,
-  stretches: List<Stretch>,  // One for each survey, oldest first.
+  stretches: List<StretchReport>,  // One for each survey, oldest first.
 }
 
-// What happened to a pile from one known weight to the next.
-pub data Stretch {
+// A stretch as the report shows it.
+pub data StretchReport {
   survey_id: Int,  // The survey that ends it.
   starts_at: Moment,
   ends_at: Moment,
@@ -108,14 +108,14 @@ pub fn report(books: Books) -> Report {
   claim every i in 0..books.loaders.size { result.loaders[i].loader == books.loaders[i] }
 
   // The scoop weights are the fit's own, from every stretch that isn't set aside.
-  spec intervals = books.piles.flat_map(pile => pile.intervals())
-  claim result.loaders == fit.scoop_weights(books.loaders, intervals, books.fit_rules)
-  claim fit.names_alike_pairs(result.loaders, intervals)
-  claim if books.fit_rules is :revised { fit.rest_on_enough_scoops(result.loaders, intervals) }
+  spec stretches = books.piles.flat_map(pile => pile.trusted_stretches())
+  claim result.loaders == fit.scoop_weights(books.loaders, stretches, books.fit_rules)
+  claim fit.names_alike_pairs(result.loaders, stretches)
+  claim if books.fit_rules is :revised { fit.rest_on_enough_scoops(result.loaders, stretches) }
 
   loaders = fit.scoop_weights(
     books.loaders,
-    books.piles.flat_map(pile => pile.intervals()),
+    books.piles.flat_map(pile => pile.trusted_stretches()),
     books.fit_rules,
   )
   scale = Scale(loaders)
@@ -149,20 +149,25 @@ pub proof fn set_aside_moves_no_weight(one: Books, other: Books) {
   require every i in 0..one.piles.size { agree_where_trusted(one.piles[i], other.piles[i]) }
 
   // Working out a report could panic, as when a sum overflows.
-  require every pile in one.piles { pile.intervals() returns _ }
-  require every pile in other.piles { pile.intervals() returns _ }
+  require every pile in one.piles { pile.trusted_stretches() returns _ }
+  require every pile in other.piles { pile.trusted_stretches() returns _ }
 
   claim if report(one) returns first and report(other) returns second {
     first.loaders == second.loaders
   }
 
   prove every i in 0..one.piles.size {
-    identical(one.piles[i].intervals(), other.piles[i].intervals())
+    identical(one.piles[i].trusted_stretches(), other.piles[i].trusted_stretches())
   } by {
-    same_intervals(one.piles[i], other.piles[i])
+    same_trusted_stretches(one.piles[i], other.piles[i])
   }
 
-  flat_map_same(one.piles, pile => pile.intervals(), other.piles, pile => pile.intervals())
+  flat_map_same(
+    one.piles,
+    pile => pile.trusted_stretches(),
+    other.piles,
+    pile => pile.trusted_stretches(),
+  )
 }
 
 fn report_on(pile: Pile, starts_at: Moment, departments: [Department], scale: Scale) -> PileReport {
@@ -200,7 +205,7 @@ fn report_on(pile: Pile, starts_at: Moment, departments: [Department], scale: Sc
     last_surveyed_at: pile.surveys.last()?.at,
     is_overdrawn: on_the_books < 0,
     account: costs.divide(supplied, usages, max(on_the_books, 0)),
-    stretches: pile.stretches(starts_at, scale),
+    stretches: pile.stretch_reports(starts_at, scale),
   }
 }
 
@@ -211,15 +216,15 @@ fn Pile.tons_gone(self, at: Int) -> Tons {
   known + @surveys[at].before.delivered.tons - @surveys[at].tons
 }
 
-fn Pile.stretches(self, winter_starts_at: Moment, scale: Scale) -> List<Stretch> {
+fn Pile.stretch_reports(self, winter_starts_at: Moment, scale: Scale) -> List<StretchReport> {
   claim lists_stretches(result, self, winter_starts_at, scale.weights)
   claim result.sum(stretch => stretch.missing_tons)
     == missing_up_to(self, @surveys.size, scale.weights)
 
-  var stretches = List<Stretch>()
+  var stretches = List<StretchReport>()
   for at, survey in @surveys {
     (gone_tons, scooped_tons) = (@tons_gone(at), scale.weigh(survey.before.tallies))
-    stretches.push(Stretch {
+    stretches.push(StretchReport {
       survey_id: survey.id,
       starts_at: if at == 0 { winter_starts_at } else { @surveys[at - 1].at },
       ends_at: survey.at,
@@ -234,24 +239,24 @@ fn Pile.stretches(self, winter_starts_at: Moment, scale: Scale) -> List<Stretch>
 }
 
 // What the fit goes by: one for each stretch that isn't set aside.
-fn Pile.intervals(self) -> List<Interval> {
-  claim are_trusted_intervals(result, self, @surveys.size)
+fn Pile.trusted_stretches(self) -> List<TrustedStretch> {
+  claim are_trusted_stretches(result, self, @surveys.size)
 
   // Even the order of each one's counts depends on that stretch alone.
   claim every i, at in trusted_among(self, @surveys.size) {
     identical(result[i].scoops, scoops_by_loader(@surveys[at].before.tallies))
   }
 
-  var intervals = List<Interval>()
+  var stretches = List<TrustedStretch>()
   for at, survey in @surveys {
     if survey.set_aside is not none { continue }
-    intervals.push(Interval {
+    stretches.push(TrustedStretch {
       tons_gone: @tons_gone(at),
       scoops: scoops_by_loader(survey.before.tallies),
     })
   }
 
-  intervals
+  stretches
 }
 
 fn scoops_by_loader(tallies: [Tally]) -> Map<Int, Int> {
@@ -370,7 +375,7 @@ spec fn accounts_for(
 
 // There's one for each survey, in the same order.
 spec fn lists_stretches(
-  shown: [Stretch],
+  shown: [StretchReport],
   pile: Pile,
   winter_starts_at: Moment,
   weights: [ScoopWeight],
@@ -443,11 +448,11 @@ spec fn trusted_among(pile: Pile, surveys: Int) -> [Int] {
 }
 
 // There's one for each of those stretches, in the same order.
-spec fn are_trusted_intervals(intervals: [Interval], pile: Pile, surveys: Int) -> Bool {
+spec fn are_trusted_stretches(stretches: [TrustedStretch], pile: Pile, surveys: Int) -> Bool {
   trusted = trusted_among(pile, surveys)
-  intervals.size == trusted.size and every i, at in trusted {
+  stretches.size == trusted.size and every i, at in trusted {
     pile.surveys.get(at) is some(survey)
-      and leads_up_to(intervals[i], survey, known_after(pile, at))
+      and leads_up_to(stretches[i], survey, known_after(pile, at))
   }
 }
 
@@ -462,9 +467,9 @@ spec fn agree_where_trusted(one: Pile, other: Pile) -> Bool {
     }
 }
 
-spec fn leads_up_to(interval: Interval, survey: Survey, tons_before: Tons) -> Bool {
-  tons_before + survey.before.delivered.tons - interval.tons_gone == survey.tons
-    and counts_each_loader(interval.scoops, survey.before.tallies)
+spec fn leads_up_to(stretch: TrustedStretch, survey: Survey, tons_before: Tons) -> Bool {
+  tons_before + survey.before.delivered.tons - stretch.tons_gone == survey.tons
+    and counts_each_loader(stretch.scoops, survey.before.tallies)
 }
 
 spec fn counts_each_loader(scoops: Map<Int, Int>, tallies: [Tally]) -> Bool {
@@ -500,9 +505,9 @@ proof fn drawn_across(surveys: [Survey], department_id: Int, weights: [ScoopWeig
     == surveys.sum(survey => drawn_by(department_id, survey.before.tallies, weights))
 }
 
-proof fn same_intervals(one: Pile, other: Pile) {
+proof fn same_trusted_stretches(one: Pile, other: Pile) {
   require agree_where_trusted(one, other)
-  claim identical(one.intervals(), other.intervals())
+  claim identical(one.trusted_stretches(), other.trusted_stretches())
 
   prove trusted_among(one, one.surveys.size) == trusted_among(other, other.surveys.size)
 }

@@ -36,7 +36,7 @@ def add_winter(winter, piles, surveys, entries, spread, hours_apart=72):
           from (
             select pile_id, date_bin('{hours_apart} hours', at, '2025-11-01Z') + '{hours_apart} hours' as at,
               sum(count * (2 + {spread} * (loader_id % 21 - 10) / 10)) as tons
-            from scoop_entry where winter_id = {winter} group by 1, 2) period;
+            from scoop_entry where winter_id = {winter} group by 1, 2) stretch;
         insert into delivery (pile_id, at, tons, cost, logged_by)
           select {base} + n % {piles}, '2026-04-30Z', 10000000, 1000000000, 1
           from generate_series(1, {entries // 100}) n;
