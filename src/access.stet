@@ -182,7 +182,10 @@ pub Winters is row_ids.Table {
 
 pub fn winters() -> sql.Rows<Winters> { Winters.rows().read_only() }
 pub fn winters_for(_: Admin) -> sql.Writable<Winters, sql.Everyone> { Winters.rows() }
-pub fn winters_to_close(_: BudgetOffice) -> sql.Writable<Winters, sql.Everyone> { Winters.rows() }
+
+pub fn winters_to_close_or_reopen(_: BudgetOffice) -> sql.Writable<Winters, sql.Everyone> {
+  Winters.rows()
+}
 
 pub type Piles {}
 
@@ -268,12 +271,12 @@ SetAsides is tables.Shared {
 
 pub fn set_asides_for(_: BudgetOffice) -> sql.Writable<SetAsides, sql.Everyone> { SetAsides.rows() }
 
-// Says which surveys have a mark, and leaves out its reason.
-pub fn marked_surveys(_: Surveyor) -> sql.Rows<Marked> {
+// Says which surveys end a stretch that's set aside, and leaves out the reasons.
+pub fn set_aside_ends(_: Surveyor) -> sql.Rows<SetAsideEnd> {
   "select survey_id from {SetAsides.rows()}"
 }
 
-pub data Marked is Row { survey_id: Int }
+pub data SetAsideEnd is Row { survey_id: Int }
 
 pub type Storms {}
 

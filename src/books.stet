@@ -63,7 +63,7 @@ fn load_piles(edit tx: Tx, office: BudgetOffice, winter: Winter, through: Moment
     """)
     .group_by(survey => survey.pile_id)
 
-  marks = load_marks(edit tx, office, pile_ids)
+  set_asides = load_set_asides(edit tx, office, pile_ids)
   var activities = load_activities(edit tx, pile_ids, through)
   var loaded = List<Pile>()
   for pile in piles {
@@ -75,7 +75,7 @@ fn load_piles(edit tx: Tx, office: BudgetOffice, winter: Winter, through: Moment
         tons: shapes.weight(survey.cubic_ft, pile.lb_per_cubic_ft),
         before: activities.swap_remove(NextSurvey { pile_id: pile.id, survey_id: survey.id })
           else Activity {},
-        set_aside: marks.get(survey.id),
+        set_aside: set_asides.get(survey.id),
       })
     }
 
@@ -96,17 +96,17 @@ fn load_piles(edit tx: Tx, office: BudgetOffice, winter: Winter, through: Moment
   loaded
 }
 
-data Marked is Row { survey_id: Int, mark: SetAside }
+data SetAsideRow is Row { survey_id: Int, set_aside: SetAside }
 
 // Has an entry for the id of each survey whose stretch is set aside.
-fn load_marks(edit tx: Tx, office: BudgetOffice, pile_ids: [Int]) -> Map<Int, SetAside> {
-  rows = tx.all<Marked>("""
+fn load_set_asides(edit tx: Tx, office: BudgetOffice, pile_ids: [Int]) -> Map<Int, SetAside> {
+  rows = tx.all<SetAsideRow>("""
     select survey_id, reason, set_by as by, set_at as at
     from {access.set_asides_for(office)} join {access.surveys()} on survey.id = survey_id
     where survey.pile_id = any({pile_ids})
     """)
 
-  Map.of(rows, row => (row.survey_id, row.mark))
+  Map.of(rows, row => (row.survey_id, row.set_aside))
 }
 
 data Delivered is Row { next_survey: NextSurvey, lot: Lot }

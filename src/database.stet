@@ -195,8 +195,8 @@ pub Migrations is db.Schema {
       "department",
       "new.is_removed or not old.is_removed",
     ),
-    // These two also make a mark and a change to its surveys take turns. So a request that began
-    // before the mark was made is run again, and sees it.
+    // These two also make a set-aside and a change to its surveys take turns. So a request that
+    // began before the set-aside was made is run again, and sees it.
     db_rules.on_insert(
       "set_aside_is_never_split",
       "survey",

@@ -284,16 +284,16 @@ pub fn line(log: [Logged], is_parks: Bool, scoop_tons: [Tons], billed_day: Int) 
 pub data PlainSurvey { id: Int, pile: Int, day: Int, is_voided: Bool = false }
 
 // A stretch as it was when it was set aside. `from_day` is 0 if it's the pile's first.
-pub data PlainMark { from_day: Int, end: PlainSurvey }
+pub data PlainSetAside { from_day: Int, end: PlainSurvey }
 
-pub fn PlainMark.ending_at(end: PlainSurvey, surveys: [PlainSurvey]) -> PlainMark {
+pub fn PlainSetAside.ending_at(end: PlainSurvey, surveys: [PlainSurvey]) -> PlainSetAside {
   earlier =
     surveys.filter(other => other.pile == end.pile and other.day < end.day and not other.is_voided)
-  PlainMark { from_day: earlier.map(other => other.day).max() else 0, end }
+  PlainSetAside { from_day: earlier.map(other => other.day).max() else 0, end }
 }
 
 // That includes both of its ends.
-pub fn PlainMark.covers(self, pile: Int, day: Int) -> Bool {
+pub fn PlainSetAside.covers(self, pile: Int, day: Int) -> Bool {
   pile == @end.pile and @from_day <= day <= @end.day
 }
 

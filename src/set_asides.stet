@@ -1,5 +1,5 @@
-// The budget office's marks on the stretches that it distrusts. Each is kept with the survey that
-// ends its stretch.
+// The budget office sets aside the stretches that it distrusts. Each set-aside is kept with the
+// survey that ends its stretch.
 import error
 import json { Json }
 import sql { Row }
@@ -19,9 +19,9 @@ pub fn add_routes(edit router: http.Router<Credential>) {
 type Reason = Text
   where not it.is_blank() and it.char_count() <= 500, "must have 1 to 500 characters"
 
-data NewMark is Json { reason: Reason }
+data NewSetAside is Json { reason: Reason }
 
-fn set_aside(office: BudgetOffice, edit tx: Tx, id: Id<Surveys>, new: NewMark) {
+fn set_aside(office: BudgetOffice, edit tx: Tx, id: Id<Surveys>, new: NewSetAside) {
   check_survey(edit tx, id)
   tx.execute("""
     insert into {access.set_asides_for(office)} (survey_id, reason, set_by, set_at)

@@ -101,7 +101,7 @@ fn issue_statement(
 
   if new.final {
     tx.must_change(
-      "update {access.winters_to_close(office)} set is_closed = true where id = {winter.id}"
+      "update {access.winters_to_close_or_reopen(office)} set is_closed = true where id = {winter.id}"
     )
   }
 

@@ -95,16 +95,16 @@ fn void_survey(surveyor: Surveyor, edit tx: Tx, id: Id<Surveys>) {
 // Fails with 409 if the stretch on either side of the pile's survey at this time is set aside.
 // Those are the stretches that it and the next survey end.
 fn check_not_set_aside(edit tx: Tx, surveyor: Surveyor, pile_id: Id<Piles>, at: Moment) {
-  marked = tx.one<Int>("""
-    select mark.survey_id from {access.marked_surveys(surveyor)} mark
-    where mark.survey_id in (
+  set_aside = tx.one<Int>("""
+    select set_aside.survey_id from {access.set_aside_ends(surveyor)} set_aside
+    where set_aside.survey_id in (
       select survey.id from {access.surveys()}
       where survey.pile_id = {pile_id} and survey.at >= {at} and survey.voided_at is null
       order by survey.at limit 2)
     limit 1
     """)
 
-  if marked is not none {
+  if set_aside is not none {
     fail error.conflict(
       "That would change a stretch that's set aside, so the budget office has to put it back first.",
       code: "stretch_set_aside",

@@ -102,7 +102,9 @@ fn correct_winter(
 }
 
 fn reopen_winter(office: BudgetOffice, edit tx: Tx, id: Id<Winters>) {
-  tx.must_change("update {access.winters_to_close(office)} set is_closed = false where id = {id}")
+  tx.must_change(
+    "update {access.winters_to_close_or_reopen(office)} set is_closed = false where id = {id}"
+  )
 }
 
 fn has_entry_outside(edit tx: Tx, id: Id<Winters>, starts_at: Moment, ends_at: Moment) -> Bool {

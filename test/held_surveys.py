@@ -1,6 +1,6 @@
 #!/usr/bin/env python3
 """Holds a surveyor's request up after it has begun, and meanwhile sets aside the stretch that it
-would change. The request can't see that mark, and still has to be refused."""
+would change. The request can't see that set-aside, and still has to be refused."""
 import contextlib
 import os
 import subprocess
@@ -46,7 +46,7 @@ with ThreadPoolExecutor(1) as pool, running():
         analyze survey
         """)
 
-    for marked, path, body in [
+    for stretch_end, path, body in [
         (last, f"/surveys/{last}/void", {}),
         (last, f"/surveys/{first}/void", {}),
         (last, "/piles/1/surveys", survey(3)),
@@ -55,10 +55,10 @@ with ThreadPoolExecutor(1) as pool, running():
         with surveys_locked():
             held = pool.submit(send, path, body)
             wait_until_held()
-            call(f"/surveys/{marked}/set-aside", dict(reason="Gate found open"))
-            as_marked = call("/winters/1/report")
+            call(f"/surveys/{stretch_end}/set-aside", dict(reason="Gate found open"))
+            as_set_aside = call("/winters/1/report")
 
         status, reply = held.result()
         assert status == 409 and reply["code"] == "stretch_set_aside", (path, status, reply)
-        assert call("/winters/1/report") == as_marked
-        assert send(f"/surveys/{marked}/set-aside", method="DELETE")[0] == 204
+        assert call("/winters/1/report") == as_set_aside
+        assert send(f"/surveys/{stretch_end}/set-aside", method="DELETE")[0] == 204

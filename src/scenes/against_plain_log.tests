@@ -177,7 +177,8 @@ test "previews and statements agree with a plain log that keeps being corrected"
     logbook = plain_log.likely_winter(seed)
     var counted = List<(Int, Logged)>(), billed_day = 0
     for round, day in days.sorted() {
-      // The last round's marks are put back for now, so that this one's surveys aren't refused.
+      // The last round's set-asides are put back for now, so that this one's surveys aren't
+      // refused.
       for (id, entry) in counted {
         if entry.kind == :surveys { expect put_back(admin(), id).status() == 204 }
       }
@@ -187,7 +188,7 @@ test "previews and statements agree with a plain log that keeps being corrected"
       }
 
       counted.retain(((_, entry)) => not entry.is_voided)
-      marked = counted.filter(((_, entry)) => entry.kind == :surveys and entry.is_set_aside)
+      to_set_aside = counted.filter(((_, entry)) => entry.kind == :surveys and entry.is_set_aside)
       var log = counted.map(((_, entry)) => entry)
       for at in round..logbook.size by 3 {
         entry = logbook[at]
@@ -198,7 +199,7 @@ test "previews and statements agree with a plain log that keeps being corrected"
         log.push(Logged { ..entry, is_set_aside: false })
       }
 
-      for (id, _) in marked { expect set_aside(admin(), id).status() == 204 }
+      for (id, _) in to_set_aside { expect set_aside(admin(), id).status() == 204 }
       north.check_statement(log, loader_ids, billed_day, day)
       billed_day = day
     }

@@ -3,7 +3,7 @@ import json
 import tasks
 import server/scenarios
 import ../plain_log { Kind }
-import ./helpers/replies { costs_in, id_of, marks_in, scoop_in, tons_at, usd_at }
+import ./helpers/replies { costs_in, id_of, set_asides_in, scoop_in, tons_at, usd_at }
 import ./helpers/server { admin, hire, with_server }
 import ./helpers/yards {
   Yard, add_loader, add_pile, add_winter, january, on, open_yard, robbed_yard, set_aside, void,
@@ -241,7 +241,7 @@ test "a preview is the report as it was before the later entries were logged" {
   })
 }
 
-test "a preview goes by today's voids, marks, piles and loaders" {
+test "a preview goes by today's voids, set-asides, piles and loaders" {
   with_server(() => {
     yard = robbed_yard()
     expect set_aside(admin(), 1).status() == 204
@@ -250,7 +250,7 @@ test "a preview goes by today's voids, marks, piles and loaders" {
     _ = id_of(add_pile(yard.winter, "South"))
 
     preview = yard.preview(january(4))
-    expect marks_in(preview) == [true, false] and scoop_in(preview) == "1.8000 unsurveyed"
+    expect set_asides_in(preview) == [true, false] and scoop_in(preview) == "1.8000 unsurveyed"
     expect costs_in(preview) == [14_400, 0, 17_600, 128_000]
   })
 }

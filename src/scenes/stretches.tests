@@ -4,8 +4,8 @@ import sql
 import tasks
 import time
 import server/scenarios { Reply, kill, move_clock, start, wait }
-import ../plain_log { PlainMark, PlainSurvey }
-import ./helpers/replies { costs_in, id_of, is_conflict, marks_in, scoop_in, tons_in }
+import ../plain_log { PlainSetAside, PlainSurvey }
+import ./helpers/replies { costs_in, id_of, is_conflict, set_asides_in, scoop_in, tons_in }
 import ./helpers/server { admin, hire, with_rows, with_server }
 import ./helpers/yards { Yard, january, open_yard, put_back, robbed_yard, set_aside, void }
 
@@ -42,16 +42,16 @@ test "the report says who last set a stretch aside, when and why, until it's put
   with_server(() => {
     (yard, budget) = (robbed_yard(), hire(:budget))
     (before, surveys) = (yard.report().body, yard.list(:surveys).body)
-    mark = "piles.0.stretches.2.set_aside"
+    path = "piles.0.stretches.2.set_aside"
     for (person, id, reason) in [(budget, 4, "Gate found open"), (admin(), 1, "Lock was cut")] {
       move_clock(1h)
       sent_at = Clock.now()
       expect set_aside(person, 3, reason).status() == 204
 
       report = yard.report()
-      expect marks_in(report) == [false, false, true]
-      expect report.text_at("{mark}.reason") == reason and report.int_at("{mark}.by") == id
-      at = time.parse(report.text_at("{mark}.at")) else panic("it's a time")
+      expect set_asides_in(report) == [false, false, true]
+      expect report.text_at("{path}.reason") == reason and report.int_at("{path}.by") == id
+      at = time.parse(report.text_at("{path}.at")) else panic("it's a time")
       expect sent_at - 1ms <= at <= Clock.now()
       expect yard.list(:surveys).body == surveys
     }
@@ -69,7 +69,7 @@ test "a theft that's set aside is a loss, even after a restart, until it's put b
     expect set_aside(budget, 3).status() == 204
 
     report = yard.report()
-    expect scoop_in(report) == "2.0000 fitted" and marks_in(report) == [false, false, true]
+    expect scoop_in(report) == "2.0000 fitted" and set_asides_in(report) == [false, false, true]
     expect tons_in(report, "missing_tons") == [0, 0, 120]
     expect costs_in(report) == [48_000, 0, 9_600, 22_400]
     expect report.json_at("total.unexplained_loss.tons") == "120.0000"
@@ -142,7 +142,7 @@ test "a survey is corrected once its stretch has been put back" {
   })
 }
 
-test "a stored mark on a voided survey covers nothing, and blocks nothing" {
+test "a stored set-aside on a voided survey covers nothing, and blocks nothing" {
   rows: [Sql] = [
     "insert into winter values (9, 'Stored', '2026-11-01Z', '2027-05-01Z', 100)",
     "insert into pile values (9, 9, 'North', 80, 1000, 80000)",
@@ -153,7 +153,7 @@ test "a stored mark on a voided survey covers nothing, and blocks nothing" {
   with_rows(rows, :before_revised_fit, () => {
     yard = Yard { ..open_yard(), winter: 9, pile: 9 }
     ids = [3, 5, 4].map(day => id_of(yard.survey(january(day), 900)))
-    expect marks_in(yard.report()) == [false, false, false]
+    expect set_asides_in(yard.report()) == [false, false, false]
     for id in [9, ids[2], ids[0], ids[1]] { expect void(admin(), :surveys, id).status() == 204 }
   })
 }
@@ -193,7 +193,7 @@ test "putting one stretch back leaves the others set aside" {
     yard = robbed_yard()
     for survey in 1..=3 { expect set_aside(admin(), survey).status() == 204 }
     expect put_back(admin(), 2).status() == 204
-    expect marks_in(yard.report()) == [true, false, true]
+    expect set_asides_in(yard.report()) == [true, false, true]
   })
 }
 
@@ -227,23 +227,23 @@ test "setting aside takes the budget office, a reason, and a survey that counts"
   })
 }
 
-test "of two marks that are sent at once, one is kept whole" {
+test "of two set-asides that are sent at once, one is kept whole" {
   with_server(() => {
     (yard, people) = (robbed_yard(), [admin(), hire(:budget)])
     statuses = tasks.map_index(2, i => set_aside(people[i], 3, people[i].name).status())
     expect statuses == [204, 204]
 
-    (report, mark) = (yard.report(), "piles.0.stretches.2.set_aside")
-    expect (report.int_at("{mark}.by"), report.text_at("{mark}.reason")) is (1, "admin")
+    (report, path) = (yard.report(), "piles.0.stretches.2.set_aside")
+    expect (report.int_at("{path}.by"), report.text_at("{path}.reason")) is (1, "admin")
       | (4, "budget")
   })
 }
 
-test "of a mark and a void of its survey that are sent at once, just one succeeds" {
+test "of a set-aside and a void of its survey that are sent at once, just one succeeds" {
   head_start = each(0ms, 2ms, 10ms, 50ms)
   with_server(() => {
     yard = robbed_yard()
-    (voided, marked) = simulate(
+    (voided, setting_aside) = simulate(
       only: [],
       () => tasks.all(
         () => void(yard.surveyor, :surveys, 2),
@@ -254,12 +254,12 @@ test "of a mark and a void of its survey that are sent at once, just one succeed
       ),
     )
 
-    if marked.status() == 204 {
+    if setting_aside.status() == 204 {
       expect is_conflict(voided, "stretch_set_aside")
-        and marks_in(yard.report()) == [false, true, false]
+        and set_asides_in(yard.report()) == [false, true, false]
     } else {
-      expect voided.status() == 204 and marked.text_at("code") == "survey_voided"
-      expect marks_in(yard.report()) == [false, false]
+      expect voided.status() == 204 and setting_aside.text_at("code") == "survey_voided"
+      expect set_asides_in(yard.report()) == [false, false]
     }
   })
 }
@@ -269,7 +269,7 @@ test "of a mark and a void of its survey that are sent at once, just one succeed
 type SurveyStep = log | void | set_aside | put_back
 
 // Each stretch that the report has as set aside: its pile's position, its start and its end.
-fn marked_spans_in(report: Reply) -> List<(Int, Text, Text)> {
+fn set_aside_spans_in(report: Reply) -> List<(Int, Text, Text)> {
   var spans = List<(Int, Text, Text)>()
   for pile in 0..report.int_at("piles.size") {
     for at in 0..report.int_at("piles.{pile}.stretches.size") {
@@ -291,7 +291,7 @@ test "a stretch stays as it was set aside until it's put back, and holds up noth
     north = open_yard()
     expect north.move("starts_at", january(1)).status() == 200
     yards = [copy north, north.open_south()]
-    var rng = random.new(seed), surveys = List<PlainSurvey>(), marks = List<PlainMark>()
+    var rng = random.new(seed), surveys = List<PlainSurvey>(), set_asides = List<PlainSetAside>()
     for _ in 0..40 {
       step = if surveys.size < 3 { :log } else { SurveyStep.all[rng.below(SurveyStep.all.size)] }
       if step == :log {
@@ -299,7 +299,7 @@ test "a stretch stays as it was set aside until it's put back, and holds up noth
         reply = yards[pile].survey(january(day), 900)
         if surveys.any(other => other.pile == pile and other.day == day and not other.is_voided) {
           expect reply.text_at("code") == "already_surveyed"
-        } else if marks.any(mark => mark.covers(pile, day)) {
+        } else if set_asides.any(stretch => stretch.covers(pile, day)) {
           expect is_conflict(reply, "stretch_set_aside")
         } else {
           surveys.push(PlainSurvey { id: id_of(reply), pile, day })
@@ -314,19 +314,28 @@ test "a stretch stays as it was set aside until it's put back, and holds up noth
 
         if chosen.is_voided {
           expect reply.status() == if step == :void { 204 } else { 409 }
-        } else if step == :void and marks.any(mark => mark.covers(chosen.pile, chosen.day)) {
+        } else if step == :void
+            and set_asides.any(stretch => stretch.covers(chosen.pile, chosen.day)) {
           expect is_conflict(reply, "stretch_set_aside")
         } else {
           expect reply.status() == 204
           chosen.is_voided = step == :void
-          marks.retain(mark => mark.end.id != chosen.id)
-          if step == :set_aside { marks.push(PlainMark.ending_at(copy chosen, surveys)) }
+          set_asides.retain(stretch => stretch.end.id != chosen.id)
+          if step == :set_aside {
+            set_asides.push(PlainSetAside.ending_at(copy chosen, surveys))
+          }
         }
       }
 
-      expect marked_spans_in(north.report())
-        == marks
-          .map(mark => (mark.end.pile, january(max(mark.from_day, 1)), january(mark.end.day)))
+      expect set_aside_spans_in(north.report())
+        == set_asides
+          .map(
+            stretch => (
+              stretch.end.pile,
+              january(max(stretch.from_day, 1)),
+              january(stretch.end.day),
+            )
+          )
           .sorted()
     }
   })

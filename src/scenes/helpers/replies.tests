@@ -50,7 +50,7 @@ pub fn tons_in(report: Reply, field: Str) -> List<Tons> {
 }
 
 // Whether each of the first pile's stretches is set aside.
-pub fn marks_in(report: Reply) -> List<Bool> {
+pub fn set_asides_in(report: Reply) -> List<Bool> {
   List.filled_by(report.int_at("piles.0.stretches.size"), at => {
     report.json_at("piles.0.stretches.{at}").contains(`"set_aside"`)
   })
