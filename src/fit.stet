@@ -212,10 +212,12 @@ fn estimate(loaders: [Loader], stretches: [TrustedStretch], rules: Rules) -> Map
     if result.get(loader.id) is some(entry) { entry.scoops == counts_of(loader, stretches).sum() }
   }
 
-  spec fitted = unknowns_among(loaders, stretches)
-  spec found = lookalikes.find(counts_for(fitted, loaders, stretches), rules.spares_lone_workers)
-  claim every at, unknown in fitted {
-    result.get(unknown.id) is some(entry) and names_group(entry.lookalike_ids, at, fitted, found)
+  spec claimed_unknowns = unknowns_among(loaders, stretches)
+  spec claimed_groups =
+    lookalikes.find(counts_for(claimed_unknowns, loaders, stretches), rules.spares_lone_workers)
+  claim every at, unknown in claimed_unknowns {
+    result.get(unknown.id) is some(entry)
+      and names_group(entry.lookalike_ids, at, claimed_unknowns, claimed_groups)
   }
 
   claim every one in loaders {
