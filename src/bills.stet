@@ -1,7 +1,8 @@
 // Works out what a statement asks of each department. Nothing here reads the database.
 import json { Json }
+import ./books { Books, Department, Tally }
 import ./costs { Charge, Lot }
-import ./reconcile { Books, Department, PileReport, Report, Scale, Tally }
+import ./reconcile { PileReport, Report, Scale }
 import ./units { Tons, Usd }
 
 // A statement's figures.

@@ -1,5 +1,5 @@
+import ./books { Activity, Pile }
 import ./fit { Loader }
-import ./reconcile { Activity, Department, Pile }
 
 const streets = 1
 const parks = 2

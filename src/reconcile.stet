@@ -1,50 +1,10 @@
 // Works out a winter's report from its books. Nothing here reads the database.
 import json { Json }
-import sql { Row }
+import ./books { Books, Department, Pile, SetAside, Survey, Tally }
 import ./costs { Account, Lot, Usage }
-import ./fit { TrustedStretch, Loader, Rules, ScoopWeight }
+import ./fit { ScoopWeight, TrustedStretch }
 import ./supply { Supply }
-import ./units { SomeTons, Tons, Usd }
-
-// ## The books
-// Each id that they mention is in one of their lists, and no two loaders or departments share one.
-
-pub data Books {
-  starts_at: Moment,
-  departments: List<Department>,  // Oldest first.
-  loaders: List<Loader>,
-  piles: List<Pile>,
-  storms: List<Storm>,
-  planned_tons_per_storm: SomeTons,
-  fit_rules: Rules,
-}
-  where every i in 0..loaders.size {
-    every j in 0..i { loaders[i].id != loaders[j].id }
-  } and every i in 1..departments.size { departments[i - 1].id < departments[i].id }
-
-pub data Department is Row { id: Int, name: Text }
-
-pub data Pile {
-  id: Int,
-  name: Text,
-  opening: Lot,
-  surveys: List<Survey>,   // Oldest first.
-  since_survey: Activity,  // After the last survey, or all winter if there's none.
-}
-
-// `before` goes back to the previous survey, or to the start of the winter.
-pub data Survey { id: Int, at: Moment, tons: Tons, before: Activity, set_aside: SetAside? = none }
-
-// Why the budget office distrusts the stretch before a survey, which account said so, and when.
-pub data SetAside is Row { reason: Text, by: Int, at: Moment }
-
-pub data Activity { delivered: Lot = Lot {}, tallies: List<Tally> = [] }
-pub data Tally is Row { department_id: Int, loader_id: Int, scoops: Int } where scoops > 0
-
-// What was scooped from all of the piles during one storm.
-pub data Storm { tallies: List<Tally> } where not tallies.is_empty()
-
-// ## The report
+import ./units { Tons, Usd }
 
 pub data Report is Json {
   total: Account,
@@ -108,14 +68,14 @@ pub fn report(books: Books) -> Report {
   claim every i in 0..books.loaders.size { result.loaders[i].loader == books.loaders[i] }
 
   // The scoop weights are the fit's own, from every stretch that isn't set aside.
-  spec stretches = books.piles.flat_map(pile => pile.trusted_stretches())
+  spec stretches = books.piles.flat_map(pile => trusted_stretches(pile))
   claim result.loaders == fit.scoop_weights(books.loaders, stretches, books.fit_rules)
   claim fit.names_alike_pairs(result.loaders, stretches)
   claim if books.fit_rules is :revised { fit.rest_on_enough_scoops(result.loaders, stretches) }
 
   loaders = fit.scoop_weights(
     books.loaders,
-    books.piles.flat_map(pile => pile.trusted_stretches()),
+    books.piles.flat_map(pile => trusted_stretches(pile)),
     books.fit_rules,
   )
   scale = Scale(loaders)
@@ -149,24 +109,24 @@ pub proof fn set_aside_moves_no_weight(one: Books, other: Books) {
   require every i in 0..one.piles.size { agree_where_trusted(one.piles[i], other.piles[i]) }
 
   // Working out a report could panic, as when a sum overflows.
-  require every pile in one.piles { pile.trusted_stretches() returns _ }
-  require every pile in other.piles { pile.trusted_stretches() returns _ }
+  require every pile in one.piles { trusted_stretches(pile) returns _ }
+  require every pile in other.piles { trusted_stretches(pile) returns _ }
 
   claim if report(one) returns first and report(other) returns second {
     first.loaders == second.loaders
   }
 
   prove every i in 0..one.piles.size {
-    identical(one.piles[i].trusted_stretches(), other.piles[i].trusted_stretches())
+    identical(trusted_stretches(one.piles[i]), trusted_stretches(other.piles[i]))
   } by {
     same_trusted_stretches(one.piles[i], other.piles[i])
   }
 
   flat_map_same(
     one.piles,
-    pile => pile.trusted_stretches(),
+    pile => trusted_stretches(pile),
     other.piles,
-    pile => pile.trusted_stretches(),
+    pile => trusted_stretches(pile),
   )
 }
 
@@ -205,28 +165,28 @@ fn report_on(pile: Pile, starts_at: Moment, departments: [Department], scale: Sc
     last_surveyed_at: pile.surveys.last()?.at,
     is_overdrawn: on_the_books < 0,
     account: costs.divide(supplied, usages, max(on_the_books, 0)),
-    stretches: pile.stretch_reports(starts_at, scale),
+    stretches: stretch_reports(pile, starts_at, scale),
   }
 }
 
 // What left the pile in the stretch that the survey at this position ends. The opening stock counts
 // as the first known weight.
-fn Pile.tons_gone(self, at: Int) -> Tons {
-  known = if at == 0 { @opening.tons } else { @surveys[at - 1].tons }
-  known + @surveys[at].before.delivered.tons - @surveys[at].tons
+fn tons_gone(pile: Pile, at: Int) -> Tons {
+  known = if at == 0 { pile.opening.tons } else { pile.surveys[at - 1].tons }
+  known + pile.surveys[at].before.delivered.tons - pile.surveys[at].tons
 }
 
-fn Pile.stretch_reports(self, winter_starts_at: Moment, scale: Scale) -> List<StretchReport> {
-  claim lists_stretches(result, self, winter_starts_at, scale.weights)
+fn stretch_reports(pile: Pile, winter_starts_at: Moment, scale: Scale) -> List<StretchReport> {
+  claim lists_stretches(result, pile, winter_starts_at, scale.weights)
   claim result.sum(stretch => stretch.missing_tons)
-    == missing_up_to(self, @surveys.size, scale.weights)
+    == missing_up_to(pile, pile.surveys.size, scale.weights)
 
   var stretches = List<StretchReport>()
-  for at, survey in @surveys {
-    (gone_tons, scooped_tons) = (@tons_gone(at), scale.weigh(survey.before.tallies))
+  for at, survey in pile.surveys {
+    (gone_tons, scooped_tons) = (tons_gone(pile, at), scale.weigh(survey.before.tallies))
     stretches.push(StretchReport {
       survey_id: survey.id,
-      starts_at: if at == 0 { winter_starts_at } else { @surveys[at - 1].at },
+      starts_at: if at == 0 { winter_starts_at } else { pile.surveys[at - 1].at },
       ends_at: survey.at,
       gone_tons,
       scooped_tons,
@@ -239,19 +199,19 @@ fn Pile.stretch_reports(self, winter_starts_at: Moment, scale: Scale) -> List<St
 }
 
 // What the fit goes by: one for each stretch that isn't set aside.
-fn Pile.trusted_stretches(self) -> List<TrustedStretch> {
-  claim are_trusted_stretches(result, self, @surveys.size)
+fn trusted_stretches(pile: Pile) -> List<TrustedStretch> {
+  claim are_trusted_stretches(result, pile, pile.surveys.size)
 
   // Even the order of each one's counts depends on that stretch alone.
-  claim every i, at in trusted_among(self, @surveys.size) {
-    identical(result[i].scoops, scoops_by_loader(@surveys[at].before.tallies))
+  claim every i, at in trusted_among(pile, pile.surveys.size) {
+    identical(result[i].scoops, scoops_by_loader(pile.surveys[at].before.tallies))
   }
 
   var stretches = List<TrustedStretch>()
-  for at, survey in @surveys {
+  for at, survey in pile.surveys {
     if survey.set_aside is not none { continue }
     stretches.push(TrustedStretch {
-      tons_gone: @tons_gone(at),
+      tons_gone: tons_gone(pile, at),
       scoops: scoops_by_loader(survey.before.tallies),
     })
   }
@@ -507,7 +467,7 @@ proof fn drawn_across(surveys: [Survey], department_id: Int, weights: [ScoopWeig
 
 proof fn same_trusted_stretches(one: Pile, other: Pile) {
   require agree_where_trusted(one, other)
-  claim identical(one.trusted_stretches(), other.trusted_stretches())
+  claim identical(trusted_stretches(one), trusted_stretches(other))
 
   prove trusted_among(one, one.surveys.size) == trusted_among(other, other.surveys.size)
 }

@@ -1,3 +1,6 @@
+import ./books { Activity }
+import ./fit { Loader }
+
 const streets = 1
 const parks = 2
 const big_loader = 7

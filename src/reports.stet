@@ -6,8 +6,8 @@ import server/http
 import server/row_ids { Id }
 import server/verbs { Verbs }
 import ./access { BudgetOffice, Credential, Winters }
-import ./books
 import ./reconcile { Report }
+import ./stored_books
 import ./winters
 
 // The usual limits are too small to read the tallies of a winter with a million entries.
@@ -31,7 +31,7 @@ fn show_report(
   loaded = db.snapshot(tx => {
     winter = winters.find(edit tx, winter_id)
     if preview.through is some(through) { winter.check_time("through", through, Clock.now()) }
-    books.load(edit tx, office, winter, preview.through else winter.ends_at)
+    stored_books.load(edit tx, office, winter, preview.through else winter.ends_at)
   })
 
   request.compute(() => reconcile.report(loaded))

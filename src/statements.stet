@@ -10,8 +10,8 @@ import server/row_ids { Id }
 import server/verbs { Verbs }
 import ./access { BudgetOffice, Credential, Statements, Winters }
 import ./bills { Bill }
-import ./books
 import ./reports
+import ./stored_books
 import ./units { Paging }
 import ./winters
 
@@ -92,10 +92,10 @@ fn issue_statement(
   winter.check_open()
 
   allow_idling(edit tx)
-  loaded = books.load(edit tx, office, winter, new.through)
+  loaded = stored_books.load(edit tx, office, winter, new.through)
   bill = bills.work_out(
     loaded,
-    books.load_new_scoops(edit tx, winter, billed_through, new.through),
+    stored_books.load_new_scoops(edit tx, winter, billed_through, new.through),
     earlier.flat_map(saved => saved.bill.value.lines),
   )
 
