@@ -2,7 +2,8 @@
 import json { Json }
 import ./books { Books, Department, Tally }
 import ./costs { Charge, Lot }
-import ./reconcile { PileReport, Report, Scale }
+import ./reconcile { PileReport, Report }
+import ./scale { Scale, drawn_by }
 import ./units { Tons, Usd }
 
 // A statement's figures.
@@ -199,7 +200,7 @@ spec fn is_new_salt(
 spec fn new_tons_at(pile: PileReport, at: Int, new_scoops: NewScoops, report: Report) -> Tons {
   charge = pile.account.charges.get(at) else return 0
   tallies = new_scoops.get(pile.id) else return 0
-  reconcile.drawn_by(charge.department_id, tallies, report.loaders)
+  drawn_by(charge.department_id, tallies, report.loaders)
 }
 
 spec fn new_cents_at(pile: PileReport, at: Int, new_scoops: NewScoops, report: Report) -> Int {
