@@ -29,7 +29,7 @@ pub data Pile {
   since_survey: Activity,  // After the last survey, or all winter if there's none.
 }
 
-// `before` goes back to the previous survey, or to the start of the winter.
+// `before` and `set_aside` are of the stretch that the survey ends (see stretches.stet).
 pub data Survey { id: Int, at: Moment, tons: Tons, before: Activity, set_aside: SetAside? = none }
 
 // Why the budget office distrusts the stretch before a survey, which account said so, and when.

@@ -1,9 +1,10 @@
 // Works out a winter's report from its books. Nothing here reads the database.
 import json { Json }
-import ./books { Books, Department, Pile, SetAside, Survey, Tally }
+import ./books { Books, Department, Pile, Survey, Tally }
 import ./costs { Account, Lot }
-import ./fit { ScoopWeight, TrustedStretch }
+import ./fit { ScoopWeight }
 import ./scale { Scale, drawn_by, scooped }
+import ./stretches { StretchReport, agree_where_trusted, known_after, lists_stretches }
 import ./supply { Supply }
 import ./units { Tons, Usd }
 
@@ -21,17 +22,6 @@ pub data PileReport {
   is_overdrawn: Bool,  // More has been scooped since the last survey than the books had left.
   account: Account,
   stretches: List<StretchReport>,  // One for each survey, oldest first.
-}
-
-// A stretch as the report shows it.
-pub data StretchReport {
-  survey_id: Int,  // The survey that ends it.
-  starts_at: Moment,
-  ends_at: Moment,
-  gone_tons: Tons,
-  scooped_tons: Tons,
-  missing_tons: Tons,  // It's negative if the survey found more than the scoops would leave.
-  set_aside: SetAside?,
 }
 
 pub fn report(books: Books) -> Report {
@@ -69,14 +59,14 @@ pub fn report(books: Books) -> Report {
   claim every i in 0..books.loaders.size { result.loaders[i].loader == books.loaders[i] }
 
   // The scoop weights are the fit's own, from every stretch that isn't set aside.
-  spec stretches = books.piles.flat_map(pile => trusted_stretches(pile))
+  spec stretches = books.piles.flat_map(pile => stretches.trusted(pile))
   claim result.loaders == fit.scoop_weights(books.loaders, stretches, books.fit_rules)
   claim fit.names_alike_pairs(result.loaders, stretches)
   claim if books.fit_rules is :revised { fit.rest_on_enough_scoops(result.loaders, stretches) }
 
   loaders = fit.scoop_weights(
     books.loaders,
-    books.piles.flat_map(pile => trusted_stretches(pile)),
+    books.piles.flat_map(pile => stretches.trusted(pile)),
     books.fit_rules,
   )
   scale = Scale(loaders)
@@ -110,24 +100,24 @@ pub proof fn set_aside_moves_no_weight(one: Books, other: Books) {
   require every i in 0..one.piles.size { agree_where_trusted(one.piles[i], other.piles[i]) }
 
   // Working out a report could panic, as when a sum overflows.
-  require every pile in one.piles { trusted_stretches(pile) returns _ }
-  require every pile in other.piles { trusted_stretches(pile) returns _ }
+  require every pile in one.piles { stretches.trusted(pile) returns _ }
+  require every pile in other.piles { stretches.trusted(pile) returns _ }
 
   claim if report(one) returns first and report(other) returns second {
     first.loaders == second.loaders
   }
 
   prove every i in 0..one.piles.size {
-    identical(trusted_stretches(one.piles[i]), trusted_stretches(other.piles[i]))
+    identical(stretches.trusted(one.piles[i]), stretches.trusted(other.piles[i]))
   } by {
-    same_trusted_stretches(one.piles[i], other.piles[i])
+    stretches.same_trusted_stretches(one.piles[i], other.piles[i])
   }
 
   flat_map_same(
     one.piles,
-    pile => trusted_stretches(pile),
+    pile => stretches.trusted(pile),
     other.piles,
-    pile => trusted_stretches(pile),
+    pile => stretches.trusted(pile),
   )
 }
 
@@ -166,71 +156,8 @@ fn report_on(pile: Pile, starts_at: Moment, departments: [Department], scale: Sc
     last_surveyed_at: pile.surveys.last()?.at,
     is_overdrawn: on_the_books < 0,
     account: costs.divide(supplied, usages, max(on_the_books, 0)),
-    stretches: stretch_reports(pile, starts_at, scale),
+    stretches: stretches.reported(pile, starts_at, scale),
   }
-}
-
-// What left the pile in the stretch that the survey at this position ends. The opening stock counts
-// as the first known weight.
-fn tons_gone(pile: Pile, at: Int) -> Tons {
-  known = if at == 0 { pile.opening.tons } else { pile.surveys[at - 1].tons }
-  known + pile.surveys[at].before.delivered.tons - pile.surveys[at].tons
-}
-
-fn stretch_reports(pile: Pile, winter_starts_at: Moment, scale: Scale) -> List<StretchReport> {
-  claim lists_stretches(result, pile, winter_starts_at, scale.weights)
-  claim result.sum(stretch => stretch.missing_tons)
-    == missing_up_to(pile, pile.surveys.size, scale.weights)
-
-  var stretches = List<StretchReport>()
-  for at, survey in pile.surveys {
-    (gone_tons, scooped_tons) = (tons_gone(pile, at), scale.weigh(survey.before.tallies))
-    stretches.push(StretchReport {
-      survey_id: survey.id,
-      starts_at: if at == 0 { winter_starts_at } else { pile.surveys[at - 1].at },
-      ends_at: survey.at,
-      gone_tons,
-      scooped_tons,
-      missing_tons: gone_tons - scooped_tons,
-      set_aside: survey.set_aside,
-    })
-  }
-
-  stretches
-}
-
-// What the fit goes by: one for each stretch that isn't set aside.
-fn trusted_stretches(pile: Pile) -> List<TrustedStretch> {
-  claim are_trusted_stretches(result, pile, pile.surveys.size)
-
-  // Even the order of each one's counts depends on that stretch alone.
-  claim every i, at in trusted_among(pile, pile.surveys.size) {
-    identical(result[i].scoops, scoops_by_loader(pile.surveys[at].before.tallies))
-  }
-
-  var stretches = List<TrustedStretch>()
-  for at, survey in pile.surveys {
-    if survey.set_aside is not none { continue }
-    stretches.push(TrustedStretch {
-      tons_gone: tons_gone(pile, at),
-      scoops: scoops_by_loader(survey.before.tallies),
-    })
-  }
-
-  stretches
-}
-
-fn scoops_by_loader(tallies: [Tally]) -> Map<Int, Int> {
-  claim counts_each_loader(result, tallies)
-
-  var scoops = Map<Int, Int>()
-  for at, tally in tallies {
-    invariant counts_each_loader(scoops, tallies[..at])
-
-    scoops.get_or_insert(tally.loader_id, 0) += tally.scoops
-  }
-
-  scoops
 }
 
 // ## What the claims mean
@@ -281,38 +208,11 @@ spec fn accounts_for(
     and costs.is_fairly_divided(account)
 }
 
-// There's one for each survey, in the same order.
-spec fn lists_stretches(
-  shown: [StretchReport],
-  pile: Pile,
-  winter_starts_at: Moment,
-  weights: [ScoopWeight],
-) -> Bool {
-  shown.size == pile.surveys.size and every at, survey in pile.surveys {
-    shown[at].survey_id == survey.id
-      and shown[at].starts_at == (pile.surveys.get(at - 1)?.at else winter_starts_at)
-      and shown[at].ends_at == survey.at
-      and known_after(pile, at) + survey.before.delivered.tons - shown[at].gone_tons == survey.tons
-      and shown[at].scooped_tons == scooped(survey.before.tallies, weights)
-      and shown[at].scooped_tons + shown[at].missing_tons == shown[at].gone_tons
-      and shown[at].set_aside == survey.set_aside
-  }
-}
-
 // Each ton of the pile's net loss went missing in one of its stretches.
 spec fn traces_its_loss(shown: PileReport) -> Bool {
   shown.is_overdrawn
     or shown.stretches.sum(stretch => stretch.missing_tons)
       == shown.account.unexplained_loss.tons - shown.account.surplus_tons
-}
-
-// How far the pile was short of its books, once it had been surveyed this many times.
-spec fn missing_up_to(pile: Pile, surveys: Int, weights: [ScoopWeight]) -> Tons {
-  if not (0 <= surveys <= pile.surveys.size) { return 0 }
-  pile.opening.tons
-    + pile.surveys[..surveys].sum(survey => survey.before.delivered.tons)
-    - pile.surveys[..surveys].sum(survey => scooped(survey.before.tallies, weights))
-    - known_after(pile, surveys)
 }
 
 spec fn supplied_to(pile: Pile) -> Tons {
@@ -345,59 +245,9 @@ spec fn left_in(pile: Pile, weights: [ScoopWeight]) -> Tons {
     - scooped(pile.since_survey.tallies, weights)
 }
 
-// What the pile was last known to weigh, once it had been surveyed this many times.
-spec fn known_after(pile: Pile, surveys: Int) -> Tons {
-  if 0 < surveys <= pile.surveys.size { pile.surveys[surveys - 1].tons } else { pile.opening.tons }
-}
-
-// The positions of those among the pile's first so many surveys whose stretches aren't set aside.
-spec fn trusted_among(pile: Pile, surveys: Int) -> [Int] {
-  range_list(0, surveys).filter(at => pile.surveys.get(at)?.set_aside is none)
-}
-
-// There's one for each of those stretches, in the same order.
-spec fn are_trusted_stretches(stretches: [TrustedStretch], pile: Pile, surveys: Int) -> Bool {
-  trusted = trusted_among(pile, surveys)
-  stretches.size == trusted.size and every i, at in trusted {
-    pile.surveys.get(at) is some(survey)
-      and leads_up_to(stretches[i], survey, known_after(pile, at))
-  }
-}
-
-// They've had the same known weights, and the same entries in each stretch that isn't set aside.
-spec fn agree_where_trusted(one: Pile, other: Pile) -> Bool {
-  one.opening.tons == other.opening.tons
-    and one.surveys.size == other.surveys.size
-    and every at, survey in one.surveys {
-      survey.tons == other.surveys[at].tons
-        and (survey.set_aside is none) == (other.surveys[at].set_aside is none)
-        and (survey.set_aside is not none or survey.before == other.surveys[at].before)
-    }
-}
-
-spec fn leads_up_to(stretch: TrustedStretch, survey: Survey, tons_before: Tons) -> Bool {
-  tons_before + survey.before.delivered.tons - stretch.tons_gone == survey.tons
-    and counts_each_loader(stretch.scoops, survey.before.tallies)
-}
-
-spec fn counts_each_loader(scoops: Map<Int, Int>, tallies: [Tally]) -> Bool {
-  every id: Int {
-    scoops.has(id) == tallies.any(tally => tally.loader_id == id)
-      and (scoops.get(id) else 0)
-        == tallies.sum(tally => if tally.loader_id == id { tally.scoops } else { 0 })
-  }
-}
-
 proof fn drawn_across(surveys: [Survey], department_id: Int, weights: [ScoopWeight]) {
   claim drawn_by(department_id, surveys.flat_map(survey => survey.before.tallies), weights)
     == surveys.sum(survey => drawn_by(department_id, survey.before.tallies, weights))
-}
-
-proof fn same_trusted_stretches(one: Pile, other: Pile) {
-  require agree_where_trusted(one, other)
-  claim identical(trusted_stretches(one), trusted_stretches(other))
-
-  prove trusted_among(one, one.surveys.size) == trusted_among(other, other.surveys.size)
 }
 
 proof fn scooped_across(surveys: [Survey], weights: [ScoopWeight]) {
