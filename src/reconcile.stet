@@ -8,6 +8,8 @@ import ./stretches { StretchReport, agree_where_trusted, known_after, lists_stre
 import ./supply { Supply }
 import ./units { Tons, Usd }
 
+part reconcile/claims, reconcile/lemmas
+
 pub data Report is Json {
   total: Account,
   supply: Supply,
@@ -92,35 +94,6 @@ pub fn report(books: Books) -> Report {
   }
 }
 
-// Whatever was delivered or scooped in the stretches that are set aside, each loader has the same
-// scoop weight and basis.
-pub proof fn set_aside_moves_no_weight(one: Books, other: Books) {
-  require one.loaders == other.loaders and one.fit_rules == other.fit_rules
-  require one.piles.size == other.piles.size
-  require every i in 0..one.piles.size { agree_where_trusted(one.piles[i], other.piles[i]) }
-
-  // Working out a report could panic, as when a sum overflows.
-  require every pile in one.piles { stretches.trusted(pile) returns _ }
-  require every pile in other.piles { stretches.trusted(pile) returns _ }
-
-  claim if report(one) returns first and report(other) returns second {
-    first.loaders == second.loaders
-  }
-
-  prove every i in 0..one.piles.size {
-    identical(stretches.trusted(one.piles[i]), stretches.trusted(other.piles[i]))
-  } by {
-    stretches.same_trusted_stretches(one.piles[i], other.piles[i])
-  }
-
-  flat_map_same(
-    one.piles,
-    pile => stretches.trusted(pile),
-    other.piles,
-    pile => stretches.trusted(pile),
-  )
-}
-
 fn report_on(pile: Pile, starts_at: Moment, departments: [Department], scale: Scale) -> PileReport {
   proved require departments.all_distinct(department => department.id)
 
@@ -158,123 +131,4 @@ fn report_on(pile: Pile, starts_at: Moment, departments: [Department], scale: Sc
     account: costs.divide(supplied, usages, max(on_the_books, 0)),
     stretches: stretches.reported(pile, starts_at, scale),
   }
-}
-
-// ## What the claims mean
-// These work from the books and the reported scoop weights, and share nothing with the code above.
-
-// Each figure in the total is the sum of the piles' figures.
-spec fn is_total(total: Account, piles: [PileReport]) -> Bool {
-  total.supplied.tons == piles.sum(pile => pile.account.supplied.tons)
-    and total.supplied.cost == piles.sum(pile => pile.account.supplied.cost)
-    and total.unexplained_loss.tons == piles.sum(pile => pile.account.unexplained_loss.tons)
-    and total.unexplained_loss.cost == piles.sum(pile => pile.account.unexplained_loss.cost)
-    and total.remaining.tons == piles.sum(pile => pile.account.remaining.tons)
-    and total.remaining.cost == piles.sum(pile => pile.account.remaining.cost)
-    and total.surplus_tons == piles.sum(pile => pile.account.surplus_tons)
-    and every at, charge in total.charges {
-      charge.tons == piles.sum(pile => pile.account.charges.get(at)?.tons else 0)
-        and charge.cost == piles.sum(pile => pile.account.charges.get(at)?.cost else 0)
-    }
-}
-
-// The account has one charge for each department, in the same order.
-pub spec fn lists_each(account: Account, departments: [Department]) -> Bool {
-  account.charges.size == departments.size and every at, department in departments {
-    account.charges[at].department_id == department.id
-      and account.charges[at].name == department.name
-  }
-}
-
-// What a report has to say of one pile, at the scoop weights that it reports.
-spec fn accounts_for(
-  shown: PileReport,
-  pile: Pile,
-  departments: [Department],
-  weights: [ScoopWeight],
-) -> Bool {
-  account = shown.account
-  shown.id == pile.id
-    and shown.name == pile.name
-    and account.supplied.tons == supplied_to(pile)
-    and account.supplied.cost == paid_for(pile)
-    and lists_each(account, departments)
-    and account.charges.all(
-      charge => charge.tons == drawn_from(pile, charge.department_id, weights)
-    )
-    and account.remaining.tons == max(left_in(pile, weights), 0)
-    and shown.is_overdrawn == (left_in(pile, weights) < 0)
-    and (account.unexplained_loss.tons == 0 or account.surplus_tons == 0)
-    and costs.is_fairly_divided(account)
-}
-
-// Each ton of the pile's net loss went missing in one of its stretches.
-spec fn traces_its_loss(shown: PileReport) -> Bool {
-  shown.is_overdrawn
-    or shown.stretches.sum(stretch => stretch.missing_tons)
-      == shown.account.unexplained_loss.tons - shown.account.surplus_tons
-}
-
-spec fn supplied_to(pile: Pile) -> Tons {
-  pile.opening.tons
-    + pile.surveys.sum(survey => survey.before.delivered.tons)
-    + pile.since_survey.delivered.tons
-}
-
-spec fn paid_for(pile: Pile) -> Usd {
-  pile.opening.cost
-    + pile.surveys.sum(survey => survey.before.delivered.cost)
-    + pile.since_survey.delivered.cost
-}
-
-spec fn drawn_from(pile: Pile, department_id: Int, weights: [ScoopWeight]) -> Tons {
-  pile.surveys.sum(survey => drawn_by(department_id, survey.before.tallies, weights))
-    + drawn_by(department_id, pile.since_survey.tallies, weights)
-}
-
-spec fn has_drawn(pile: Pile, department_id: Int) -> Bool {
-  pile.since_survey.tallies.any(tally => tally.department_id == department_id)
-    or pile.surveys.any(
-      survey => survey.before.tallies.any(tally => tally.department_id == department_id)
-    )
-}
-
-spec fn left_in(pile: Pile, weights: [ScoopWeight]) -> Tons {
-  known_after(pile, pile.surveys.size)
-    + pile.since_survey.delivered.tons
-    - scooped(pile.since_survey.tallies, weights)
-}
-
-proof fn drawn_across(surveys: [Survey], department_id: Int, weights: [ScoopWeight]) {
-  claim drawn_by(department_id, surveys.flat_map(survey => survey.before.tallies), weights)
-    == surveys.sum(survey => drawn_by(department_id, survey.before.tallies, weights))
-}
-
-proof fn scooped_across(surveys: [Survey], weights: [ScoopWeight]) {
-  claim scooped(surveys.flat_map(survey => survey.before.tallies), weights)
-    == surveys.sum(survey => scooped(survey.before.tallies, weights))
-}
-
-proof fn rising_ids_differ(departments: [Department]) {
-  require every i in 1..departments.size { departments[i - 1].id < departments[i].id }
-  claim departments.all_distinct(department => department.id)
-}
-
-proof fn each_scoop_is_drawn_once(
-  departments: [Department],
-  tallies: [Tally],
-  weights: [ScoopWeight],
-) {
-  require departments.all_distinct(department => department.id)
-  require every tally in tallies {
-    departments.any(department => department.id == tally.department_id)
-  }
-
-  claim departments.sum(department => drawn_by(department.id, tallies, weights))
-    == scooped(tallies, weights)
-}
-
-proof fn no_scoops_no_tons(pile: Pile, department_id: Int, weights: [ScoopWeight]) {
-  about drawn_from(pile, department_id, weights)
-  claim has_drawn(pile, department_id) or drawn_from(pile, department_id, weights) == 0
 }
