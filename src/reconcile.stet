@@ -61,10 +61,10 @@ pub fn report(books: Books) -> Report {
   claim every i in 0..books.loaders.size { result.loaders[i].loader == books.loaders[i] }
 
   // The scoop weights are the fit's own, from every stretch that isn't set aside.
-  spec stretches = books.piles.flat_map(pile => stretches.trusted(pile))
-  claim result.loaders == fit.scoop_weights(books.loaders, stretches, books.fit_rules)
-  claim fit.names_alike_pairs(result.loaders, stretches)
-  claim if books.fit_rules is :revised { fit.rest_on_enough_scoops(result.loaders, stretches) }
+  spec trusted = books.piles.flat_map(pile => stretches.trusted(pile))
+  claim result.loaders == fit.scoop_weights(books.loaders, trusted, books.fit_rules)
+  claim fit.names_alike_pairs(result.loaders, trusted)
+  claim if books.fit_rules is :revised { fit.rest_on_enough_scoops(result.loaders, trusted) }
 
   loaders = fit.scoop_weights(
     books.loaders,
