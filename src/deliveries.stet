@@ -11,6 +11,7 @@ import ./access { Credential, Deliveries, Employee, Piles, YardStaff }
 import ./entries { Trail }
 import ./piles
 import ./units { Paging, Price, SomeTons, Tons, Usd }
+import ./winters { Winter }
 
 pub fn add_routes(edit router: http.Router<Credential>) {
   router.query("GET /piles/:pile_id/deliveries", list_deliveries)
@@ -50,9 +51,12 @@ fn log_delivery(
 }
 
 fn void_delivery(staff: YardStaff, edit tx: Tx, id: Id<Deliveries>) {
-  voided = entries.voiding<Deliveries>(staff.account_id)
-  pile_id = tx.execute_one<Id<Piles>>(
-    "update {access.deliveries_for(staff)} set {voided} where id = {id} returning pile_id"
-  )
-  piles.winter_of(edit tx, error.found(pile_id)).check_open()
+  winter = error.found(tx.one<Winter>("""
+    select winter.* from {access.deliveries()}
+    join {access.piles()} on pile.id = delivery.pile_id
+    join {access.winters()} on winter.id = pile.winter_id
+    where delivery.id = {id}
+    """))
+
+  entries.void(edit tx, access.deliveries_for(staff), id, winter, staff.account_id)
 }

@@ -24,7 +24,19 @@ pub fn place_for(edit tx: Tx, pile_id: Id<Piles>, at: Moment) -> (Pile, Winter) 
   (pile, winter)
 }
 
-// Sets the columns that void an entry. Voiding it again keeps the first one's name and time.
-pub fn voiding<T: sql.Named>(account_id: Int) -> sql.Assign<T, sql.Everyone> {
-  "voided_by = coalesce(voided_by, {account_id}), voided_at = coalesce(voided_at, now())"
+// The last step in voiding any kind of entry, once its handler has found its winter and made any
+// checks of its own. Voiding it again keeps the first one's name and time.
+pub fn void<T: sql.Named + row_ids.Table of sql.Param>(
+  edit tx: Tx,
+  rows: sql.Writable<T, sql.Everyone>,
+  id: Id<T>,
+  winter: Winter,
+  account_id: Int,
+) {
+  winter.check_open()
+  tx.must_change("""
+    update {rows}
+    set voided_by = coalesce(voided_by, {account_id}), voided_at = coalesce(voided_at, now())
+    where id = {id}
+    """)
 }

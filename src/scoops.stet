@@ -12,6 +12,7 @@ import ./access { Credential, Departments, Employee, Loaders, Piles, Scoops, Yar
 import ./entries { Trail }
 import ./piles
 import ./units { Paging }
+import ./winters { Winter }
 
 pub fn add_routes(edit router: http.Router<Credential>) {
   router.query("GET /piles/:pile_id/scoops", list_scoops)
@@ -65,9 +66,11 @@ fn log_scoops(staff: YardStaff, edit tx: Tx, pile_id: Id<Piles>, new: NewEntry) 
 }
 
 fn void_scoops(staff: YardStaff, edit tx: Tx, id: Id<Scoops>) {
-  voided = entries.voiding<Scoops>(staff.account_id)
-  pile_id = tx.execute_one<Id<Piles>>(
-    "update {access.scoops_for(staff)} set {voided} where id = {id} returning pile_id"
-  )
-  piles.winter_of(edit tx, error.found(pile_id)).check_open()
+  winter = error.found(tx.one<Winter>("""
+    select winter.* from {access.scoops()}
+    join {access.winters()} on winter.id = scoop_entry.winter_id
+    where scoop_entry.id = {id}
+    """))
+
+  entries.void(edit tx, access.scoops_for(staff), id, winter, staff.account_id)
 }

@@ -2,14 +2,13 @@
 // survey that ends its stretch.
 import error
 import json { Json }
-import sql { Row }
 import server/db { Tx }
 import server/http
 import server/row_ids { Id }
 import server/verbs { Verbs }
-import ./access { BudgetOffice, Credential, Piles, Surveys }
-import ./entries { Trail }
+import ./access { BudgetOffice, Credential, Surveys }
 import ./piles
+import ./surveys
 
 pub fn add_routes(edit router: http.Router<Credential>) {
   router.change("POST /surveys/:id/set-aside", set_aside)
@@ -36,13 +35,11 @@ fn put_back(office: BudgetOffice, edit tx: Tx, id: Id<Surveys>) {
   tx.execute("delete from {access.set_asides_for(office)} where survey_id = {id}")
 }
 
-data Survey is Row { pile_id: Id<Piles>, trail: Trail }
-
 // Fails with 404 if there's no such survey. Fails with 409 if it's voided, and so ends no stretch,
 // or if its winter is closed.
 fn check_survey(edit tx: Tx, id: Id<Surveys>) {
-  survey = error.found(tx.one<Survey>("select * from {access.surveys()} where id = {id}"))
-  if survey.trail.voided_at is not none {
+  survey = surveys.find(edit tx, id)
+  if survey.voided_at is not none {
     fail error.conflict("That survey was voided.", code: "survey_voided")
   }
 

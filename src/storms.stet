@@ -9,7 +9,7 @@ import server/verbs { Verbs }
 import ./access { Credential, Employee, Storms, Winters, YardStaff }
 import ./entries { Trail }
 import ./units { Paging }
-import ./winters
+import ./winters { Winter }
 
 pub fn add_routes(edit router: http.Router<Credential>) {
   router.query("GET /winters/:winter_id/storms", list_storms)
@@ -57,9 +57,11 @@ fn log_storm(
 }
 
 fn void_storm(staff: YardStaff, edit tx: Tx, id: Id<Storms>) {
-  voided = entries.voiding<Storms>(staff.account_id)
-  winter_id = tx.execute_one<Id<Winters>>(
-    "update {access.storms_for(staff)} set {voided} where id = {id} returning winter_id"
-  )
-  winters.find(edit tx, error.found(winter_id)).check_open()
+  winter = error.found(tx.one<Winter>("""
+    select winter.* from {access.storms()}
+    join {access.winters()} on winter.id = storm.winter_id
+    where storm.id = {id}
+    """))
+
+  entries.void(edit tx, access.storms_for(staff), id, winter, staff.account_id)
 }

@@ -79,17 +79,24 @@ fn log_survey(
   Created(saved.weighed(pile))
 }
 
-data Placed is Row { pile_id: Id<Piles>, at: Moment, voided_at: Moment? }
+pub data Placed is Row { pile_id: Id<Piles>, at: Moment, voided_at: Moment? }
+
+// Finds where a survey is in its pile's log, without reading its shapes. Fails with 404 if there's
+// none.
+pub fn find(edit tx: Tx, id: Id<Surveys>) -> Placed {
+  error.found(tx.one<Placed>("select * from {access.surveys()} where id = {id}"))
+}
 
 fn void_survey(surveyor: Surveyor, edit tx: Tx, id: Id<Surveys>) {
-  survey = error.found(tx.one<Placed>("select * from {access.surveys()} where id = {id}"))
+  // A voided survey ends no stretch. So this has to come before the write, and one that's already
+  // voided changes none.
+  survey = find(edit tx, id)
   if survey.voided_at is none {
     check_not_set_aside(edit tx, surveyor, survey.pile_id, survey.at)
   }
 
-  piles.winter_of(edit tx, survey.pile_id).check_open()
-  voided = entries.voiding<Surveys>(surveyor.account_id)
-  tx.must_change("update {access.surveys_for(surveyor)} set {voided} where id = {id}")
+  winter = piles.winter_of(edit tx, survey.pile_id)
+  entries.void(edit tx, access.surveys_for(surveyor), id, winter, surveyor.account_id)
 }
 
 // Fails with 409 if the stretch on either side of the pile's survey at this time is set aside.
