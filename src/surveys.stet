@@ -74,6 +74,7 @@ fn log_survey(
     """)
     else fail error.conflict("The pile has a survey at that time.", code: "already_surveyed")
 
+  // These follow the insert so that `already_surveyed` is the first refusal. Failing undoes it.
   check_not_set_aside(edit tx, surveyor, pile.id, saved.at)
   winter.check_open()
   Created(saved.weighed(pile))
@@ -99,15 +100,17 @@ fn void_survey(surveyor: Surveyor, edit tx: Tx, id: Id<Surveys>) {
   entries.void(edit tx, access.surveys_for(surveyor), id, winter, surveyor.account_id)
 }
 
-// Fails with 409 if the stretch on either side of the pile's survey at this time is set aside.
-// Those are the stretches that it and the next survey end.
+// Fails with 409 if a stretch that's set aside ends at this time, starts at it or runs through it.
+// In the last two cases, the next survey ends it.
 fn check_not_set_aside(edit tx: Tx, surveyor: Surveyor, pile_id: Id<Piles>, at: Moment) {
   set_aside = tx.one<Int>("""
     select set_aside.survey_id from {access.set_aside_ends(surveyor)} set_aside
     where set_aside.survey_id in (
-      select survey.id from {access.surveys()}
-      where survey.pile_id = {pile_id} and survey.at >= {at} and survey.voided_at is null
-      order by survey.at limit 2)
+      (select survey.id from {access.surveys()}
+        where survey.pile_id = {pile_id} and survey.at = {at} and survey.voided_at is null),
+      (select survey.id from {access.surveys()}
+        where survey.pile_id = {pile_id} and survey.at > {at} and survey.voided_at is null
+        order by survey.at limit 1))
     limit 1
     """)
 
