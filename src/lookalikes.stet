@@ -87,7 +87,11 @@ const lone_percent = 95
 
 // Says of each column whether its loader worked alone.
 fn lone_workers(columns: [List<Int>]) -> List<Bool> {
-  totals = List.filled_by(columns.first()?.size else 0, at => columns.sum(column => column[at]))
+  var totals = List.filled(columns.first()?.size else 0, 0)
+  for column in columns {
+    for at, count in column { totals[at] += count }
+  }
+
   columns.map(column => {
     for at, count in column {
       if count >= lone_scoops and 100 * count >= lone_percent * totals[at] { return true }
