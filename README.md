@@ -188,7 +188,7 @@ Weights are US short tons, lengths are feet, costs are dollars and times are RFC
 | `/piles/:id/scoops` | yard | `at`, `loader_id`, `department_id`, `count` | POST `/scoops/:id/void` |
 | `/piles/:id/surveys` | surveyor | `at`, `shapes` | POST `/surveys/:id/void` |
 
-Anyone who's signed in may read those lists, apart from the accounts, and could work out the charges from them. A list takes `limit`, and `after` set to the last page's `next`. To retry a write safely, give it a retry key in an `Idempotency-Key` header, and send it again from the same account within a day. Otherwise a delivery or scoops are logged twice, and one has to be voided. `/healthz` needs no token.
+Anyone who's signed in may read those lists, apart from the accounts, and could work out the charges from them. A list takes `limit`, and `after` set to the last page's `next`. To retry a write safely, give it a retry key in an `Idempotency-Key` header, and send it again from the same account within a day. It then gets its first reply and changes nothing, whatever has been voided or removed since. After a day, or from another account, a delivery or scoops are logged twice, and one has to be voided. `/healthz` needs no token.
 
 A new department gets 409 `name_taken` if its name matches another's, apart from outer spaces and the case of the letters A to Z.
 
