@@ -1,6 +1,6 @@
 // Finds the loaders that surveys can't tell apart.
 //
-// A loader's column is its count of scoops between each two surveys. If some mix of other columns
+// A loader's column is its count of scoops in each of the stretches. If some mix of other columns
 // nearly matches it, weight can be moved between those loaders and hardly change any survey.
 import big { Integer }
 import graph { UnionFind }

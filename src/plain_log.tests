@@ -1,5 +1,6 @@
 // A slow and obvious version of the report and the statements, for the scenes to compare the server
-// with. It works from the log as NOTES.md describes it, and calls none of the real code.
+// with. It works from the log as README.md and NOTES.md describe it, and calls none of the code
+// that it checks.
 import random
 import ./units { Tons, Usd }
 
